@@ -1,0 +1,21 @@
+# Notes
+
+## Open questions about the spec
+- **How is the bar held?** The spec names only a post. Here the held end lies to the post's left, and
+  the free end is always pulled the same way round it. So a bend to the other side needs a flip.
+- **Should marks allow for the iron that a bend takes up, or for springback?** They don't. Corners are
+  sharp, lengths run along the bar's center line, and the post is a point at the corner.
+- **Which units?** Millimeters and degrees, each to a tenth.
+- **Can the bar be lifted over something?** No. It stays flat, and every obstacle is tall enough to
+  stop it. So an ornament that crosses or closes on itself is blocked in every order.
+
+## Rules that must always hold
+1. However I reorder or edit the bends, each one is made exactly once.
+2. Every ordering ends in the shape that I entered, if I hold and flip the bar as I'm told.
+3. A step is marked blocked if, and only if, a tested position in its swing meets an obstacle or the
+   bar itself. The mark is never left over from before an edit.
+4. Nothing is so thin that the bar can pass through it between two tested positions.
+5. A suggested reordering passes that same check, and changes neither my bar nor my bench. I'm told
+   that no order works only when none does.
+6. The shop card has the right marks, flips and bends, and never passes off a blocked step as clear.
+7. My saved work isn't lost, and a file that holds something else is never overwritten.
