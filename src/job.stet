@@ -1,0 +1,157 @@
+// All that the smith enters: a bar, a bench, and the order in which she makes the bends.
+import ./bar { Bar, Bend, Shape, turn }
+import ./bench { Bench }
+import ./grip { End, Grip, grip_for, side_made }
+import ./measure { Length }
+
+// `bend` is a position in the bar's list of bends.
+pub data Step { bend: Size, held: End }
+
+pub type Job { pub readonly bar: Bar, pub readonly steps: List<Step>, pub bench: Bench }
+  claim @steps.size == @bar.bends.size, "there must be one step for each bend"
+  claim every step in @steps { step.bend < @bar.bends.size }, "a step's bend isn't on the bar"
+  claim every bend in 0..@bar.bends.size { @steps.count(step => step.bend == bend) == 1 },
+    "each bend must be made exactly once"
+
+// A straight bar on an empty bench.
+pub fn Job.new(thickness: Length, length: Length) -> Job {
+  Job { bar: Bar { thickness, first_straight: length }, steps: [], bench: Bench {} }
+}
+
+pub fn Job.grip(self, step: Step) -> Grip {
+  require step.bend < @bar.bends.size
+
+  grip_for(@bar.bends[step.bend].side, @bench.pull, step.held)
+}
+
+// The half-finished shape, worked out by doing the first steps as the smith is told to.
+pub fn Job.shape_after(self, count: Size) -> Shape {
+  require count <= @steps.size
+
+  // Every ordering ends in the shape that was entered.
+  claim if count == @steps.size { result == @bar.finished_shape() }
+
+  // On the way, a bend is either finished or still straight.
+  claim result.size == @bar.bends.size
+  claim every index, bend in @bar.bends {
+    result[index] == if is_made(index, @steps[..count]) { turn(bend.side, bend.angle) } else { 0 }
+  }
+
+  var shape = @bar.unbent_shape()
+  for done, step in @steps[..count] {
+    invariant shape.size == @bar.bends.size
+    invariant every index, bend in @bar.bends {
+      shape[index] == if is_made(index, @steps[..done]) { turn(bend.side, bend.angle) } else { 0 }
+    }
+
+    side = side_made(@bench.pull, step.held, @grip(step).face)
+    shape[step.bend] = turn(side, @bar.bends[step.bend].angle)
+  }
+
+  shape
+}
+
+spec fn times_made(bend: Int, steps: [Step]) -> Int { steps.count(step => step.bend == bend) }
+
+spec fn is_made(bend: Int, steps: [Step]) -> Bool { steps.any(step => step.bend == bend) }
+
+pub fn Job.swap_steps(edit self, first: Size, second: Size) {
+  require first < @steps.size and second < @steps.size
+
+  @steps.swap(first, second)
+}
+
+pub fn Job.hold(edit self, index: Size, end: End) {
+  require index < @steps.size
+
+  @steps[index].held = end
+}
+
+// The same job in another order, or none if that doesn't make each bend exactly once.
+pub fn Job.reordered(self, steps: [Step]) -> Job? {
+  claim if result is some(job) {
+    job.bar == @bar and job.bench == @bench and job.steps == steps
+  }
+
+  count = @bar.bends.size
+  if steps.size != count or steps.any(step => step.bend >= count) { return none }
+  for bend in 0..count {
+    if steps.count(step => step.bend == bend) != 1 { return none }
+  }
+
+  Job { ..self, steps: copy steps }
+}
+
+pub fn Job.set_start(edit self, thickness: Length, first_straight: Length) {
+  @bar.thickness = thickness
+  @bar.first_straight = first_straight
+}
+
+pub fn Job.set_bend(edit self, index: Size, bend: Bend) {
+  require index < @bar.bends.size
+
+  @bar.bends[index] = bend
+}
+
+// The new bend is made last, and the others keep their order.
+pub fn Job.insert_bend(edit self, index: Size, bend: Bend) {
+  require index <= @bar.bends.size
+
+  @bar.bends.insert(index, bend)
+  @steps = with_room_for(index, @steps) + [Step { bend: index, held: :a }]
+}
+
+// The straight after the bend goes with it.
+pub fn Job.remove_bend(edit self, index: Size) {
+  require index < @bar.bends.size
+
+  _ = @bar.bends.remove(index)
+  @steps = without(index, @steps)
+}
+
+// Renumbers the bends from `added` on.
+fn with_room_for(added: Size, steps: [Step]) -> List<Step> {
+  claim result.size == steps.size and times_made(added, result) == 0
+  claim every bend: Int {
+    if bend != added {
+      times_made(bend, result) == times_made(if bend < added { bend } else { bend - 1 }, steps)
+    }
+  }
+
+  var renumbered = List<Step>()
+  for done, step in steps {
+    invariant renumbered.size == done and times_made(added, renumbered) == 0
+    invariant every bend: Int {
+      if bend != added {
+        times_made(bend, renumbered)
+          == times_made(if bend < added { bend } else { bend - 1 }, steps[..done])
+      }
+    }
+
+    renumbered.push(if step.bend < added { step } else { Step { ..step, bend: step.bend + 1 } })
+  }
+
+  renumbered
+}
+
+// Drops the step that makes `removed`, and renumbers the bends after it.
+fn without(removed: Size, steps: [Step]) -> List<Step> {
+  claim result.size == steps.size - times_made(removed, steps)
+  claim every bend: Int {
+    times_made(bend, result) == times_made(if bend < removed { bend } else { bend + 1 }, steps)
+  }
+
+  var kept = List<Step>()
+  for done, step in steps {
+    invariant kept.size == done - times_made(removed, steps[..done])
+    invariant every bend: Int {
+      times_made(bend, kept)
+        == times_made(if bend < removed { bend } else { bend + 1 }, steps[..done])
+    }
+
+    if step.bend < removed { kept.push(step) }
+    if step.bend > removed { kept.push(Step { ..step, bend: step.bend - 1 }) }
+  }
+
+  kept
+}

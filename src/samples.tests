@@ -1,0 +1,61 @@
+// Jobs for the tests, written by hand or generated.
+import random
+import ./bar { Bend, Side }
+import ./bench { Block, Direction, Obstacle, Outline, Round, Wall }
+import ./grip { End, Pull }
+import ./job { Job }
+import ./measure { Degrees, Length, Offset, Tenths }
+
+// A 10 mm bar. Each pair is a turn, positive to the left, and the straight after it.
+pub fn job_of(first_straight: Length, bends: [(Degrees, Length)]) -> Job {
+  var job = Job.new(10, first_straight)
+  for index, (turn, straight) in bends {
+    side: Side = if turn > 0 { :left } else { :right }
+    job.insert_bend(index, Bend { side, angle: turn.abs(), straight })
+  }
+
+  job
+}
+
+pub fn wall(direction: Direction, distance: Length) -> Obstacle {
+  Obstacle { name: "{direction.name} wall", outline: :wall(Wall { direction, distance }) }
+}
+
+pub fn pin(x: Offset, y: Offset, diameter: Length) -> Obstacle {
+  Obstacle { name: "pin", outline: :round(Round { x, y, diameter }) }
+}
+
+fn between(edit rng: random.Rng, low: Int, high: Int) -> Tenths {
+  Tenths.units(low * 10 + rng.below((high - low) * 10 + 1))
+}
+
+fn random_outline(edit rng: random.Rng) -> Outline {
+  (x, y) = (between(edit rng, -400, 400), between(edit rng, -400, 400))
+  match rng.below(3) {
+    0 => :wall(Wall {
+      direction: Direction.all[rng.below(4)],
+      distance: between(edit rng, 50, 600),
+    })
+    1 => :block(Block { x, y, width: between(edit rng, 1, 150), depth: between(edit rng, 1, 150) })
+    else => :round(Round { x, y, diameter: between(edit rng, 1, 60) })
+  }
+}
+
+// A shuffled job, on a bench that's crowded enough for clear and blocked steps both to be common.
+pub fn random_job(seed: u64, max_bends: Size) -> Job {
+  var rng = random.new(seed)
+  var job = Job.new(between(edit rng, 1, 16), between(edit rng, 1, 200))
+  for index in 0..rng.below(max_bends + 1) {
+    angle = if rng.below(3) == 0 { 90 } else { between(edit rng, 1, 179) }
+    bend = Bend { side: Side.all[rng.below(2)], angle, straight: between(edit rng, 1, 200) }
+    job.insert_bend(rng.below(index + 1), bend)
+    job.hold(index, End.all[rng.below(2)])
+  }
+
+  job.bench.pull = Pull.all[rng.below(2)]
+  for index in 0..rng.below(4) {
+    job.bench.obstacles.push(Obstacle { name: "thing {index}", outline: random_outline(edit rng) })
+  }
+
+  job
+}
