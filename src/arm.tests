@@ -1,0 +1,29 @@
+import ./geometry { point }
+import ./samples { job_of }
+
+fn is_at(place: Point, x: F64, y: F64) -> Bool { (place - point(x, y)).length() < 1e-9 }
+
+// Lays out a bar with its second bend at the post, and its third still unbent.
+fn arm_of(end: End, grip: Grip) -> Arm {
+  lay_out(job_of(10, [(90, 20), (90, 30), (90, 40), (-90, 50)]).bar, [90, 0, 0, -90], 1, end, grip)
+}
+
+test "an unbent mark doesn't end a leg" {
+  arm = arm_of(:b, Grip { held: :a, face: :up })
+  expect arm.legs.size == 2 and is_at(arm.legs[0].to, 70, 0) and is_at(arm.tip, 70, -50)
+  expect arm.marks.map(mark => mark.bend) == [2, 3] and is_at(arm.marks[0].place, 30, 0)
+}
+
+test "a flip mirrors the bar, and changing ends turns it half round" {
+  expect is_at(arm_of(:a, Grip { held: :a, face: :up }).tip, -20, 10)
+  expect is_at(arm_of(:a, Grip { held: :a, face: :down }).tip, -20, -10)
+  expect is_at(arm_of(:a, Grip { held: :b, face: :up }).tip, 20, -10)
+  expect is_at(arm_of(:b, Grip { held: :b, face: :down }).tip, -70, -50)
+}
+
+test "the bar next to the post is dropped, even round a corner" {
+  arm = arm_of(:a, Grip { held: :a, face: :up })
+  expect arm.legs_beyond(5).size == 2 and is_at(arm.legs_beyond(5)[0].1.from, -5, 0)
+  expect arm.legs_beyond(24) is [(1, leg)] and is_at(leg.from, -20, 4)
+  expect arm.legs_beyond(31).is_empty()
+}
