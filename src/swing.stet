@@ -1,0 +1,172 @@
+// One bend's swing round the post, and the check of whether it strikes anything.
+import ./arm { Arm, lay_out }
+import ./bar { Shape }
+import ./geometry { Point, Segment, Solid, dot_at, heading, post }
+import ./grip { Pull }
+import ./job { Job, Step }
+import ./measure { Degrees, to_float }
+
+// How far the free arm has been pulled, in millionths of a degree.
+pub type Position = Int
+pub const degree = 1_000_000
+pub const test_interval = 5 * degree
+
+// The deepest graze, in millimeters, that can go unnoticed between two tested positions.
+const max_graze = 0.1
+
+// A gap this small is a touch, so that rounding doesn't decide an exact fit.
+const touching = 1e-6
+
+pub type Part = held | free
+pub type Target = obstacle(Size) | itself
+pub data Contact { part: Part, target: Target }
+pub data Strike { position: Position, contact: Contact }
+
+// A leg of the bar, as it lies before the pull, and something that it might meet.
+type Hazard { leg: Segment, solid: Solid, contact: Contact }
+
+pub type Swing {
+  pub readonly held: Arm,
+  pub readonly free: Arm,
+  pub readonly finish: Position,
+  pull: Pull,
+  radius: F64,
+  hazards: List<Hazard> = [],
+}
+
+pub fn position_of(angle: Degrees) -> Position { angle.units * (degree / 10) }
+
+// The swing that makes a step's bend in a bar that has this shape so far.
+pub fn Swing.new(job: Job, shape: Shape, step: Step) -> Swing {
+  grip = job.grip(step)
+  var swing = Swing {
+    held: lay_out(job.bar, shape, step.bend, step.held, grip),
+    free: lay_out(job.bar, shape, step.bend, step.held.other(), grip),
+    finish: position_of(job.bar.bends[step.bend].angle),
+    pull: job.bench.pull,
+    radius: to_float(job.bar.thickness) / 2,
+  }
+
+  for index, obstacle in job.bench.obstacles { swing.add_obstacle(index, obstacle.outline.solid()) }
+  swing.add_held_arm()
+  swing
+}
+
+fn Swing.add_obstacle(edit self, index: Size, solid: Solid) {
+  target = Target.obstacle(index)
+  for leg in @held.legs {
+    if leg.gap_to(solid).distance <= @radius + touching {
+      @hazards.push(Hazard { leg, solid, contact: Contact { part: :held, target } })
+    }
+  }
+
+  ring = ring_of(solid)
+  for leg in @free.legs {
+    if ring.overlaps(ring_of(:rod(leg, @radius))) {
+      @hazards.push(Hazard { leg, solid, contact: Contact { part: :free, target } })
+    }
+  }
+}
+
+// The arms are joined at the post, and that's no strike. So this leaves out the two legs that form
+// the bend, and one thickness of bar on each side of it.
+fn Swing.add_held_arm(edit self) {
+  free_legs = @free.legs_beyond(2 * @radius)
+  free_rings = free_legs.map(((_, leg)) => ring_of(:rod(leg, @radius)))
+  for (held_index, held_leg) in @held.legs_beyond(2 * @radius) {
+    solid = Solid.rod(held_leg, @radius)
+    ring = ring_of(solid)
+    for at, (free_index, leg) in free_legs {
+      if (held_index > 0 or free_index > 0) and ring.overlaps(free_rings[at]) {
+        @hazards.push(Hazard { leg, solid, contact: Contact { part: :free, target: :itself } })
+      }
+    }
+  }
+}
+
+// The distances from the post that something covers. A pull doesn't change them, so two things can
+// meet only if their rings overlap.
+type Ring { inner: F64, outer: F64 }
+
+fn ring_of(solid: Solid) -> Ring {
+  Ring { inner: dot_at(post).gap_to(solid).distance, outer: solid.reach() + touching }
+}
+
+fn Ring.overlaps(self, other: Ring) -> Bool { @inner <= other.outer and other.inner <= @outer }
+
+// The `heading` by which the free arm has turned.
+pub fn Swing.rotation(self, position: Position) -> Point {
+  degrees = F64(position) / F64(degree)
+  heading(if @pull is :counterclockwise { degrees } else { -degrees })
+}
+
+// The gap between the bar's surface and the hazard's solid.
+fn Swing.gap(self, hazard: Hazard, rotation: Point) -> geometry.Gap {
+  leg = if hazard.contact.part is :free { hazard.leg.turned(rotation) } else { hazard.leg }
+  gap = leg.gap_to(hazard.solid)
+  geometry.Gap { ..gap, distance: gap.distance - @radius }
+}
+
+pub data Touch { contact: Contact, place: Point }
+
+// What the bar meets when it has been pulled this far, if anything.
+pub fn Swing.touch_at(self, position: Position) -> Touch? {
+  rotation = @rotation(position)
+  for hazard in @hazards {
+    gap = @gap(hazard, rotation)
+    if gap.distance <= touching { return Touch { contact: hazard.contact, place: gap.point } }
+  }
+
+  none
+}
+
+// Creeps up on each hazard, by turns that are too small to do more than close the gap and graze it.
+fn Swing.earliest_touch(self) -> Position? {
+  var earliest: Position? = none
+  for hazard in @hazards {
+    // They can meet only where both reach, and nothing there moves faster than its rim.
+    reach = min(hazard.leg.reach(), hazard.solid.reach() + @radius)
+    var position = 0
+    while position < (earliest else @finish) {
+      gap = @gap(hazard, @rotation(position)).distance
+      if gap <= touching { earliest = position }
+      safe_degrees = ((gap + max_graze) / reach).to_degrees()
+      position += (safe_degrees * F64(degree)).to_int_clamped(1, 180 * degree)
+    }
+  }
+
+  earliest
+}
+
+// Regular positions alone would let a long tail jump a thin pin, so they're joined by the one at
+// which the bar first touches something.
+pub fn Swing.tested_positions(self) -> List<Position> {
+  claim result.has(@finish)
+  claim every index in 0..=@finish / test_interval { result.has(index * test_interval) }
+
+  var positions = List.filled_by(@finish / test_interval + 1, index => index * test_interval)
+  positions.push(@finish)
+  if @earliest_touch() is some(position) { positions.push(position) }
+  positions.sorted()
+}
+
+// The check of a step. It's blocked unless this is none.
+pub fn Swing.first_strike(self) -> Strike? {
+  claim (result is none) == every position in @tested_positions() { @touch_at(position) is none }
+  claim if result is some(strike) { @touch_at(strike.position)?.contact == strike.contact }
+
+  for position in @tested_positions() {
+    if @touch_at(position) is some(touch) { return Strike { position, contact: touch.contact } }
+  }
+
+  none
+}
+
+pub fn swing_of(job: Job, index: Size) -> Swing {
+  require index < job.steps.size
+
+  Swing.new(job, job.shape_after(index), job.steps[index])
+}
+
+// Checks a step as if those before it had been made, whether or not they're blocked.
+pub fn strike_of(job: Job, index: Size) -> Strike? { swing_of(job, index).first_strike() }
