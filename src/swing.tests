@@ -1,6 +1,7 @@
 import ./bench { Obstacle }
 import ./measure { Length }
-import ./samples { job_of, pin, wall }
+import ./plain_swing
+import ./samples { job_of, pin, random_job, wall }
 
 fn with_obstacle(take job: Job, take obstacle: Obstacle) -> Job {
   job.bench.obstacles.push(obstacle)
@@ -76,3 +77,44 @@ test "long legs that cross are caught, however short the straight between them" 
 }
 
 test "a hairpin isn't a strike" { expect strike_of(job_of(100, [(179, 100)]), 0) is none }
+
+test "the bar lies where the plain model puts it" (seed: u64) {
+  job = random_job(seed, 7)
+  for index, step in job.steps {
+    swing = swing_of(job, index)
+    expected = plain_swing.places(job, index, to_float(job.bar.bends[step.bend].angle))
+    for part in [swing.held, swing.free.turned(swing.rotation(swing.finish))] {
+      end = expected[if part.end is :a { 0 } else { expected.size - 1 }]
+      expect plain_swing.distance((part.tip.x, part.tip.y), end) < 1e-6
+      for mark in part.marks {
+        expect plain_swing.distance((mark.place.x, mark.place.y), expected[mark.bend + 1]) < 1e-6
+      }
+    }
+  }
+}
+
+test "every strike is real, and the plain model finds none before it" {
+  set_time_limit(120s)
+  var clear = 0, on_bench = 0, on_itself = 0
+  for seed in 0..150 {
+    job = random_job(u64(seed), 6)
+    for index in 0..job.steps.size {
+      swing = swing_of(job, index)
+      strike = swing.first_strike()
+      stop = strike?.position else swing.finish
+      for position in 0..stop by degree {
+        expect plain_swing.clearance(job, index, F64(position) / 1e6) > -0.1
+      }
+
+      at_stop = plain_swing.clearance(job, index, F64(stop) / 1e6)
+      expect if strike is none { at_stop > 0 } else { at_stop < 1e-4 }
+      match strike?.contact.target {
+        none => clear += 1
+        some(:obstacle(_)) => on_bench += 1
+        some(:itself) => on_itself += 1
+      }
+    }
+  }
+
+  expect clear > 100 and on_bench > 50 and on_itself > 20
+}

@@ -1,0 +1,124 @@
+// A slow, plain model of a swing. It walks the whole bar from end A for every angle, and then moves
+// it onto the post. It shares no geometry with the program.
+import ./bench { Outline }
+import ./job { Job }
+import ./measure { Tenths }
+
+pub type Place = (F64, F64)
+
+fn number(value: Tenths) -> F64 { F64(value.units) * 0.1 }
+
+pub fn distance(a: Place, b: Place) -> F64 { (a.0 - b.0).hypot(a.1 - b.1) }
+
+fn is_bent(job: Job, step_index: Size, bend: Int) -> Bool {
+  job.steps[..=step_index].any(step => step.bend == bend)
+}
+
+// End A, each mark and end B, when a step has been pulled so many degrees.
+pub fn places(job: Job, step_index: Size, pulled: F64) -> List<Place> {
+  step = job.steps[step_index]
+  var walk: List<Place> = [(0, 0), (number(job.bar.first_straight), 0)], course = 0.0
+  for index, bend in job.bar.bends {
+    angle = if index == step.bend { pulled } else { number(bend.angle) }
+    if is_bent(job, step_index, index) {
+      course += (if bend.side is :left { angle } else { -angle }).to_radians()
+    }
+
+    ((x, y), length) = (walk[index + 1], number(bend.straight))
+    walk.push((x + length * course.cos(), y + length * course.sin()))
+  }
+
+  pivot = walk[step.bend + 1]
+  behind = walk[if step.held is :a { step.bend } else { step.bend + 2 }]
+  tilt = (pivot.1 - behind.1).atan2(pivot.0 - behind.0)
+  goes_left = (job.bar.bends[step.bend].side is :left) == (step.held is :a)
+  mirror = if goes_left == (job.bench.pull is :counterclockwise) { 1.0 } else { -1.0 }
+  walk.map(place => {
+    bearing = (place.1 - pivot.1).atan2(place.0 - pivot.0) - tilt
+    (distance(place, pivot) * bearing.cos(), distance(place, pivot) * bearing.sin() * mirror)
+  })
+}
+
+fn partway(a: Place, b: Place, share: F64) -> Place {
+  (a.0 + (b.0 - a.0) * share, a.1 + (b.1 - a.1) * share)
+}
+
+// The distance to anything convex has one dip along a line, so a search by thirds finds it.
+fn least_along(a: Place, b: Place, measure: fn(Place) -> F64) -> F64 {
+  var low = a, high = b
+  for _ in 0..40 {
+    (near, far) = (partway(low, high, 1.0 / 3), partway(low, high, 2.0 / 3))
+    if measure(near) < measure(far) { high = far } else { low = near }
+  }
+
+  measure(low)
+}
+
+fn distance_to_outline(place: Place, outline: Outline) -> F64 {
+  (x, y) = place
+  match outline {
+    :wall(wall) => number(wall.distance) - match wall.direction {
+      :back => y
+      :front => -y
+      :right => x
+      :left => -x
+    }
+    :block(block) => max((x - number(block.x)).abs() - number(block.width) / 2, 0)
+      .hypot(max((y - number(block.y)).abs() - number(block.depth) / 2, 0))
+    :round(round) =>
+      distance(place, (number(round.x), number(round.y))) - number(round.diameter) / 2
+  }
+}
+
+fn distance_to_line(place: Place, a: Place, b: Place) -> F64 {
+  along = (place.0 - a.0) * (b.0 - a.0) + (place.1 - a.1) * (b.1 - a.1)
+  distance(place, partway(a, b, (along / distance(a, b).powi(2)).clamp(0, 1)))
+}
+
+// A straight that's at least a thickness of bar from the post.
+type Piece { from: Place, to: Place, is_past_a_corner: Bool }
+
+fn pieces(job: Job, step_index: Size, walk: [Place], way: Int) -> List<Piece> {
+  var found = List<Piece>(), at = job.steps[step_index].bend + 1
+  var to_skip = number(job.bar.thickness), is_past_a_corner = false
+  while 0 <= at + way < walk.size {
+    (from, to) = (walk[at], walk[at + way])
+    share = max(to_skip, 0) / distance(from, to)
+    if share < 1 - 1e-9 {
+      found.push(Piece { from: partway(from, to, share), to, is_past_a_corner })
+    }
+
+    to_skip -= distance(from, to)
+    at += way
+    if is_bent(job, step_index, at - 1) { is_past_a_corner = true }
+  }
+
+  found
+}
+
+// The narrowest gap between the bar and anything, which is negative for an overlap.
+pub fn clearance(job: Job, step_index: Size, pulled: F64) -> F64 {
+  walk = places(job, step_index, pulled)
+  thickness = number(job.bar.thickness)
+  var least = F64.infinity()
+  for obstacle in job.bench.obstacles {
+    for at in 1..walk.size {
+      gap = least_along(
+        walk[at - 1],
+        walk[at],
+        place => distance_to_outline(place, obstacle.outline),
+      )
+      least = min(least, gap - thickness / 2)
+    }
+  }
+
+  for one in pieces(job, step_index, walk, -1) {
+    for other in pieces(job, step_index, walk, 1) {
+      if not one.is_past_a_corner and not other.is_past_a_corner { continue }
+      gap = least_along(one.from, one.to, place => distance_to_line(place, other.from, other.to))
+      least = min(least, gap - thickness)
+    }
+  }
+
+  least
+}
