@@ -36,7 +36,7 @@ pub type Swing {
 
 pub fn position_of(angle: Degrees) -> Position { angle.units * (degree / 10) }
 
-// The swing that makes a step's bend in a bar that has this shape so far.
+// The swing that makes a step's bend, from straight, in a bar whose other bends have this shape.
 pub fn Swing.new(job: Job, shape: Shape, step: Step) -> Swing {
   grip = job.grip(step)
   var swing = Swing {

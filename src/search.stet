@@ -1,0 +1,112 @@
+// Looks for an order in which no step is blocked. The number of orders explodes with the number of
+// bends, so the search goes one swing at a time, and its caller decides how long to keep at it.
+import ./bar { Shape, turn }
+import ./job { Job, Step }
+import ./swing { Swing, strike_of }
+
+pub type Outcome = still_looking | found(Job) | impossible
+
+// Walls tend to rule out the first steps, while the bar is long, and the bar itself the last ones.
+// So one walk bends the straight bar, another unbends the finished one, and they take turns.
+pub type Search { pub readonly job: Job, pub readonly tries: Size = 0, walks: [Walk; 2] }
+
+pub fn Search.new(take job: Job) -> Search {
+  count = job.steps.size
+  Search { job, walks: [Walk.new(:bending, count), Walk.new(:unbending, count)] }
+}
+
+pub fn Search.advance(edit self) -> Outcome {
+  claim @job == old @job
+  claim if result is :found(suggestion) { is_sound(suggestion, @job) }
+
+  progress = @walks[@tries % 2].advance(@job)
+  @tries += 1
+  match progress {
+    :walking => :still_looking
+    :exhausted => :impossible
+    :arrived(steps) => :found(vetted(@job, steps) else panic("the search found an unsound order"))
+  }
+}
+
+// A suggestion is the same bar on the same bench, with no step blocked.
+pub spec fn is_sound(suggestion: Job, job: Job) -> Bool {
+  suggestion.bar == job.bar
+    and suggestion.bench == job.bench
+    and every index in 0..suggestion.steps.size { strike_of(suggestion, index) is none }
+}
+
+fn vetted(job: Job, steps: [Step]) -> Job? {
+  claim if result is some(suggestion) { is_sound(suggestion, job) }
+
+  suggestion = try job.reordered(steps)
+  for index in 0..suggestion.steps.size {
+    if strike_of(suggestion, index) is not none { return none }
+  }
+
+  suggestion
+}
+
+type Way = bending | unbending
+type Progress = walking | arrived(List<Step>) | exhausted
+
+// A depth-first walk, in which each choice stands for a `candidate`.
+type Walk {
+  way: Way,
+  choices: List<Size> = [],
+  next_choice: Size = 0,
+  is_chosen: List<Bool>,
+  // A swing depends on which bends are made, and not on their order. So a set of bends that led
+  // nowhere once is never tried again.
+  dead_ends: Set<List<Bool>> = Set(),
+}
+
+fn Walk.new(way: Way, bend_count: Size) -> Walk {
+  Walk { way, is_chosen: List.filled(bend_count, false) }
+}
+
+// The smith's own order and ends come first, so that a suggestion keeps much of them.
+fn Walk.candidate(self, job: Job, choice: Size) -> Step {
+  step = job.steps[if @way is :bending { choice / 2 } else { job.steps.size - 1 - choice / 2 }]
+  if choice % 2 == 0 { step } else { Step { ..step, held: step.held.other() } }
+}
+
+fn Walk.shape(self, job: Job) -> Shape {
+  var shape = job.bar.unbent_shape()
+  for index, bend in job.bar.bends {
+    if @is_chosen[index] == (@way is :bending) { shape[index] = turn(bend.side, bend.angle) }
+  }
+
+  shape
+}
+
+// Checks at most one swing.
+fn Walk.advance(edit self, job: Job) -> Progress {
+  if @choices.size == job.steps.size {
+    steps = @choices.map(choice => @candidate(job, choice))
+    return :arrived(if @way is :bending { steps } else { steps.reversed() })
+  }
+
+  for choice in @next_choice..2 * job.steps.size {
+    step = @candidate(job, choice)
+    if @is_chosen[step.bend] { continue }
+
+    var with_step = copy @is_chosen
+    with_step[step.bend] = true
+    if @dead_ends.has(with_step) { continue }
+
+    if Swing.new(job, @shape(job), step).first_strike() is none {
+      @choices.push(choice)
+      (@is_chosen, @next_choice) = (with_step, 0)
+    } else {
+      @next_choice = choice + 1
+    }
+
+    return :walking
+  }
+
+  last = @choices.pop() else return :exhausted
+  @dead_ends.add(@is_chosen)
+  @is_chosen[@candidate(job, last).bend] = false
+  @next_choice = last + 1
+  :walking
+}
