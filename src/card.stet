@@ -1,0 +1,116 @@
+// The shop card of marks, flips and bends. The screen borrows its wording.
+import unicode
+import ./bar { Bend }
+import ./checked { Checked }
+import ./grip { Grip }
+import ./job { Job }
+import ./measure { Degrees, short }
+import ./swing { Position, Strike, degree }
+
+// What the smith does with the bar before a step.
+pub table Handling | words: Str        | is_flip: Bool {
+  lay              | "lay the bar"     | false
+  slide            | "slide"           | false
+  flip             | "FLIP"            | true
+  swap_ends        | "swap ends"       | false
+  swap_and_flip    | "swap ends, FLIP" | true
+}
+
+fn handling_between(before: Grip, after: Grip) -> Handling {
+  claim result.is_flip == (before.face != after.face)
+  claim (result is :swap_ends | :swap_and_flip) == (before.held != after.held)
+
+  match (before.held == after.held, before.face == after.face) {
+    (true, true) => :slide
+    (true, false) => :flip
+    (false, true) => :swap_ends
+    (false, false) => :swap_and_flip
+  }
+}
+
+pub fn handling(job: Job, index: Size) -> Handling {
+  if index == 0 { return :lay }
+  handling_between(job.grip(job.steps[index - 1]), job.grip(job.steps[index]))
+}
+
+pub fn describe_bend(bend: Bend) -> Text { "{short(bend.angle)}° {bend.side.name}" }
+
+// Rounds down to a tenth of a degree.
+pub fn describe_position(position: Position) -> Text {
+  "{short(Degrees.units(position / (degree / 10)))}°"
+}
+
+pub fn describe_strike(job: Job, strike: Strike) -> Text {
+  angle = describe_position(strike.position)
+  :obstacle(index) = strike.contact.target else return "the bar strikes itself at {angle}"
+  name = job.bench.obstacles[index].name
+  match strike.contact.part {
+    :held => "the held end can't be laid, as it meets the {name}"
+    :free if strike.position == 0 => "the free end can't be laid, as it meets the {name}"
+    :free => "the free end strikes the {name} at {angle}"
+  }
+}
+
+pub fn summary(checked: Checked) -> Text {
+  (steps, blocked) = (checked.job.steps.size, checked.blocked_count())
+  if steps == 0 { return "No bends yet" }
+
+  flips = List.filled_by(steps, index => handling(checked.job, index)).count(each => each.is_flip)
+  verdict = if blocked == 0 { "all clear" } else { "{blocked} BLOCKED" }
+  "{steps.with_noun("bend", "bends")}, {flips.with_noun("flip", "flips")}, {verdict}"
+}
+
+fn mark_table(job: Job) -> Text {
+  var rows: List<List<Text>> = [["Mark", "From end A", "Turns (reading from A, marks up)"]]
+  for index, bend in job.bar.bends {
+    rows.push(["{index + 1}", "{short(job.bar.mark(index))} mm", describe_bend(bend)])
+  }
+
+  unicode.format_table(rows, [:right, :right])
+}
+
+fn step_table(checked: Checked) -> Text {
+  job = checked.job
+  var rows: List<List<Text>> = [["Step", "First", "Hold", "Marks", "At post", "Pull"]]
+  for index, step in job.steps {
+    rows.push([
+      "{index + 1}",
+      handling(job, index).words,
+      "end {step.held.letter}",
+      job.grip(step).face.name,
+      "mark {step.bend + 1}",
+      "{short(job.bar.bends[step.bend].angle)}°",
+    ])
+  }
+
+  aligned = unicode.format_table(rows, [:right, :left, :left, :left, :left, :right])
+  lines = aligned.lines()
+  var text: Text = lines[0]
+  for index, verdict in checked.strikes {
+    text.add("\n{lines[index + 1]}")
+    if verdict is some(strike) { text.add("\n      BLOCKED: {describe_strike(job, strike)}") }
+  }
+
+  text
+}
+
+pub fn shop_card(checked: Checked) -> Text {
+  job = checked.job
+  heading = "SHOP CARD: {summary(checked)}"
+  cut = "Cut {short(job.bar.length())} mm of {short(job.bar.thickness)} mm bar."
+  if job.steps.is_empty() { return "{heading}\n\n{cut}" }
+
+  """
+    {heading}
+
+    {cut} Make every mark on the same face.
+    Marks are on the center line, with no allowance for the bends.
+
+    {mark_table(job).trim_end()}
+
+    Keep the held end left of the post, and pull the free end {job.bench.pull.name}.
+    FLIP turns the other face up. Swapping ends turns the bar flat on the bench.
+
+    {step_table(checked)}
+    """
+}
