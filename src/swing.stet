@@ -94,11 +94,12 @@ fn ring_of(solid: Solid) -> Ring {
 
 fn Ring.overlaps(self, other: Ring) -> Bool { @inner <= other.outer and other.inner <= @outer }
 
-// The `heading` by which the free arm has turned.
-pub fn Swing.rotation(self, position: Position) -> Point {
-  degrees = F64(position) / F64(degree)
-  heading(if @pull is :counterclockwise { degrees } else { -degrees })
+// How far the free arm has turned counterclockwise.
+pub fn Swing.degrees(self, position: Position) -> F64 {
+  F64(if @pull is :counterclockwise { position } else { -position }) / F64(degree)
 }
+
+pub fn Swing.rotation(self, position: Position) -> Point { heading(@degrees(position)) }
 
 // The gap between the bar's surface and the hazard's solid.
 fn Swing.gap(self, hazard: Hazard, rotation: Point) -> geometry.Gap {

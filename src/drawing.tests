@@ -1,0 +1,44 @@
+import ./example
+import ./job { Job }
+import ./samples { random_job }
+
+fn picture(job: Job, index: Size, position: Position, zoom: Zoom = :swing) -> Text {
+  var frame = Frame.new((48, 16))
+  draw_swing(edit frame, job.bench, swing.swing_of(job, index), position, zoom)
+  frame.text()
+}
+
+fn cell_of(text: Str, char: Char) -> (Int, Int) {
+  for row, line in text.lines() {
+    if line.char_list().find(char) is some(column) { return (column, row) }
+  }
+
+  panic("there's no {char}")
+}
+
+test "the example's last step shows the stem in the wall, behind the post and to its right" {
+  job = example.greek_key()
+  strike = swing.strike_of(job, 5) else panic("it's blocked")
+  text = picture(job, 5, strike.position)
+  (hit, center) = (cell_of(text, 'X'), cell_of(text, 'O'))
+  expect hit.0 > center.0 and hit.1 < center.1 and text.contains("▓X▓")
+  expect "AB12345".chars.all(char => text.char_list().has(char))
+
+  start = picture(job, 5, 0)
+  expect cell_of(start, 'O') == center and not start.contains("X") and not start.contains("▓")
+}
+
+test "zooming out brings in a distant obstacle" {
+  var job = samples.job_of(100, [(90, 100)])
+  job.bench.obstacles.push(samples.pin(2000, 0, 1))
+  expect not picture(job, 0, 0).contains("░") and picture(job, 0, 0, :bench).contains("░")
+}
+
+test "a picture has an X just when its step is blocked" (seed: u64) {
+  job = random_job(seed, 4)
+  for index in 0..job.steps.size {
+    strike = swing.strike_of(job, index)
+    position = strike?.position else swing.swing_of(job, index).finish
+    expect picture(job, index, position).contains("X") == (strike is not none)
+  }
+}
