@@ -1,0 +1,122 @@
+// The list of steps, beside a picture of the selected one's swing.
+import extra/term_ui as ui
+import extra/tui { Style }
+import ./app { App }
+import ./card
+import ./checked { Checked }
+import ./drawing
+import ./measure { short }
+import ./swing
+
+const frame_time = 60ms
+
+table Column | title: Str | align: ui.Align {
+  mark       | "Mark"     | :right
+  pull       | "Pull"     | :right
+  hold       | "Hold"     | :left
+  face       | "Face"     | :left
+  verdict    | ""         | :left
+}
+
+pub fn verdict_style(is_blocked: Bool) -> Style {
+  if is_blocked { Style { color: :red, bold: true } } else { Style { color: :green } }
+}
+
+pub fn show(edit app: App) {
+  if not app.has_steps() {
+    return ui.panel("Order", height: :fill, () => ui.text("The bar has no bends yet."))
+  }
+
+  ui.row(height: :fill, () => {
+    ui.panel("Order", width: :fixed(32), () => step_list(edit app))
+    picture(app)
+  })
+
+  caption(app.work, app.step)
+  reordering_keys(edit app)
+  picture_keys(edit app)
+}
+
+fn step_list(edit app: App) {
+  checked = app.work
+  columns = Column.all.map(column => ui.TableColumn {
+    title: column.title,
+    width: :fit,
+    align: column.align,
+  })
+
+  selected = ui.table_list("steps", columns, checked.strikes.size, app.step, (row, index) => {
+    column = Column.all[index]
+    style = if column is :verdict {
+      verdict_style(checked.strikes[row] is not none)
+    } else {
+      Style {}
+    }
+
+    ui.label(cell(checked, row, column), style: style, align: column.align)
+  })
+
+  app.select_step(selected)
+}
+
+fn cell(checked: Checked, row: Size, column: Column) -> Text {
+  step = checked.job.steps[row]
+  match column {
+    :mark => "{step.bend + 1}"
+    :pull => "{short(checked.job.bar.bends[step.bend].angle)}°"
+    :hold => step.held.letter
+    :face => checked.job.grip(step).face.name
+    :verdict => if checked.strikes[row] is none { "clear" } else { "BLOCKED" }
+  }
+}
+
+fn picture(app: App) {
+  job = app.work.job
+  title = "From above, pulled {card.describe_position(app.position())}"
+  ui.panel(title, width: :fill, () => {
+    ui.canvas((edit frame) => {
+      drawing.draw_swing(
+        edit frame,
+        job.bench,
+        swing.swing_of(job, app.step),
+        app.position(),
+        app.zoom,
+      )
+    })
+
+    ui.label("O post  X strike  ░ obstacle  ⠂⠂ swing", style: Style { dim: true })
+  })
+}
+
+fn caption(checked: Checked, index: Size) {
+  (job, verdict) = (checked.job, checked.strikes[index])
+  step = job.steps[index]
+  grip = "hold end {step.held.letter}, marks {job.grip(step).face.name}"
+  pull = "pull {short(job.bar.bends[step.bend].angle)}° at mark {step.bend + 1}"
+  ui.label("Step {index + 1}: {card.handling(job, index).words}, {grip}, {pull}.")
+
+  words: Text = if verdict is some(strike) {
+    "BLOCKED: {card.describe_strike(job, strike)}."
+  } else {
+    "This swing is clear."
+  }
+
+  ui.label(words, style: verdict_style(verdict is not none))
+}
+
+fn reordering_keys(edit app: App) {
+  if ui.is_pressed(:char('['), help: "earlier") { app.move_step(-1) }
+  if ui.is_pressed(:char(']'), help: "later") { app.move_step(1) }
+  if ui.is_pressed(:char('h'), help: "hold other end") { app.hold_other_end() }
+}
+
+fn picture_keys(edit app: App) {
+  if ui.is_pressed(:char(' '), help: "play") { app.play_or_pause() }
+  if ui.is_pressed(:left, help: "back") { app.swing_back() }
+  if ui.is_pressed(:right, help: "pull") { app.swing_forward() }
+  if ui.is_pressed(:char('z'), help: "zoom") {
+    app.zoom = if app.zoom is :swing { :bench } else { :swing }
+  }
+
+  if app.is_playing and ui.every("play", frame_time) { app.play_on() }
+}

@@ -1,0 +1,59 @@
+import ./example { greek_key }
+import ./samples { job_of }
+import ./smith { Smith, left, right, up }
+
+test "it opens on the first blocked step, and says why" {
+  var smith = Smith.new(greek_key())
+  expect smith.sees("6 bends, 0 flips, 1 BLOCKED")
+  expect smith.sees("Step 6: swap ends, hold end A, marks down, pull 90° at mark 6.")
+  expect smith.sees("BLOCKED: the free end strikes the back wall at 58.2°.")
+  smith.press(up)
+  expect smith.sees("Step 5:") and smith.sees("This swing is clear.")
+}
+
+test "each change of end or order is checked again, and can be undone" {
+  var smith = Smith.new(greek_key())
+  smith.press("h")
+  expect smith.sees("BLOCKED: the free end strikes the vise")
+  smith.press("[")
+  expect smith.marks() == [1, 2, 3, 4, 6, 5] and smith.sees("all clear") and smith.sees("Step 5:")
+  expect not smith.sees("BLOCKED")
+  smith.press("uuu")
+  expect smith.job() == greek_key() and smith.sees("1 BLOCKED")
+}
+
+test "a step stops at each end of the list" {
+  var smith = Smith.new(greek_key())
+  smith.press("]")
+  expect smith.marks() == [1, 2, 3, 4, 5, 6]
+  smith.press("[[[[[[[")
+  expect smith.marks() == [6, 1, 2, 3, 4, 5]
+}
+
+test "the arrows go through the tested positions, including the strike" {
+  var smith = Smith.new(greek_key())
+  for (keys, angle) in [(left, "55"), (right, "58.2"), (right, "60"), (left, "58.2")] {
+    smith.press(keys)
+    expect smith.sees("pulled {angle}°")
+  }
+
+  smith.press(right.repeat(20))
+  expect smith.sees("pulled 90°")
+  smith.press(left.repeat(30))
+  expect smith.sees("pulled 0°")
+}
+
+test "Space plays the swing as far as the strike" {
+  var smith = Smith.new(greek_key())
+  smith.press(" ")
+  smith.wait(2)
+  expect smith.sees("pulled 10°")
+  smith.wait(20)
+  expect smith.sees("pulled 58.2°") and not smith.app.is_playing
+}
+
+test "with no bends, the keys do nothing" {
+  var smith = Smith.new(job_of(100, []))
+  smith.press("h[] {left}{right}")
+  expect smith.sees("no bends yet")
+}
