@@ -2,11 +2,20 @@
 import ./checked { Checked }
 import ./drawing { Zoom }
 import ./job { Job }
+import ./search { Search }
 import ./swing { Position, test_interval }
+
+pub type Mode =
+  | browsing
+  | searching(Search)
+  // The suggestion is shown in place of the job, which stays as it was until she accepts.
+  | suggesting(Checked)
 
 pub data App {
   work: Checked,
   past: List<Job> = [],
+  mode: Mode = :browsing,
+  notice: Text = "",
   step: Size = 0,
   // Where the smith has moved the selected swing to, if she has.
   pulled: Position? = none,
@@ -17,6 +26,10 @@ pub data App {
 pub fn App.new(take job: Job) -> App {
   work = Checked.new(job)
   App { step: work.strikes.find_where(strike => strike is not none) else 0, work }
+}
+
+pub fn App.shown(self) -> read Checked {
+  if @mode is :suggesting(suggestion) { suggestion } else { @work }
 }
 
 // Every edit goes through here, so that it's checked and can be undone.
@@ -31,6 +44,7 @@ fn App.change(edit self, alter: fn(edit Job)) {
 fn App.adopt(edit self, take job: Job) {
   @step = min(@step, max(job.steps.size - 1, 0))
   @work = Checked.new(job)
+  @mode = :browsing
   @rest_swing()
 }
 
@@ -58,15 +72,51 @@ pub fn App.hold_other_end(edit self) {
   @change((edit job) => job.hold(index, job.steps[index].held.other()))
 }
 
+pub fn App.start_search(edit self) {
+  if @work.blocked_count() == 0 {
+    @notice = "Every step is already clear."
+  } else {
+    @mode = :searching(Search.new(@work.job))
+  }
+}
+
+// A longer bar takes longer to check, so it gets fewer tries between two looks at the keyboard.
+pub fn App.search_a_while(edit self) {
+  for _ in 0..=5000 / (@work.job.steps.size + 1) {
+    :searching(search) = edit @mode else return
+    match search.advance() {
+      :still_looking => {}
+      :found(job) => {
+        @mode = :suggesting(Checked.new(job))
+        @rest_swing()
+      }
+      :impossible => {
+        @mode = :browsing
+        @notice = "No order works, whichever ends are held. Change the bar or the bench."
+      }
+    }
+  }
+}
+
+pub fn App.accept_suggestion(edit self) {
+  :suggesting(suggestion) = replace(edit @mode, :browsing) else return
+  @change((edit job) => job = suggestion.job)
+}
+
+pub fn App.cancel(edit self) {
+  @mode = :browsing
+  @rest_swing()
+}
+
 fn App.rest_swing(edit self) { (@pulled, @is_playing) = (none, false) }
 
 fn App.finish(self) -> Position {
-  job = @work.job
+  job = @shown().job
   swing.position_of(job.bar.bends[job.steps[@step].bend].angle)
 }
 
 // How far the selected swing gets before it's finished or stopped.
-fn App.stop(self) -> Position { @work.strikes[@step]?.position else @finish() }
+fn App.stop(self) -> Position { @shown().strikes[@step]?.position else @finish() }
 
 pub fn App.position(self) -> Position { @pulled else @stop() }
 

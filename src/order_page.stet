@@ -28,17 +28,20 @@ pub fn show(edit app: App) {
   }
 
   ui.row(height: :fill, () => {
-    ui.panel("Order", width: :fixed(32), () => step_list(edit app))
+    title = if app.mode is :suggesting(_) { "Suggested order" } else { "Order" }
+    ui.panel(title, width: :fixed(32), () => step_list(edit app))
     picture(app)
   })
 
-  caption(app.work, app.step)
-  reordering_keys(edit app)
+  caption(app.shown(), app.step)
+  if app.mode is :browsing { reordering_keys(edit app) }
+  if app.mode is :searching(_) { searching_keys(edit app) }
+  if app.mode is :suggesting(_) { suggestion_keys(edit app) }
   picture_keys(edit app)
 }
 
 fn step_list(edit app: App) {
-  checked = app.work
+  checked = app.shown()
   columns = Column.all.map(column => ui.TableColumn {
     title: column.title,
     width: :fit,
@@ -71,7 +74,7 @@ fn cell(checked: Checked, row: Size, column: Column) -> Text {
 }
 
 fn picture(app: App) {
-  job = app.work.job
+  job = app.shown().job
   title = "From above, pulled {card.describe_position(app.position())}"
   ui.panel(title, width: :fill, () => {
     ui.canvas((edit frame) => {
@@ -108,6 +111,17 @@ fn reordering_keys(edit app: App) {
   if ui.is_pressed(:char('['), help: "earlier") { app.move_step(-1) }
   if ui.is_pressed(:char(']'), help: "later") { app.move_step(1) }
   if ui.is_pressed(:char('h'), help: "hold other end") { app.hold_other_end() }
+  if ui.is_pressed(:char('s'), help: "suggest") { app.start_search() }
+}
+
+fn searching_keys(edit app: App) {
+  if ui.is_pressed(:escape, help: "stop looking") { app.cancel() }
+  if ui.every("search", 1ms) { app.search_a_while() }
+}
+
+fn suggestion_keys(edit app: App) {
+  if ui.is_pressed(:enter, help: "use this order") { app.accept_suggestion() }
+  if ui.is_pressed(:escape, help: "keep mine") { app.cancel() }
 }
 
 fn picture_keys(edit app: App) {

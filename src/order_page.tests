@@ -1,6 +1,7 @@
 import ./example { greek_key }
+import ./job { Job }
 import ./samples { job_of }
-import ./smith { Smith, left, right, up }
+import ./smith { Smith, escape, left, right, up }
 
 test "it opens on the first blocked step, and says why" {
   var smith = Smith.new(greek_key())
@@ -56,4 +57,42 @@ test "with no bends, the keys do nothing" {
   var smith = Smith.new(job_of(100, []))
   smith.press("h[] {left}{right}")
   expect smith.sees("no bends yet")
+}
+
+fn asking_about(job: Job) -> Smith {
+  var smith = Smith.new(job)
+  smith.press("s")
+  smith.wait(2)
+  smith
+}
+
+test "a suggestion changes nothing until it's accepted, and can then be undone" {
+  var smith = asking_about(greek_key())
+  smith.press("h[u")
+  expect smith.sees("Suggested order") and smith.sees("all clear") and smith.job() == greek_key()
+  smith.press("\r")
+  expect smith.marks() == [1, 2, 3, 4, 6, 5] and not smith.sees("Suggested order")
+  smith.press("s")
+  expect smith.sees("already clear")
+  smith.press("u")
+  expect smith.job() == greek_key() and not smith.sees("already clear")
+}
+
+test "Esc turns a suggestion down" {
+  var smith = asking_about(greek_key())
+  smith.press(escape)
+  expect smith.job() == greek_key() and smith.sees("1 BLOCKED")
+}
+
+test "Esc stops a search" {
+  var smith = Smith.new(greek_key())
+  smith.press("s")
+  expect smith.sees("Looking for an order")
+  smith.press(escape)
+  smith.wait(2)
+  expect not smith.sees("Looking for an order") and not smith.sees("Suggested order")
+}
+
+test "it says so when no order works" {
+  expect asking_about(job_of(200, [(90, 200), (90, 200), (90, 200)])).sees("No order works")
 }

@@ -7,17 +7,37 @@ import ./order_page
 
 // This runs again after every key or timer, so it changes the state only inside a handler.
 pub fn show(edit app: App) {
+  // A notice stays until the next key.
+  ui.intercept_keys(_ => {
+    app.notice.clear()
+    false
+  })
+
   header(app)
   order_page.show(edit app)
-  if ui.is_pressed(:char('u'), help: "undo") { app.undo() }
+  if app.mode is :browsing and ui.is_pressed(:char('u'), help: "undo") { app.undo() }
   if ui.is_pressed(:char('q'), help: "quit") { ui.quit() }
-  ui.key_help()
+  ui.label(status(app), style: Style { color: :yellow })
+
+  // A fixed height keeps the picture from jumping as the keys change.
+  ui.column(height: :fixed(2), () => ui.key_help())
+}
+
+fn status(app: App) -> Text {
+  match app.mode {
+    :browsing => app.notice
+    :searching(search) => "Looking for an order that works: {search.tries.with_commas()} tries"
+    :suggesting(_) => "Every swing in this order is clear. Up and Down show each one."
+  }
 }
 
 fn header(app: App) {
   ui.row(gap: 1, () => {
     ui.label("Order of Bends", style: Style { bold: true })
     ui.spacer()
-    ui.label(card.summary(app.work), style: order_page.verdict_style(app.work.blocked_count() > 0))
+    ui.label(
+      card.summary(app.shown()),
+      style: order_page.verdict_style(app.shown().blocked_count() > 0),
+    )
   })
 }
