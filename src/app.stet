@@ -1,12 +1,19 @@
 // The state of the interface, and what the smith can do to it. There are no ports here.
 import ./checked { Checked }
 import ./drawing { Zoom }
+import ./form { Form }
 import ./job { Job }
 import ./search { Search }
 import ./swing { Position, test_interval }
 
+pub table Page | title: Str | key: Char {
+  bar          | "Bar"      | '1'
+  order        | "Order"    | '3'
+}
+
 pub type Mode =
   | browsing
+  | entering(Form)
   | searching(Search)
   // The suggestion is shown in place of the job, which stays as it was until she accepts.
   | suggesting(Checked)
@@ -14,8 +21,11 @@ pub type Mode =
 pub data App {
   work: Checked,
   past: List<Job> = [],
+  page: Page,
   mode: Mode = :browsing,
   notice: Text = "",
+  // The selected straight, which follows the bend before it.
+  bar_row: Size = 0,
   step: Size = 0,
   // Where the smith has moved the selected swing to, if she has.
   pulled: Position? = none,
@@ -25,7 +35,8 @@ pub data App {
 
 pub fn App.new(take job: Job) -> App {
   work = Checked.new(job)
-  App { step: work.strikes.find_where(strike => strike is not none) else 0, work }
+  page: Page = if work.strikes.is_empty() { :bar } else { :order }
+  App { page, step: work.strikes.find_where(strike => strike is not none) else 0, work }
 }
 
 pub fn App.shown(self) -> read Checked {
@@ -33,7 +44,7 @@ pub fn App.shown(self) -> read Checked {
 }
 
 // Every edit goes through here, so that it's checked and can be undone.
-fn App.change(edit self, alter: fn(edit Job)) {
+fn App.change<E>(edit self, alter: fn(edit Job) fails E) {
   var job = copy @work.job
   alter(edit job)
   if job == @work.job { return }
@@ -42,6 +53,7 @@ fn App.change(edit self, alter: fn(edit Job)) {
 }
 
 fn App.adopt(edit self, take job: Job) {
+  @bar_row = min(@bar_row, job.bar.bends.size)
   @step = min(@step, max(job.steps.size - 1, 0))
   @work = Checked.new(job)
   @mode = :browsing
@@ -50,6 +62,27 @@ fn App.adopt(edit self, take job: Job) {
 
 pub fn App.undo(edit self) {
   if @past.pop() is some(job) { @adopt(job) }
+}
+
+pub fn App.ask_for_bend(edit self) { @mode = :entering(form.new_bend(@bar_row)) }
+
+pub fn App.ask_about_bar_row(edit self) {
+  (bar, index) = (@work.job.bar, @bar_row - 1)
+  @mode =
+    :entering(if index < 0 { form.start(bar) } else { form.change_bend(index, bar.bends[index]) })
+}
+
+pub fn App.remove_bend(edit self) {
+  index = @bar_row - 1
+  @change((edit job) => job.remove_bend(index))
+}
+
+// After a mistake, the form stays open.
+pub fn App.submit_form(edit self) {
+  :entering(answers) = copy @mode else return
+  @change((edit job) => answers.apply(edit job))
+  @mode = :browsing
+  if answers.purpose is :new_bend(index) { @bar_row = index + 1 }
 }
 
 pub fn App.has_steps(self) -> Bool { not @work.job.steps.is_empty() }

@@ -14,13 +14,33 @@ pub data Arm { end: End, tip: Point, legs: List<Segment>, marks: List<Mark> }
 pub fn lay_out(bar: Bar, shape: Shape, at_post: Size, end: End, grip: Grip) -> Arm {
   require at_post < bar.bends.size and shape.size == bar.bends.size
 
+  first_straight = if end is :a { at_post } else { at_post + 1 }
   is_mirrored = (end is :a) != (grip.face is :down)
-  mark_count = if end is :a { at_post } else { bar.bends.size - at_post - 1 }
+  walk(
+    bar,
+    shape,
+    first_straight,
+    end,
+    heading(if end == grip.held { 180 } else { 0 }),
+    is_mirrored,
+  )
+}
 
-  var arm = Arm { end, tip: post, legs: [], marks: [] }
-  var corner = post, direction = heading(if end == grip.held { 180 } else { 0 })
+// The whole finished bar with its marks up, leaving end A to the right.
+pub fn finished(bar: Bar) -> Arm { walk(bar, bar.finished_shape(), 0, :b, heading(0), false) }
+
+fn walk(
+  bar: Bar,
+  shape: Shape,
+  first_straight: Size,
+  end: End,
+  first_direction: Point,
+  is_mirrored: Bool,
+) -> Arm {
+  mark_count = if end is :a { first_straight } else { bar.bends.size - first_straight }
+  var arm = Arm { end, tip: post, legs: [], marks: [] }, corner = post, direction = first_direction
   for passed in 0..=mark_count {
-    straight = if end is :a { at_post - passed } else { at_post + 1 + passed }
+    straight = if end is :a { first_straight - passed } else { first_straight + passed }
     arm.tip += direction * to_float(bar.straight(straight))
     if passed == mark_count { break }
 

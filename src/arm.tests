@@ -27,3 +27,8 @@ test "the bar next to the post is dropped, even round a corner" {
   expect arm.legs_beyond(24) is [(1, leg)] and is_at(leg.from, -20, 4)
   expect arm.legs_beyond(31).is_empty()
 }
+
+test "the finished bar turns left and right as it's read from end A" {
+  whole = finished(job_of(10, [(90, 20), (-90, 30)]).bar)
+  expect whole.legs.size == 3 and is_at(whole.marks[1].place, 10, 20) and is_at(whole.tip, 40, 20)
+}

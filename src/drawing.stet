@@ -1,6 +1,7 @@
 // The pictures of the bar and the bench, seen from above.
 import extra/tui { Frame, Style }
 import ./arm { Arm }
+import ./bar { Bar }
 import ./bench { Bench }
 import ./geometry { Point, Solid, post }
 import ./sketch { Sketch }
@@ -72,5 +73,17 @@ pub fn draw_swing(edit frame: Frame, bench: Bench, swing: Swing, position: Posit
 
   add_labels(edit sketch, swing.held, held_style)
   add_labels(edit sketch, free, free_style)
+  sketch.paint(edit frame)
+}
+
+// Draws the finished bar, with one of its straights picked out.
+pub fn draw_ornament(edit frame: Frame, bar: Bar, straight: Size) {
+  whole = arm.finished(bar)
+  start = whole.legs[0].from
+  var sketch = Sketch.new(frame.columns, frame.rows, corners(whole) + [start])
+  for leg in whole.legs { sketch.line(leg, held_style) }
+  sketch.line(whole.legs[straight], free_style)
+  sketch.label(start, "A", held_style)
+  add_labels(edit sketch, whole, held_style)
   sketch.paint(edit frame)
 }

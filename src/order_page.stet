@@ -24,7 +24,11 @@ pub fn verdict_style(is_blocked: Bool) -> Style {
 
 pub fn show(edit app: App) {
   if not app.has_steps() {
-    return ui.panel("Order", height: :fill, () => ui.text("The bar has no bends yet."))
+    return ui.panel(
+      "Order",
+      height: :fill,
+      () => ui.text("The bar has no bends yet. Press 1 to add some."),
+    )
   }
 
   ui.row(height: :fill, () => {

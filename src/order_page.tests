@@ -55,7 +55,7 @@ test "Space plays the swing as far as the strike" {
 
 test "with no bends, the keys do nothing" {
   var smith = Smith.new(job_of(100, []))
-  smith.press("h[] {left}{right}")
+  smith.press("3h[] {left}{right}")
   expect smith.sees("no bends yet")
 }
 

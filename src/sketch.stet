@@ -35,9 +35,6 @@ pub fn Sketch.new(columns: Size, rows: Size, places: [Point]) -> Sketch {
   }
 }
 
-// In millimeters.
-pub fn Sketch.width(self) -> F64 { F64(2 * @columns) * @dot_size }
-
 fn Sketch.dot_of(self, place: Point) -> (Int, Int) {
   dot = ((place - @corner) * point(1, -1) / @dot_size).map(F64.floor)
   (some(x), some(y)) = (dot.x.to_int(), dot.y.to_int()) else panic("lengths have limits")
@@ -53,10 +50,12 @@ fn Sketch.index_of(self, column: Int, row: Int) -> Size? {
   if 0 <= column < @columns and 0 <= row < @rows { row * @columns + column } else { none }
 }
 
+// A cell has one style, so a bright dot clears any dim ones, which would look like part of its
+// line.
 fn Sketch.plot(edit self, place: Point, style: Style) {
   (x, y) = @dot_of(place)
   index = @index_of(x.floor_div(2), y.floor_div(4)) else return
-  kept = if @cells[index] is :dots(bits, ink) and ink == style { bits } else { 0 }
+  kept = if @cells[index] is :dots(bits, ink) and ink.dim == style.dim { bits } else { 0 }
   @cells[index] = :dots(kept | braille_bits[x % 2][y % 4], style)
 }
 

@@ -1,8 +1,10 @@
 // What the screen shows, and what each key does.
 import extra/term_ui as ui
 import extra/tui { Style }
-import ./app { App }
+import ./app { App, Page }
+import ./bar_page
 import ./card
+import ./form_dialog
 import ./order_page
 
 // This runs again after every key or timer, so it changes the state only inside a handler.
@@ -13,27 +15,37 @@ pub fn show(edit app: App) {
     false
   })
 
-  header(app)
-  order_page.show(edit app)
+  header(edit app)
+  match app.page {
+    :bar => bar_page.show(edit app)
+    :order => order_page.show(edit app)
+  }
+
   if app.mode is :browsing and ui.is_pressed(:char('u'), help: "undo") { app.undo() }
   if ui.is_pressed(:char('q'), help: "quit") { ui.quit() }
   ui.label(status(app), style: Style { color: :yellow })
 
   // A fixed height keeps the picture from jumping as the keys change.
   ui.column(height: :fixed(2), () => ui.key_help())
+  form_dialog.show(edit app)
 }
 
 fn status(app: App) -> Text {
   match app.mode {
     :browsing => app.notice
+    :entering(_) => ""
     :searching(search) => "Looking for an order that works: {search.tries.with_commas()} tries"
     :suggesting(_) => "Every swing in this order is clear. Up and Down show each one."
   }
 }
 
-fn header(app: App) {
+fn header(edit app: App) {
   ui.row(gap: 1, () => {
-    ui.label("Order of Bends", style: Style { bold: true })
+    for page in Page.all {
+      ui.label(" {page.key} {page.title} ", style: Style { reverse: page == app.page })
+      if app.mode is :browsing and ui.is_pressed(:char(page.key)) { app.page = page }
+    }
+
     ui.spacer()
     ui.label(
       card.summary(app.shown()),

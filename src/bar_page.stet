@@ -1,0 +1,49 @@
+// The straights and bends from end A to end B, beside a picture of the finished ornament.
+import extra/term_ui as ui
+import ./app { App }
+import ./bar { Bar }
+import ./card
+import ./drawing
+import ./measure { short }
+
+const columns = [
+  ui.TableColumn { title: "Mark", width: :fit, align: :right },
+  ui.TableColumn { title: "Turn", width: :fit },
+  ui.TableColumn { title: "Then", width: :fit, align: :right },
+]
+
+pub fn show(edit app: App) {
+  bar = app.work.job.bar
+  ui.row(height: :fill, () => {
+    ui.panel("Bar", width: :fixed(32), () => {
+      app.bar_row = ui.table_list(
+        "bends",
+        columns,
+        bar.bends.size + 1,
+        app.bar_row,
+        (row, column) => {
+          ui.label(cells(bar, row)[column], align: columns[column].align)
+        },
+      )
+    })
+
+    ui.panel("Finished, with the marks up", width: :fill, () => {
+      ui.canvas((edit frame) => drawing.draw_ornament(edit frame, bar, app.bar_row))
+    })
+  })
+
+  ui.label("{short(bar.length())} mm of {short(bar.thickness)} mm bar, read from end A to end B.")
+
+  if ui.is_pressed(:char('a'), help: "add a bend after") { app.ask_for_bend() }
+  if ui.is_pressed(:enter, help: "change") { app.ask_about_bar_row() }
+  if app.bar_row > 0 and ui.is_pressed(:char('d'), help: "delete") { app.remove_bend() }
+}
+
+fn cells(bar: Bar, row: Size) -> [Text; 3] {
+  straight = "{short(bar.straight(row))} mm"
+  if row == 0 {
+    ["A", "start", straight]
+  } else {
+    ["{row}", card.describe_bend(bar.bends[row - 1]), straight]
+  }
+}
