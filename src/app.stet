@@ -8,6 +8,7 @@ import ./swing { Position, test_interval }
 
 pub table Page | title: Str | key: Char {
   bar          | "Bar"      | '1'
+  bench        | "Bench"    | '2'
   order        | "Order"    | '3'
 }
 
@@ -26,6 +27,7 @@ pub data App {
   notice: Text = "",
   // The selected straight, which follows the bend before it.
   bar_row: Size = 0,
+  obstacle: Size = 0,
   step: Size = 0,
   // Where the smith has moved the selected swing to, if she has.
   pulled: Position? = none,
@@ -54,6 +56,7 @@ fn App.change<E>(edit self, alter: fn(edit Job) fails E) {
 
 fn App.adopt(edit self, take job: Job) {
   @bar_row = min(@bar_row, job.bar.bends.size)
+  @obstacle = min(@obstacle, max(job.bench.obstacles.size - 1, 0))
   @step = min(@step, max(job.steps.size - 1, 0))
   @work = Checked.new(job)
   @mode = :browsing
@@ -64,18 +67,21 @@ pub fn App.undo(edit self) {
   if @past.pop() is some(job) { @adopt(job) }
 }
 
-pub fn App.ask_for_bend(edit self) { @mode = :entering(form.new_bend(@bar_row)) }
-
-pub fn App.ask_about_bar_row(edit self) {
-  (bar, index) = (@work.job.bar, @bar_row - 1)
-  @mode =
-    :entering(if index < 0 { form.start(bar) } else { form.change_bend(index, bar.bends[index]) })
-}
-
 pub fn App.remove_bend(edit self) {
   index = @bar_row - 1
   @change((edit job) => job.remove_bend(index))
 }
+
+pub fn App.remove_obstacle(edit self) {
+  index = @obstacle
+  @change((edit job) => _ = job.bench.obstacles.remove(index))
+}
+
+pub fn App.reverse_pull(edit self) {
+  @change((edit job) => job.bench.pull = job.bench.pull.other())
+}
+
+pub fn App.ask(edit self, take questions: Form) { @mode = :entering(questions) }
 
 // After a mistake, the form stays open.
 pub fn App.submit_form(edit self) {
@@ -83,6 +89,7 @@ pub fn App.submit_form(edit self) {
   @change((edit job) => answers.apply(edit job))
   @mode = :browsing
   if answers.purpose is :new_bend(index) { @bar_row = index + 1 }
+  if answers.purpose is :new_obstacle(_) { @obstacle = @work.job.bench.obstacles.size - 1 }
 }
 
 pub fn App.has_steps(self) -> Bool { not @work.job.steps.is_empty() }

@@ -4,6 +4,7 @@ import ./app { App }
 import ./bar { Bar }
 import ./card
 import ./drawing
+import ./form { Form }
 import ./measure { short }
 
 const columns = [
@@ -34,9 +35,13 @@ pub fn show(edit app: App) {
 
   ui.label("{short(bar.length())} mm of {short(bar.thickness)} mm bar, read from end A to end B.")
 
-  if ui.is_pressed(:char('a'), help: "add a bend after") { app.ask_for_bend() }
-  if ui.is_pressed(:enter, help: "change") { app.ask_about_bar_row() }
+  if ui.is_pressed(:char('a'), help: "add a bend after") { app.ask(form.new_bend(app.bar_row)) }
+  if ui.is_pressed(:enter, help: "change") { app.ask(form_for(bar, app.bar_row)) }
   if app.bar_row > 0 and ui.is_pressed(:char('d'), help: "delete") { app.remove_bend() }
+}
+
+fn form_for(bar: Bar, row: Size) -> Form {
+  if row == 0 { form.start(bar) } else { form.change_bend(row - 1, bar.bends[row - 1]) }
 }
 
 fn cells(bar: Bar, row: Size) -> [Text; 3] {

@@ -30,6 +30,15 @@ fn is_name(text: Str) -> Bool {
   not text.is_blank() and not text.chars.any(char => char.is_unsafe_to_print())
 }
 
+// Walls often share a name, so this says which one is meant.
+pub fn Obstacle.title(self) -> Text {
+  if @outline is :wall(wall) and not @name.lower_ascii().contains(wall.direction.name) {
+    "{wall.direction.name} {@name}"
+  } else {
+    @name
+  }
+}
+
 pub fn Outline.solid(self) -> Solid {
   match self {
     :wall(wall) => :half_plane(point(wall.direction.x, wall.direction.y), to_float(wall.distance))

@@ -43,7 +43,7 @@ pub fn describe_position(position: Position) -> Text {
 pub fn describe_strike(job: Job, strike: Strike) -> Text {
   angle = describe_position(strike.position)
   :obstacle(index) = strike.contact.target else return "the bar strikes itself at {angle}"
-  name = job.bench.obstacles[index].name
+  name = job.bench.obstacles[index].title()
   match strike.contact.part {
     :held => "the held end can't be laid, as it meets the {name}"
     :free if strike.position == 0 => "the free end can't be laid, as it meets the {name}"

@@ -3,7 +3,7 @@ import extra/tui { Frame, Style }
 import ./arm { Arm }
 import ./bar { Bar }
 import ./bench { Bench }
-import ./geometry { Point, Solid, post }
+import ./geometry { Point, Segment, Solid, point, post }
 import ./sketch { Sketch }
 import ./swing { Position, Swing }
 
@@ -24,10 +24,7 @@ fn landmarks(solid: Solid) -> List<Point> {
   match solid {
     :half_plane(direction, distance) => [direction * distance]
     :rectangle(low, high) => [low, high]
-    :rod(center, radius) => [
-      center.from - geometry.point(radius, radius),
-      center.to + geometry.point(radius, radius),
-    ]
+    :rod(center, radius) => [center.from - point(radius, radius), center.to + point(radius, radius)]
   }
 }
 
@@ -85,5 +82,24 @@ pub fn draw_ornament(edit frame: Frame, bar: Bar, straight: Size) {
   sketch.line(whole.legs[straight], free_style)
   sketch.label(start, "A", held_style)
   add_labels(edit sketch, whole, held_style)
+  sketch.paint(edit frame)
+}
+
+// Draws the obstacles with one picked out, if there are any, and the line of an unbent bar.
+pub fn draw_bench(edit frame: Frame, bench: Bench, selected: Size) {
+  places = bench_landmarks(bench)
+  reach = max(places.map(place => place.max_abs_component()).max() else 0, 100) / 2
+  bar = Segment { from: point(-reach, 0), to: point(reach, 0) }
+  quarter_turn = if bench.pull is :counterclockwise { 90.0 } else { -90.0 }
+  pulled = bar.to.rotate(geometry.heading(quarter_turn))
+
+  var sketch = Sketch.new(frame.columns, frame.rows, places + [bar.from, bar.to, pulled])
+  sketch.line(bar, faint_style, spacing: 2)
+  sketch.arc(bar.to, quarter_turn, faint_style)
+  chosen: Size? = if bench.obstacles.is_empty() { none } else { selected }
+  add_obstacles(edit sketch, bench, chosen, free_style)
+  sketch.stamp(post, 'O', post_style)
+  sketch.label(bar.from, "held", held_style)
+  sketch.label(bar.to, "free", free_style)
   sketch.paint(edit frame)
 }

@@ -18,7 +18,7 @@ pub fn greek_key() -> Job {
   for index in 0..5 { job.hold(index, :b) }
 
   job.bench.obstacles = [
-    Obstacle { name: "back wall", outline: :wall(Wall { direction: :back, distance: 600 }) },
+    Obstacle { name: "wall", outline: :wall(Wall { direction: :back, distance: 600 }) },
     Obstacle { name: "vise", outline: :block(Block { x: 280, y: -340, width: 220, depth: 160 }) },
     Obstacle { name: "stovepipe", outline: :round(Round { x: -620, y: 480, diameter: 150 }) },
   ]

@@ -25,7 +25,7 @@ test "a mistake names its field" {
 }
 
 test "obstacles are read" {
-  expect answered(new_obstacle(wall(:back, 1)), ["f", "250", "front wall"]).bench.obstacles
+  expect answered(new_obstacle(wall(:back, 1)), ["f", "250", "wall"]).bench.obstacles
     == [wall(:front, 250)]
   expect answered(new_obstacle(pin(0, 0, 1)), ["-30", "40", "5.5"]).bench.obstacles
     == [pin(-30, 40, 5.5)]

@@ -19,6 +19,10 @@ pub fn End.other(self) -> End {
   if self is :a { :b } else { :a }
 }
 
+pub fn Pull.other(self) -> Pull {
+  if self is :clockwise { :counterclockwise } else { :clockwise }
+}
+
 // What a pull does to the bar. Reading it from end B swaps left and right, and so does turning it
 // over.
 pub table side_made(pull: Pull, held: End, face: Face) -> Side {

@@ -18,7 +18,7 @@ pub fn job_of(first_straight: Length, bends: [(Degrees, Length)]) -> Job {
 }
 
 pub fn wall(direction: Direction, distance: Length) -> Obstacle {
-  Obstacle { name: "{direction.name} wall", outline: :wall(Wall { direction, distance }) }
+  Obstacle { name: "wall", outline: :wall(Wall { direction, distance }) }
 }
 
 pub fn pin(x: Offset, y: Offset, diameter: Length) -> Obstacle {

@@ -3,6 +3,7 @@ import extra/term_ui as ui
 import extra/tui { Style }
 import ./app { App, Page }
 import ./bar_page
+import ./bench_page
 import ./card
 import ./form_dialog
 import ./order_page
@@ -18,6 +19,7 @@ pub fn show(edit app: App) {
   header(edit app)
   match app.page {
     :bar => bar_page.show(edit app)
+    :bench => bench_page.show(edit app)
     :order => order_page.show(edit app)
   }
 
