@@ -10,6 +10,7 @@ pub table Page | title: Str | key: Char {
   bar          | "Bar"      | '1'
   bench        | "Bench"    | '2'
   order        | "Order"    | '3'
+  card         | "Card"     | '4'
 }
 
 pub type Mode =

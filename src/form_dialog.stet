@@ -18,7 +18,7 @@ pub fn show(edit app: App) {
     }
 
     ui.label(app.notice, style: Style { color: :red })
-    ui.label("Enter goes on, and a blank keeps its value. Esc cancels.", style: Style { dim: true })
+    ui.label("Enter goes on. A blank keeps its value. Esc cancels.", style: Style { dim: true })
     if ui.is_pressed(:escape) { is_canceled = true }
   })
 

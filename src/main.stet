@@ -7,6 +7,7 @@ import screen_io { ScreenIo }
 import terminal
 import extra/term_ui as ui
 import ./app { App }
+import ./card
 import ./example
 import ./view
 
@@ -38,7 +39,10 @@ fn main() -> u8 {
 
   // Save the user's work however it ended, but act on what they chose only after a quit.
   match ending {
-    :quit => 0
+    :quit => {
+      Console.print(card.shop_card(app.work))
+      0
+    }
     :interrupted => 130  // as a shell reports Ctrl-C
   }
 }

@@ -10,13 +10,13 @@ with Env = FakeEnv.new(),
   Stdout, Console = FakeStdout.new(),
   Terminal = FakeTerminal.new()
 
-test "q quits, and the terminal is put back" {
+test "q quits, puts the terminal back and prints the card" {
   // If the q were lost, the program would rightly keep running.
   run_as_written()
   Stdin.after(1s, "h")
   Stdin.after(2s, "q")
   expect main() == 0 and Terminal.mode is :normal
-  expect Stdout.out.contains("vise")
+  expect Stdout.out.contains("      BLOCKED: the free end strikes the vise")
 }
 
 test "Ctrl-C isn't a success" {

@@ -21,6 +21,7 @@ pub fn show(edit app: App) {
     :bar => bar_page.show(edit app)
     :bench => bench_page.show(edit app)
     :order => order_page.show(edit app)
+    :card => card_page(app)
   }
 
   if app.mode is :browsing and ui.is_pressed(:char('u'), help: "undo") { app.undo() }
@@ -30,6 +31,15 @@ pub fn show(edit app: App) {
   // A fixed height keeps the picture from jumping as the keys change.
   ui.column(height: :fixed(2), () => ui.key_help())
   form_dialog.show(edit app)
+}
+
+fn card_page(app: App) {
+  text = card.shop_card(app.work)
+  lines = text.lines()
+  ui.panel(
+    "Printed when you quit",
+    () => ui.scroll_list("card", lines.size, row => ui.text(lines[row])),
+  )
 }
 
 fn status(app: App) -> Text {
