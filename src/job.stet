@@ -1,4 +1,5 @@
 // All that the smith enters: a bar, a bench, and the order in which she makes the bends.
+import json { Json }
 import ./bar { Bar, Bend, Shape, turn }
 import ./bench { Bench }
 import ./grip { End, Grip, grip_for, side_made }
@@ -10,8 +11,11 @@ pub data Step { bend: Size, held: End }
 pub type Job { pub readonly bar: Bar, pub readonly steps: List<Step>, pub bench: Bench }
   claim @steps.size == @bar.bends.size, "there must be one step for each bend"
   claim every step in @steps { step.bend < @bar.bends.size }, "a step's bend isn't on the bar"
+  // allow(slow-guard): checking the swings of a job that has been read costs far more.
   claim every bend in 0..@bar.bends.size { @steps.count(step => step.bend == bend) == 1 },
     "each bend must be made exactly once"
+
+pub Job is Json { is_saved = true }
 
 // A straight bar on an empty bench.
 pub fn Job.new(thickness: Length, length: Length) -> Job {

@@ -9,7 +9,7 @@ import ./form_dialog
 import ./order_page
 
 // This runs again after every key or timer, so it changes the state only inside a handler.
-pub fn show(edit app: App) {
+pub fn show(edit app: App, warning: Str = "") {
   // A notice stays until the next key.
   ui.intercept_keys(_ => {
     app.notice.clear()
@@ -26,7 +26,7 @@ pub fn show(edit app: App) {
 
   if app.mode is :browsing and ui.is_pressed(:char('u'), help: "undo") { app.undo() }
   if ui.is_pressed(:char('q'), help: "quit") { ui.quit() }
-  ui.label(status(app), style: Style { color: :yellow })
+  ui.label(status(app, warning), style: Style { color: :yellow })
 
   // A fixed height keeps the picture from jumping as the keys change.
   ui.column(height: :fixed(2), () => ui.key_help())
@@ -42,10 +42,10 @@ fn card_page(app: App) {
   )
 }
 
-fn status(app: App) -> Text {
+fn status(app: App, warning: Str) -> Text {
   match app.mode {
-    :browsing => app.notice
-    :entering(_) => ""
+    :browsing => if app.notice.is_empty() { warning } else { app.notice }
+    :entering(_) => warning
     :searching(search) => "Looking for an order that works: {search.tries.with_commas()} tries"
     :suggesting(_) => "Every swing in this order is clear. Up and Down show each one."
   }

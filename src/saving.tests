@@ -1,0 +1,66 @@
+// These run whole copies of the program on a simulated machine.
+import server/scenarios {
+  HostProcess, becomes_true, main_host, read_file, run_command, start_command,
+}
+import ./main
+
+fn with_program(scene: fn()) {
+  scenarios.run(main.main, autostart: false, files: [("list.txt", "coal, borax")], scene)
+}
+
+fn open(file: Str) -> HostProcess {
+  process = start_command(file, has_terminal: true)
+  expect becomes_true(1s, () => process.terminal_output().contains("quit"))
+  process
+}
+
+fn saved_card() -> Text { run_command("gate.json --card").stdout }
+
+test "a change is saved at once, so it outlives a kill" with scenarios {
+  with_program(() => {
+    first = open("gate.json")
+    first.type_text("a45\rr\r70\r")
+    expect becomes_true(100ms, () => read_file("gate.json") is not none)
+    first.signal(:kill)
+
+    second = open("gate.json")
+    second.type_text("hq")
+    expect second.wait_for_exit(1s) == 0
+    expect saved_card().contains("300 mm  45° right") and saved_card().contains("end B  up")
+  })
+}
+
+test "of two copies that change one file at once, one saves and one prints its job" with scenarios {
+  with_program(() => {
+    copies = [open("gate.json"), open("gate.json")]
+    for index, process in copies { process.type_text("a1{index}.5\r\r\rq") }
+    codes = copies.map(process => process.wait_for_exit(10s) else panic("it didn't end"))
+    expect codes.sorted() == [0, 1]
+    for index, process in copies {
+      expect saved_card().contains("1{index}.5°") == (codes[index] == 0)
+      expect process.stdout().contains("\"angle\": 1{index}.5") == (codes[index] == 1)
+    }
+  })
+}
+
+test "a full disk is reported, and the save is tried again" with scenarios {
+  with_program(() => {
+    process = open("gate.json")
+    main_host().edit_disk(disk => disk.free_bytes = 0)
+    process.type_text("a\r\r\r")
+    expect becomes_true(1s, () => process.terminal_output().contains("SAVED"))
+    main_host().edit_disk(disk => disk.free_bytes = 1_000_000)
+    expect becomes_true(5s, () => read_file("gate.json") is not none)
+    process.type_text("q")
+    expect process.wait_for_exit(1s) == 0
+  })
+}
+
+test "a file that isn't a job is left alone, and a missing one has no card" with scenarios {
+  arguments = each("list.txt", "list.txt --card", "gate.json --card")
+  with_program(() => {
+    refusal = run_command(arguments)
+    expect refusal.exit_code == 1 and refusal.stderr.contains("can't read the job")
+    expect read_file("list.txt") == "coal, borax" and read_file("gate.json") is none
+  })
+}
