@@ -7,19 +7,26 @@ import ./swing { Swing, strike_of }
 pub type Outcome = still_looking | found(Job) | impossible
 
 // Walls tend to rule out the first steps, while the bar is long, and the bar itself the last ones.
-// So one walk bends the straight bar, another unbends the finished one, and they take turns.
-pub type Search { pub readonly job: Job, pub readonly tries: Size = 0, walks: [Walk; 2] }
+// So one walk bends the straight bar, another unbends the finished one, and they take turns with a
+// hunt for a knot.
+pub type Search {
+  pub readonly job: Job,
+  pub readonly tries: Size = 0,
+  walks: [Walk; 2],
+  hunt: KnotHunt?,
+}
 
-pub fn Search.new(take job: Job) -> Search {
+pub fn Search.new(job: Job) -> Search {
   count = job.steps.size
-  Search { job, walks: [Walk.new(:bending, count), Walk.new(:unbending, count)] }
+  walks = [Walk.new(:bending, count), Walk.new(:unbending, count)]
+  Search { job, walks, hunt: KnotHunt.start(job, 0, 1) }
 }
 
 pub fn Search.advance(edit self) -> Outcome {
   claim @job == old @job
   claim if result is :found(suggestion) { is_sound(suggestion, @job) }
 
-  progress = @walks[@tries % 2].advance(@job)
+  progress = if @tries % 3 == 2 { @hunt_for_knot() } else { @walks[@tries % 3].advance(@job) }
   @tries += 1
   match progress {
     :walking => :still_looking
@@ -44,6 +51,34 @@ fn vetted(job: Job, steps: [Step]) -> Job? {
   }
 
   suggestion
+}
+
+// A knot is a stretch of the bar that couldn't be made even if the rest were cut off. It dooms the
+// whole bar, but a walk would meet it again for every set of the other bends. The hunt tries each
+// stretch by itself, from the shortest up.
+type KnotHunt { first_bend: Size, stretch: Job, walk: Walk }
+
+// Returns none once the stretch would be the whole bar.
+fn KnotHunt.start(job: Job, first_bend: Size, count: Size) -> KnotHunt? {
+  if count >= job.steps.size { return none }
+  if first_bend + count > job.steps.size { return KnotHunt.start(job, 0, count + 1) }
+
+  var stretch = Job.new(job.bar.thickness, job.bar.straight(first_bend))
+  for index in 0..count {
+    stretch.insert_bend(index, job.bar.bends[first_bend + index])
+  }
+
+  stretch.bench = copy job.bench
+  KnotHunt { first_bend, stretch, walk: Walk.new(:unbending, count) }
+}
+
+fn Search.hunt_for_knot(edit self) -> Progress {
+  edit hunt = @hunt else return :walking
+  progress = hunt.walk.advance(hunt.stretch)
+  if progress is not :arrived(_) { return progress }
+
+  @hunt = KnotHunt.start(@job, hunt.first_bend + 1, hunt.stretch.steps.size)
+  :walking
 }
 
 type Way = bending | unbending

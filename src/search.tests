@@ -57,6 +57,9 @@ test "each walk finds an order just when trying every order does" {
       }
     }
 
+    var hunter = Search.new(job)
+    while is_possible and hunter.hunt is not none { expect hunter.hunt_for_knot() is :walking }
+
     outcome = outcome_within(2000, job)
     expect if is_possible { outcome is :found(_) } else { outcome is :impossible }
     if not is_possible { hopeless += 1 } else if not is_clear(job) { mended += 1 }
@@ -68,12 +71,18 @@ test "each walk finds an order just when trying every order does" {
 test "a bar that's too long for the shop is ruled out at once" {
   var job = job_of(100, List.filled_by(40, index => zigzag(index)))
   job.bench.obstacles = [wall(:left, 1000), wall(:right, 1000)]
-  expect outcome_within(200, job) is :impossible
+  expect outcome_within(300, job) is :impossible
 }
 
 test "a ring of forty bends that closes on itself is ruled out at once" {
   side: (Degrees, Length) = (9, 100)
-  expect outcome_within(200, job_of(100, List.filled(40, side))) is :impossible
+  expect outcome_within(300, job_of(100, List.filled(40, side))) is :impossible
+}
+
+test "one knot among forty easy bends is found quickly" {
+  easy = List.filled_by(20, index => zigzag(index))
+  knot: List<(Degrees, Length)> = [(120, 40), (120, 70)]
+  expect outcome_within(2000, job_of(100, easy + knot + easy)) is :impossible
 }
 
 fn zigzag(index: Int) -> (Degrees, Length) {
