@@ -1,0 +1,21 @@
+#!/bin/sh
+# The built program checks a staircase of a thousand bends, with the longest straights and the
+# thinnest bar. After the stairs come three turns to the left, the last of which crosses them.
+set -e
+
+awk 'BEGIN {
+  printf "{\"bar\":{\"thickness\":0.1,\"first_straight\":100000,\"bends\":["
+  for (i = 0; i < 1000; i++) {
+    side = (i >= 997 || i % 2 == 1) ? "left" : "right"
+    straight = (i == 997 || i == 998) ? 50000 : 100000
+    printf "%s{\"side\":\"%s\",\"angle\":90,\"straight\":%d}", i ? "," : "", side, straight
+  }
+  printf "]},\"steps\":["
+  for (i = 0; i < 1000; i++) printf "%s{\"bend\":%d,\"held\":\"a\"}", i ? "," : "", i
+  printf "],\"bench\":{}}"
+}' > stairs.json
+
+"$PROGRAM" stairs.json --card > card.txt
+grep -qx "SHOP CARD: 1,000 bends, 997 flips, 1 BLOCKED" card.txt
+grep -q "^Cut 100000000 mm of 0.1 mm bar" card.txt
+tail -n 1 card.txt | grep -q "BLOCKED: the bar strikes itself"
