@@ -19,3 +19,19 @@
    that no order works only when none does.
 6. The shop card has the right marks, flips and bends, and never passes off a blocked step as clear.
 7. My saved work isn't lost, and a file that holds something else is never overwritten.
+
+## Other rules
+- A length is 0.1 mm to 100 m. A bend is 0.1° to 179.9° from straight, so a U is two bends.
+- The bar takes up half its thickness on each side of its center line, and that far past each end.
+  An exact fit counts as a strike. A graze less than 0.1 mm deep can go unnoticed in mid-swing.
+- The two legs that form a bend never count as striking each other, however sharp it is. Nor does the
+  bar strike itself within one thickness of the post, measured along it.
+- A step is also blocked if either end has no room to lie before the pull.
+- The steps after a blocked one are checked as if it had been made.
+- A wall has no ends, and everything beyond it is solid. Walls and blocks are square to the held end.
+- A new bend is made last, holding end A. Deleting a bend deletes the straight after it too.
+- A suggestion tries the present order and ends first. It doesn't look for the fewest flips.
+- A search has no time limit, and on a bar with many bends it may take very long. Esc stops it.
+- A new file is written at the first change. A save that fails is shown, and tried again. If it still
+  fails at the end, or something else has changed the file, the job is printed as JSON in place of the
+  card, and the exit code is 1. Ctrl-C prints no card.
