@@ -12,6 +12,8 @@ pub data Bar { thickness: Length, first_straight: Length, bends: List<Bend> = []
 pub type Shape = List<Degrees>
 
 pub fn turn(side: Side, angle: Angle) -> Degrees {
+  claim result.abs() == angle and (result > 0) == (side is :left)
+
   if side is :left { angle } else { -angle }
 }
 
