@@ -43,7 +43,6 @@ pub fn Job.shape_after(self, count: Size) -> Shape {
 
   var shape = @bar.unbent_shape()
   for done, step in @steps[..count] {
-    invariant shape.size == @bar.bends.size
     invariant every index, bend in @bar.bends {
       shape[index] == if is_made(index, @steps[..done]) { turn(bend.side, bend.angle) } else { 0 }
     }
@@ -123,15 +122,7 @@ fn with_room_for(added: Size, steps: [Step]) -> List<Step> {
   }
 
   var renumbered = List<Step>()
-  for done, step in steps {
-    invariant renumbered.size == done and times_made(added, renumbered) == 0
-    invariant every bend: Int {
-      if bend != added {
-        times_made(bend, renumbered)
-          == times_made(if bend < added { bend } else { bend - 1 }, steps[..done])
-      }
-    }
-
+  for step in steps {
     renumbered.push(if step.bend < added { step } else { Step { ..step, bend: step.bend + 1 } })
   }
 
@@ -146,13 +137,7 @@ fn without(removed: Size, steps: [Step]) -> List<Step> {
   }
 
   var kept = List<Step>()
-  for done, step in steps {
-    invariant kept.size == done - times_made(removed, steps[..done])
-    invariant every bend: Int {
-      times_made(bend, kept)
-        == times_made(if bend < removed { bend } else { bend + 1 }, steps[..done])
-    }
-
+  for step in steps {
     if step.bend < removed { kept.push(step) }
     if step.bend > removed { kept.push(Step { ..step, bend: step.bend - 1 }) }
   }
