@@ -124,7 +124,7 @@ fn searching_keys(edit app: App) {
 }
 
 fn suggestion_keys(edit app: App) {
-  if ui.is_pressed(:enter, help: "use this order") { app.accept_suggestion() }
+  if ui.is_pressed(:enter, help: "use this one") { app.accept_suggestion() }
   if ui.is_pressed(:escape, help: "keep mine") { app.cancel() }
 }
 
