@@ -16,6 +16,8 @@ pub type Pull = counterclockwise | clockwise
 pub data Grip { held: End, face: Face }
 
 pub fn End.other(self) -> End {
+  claim result != self
+
   if self is :a { :b } else { :a }
 }
 
@@ -36,8 +38,28 @@ pub table side_made(pull: Pull, held: End, face: Face) -> Side {
   :clockwise        | :b | :down => :right
 }
 
+// The table is right in every row.
+claim every pull: Pull, held: End, face: Face {
+  side_made(pull, held, face) == side_seen(pull, Grip { held, face })
+}
+
+// The side that a quarter pull bends to, worked out from where it leaves the two ends on the bench.
+// The post is at (0, 0), x runs to the right and y runs away from the smith.
+pub spec fn side_seen(pull: Pull, grip: Grip) -> Side {
+  held_end = (-1, 0)
+  free_end = (0, if pull is :counterclockwise { 1 } else { -1 })
+  (end_a, end_b) = if grip.held is :a { (held_end, free_end) } else { (free_end, held_end) }
+
+  // Going from end A to the post, this is the way to the left as seen from above. The marks are
+  // seen from below if they're down.
+  leftward = (end_a.1, -end_a.0)
+  is_left_from_above = leftward.0 * end_b.0 + leftward.1 * end_b.1 > 0
+  if is_left_from_above == (grip.face is :up) { :left } else { :right }
+}
+
 pub fn grip_for(side: Side, pull: Pull, held: End) -> Grip {
   claim result.held == held and side_made(pull, held, result.face) == side
+  claim side_seen(pull, result) == side
 
   Grip { held, face: if side_made(pull, held, :up) == side { :up } else { :down } }
 }

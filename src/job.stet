@@ -2,7 +2,7 @@
 import json { Json }
 import ./bar { Bar, Bend, Shape, turn }
 import ./bench { Bench }
-import ./grip { End, Grip, grip_for, side_made }
+import ./grip { End, Grip, grip_for, side_made, side_seen }
 import ./measure { Length }
 
 // `bend` is a position in the bar's list of bends.
@@ -24,6 +24,9 @@ pub fn Job.new(thickness: Length, length: Length) -> Job {
 
 pub fn Job.grip(self, step: Step) -> Grip {
   require step.bend < @bar.bends.size
+
+  // Held as she's told, the bar bends to the side that she entered.
+  claim result.held == step.held and side_seen(@bench.pull, result) == @bar.bends[step.bend].side
 
   grip_for(@bar.bends[step.bend].side, @bench.pull, step.held)
 }
