@@ -64,11 +64,17 @@ spec fn is_made(bend: Int, steps: [Step]) -> Bool { steps.any(step => step.bend 
 pub fn Job.swap_steps(edit self, first: Size, second: Size) {
   require first < @steps.size and second < @steps.size
 
+  claim @bar == old @bar and @bench == old @bench
+  claim @steps[first] == old @steps[second] and @steps[second] == old @steps[first]
+
   @steps.swap(first, second)
 }
 
 pub fn Job.hold(edit self, index: Size, end: End) {
   require index < @steps.size
+
+  claim @bar == old @bar and @bench == old @bench
+  claim @steps == (old @steps).with_item_at(index, Step { bend: old @steps[index].bend, held: end })
 
   @steps[index].held = end
 }
@@ -96,12 +102,16 @@ pub fn Job.set_start(edit self, thickness: Length, first_straight: Length) {
 pub fn Job.set_bend(edit self, index: Size, bend: Bend) {
   require index < @bar.bends.size
 
+  claim @bar.bends == (old @bar.bends).with_item_at(index, bend) and @steps == old @steps
+
   @bar.bends[index] = bend
 }
 
 // The new bend is made last, and the others keep their order.
 pub fn Job.insert_bend(edit self, index: Size, bend: Bend) {
   require index <= @bar.bends.size
+
+  claim @bar.bends == (old @bar.bends)[..index] + [bend] + (old @bar.bends)[index..]
 
   @bar.bends.insert(index, bend)
   @steps = with_room_for(index, @steps) + [Step { bend: index, held: :a }]
@@ -110,6 +120,8 @@ pub fn Job.insert_bend(edit self, index: Size, bend: Bend) {
 // The straight after the bend goes with it.
 pub fn Job.remove_bend(edit self, index: Size) {
   require index < @bar.bends.size
+
+  claim @bar.bends == (old @bar.bends).without(index)
 
   _ = @bar.bends.remove(index)
   @steps = without(index, @steps)
