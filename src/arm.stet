@@ -14,6 +14,13 @@ pub data Arm { end: End, tip: Point, legs: List<Segment>, marks: List<Mark> }
 pub fn lay_out(bar: Bar, shape: Shape, at_post: Size, end: End, grip: Grip) -> Arm {
   require at_post < bar.bends.size and shape.size == bar.bends.size
 
+  // It has every mark from the post to that end, and no other.
+  claim result.end == end
+  claim result.marks.size == if end is :a { at_post } else { bar.bends.size - at_post - 1 }
+  claim every passed, mark in result.marks {
+    mark.bend == if end is :a { at_post - 1 - passed } else { at_post + 1 + passed }
+  }
+
   first_straight = if end is :a { at_post } else { at_post + 1 }
   is_mirrored = (end is :a) != (grip.face is :down)
   walk(

@@ -33,11 +33,23 @@ pub type Swing {
   radius: F64,
   hazards: List<Hazard> = [],
 }
+  claim @finish > 0
 
 pub fn position_of(angle: Degrees) -> Position { angle.units * (degree / 10) }
 
 // The swing that makes a step's bend, from straight, in a bar whose other bends have this shape.
 pub fn Swing.new(job: Job, shape: Shape, step: Step) -> Swing {
+  // It finishes at the angle that was entered, whose units are tenths of a degree.
+  claim result.finish == job.bar.bends[step.bend].angle.units * 100_000
+  claim result.pull == job.bench.pull
+  claim identical(result.radius, to_float(job.bar.thickness) / 2)
+
+  // Each arm runs from the step's bend to its own end, with the grip that the smith is told.
+  claim result.held.end == step.held and result.free.end != step.held
+  claim every part in [result.held, result.free] {
+    identical(part, lay_out(job.bar, shape, step.bend, part.end, job.grip(step)))
+  }
+
   grip = job.grip(step)
   var swing = Swing {
     held: lay_out(job.bar, shape, step.bend, step.held, grip),
@@ -123,6 +135,8 @@ pub fn Swing.touch_at(self, position: Position) -> Touch? {
 
 // Creeps up on each hazard, by turns that are too small to do more than close the gap and graze it.
 fn Swing.earliest_touch(self) -> Position? {
+  claim if result is some(position) { 0 <= position < @finish }
+
   var earliest: Position? = none
   for hazard in @hazards {
     // They can meet only where both reach, and nothing there moves faster than its rim.
@@ -144,6 +158,12 @@ fn Swing.earliest_touch(self) -> Position? {
 pub fn Swing.tested_positions(self) -> List<Position> {
   claim result.has(@finish)
   claim every index in 0..=@finish / test_interval { result.has(index * test_interval) }
+  claim if @earliest_touch() is some(position) { result.has(position) }
+
+  // They never leave the swing, and they cover it in steps of 5 degrees at most.
+  claim every position in result { 0 <= position <= @finish }
+  claim every position in 0..=@finish by 5_000_000 { result.has(position) }
+  claim result.is_sorted()
 
   var positions = List.filled_by(@finish / test_interval + 1, index => index * test_interval)
   positions.push(@finish)
@@ -156,6 +176,14 @@ pub fn Swing.first_strike(self) -> Strike? {
   claim (result is none) == every position in @tested_positions() { @touch_at(position) is none }
   claim if result is some(strike) { @touch_at(strike.position)?.contact == strike.contact }
 
+  // The strike that's reported is the first.
+  claim if result is some(strike) { @tested_positions().has(strike.position) }
+  claim if result is some(strike) {
+    every position in @tested_positions() {
+      if position < strike.position { @touch_at(position) is none }
+    }
+  }
+
   for position in @tested_positions() {
     if @touch_at(position) is some(touch) { return Strike { position, contact: touch.contact } }
   }
@@ -166,8 +194,20 @@ pub fn Swing.first_strike(self) -> Strike? {
 pub fn swing_of(job: Job, index: Size) -> Swing {
   require index < job.steps.size
 
+  // It's this step's swing, in the shape that the steps before it leave.
+  claim identical(result, Swing.new(job, job.shape_after(index), job.steps[index]))
+
   Swing.new(job, job.shape_after(index), job.steps[index])
 }
 
 // Checks a step as if those before it had been made, whether or not they're blocked.
-pub fn strike_of(job: Job, index: Size) -> Strike? { swing_of(job, index).first_strike() }
+pub fn strike_of(job: Job, index: Size) -> Strike? {
+  claim result == swing_of(job, index).first_strike()
+
+  // No step is blocked by something that the bar would meet only beyond its bend.
+  claim if result is some(strike) {
+    0 <= strike.position <= job.bar.bends[job.steps[index].bend].angle.units * 100_000
+  }
+
+  swing_of(job, index).first_strike()
+}
