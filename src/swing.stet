@@ -1,6 +1,7 @@
 // One bend's swing round the post, and the check of whether it strikes anything.
 import ./arm { Arm, lay_out }
 import ./bar { Shape }
+import ./bench { Obstacle }
 import ./geometry { Point, Segment, Solid, dot_at, heading, post }
 import ./grip { Pull }
 import ./job { Job, Step }
@@ -50,6 +51,11 @@ pub fn Swing.new(job: Job, shape: Shape, step: Step) -> Swing {
     identical(part, lay_out(job.bar, shape, step.bend, part.end, job.grip(step)))
   }
 
+  // It looks out for every obstacle and for the held arm, and for nothing else.
+  claim every hazard: Hazard {
+    result.has_hazard(hazard) == result.is_hazard(hazard, job.bench.obstacles)
+  }
+
   grip = job.grip(step)
   var swing = Swing {
     held: lay_out(job.bar, shape, step.bend, step.held, grip),
@@ -65,15 +71,34 @@ pub fn Swing.new(job: Job, shape: Shape, step: Step) -> Swing {
 }
 
 fn Swing.add_obstacle(edit self, index: Size, solid: Solid) {
+  claim identical(self, Swing { ..old self, hazards: @hazards })
+  claim every hazard: Hazard {
+    @has_hazard(hazard)
+      == ((old self).has_hazard(hazard)
+        or @is_against(hazard, index, solid, @held.legs, @free.legs))
+  }
+
   target = Target.obstacle(index)
-  for leg in @held.legs {
+  for done, leg in @held.legs {
+    invariant every hazard: Hazard {
+      @has_hazard(hazard)
+        == ((old self).has_hazard(hazard)
+          or @is_against(hazard, index, solid, @held.legs[..done], []))
+    }
+
     if leg.gap_to(solid).distance <= @radius + touching {
       @hazards.push(Hazard { leg, solid, contact: Contact { part: :held, target } })
     }
   }
 
   ring = ring_of(solid)
-  for leg in @free.legs {
+  for done, leg in @free.legs {
+    invariant every hazard: Hazard {
+      @has_hazard(hazard)
+        == ((old self).has_hazard(hazard)
+          or @is_against(hazard, index, solid, @held.legs, @free.legs[..done]))
+    }
+
     if ring.overlaps(ring_of(:rod(leg, @radius))) {
       @hazards.push(Hazard { leg, solid, contact: Contact { part: :free, target } })
     }
@@ -83,17 +108,87 @@ fn Swing.add_obstacle(edit self, index: Size, solid: Solid) {
 // The arms are joined at the post, and that's no strike. So this leaves out the two legs that form
 // the bend, and one thickness of bar on each side of it.
 fn Swing.add_held_arm(edit self) {
-  free_legs = @free.legs_beyond(2 * @radius)
+  claim identical(self, Swing { ..old self, hazards: @hazards })
+  claim every hazard: Hazard {
+    @has_hazard(hazard)
+      == ((old self).has_hazard(hazard)
+        or @is_between(hazard, @held.legs_beyond(2 * @radius), @free.legs_beyond(2 * @radius)))
+  }
+
+  (held_legs, free_legs) = (@held.legs_beyond(2 * @radius), @free.legs_beyond(2 * @radius))
   free_rings = free_legs.map(((_, leg)) => ring_of(:rod(leg, @radius)))
-  for (held_index, held_leg) in @held.legs_beyond(2 * @radius) {
+  for done, (held_index, held_leg) in held_legs {
+    invariant every hazard: Hazard {
+      @has_hazard(hazard)
+        == ((old self).has_hazard(hazard) or @is_between(hazard, held_legs[..done], free_legs))
+    }
+
     solid = Solid.rod(held_leg, @radius)
     ring = ring_of(solid)
     for at, (free_index, leg) in free_legs {
+      invariant every hazard: Hazard {
+        @has_hazard(hazard)
+          == ((old self).has_hazard(hazard)
+            or @is_between(hazard, held_legs[..done], free_legs)
+            or @is_between(hazard, [held_legs[done]], free_legs[..at]))
+      }
+
       if (held_index > 0 or free_index > 0) and ring.overlaps(free_rings[at]) {
         @hazards.push(Hazard { leg, solid, contact: Contact { part: :free, target: :itself } })
       }
     }
   }
+}
+
+spec fn Swing.has_hazard(self, hazard: Hazard) -> Bool {
+  any each in @hazards { identical(each, hazard) }
+}
+
+spec fn Swing.is_hazard(self, hazard: Hazard, obstacles: [Obstacle]) -> Bool {
+  (any index, obstacle in obstacles {
+    @is_against(hazard, index, obstacle.outline.solid(), @held.legs, @free.legs)
+  }) or @is_between(hazard, @held.legs_beyond(2 * @radius), @free.legs_beyond(2 * @radius))
+}
+
+// It's a held leg that lies against this obstacle, or a free leg that can reach it.
+spec fn Swing.is_against(
+  self,
+  hazard: Hazard,
+  index: Int,
+  solid: Solid,
+  held: [Segment],
+  free: [Segment],
+) -> Bool {
+  hazard.contact.target is :obstacle(named)
+    and named == index
+    and identical(hazard.solid, solid)
+    and match hazard.contact.part {
+      :held => (any leg in held { identical(leg, hazard.leg) })
+        and hazard.leg.gap_to(solid).distance <= @radius + touching
+      :free => (any leg in free { identical(leg, hazard.leg) }) and @is_in_reach(hazard)
+    }
+}
+
+// It's a free leg and a held leg that it can reach, other than the two that form the bend.
+spec fn Swing.is_between(
+  self,
+  hazard: Hazard,
+  held: [(Size, Segment)],
+  free: [(Size, Segment)],
+) -> Bool {
+  hazard.contact == Contact { part: :free, target: :itself }
+    and @is_in_reach(hazard)
+    and any fixed in held {
+      any moving in free {
+        (fixed.0, moving.0) != (0, 0)
+          and identical(hazard.leg, moving.1)
+          and identical(hazard.solid, :rod(fixed.1, @radius))
+      }
+    }
+}
+
+spec fn Swing.is_in_reach(self, hazard: Hazard) -> Bool {
+  ring_of(hazard.solid).overlaps(ring_of(:rod(hazard.leg, @radius)))
 }
 
 // The distances from the post that something covers. A pull doesn't change them, so two things can
@@ -120,10 +215,21 @@ fn Swing.gap(self, hazard: Hazard, rotation: Point) -> geometry.Gap {
   geometry.Gap { ..gap, distance: gap.distance - @radius }
 }
 
+spec fn Swing.is_touching(self, hazard: Hazard, position: Position) -> Bool {
+  @gap(hazard, @rotation(position)).distance <= touching
+}
+
 pub data Touch { contact: Contact, place: Point }
 
 // What the bar meets when it has been pulled this far, if anything.
 pub fn Swing.touch_at(self, position: Position) -> Touch? {
+  claim (result is none) == every hazard in @hazards { not @is_touching(hazard, position) }
+  claim if result is some(touch) {
+    any hazard in @hazards {
+      hazard.contact == touch.contact and @is_touching(hazard, position)
+    }
+  }
+
   rotation = @rotation(position)
   for hazard in @hazards {
     gap = @gap(hazard, rotation)
@@ -136,6 +242,9 @@ pub fn Swing.touch_at(self, position: Position) -> Touch? {
 // Creeps up on each hazard, by turns that are too small to do more than close the gap and graze it.
 fn Swing.earliest_touch(self) -> Position? {
   claim if result is some(position) { 0 <= position < @finish }
+  claim if result is some(position) {
+    any hazard in @hazards { @is_touching(hazard, position) }
+  }
 
   var earliest: Position? = none
   for hazard in @hazards {

@@ -1,4 +1,3 @@
-import ./bench { Obstacle }
 import ./measure { Length }
 import ./plain_swing
 import ./samples { job_of, pin, random_job, wall }
