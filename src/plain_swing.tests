@@ -1,5 +1,6 @@
 // A slow, plain model of a swing. It walks the whole bar from end A for every angle, and then moves
 // it onto the post. It shares no geometry with the program.
+import math { pi }
 import ./bench { Outline }
 import ./job { Job }
 import ./measure { Tenths }
@@ -46,7 +47,7 @@ fn partway(a: Place, b: Place, share: F64) -> Place {
 // The distance to anything convex has one dip along a line, so a search by thirds finds it.
 fn least_along(a: Place, b: Place, measure: fn(Place) -> F64) -> F64 {
   var low = a, high = b
-  for _ in 0..40 {
+  for _ in 0..55 {
     (near, far) = (partway(low, high, 1.0 / 3), partway(low, high, 2.0 / 3))
     if measure(near) < measure(far) { high = far } else { low = near }
   }
@@ -118,6 +119,80 @@ pub fn clearance(job: Job, step_index: Size, pulled: F64) -> F64 {
       gap = least_along(one.from, one.to, place => distance_to_line(place, other.from, other.to))
       least = min(least, gap - thickness)
     }
+  }
+
+  least
+}
+
+type Edge = (Place, Place)
+
+fn edges_of(outline: Outline) -> List<Edge> {
+  match outline {
+    :wall(wall) => {
+      away = number(wall.distance) * if wall.direction is :back | :right { 1.0 } else { -1.0 }
+      if wall.direction is :back | :front {
+        [((0, away), (1, away))]
+      } else {
+        [((away, 0), (away, 1))]
+      }
+    }
+    :block(block) => {
+      (left, front) =
+        (number(block.x) - number(block.width) / 2, number(block.y) - number(block.depth) / 2)
+      (right, back) = (left + number(block.width), front + number(block.depth))
+      corners = [(left, front), (right, front), (right, back), (left, back)]
+      List.filled_by(4, at => (corners[at], corners[(at + 1) % 4]))
+    }
+    :round(round) => {
+      center = (number(round.x), number(round.y))
+      [(center, center)]
+    }
+  }
+}
+
+fn bearing_of(place: Place) -> F64 { place.1.atan2(place.0) }
+
+// A place that circles the post is nearest to an edge as it passes one of its ends, comes square to
+// it or crosses its line. These are the counterclockwise turns, in radians, that do those.
+fn turns_toward(place: Place, edge: Edge) -> List<F64> {
+  (a, b) = edge
+  square = bearing_of((a.1 - b.1, b.0 - a.0))
+  share = (a.0 * square.cos() + a.1 * square.sin()) / distance(place, (0, 0))
+  spread = share.clamp(-1, 1).acos()
+  bearings = [bearing_of(a), bearing_of(b), square, square + pi, square + spread, square - spread]
+  bearings.map(bearing => bearing - bearing_of(place))
+}
+
+// The angles, in degrees, at which a gap can be at its narrowest. Two edges that come together are
+// nearest at an end of one of them.
+fn tightest_angles(job: Job, step_index: Size) -> List<F64> {
+  (step, walk) = (job.steps[step_index], places(job, step_index, 0))
+  free_way = if step.held is :a { 1 } else { -1 }
+  fixed = job.bench.obstacles.flat_map(obstacle => edges_of(obstacle.outline))
+    + pieces(job, step_index, walk, -free_way).map(piece => (piece.from, piece.to))
+  free_places = if step.held is :a { walk[step.bend + 1..] } else { walk[..=step.bend + 1] }
+  moving = List.filled_by(free_places.size - 1, at => (free_places[at], free_places[at + 1]))
+    + pieces(job, step_index, walk, free_way).first_items(1).map(piece => (piece.from, piece.to))
+
+  var turns = List<F64>()
+  for one in moving {
+    for other in fixed {
+      for end in [one.0, one.1] { turns.append(turns_toward(end, other)) }
+      for end in [other.0, other.1] { turns.append(turns_toward(end, one).map(turn => -turn)) }
+    }
+  }
+
+  sign = if job.bench.pull is :counterclockwise { 1.0 } else { -1.0 }
+  var angles = turns.map(turn => (sign * turn.to_degrees() + 1080) % 360).sorted_by(angle => angle)
+  angles.dedup()
+  angles
+}
+
+// The narrowest gap anywhere from straight to this angle. Nothing is sampled, so nothing is jumped.
+pub fn least_clearance(job: Job, step_index: Size, pulled: F64) -> F64 {
+  var least = min(clearance(job, step_index, 0), clearance(job, step_index, pulled))
+  for angle in tightest_angles(job, step_index) {
+    if angle < pulled { least = min(least, clearance(job, step_index, angle)) }
   }
 
   least

@@ -29,32 +29,49 @@ fn between(edit rng: random.Rng, low: Int, high: Int) -> Tenths {
   Tenths.units(low * 10 + rng.below((high - low) * 10 + 1))
 }
 
-fn random_outline(edit rng: random.Rng) -> Outline {
-  (x, y) = (between(edit rng, -400, 400), between(edit rng, -400, 400))
+fn random_outline(edit rng: random.Rng, scale: Int) -> Outline {
+  span = 400 * scale
+  (x, y) = (between(edit rng, -span, span), between(edit rng, -span, span))
+  bulk = if scale > 1 and rng.below(2) == 0 { scale } else { 1 }
   match rng.below(3) {
     0 => :wall(Wall {
       direction: Direction.all[rng.below(4)],
-      distance: between(edit rng, 50, 600),
+      distance: between(edit rng, 50 * scale, 600 * scale),
     })
-    1 => :block(Block { x, y, width: between(edit rng, 1, 150), depth: between(edit rng, 1, 150) })
-    else => :round(Round { x, y, diameter: between(edit rng, 1, 60) })
+    1 => :block(Block {
+      x,
+      y,
+      width: between(edit rng, 1, 150 * bulk),
+      depth: between(edit rng, 1, 150 * bulk),
+    })
+    else => :round(Round { x, y, diameter: between(edit rng, 1, 60 * bulk) })
   }
 }
 
+// A long bar still has some short straights.
+fn random_straight(edit rng: random.Rng, scale: Int) -> Length {
+  between(edit rng, 1, if scale > 1 and rng.below(5) > 0 { 200 * scale } else { 200 })
+}
+
 // A shuffled job, on a bench that's crowded enough for clear and blocked steps both to be common.
-pub fn random_job(seed: u64, max_bends: Size) -> Job {
+// Its straights are up to 200 mm times the scale, which spreads the bench out too. The bar and half
+// of the obstacles stay as thin as they were.
+pub fn random_job(seed: u64, max_bends: Size, scale: Int = 1) -> Job {
   var rng = random.new(seed)
-  var job = Job.new(between(edit rng, 1, 16), between(edit rng, 1, 200))
+  var job = Job.new(between(edit rng, 1, 16), random_straight(edit rng, scale))
   for index in 0..rng.below(max_bends + 1) {
     angle = if rng.below(3) == 0 { 90 } else { between(edit rng, 1, 179) }
-    bend = Bend { side: Side.all[rng.below(2)], angle, straight: between(edit rng, 1, 200) }
+    bend = Bend { side: Side.all[rng.below(2)], angle, straight: random_straight(edit rng, scale) }
     job.insert_bend(rng.below(index + 1), bend)
     job.hold(index, End.all[rng.below(2)])
   }
 
   job.bench.pull = Pull.all[rng.below(2)]
   for index in 0..rng.below(4) {
-    job.bench.obstacles.push(Obstacle { name: "thing {index}", outline: random_outline(edit rng) })
+    job.bench.obstacles.push(Obstacle {
+      name: "thing {index}",
+      outline: random_outline(edit rng, scale),
+    })
   }
 
   job

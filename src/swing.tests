@@ -51,6 +51,34 @@ test "the longest, thinnest tail doesn't jump the thinnest pin" {
   expect is_near(strike_of(job, 0), 36.87, tail_hits)
 }
 
+// The held arm curls round until its tip is just this far from the post, at 126.87 degrees. The
+// free arm is straight, and is well clear of it at 125 and at 130.
+fn hook(reach: Int, thickness: Length, free_length: Length) -> Job {
+  var job =
+    job_of(1, [(90, Length.units(8 * reach)), (90, Length.units(12 * reach)), (170, free_length)])
+  job.set_start(thickness, Length.units(6 * reach))
+  job
+}
+
+test "a long tail doesn't jump the bar's own tip, however thin they are" {
+  reach = each(1000, 1500, 3000, 12_000, 80_000)
+  thickness: Length = each(0.1, 2, 10)
+  var job = hook(reach, thickness, Length.units(10 * reach))
+  job.bench.pull = each(Pull.all)
+  swing = swing_of(job, 2)
+  expect List.filled_by(35, index => index * test_interval).all(at => swing.touch_at(at) is none)
+  expect strike_of(job, 2) is some(strike)
+    and strike.contact == hits_itself
+    and 126 * degree < strike.position < 126_870_000
+}
+
+test "a graze of more than a tenth is noticed in mid-swing, and a tenth of room is clear" {
+  reach = each(1000, 3000, 80_000)
+  exact_fit = Length.units(10 * reach) - 10
+  expect strike_of(hook(reach, 10, exact_fit + 0.2), 2)?.contact == hits_itself
+  expect strike_of(hook(reach, 10, exact_fit - 0.1), 2) is none
+}
+
 fn frame(first: Length, last: Length) -> Job { job_of(first, [(90, 200), (90, 200), (90, last)]) }
 
 test "a frame strikes itself as it closes, unless a gap is left" {
@@ -78,7 +106,7 @@ test "long legs that cross are caught, however short the straight between them" 
 test "a hairpin isn't a strike" { expect strike_of(job_of(100, [(179, 100)]), 0) is none }
 
 test "the bar lies where the plain model puts it" (seed: u64) {
-  job = random_job(seed, 7)
+  job = random_job(seed, 7, scale: each(1, 15, 160))
   for index, step in job.steps {
     swing = swing_of(job, index)
     expected = plain_swing.places(job, index, to_float(job.bar.bends[step.bend].angle))
@@ -116,4 +144,48 @@ test "every strike is real, and the plain model finds none before it" {
   }
 
   expect clear > 100 and on_bench > 50 and on_itself > 20
+}
+
+test "the plain model's narrowest gap is no wider than the gap at any angle" {
+  for seed in 0..20 {
+    job = random_job(u64(seed), 5, scale: 1 + seed % 2 * 14)
+    for index in 0..job.steps.size {
+      least = plain_swing.least_clearance(job, index, 179)
+      for angle in 0..179 by 2 {
+        expect least <= plain_swing.clearance(job, index, F64(angle)) + 1e-6
+      }
+    }
+  }
+}
+
+// The straights are up to 200 mm, 3 m and 32 m.
+test "at no angle does a bar of any size pass through anything" {
+  set_time_limit(120s)
+  scale = each(1, 15, 160)
+  var clear = 0, on_bench = 0, on_itself = 0
+  for seed in 1000..1500 {
+    job = random_job(u64(seed), 7, scale)
+    for index, step in job.steps {
+      strike = strike_of(job, index)
+      stop = if strike is some(found) {
+        F64(found.position) / 1e6
+      } else {
+        to_float(job.bar.bends[step.bend].angle)
+      }
+
+      at_stop = plain_swing.clearance(job, index, stop)
+      expect if strike is none { at_stop > 0 } else { at_stop < 1e-4 }
+      if stop == 0 { continue }
+
+      // It's stopped before it has gone more than a graze into anything.
+      expect plain_swing.least_clearance(job, index, stop) > -0.1001
+      match strike?.contact.target {
+        none => clear += 1
+        some(:obstacle(_)) => on_bench += 1
+        some(:itself) => on_itself += 1
+      }
+    }
+  }
+
+  expect clear > 500 and on_bench > 50 and on_itself > 50
 }
