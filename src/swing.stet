@@ -7,9 +7,10 @@ import ./grip { Pull }
 import ./job { Job, Step }
 import ./measure { Degrees, to_float }
 
-// How far the free arm has been pulled, in millionths of a degree.
+// How far the free arm has been pulled, in trillionths of a degree. One of those has to move the
+// farthest tip by less than a graze, or else it could jump something.
 pub type Position = Int
-pub const degree = 1_000_000
+pub const degree = 1_000_000_000_000
 pub const test_interval = 5 * degree
 
 // The deepest graze, in millimeters, that can go unnoticed between two tested positions.
@@ -41,7 +42,7 @@ pub fn position_of(angle: Degrees) -> Position { angle.units * (degree / 10) }
 // The swing that makes a step's bend, from straight, in a bar whose other bends have this shape.
 pub fn Swing.new(job: Job, shape: Shape, step: Step) -> Swing {
   // It finishes at the angle that was entered, whose units are tenths of a degree.
-  claim result.finish == job.bar.bends[step.bend].angle.units * 100_000
+  claim 10 * result.finish == job.bar.bends[step.bend].angle.units * degree
   claim result.pull == job.bench.pull
   claim identical(result.radius, to_float(job.bar.thickness) / 2)
 
@@ -271,7 +272,7 @@ pub fn Swing.tested_positions(self) -> List<Position> {
 
   // They never leave the swing, and they cover it in steps of 5 degrees at most.
   claim every position in result { 0 <= position <= @finish }
-  claim every position in 0..=@finish by 5_000_000 { result.has(position) }
+  claim every position in 0..=@finish by 5 * degree { result.has(position) }
   claim result.is_sorted()
 
   var positions = List.filled_by(@finish / test_interval + 1, index => index * test_interval)
@@ -315,7 +316,7 @@ pub fn strike_of(job: Job, index: Size) -> Strike? {
 
   // No step is blocked by something that the bar would meet only beyond its bend.
   claim if result is some(strike) {
-    0 <= strike.position <= job.bar.bends[job.steps[index].bend].angle.units * 100_000
+    0 <= 10 * strike.position <= job.bar.bends[job.steps[index].bend].angle.units * degree
   }
 
   swing_of(job, index).first_strike()

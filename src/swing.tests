@@ -69,7 +69,20 @@ test "a long tail doesn't jump the bar's own tip, however thin they are" {
   expect List.filled_by(35, index => index * test_interval).all(at => swing.touch_at(at) is none)
   expect strike_of(job, 2) is some(strike)
     and strike.contact == hits_itself
-    and 126 * degree < strike.position < 126_870_000
+    and 126 * degree < strike.position < 12_687 * degree / 100
+}
+
+// A millionth of a degree is half a millimeter out there, which is more than both tips are thick.
+test "a tip doesn't jump another that's 30 km from the post" {
+  jog: List<(Degrees, Length)> = [(90, 1000), (-90, 100_000), (-90, 1000), (90, 100_000)]
+  run = List.filled(150, jog).flat_map(bends => bends)
+  over: List<(Degrees, Length)> = [(90, 100_000), (90, 100_000)]
+  round_post: List<(Degrees, Length)> = [(90, 99_999.7), (90.1, 50_000)]
+  var job = job_of(100_000, over + run + round_post + run)
+  job.set_start(0.1, 100_000)
+  last = job.steps.size - 1
+  job.swap_steps(603, last)
+  expect is_near(strike_of(job, last), 90, hits_itself)
 }
 
 test "a graze of more than a tenth is noticed in mid-swing, and a tenth of room is clear" {
@@ -130,10 +143,10 @@ test "every strike is real, and the plain model finds none before it" {
       strike = swing.first_strike()
       stop = strike?.position else swing.finish
       for position in 0..stop by degree {
-        expect plain_swing.clearance(job, index, F64(position) / 1e6) > -0.1
+        expect plain_swing.clearance(job, index, F64(position) / F64(degree)) > -0.1
       }
 
-      at_stop = plain_swing.clearance(job, index, F64(stop) / 1e6)
+      at_stop = plain_swing.clearance(job, index, F64(stop) / F64(degree))
       expect if strike is none { at_stop > 0 } else { at_stop < 1e-4 }
       match strike?.contact.target {
         none => clear += 1
@@ -168,7 +181,7 @@ test "at no angle does a bar of any size pass through anything" {
     for index, step in job.steps {
       strike = strike_of(job, index)
       stop = if strike is some(found) {
-        F64(found.position) / 1e6
+        F64(found.position) / F64(degree)
       } else {
         to_float(job.bar.bends[step.bend].angle)
       }
