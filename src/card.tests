@@ -1,3 +1,4 @@
+import ./measure { Length }
 import ./samples { job_of, random_job, wall }
 
 test "a card with every kind of handling, and a blocked step" {
@@ -38,7 +39,7 @@ test "a straight bar is only cut" {
 }
 
 test "a smith who does what the card says gets her shape, and every warning" (seed: u64) {
-  job = random_job(seed, 12)
+  job = random_job(seed, each(12, 30))
   card = shop_card(Checked.new(job))
   lines = card.lines()
   var shape = job.bar.unbent_shape(), done = 0, holds_a = true, is_up = true
@@ -64,4 +65,77 @@ test "a smith who does what the card says gets her shape, and every warning" (se
   }
 
   expect shape == job.bar.finished_shape()
+}
+
+// Writes a number without the program's own formatting.
+fn written(tenths: Int) -> Text {
+  if tenths % 10 == 0 { "{tenths / 10}" } else { "{tenths / 10}.{tenths % 10}" }
+}
+
+// The rows under a table's heading, each with single spaces between its words.
+fn rows_under(heading: Str, card: Str) -> List<Text> {
+  lines = card.lines()
+  start = lines.find_where(line => line.starts_with(heading)) else return []
+  below = lines[start + 1..]
+  below[..below.find_where(line => line.is_empty()) else below.size].map(
+    line => line.words().list().join(" ")
+  )
+}
+
+fn expect_right_marks(job: Job) {
+  var from_end_a = job.bar.first_straight.units, rows = List<Text>()
+  for index, bend in job.bar.bends {
+    side = if bend.side is :left { "left" } else { "right" }
+    rows.push("{index + 1} {written(from_end_a)} mm {written(bend.angle.units)}° {side}")
+    from_end_a += bend.straight.units
+  }
+
+  card = shop_card(Checked.new(job))
+  expect rows_under("Mark  ", card) == rows
+  expect card.contains(
+    "\nCut {written(from_end_a)} mm of {written(job.bar.thickness.units)} mm bar."
+  )
+}
+
+test "every mark, and the cut, is as far from end A as the straights before it" (seed: u64) {
+  expect_right_marks(random_job(seed, 30, scale: each(1, 15, 160)))
+}
+
+test "so are those of a bar with a thousand marks, and the longest and shortest straights" {
+  bends: List<(Degrees, Length)> = [(0.1, 100_000), (-0.1, 0.1), (-22.5, 99_999.9), (22.5, 1234.5)]
+  expect_right_marks(job_of(0.1, List.filled_by(1001, index => bends[index % 4])))
+}
+
+test "the steps are numbered in the smith's order, and the heading counts them" (seed: u64) {
+  job = random_job(seed, 30, scale: each(1, 15))
+  if job.steps.is_empty() { return }
+
+  card = shop_card(Checked.new(job))
+  rows = rows_under("Step  ", card)
+  steps = rows.filter(row => not row.starts_with("BLOCKED: "))
+  expect steps.size == job.steps.size
+  for index, step in job.steps {
+    expect steps[index].starts_with("{index + 1} ")
+    expect steps[index].contains(" end {if step.held is :a { "A" } else { "B" }} ")
+    expect steps[index].contains(" mark {step.bend + 1} ")
+    expect steps[index].contains("lay the bar") == (index == 0)
+  }
+
+  (flips, blocked) = (steps.count(row => row.contains("FLIP")), rows.size - steps.size)
+  verdict = if blocked == 0 { "all clear" } else { "{blocked} BLOCKED" }
+  counts = "{steps.size.with_noun("bend", "bends")}, {flips.with_noun("flip", "flips")}"
+  expect card.starts_with("SHOP CARD: {counts}, {verdict}\n")
+}
+
+test "a warning says what's in the way" {
+  var job = job_of(600, [(90, 300)])
+  job.bench.obstacles = [wall(:front, 50), wall(:left, 500)]
+  expect shop_card(Checked.new(job))
+    .ends_with("BLOCKED: the held end can't be laid, as it meets the left wall")
+  job.hold(0, :b)
+  job.bench.obstacles[1] = wall(:right, 500)
+  expect shop_card(Checked.new(job))
+    .ends_with("BLOCKED: the free end can't be laid, as it meets the right wall")
+  expect shop_card(Checked.new(job_of(200, [(90, 200), (90, 200), (90, 200)])))
+    .ends_with("BLOCKED: the bar strikes itself at 87.1°")
 }
