@@ -35,7 +35,11 @@ pub fn Bar.mark(self, index: Size) -> Millimeters {
   @first_straight + @bends[..index].sum(bend => bend.straight)
 }
 
-pub fn Bar.length(self) -> Millimeters { @mark(@bends.size) }
+pub fn Bar.length(self) -> Millimeters {
+  claim result == @first_straight + @bends.sum(bend => bend.straight)
+
+  @mark(@bends.size)
+}
 
 pub proof fn marks_are_a_straight_apart(bar: Bar, index: Size) {
   require index < bar.bends.size

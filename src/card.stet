@@ -1,6 +1,6 @@
 // The shop card of marks, flips and bends. The screen borrows its wording.
 import unicode
-import ./bar { Bend }
+import ./bar { Bar, Bend }
 import ./checked { Checked }
 import ./grip { Grip }
 import ./job { Job }
@@ -29,6 +29,14 @@ fn handling_between(before: Grip, after: Grip) -> Handling {
 }
 
 pub fn handling(job: Job, index: Size) -> Handling {
+  // She's told to flip, or to swap ends, just when this step's grip needs it.
+  claim (result is :lay) == (index == 0)
+  claim if index > 0 {
+    (before, step) = (job.steps[index - 1], job.steps[index])
+    result.is_flip == (job.grip(before).face != job.grip(step).face)
+      and (result is :swap_ends | :swap_and_flip) == (before.held != step.held)
+  }
+
   if index == 0 { return :lay }
   handling_between(job.grip(job.steps[index - 1]), job.grip(job.steps[index]))
 }
@@ -52,6 +60,12 @@ pub fn describe_strike(job: Job, strike: Strike) -> Text {
 }
 
 pub fn summary(checked: Checked) -> Text {
+  // One blocked step is enough to keep it from saying that all is clear.
+  claim if checked.strikes.any(strike => strike is not none) { result.ends_with(" BLOCKED") }
+  claim if checked.strikes.size > 0 and checked.strikes.all(strike => strike is none) {
+    result.ends_with(", all clear")
+  }
+
   (steps, blocked) = (checked.job.steps.size, checked.blocked_count())
   if steps == 0 { return "No bends yet" }
 
@@ -60,14 +74,23 @@ pub fn summary(checked: Checked) -> Text {
   "{steps.with_noun("bend", "bends")}, {flips.with_noun("flip", "flips")}, {verdict}"
 }
 
-fn mark_table(job: Job) -> Text {
-  var rows: List<List<Text>> = [["Mark", "From end A", "Turns (reading from A, marks up)"]]
-  for index, bend in job.bar.bends {
-    rows.push(["{index + 1}", "{short(job.bar.mark(index))} mm", describe_bend(bend)])
+// The mark table's cells, below a row of titles.
+fn mark_rows(bar: Bar) -> List<List<Text>> {
+  // Each bend has its own row, with its own distance from end A.
+  claim result.size == bar.bends.size + 1
+  claim every index, bend in bar.bends {
+    result[index + 1] == ["{index + 1}", "{short(bar.mark(index))} mm", describe_bend(bend)]
   }
 
-  unicode.format_table(rows, [:right, :right])
+  var rows: List<List<Text>> = [["Mark", "From end A", "Turns (reading from A, marks up)"]]
+  for index, bend in bar.bends {
+    rows.push(["{index + 1}", "{short(bar.mark(index))} mm", describe_bend(bend)])
+  }
+
+  rows
 }
+
+fn mark_table(job: Job) -> Text { unicode.format_table(mark_rows(job.bar), [:right, :right]) }
 
 fn step_table(checked: Checked) -> Text {
   job = checked.job
@@ -95,6 +118,10 @@ fn step_table(checked: Checked) -> Text {
 }
 
 pub fn shop_card(checked: Checked) -> Text {
+  claim result.starts_with(
+    "SHOP CARD: {summary(checked)}\n\nCut {short(checked.job.bar.length())} mm"
+  )
+
   job = checked.job
   heading = "SHOP CARD: {summary(checked)}"
   cut = "Cut {short(job.bar.length())} mm of {short(job.bar.thickness)} mm bar."
