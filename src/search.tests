@@ -1,4 +1,7 @@
-import ./grip { End }
+import random
+import ./bar { Bend, Side }
+import ./bench { Direction }
+import ./grip { End, Pull }
 import ./measure { Degrees, Length }
 import ./samples { job_of, random_job, wall }
 
@@ -48,20 +51,7 @@ test "each walk finds an order just when trying every order does" {
   for seed in 0..400 {
     job = random_job(u64(seed), 5)
     is_possible = can_be_finished(job, 0)
-    for way in Way.all {
-      var walk = Walk.new(way, job.steps.size), progress = Progress.walking
-      while progress is :walking { progress = walk.advance(job) }
-      expect (progress is :arrived(_)) == is_possible
-      if progress is :arrived(steps) {
-        expect job.reordered(steps) is some(found) and is_clear(found)
-      }
-    }
-
-    var hunter = Search.new(job)
-    while is_possible and hunter.hunt is not none { expect hunter.hunt_for_knot() is :walking }
-
-    outcome = outcome_within(2000, job)
-    expect if is_possible { outcome is :found(_) } else { outcome is :impossible }
+    expect_answer(job, is_possible, max_tries: 2000)
     if not is_possible { hopeless += 1 } else if not is_clear(job) { mended += 1 }
   }
 
@@ -87,4 +77,138 @@ test "one knot among forty easy bends is found quickly" {
 
 fn zigzag(index: Int) -> (Degrees, Length) {
   (if index % 2 == 0 { 90 } else { -90 }, 100)
+}
+
+// A job whose order is clear, but with no room to spare at any wall. Most random bars of this many
+// bends cross themselves, so this one is grown a bend at a time.
+fn tight_job(edit rng: random.Rng, bend_count: Size) -> Job {
+  var job = Job.new(Length.units(10 + rng.below(150)), 100)
+  job.bench.pull = Pull.all[rng.below(2)]
+  while job.steps.size < bend_count {
+    angle = Degrees.units(if rng.below(2) == 0 { 900 } else { 100 + rng.below(1500) })
+    straight = Length.units(100 + rng.below(4000))
+    var longer = copy job
+    longer.insert_bend(rng.below(job.steps.size + 1), Bend {
+      side: Side.all[rng.below(2)],
+      angle,
+      straight,
+    })
+
+    longer.hold(job.steps.size, End.all[rng.below(2)])
+    if is_clear(longer) { job = longer }
+  }
+
+  for index, direction in Direction.all {
+    job.bench.obstacles.push(wall(direction, 100_000))
+    var too_near = 0, enough = 1 << 17
+    while enough - too_near > 1 {
+      distance = (too_near + enough) / 2
+      job.bench.obstacles[index] = wall(direction, Length.units(distance))
+      if is_clear(job) { enough = distance } else { too_near = distance }
+    }
+
+    job.bench.obstacles[index] = wall(direction, Length.units(enough))
+  }
+
+  job
+}
+
+fn shuffled(edit rng: random.Rng, job: Job) -> Job {
+  var steps = job.steps.map(step => Step { ..step, held: End.all[rng.below(2)] })
+  rng.shuffle(edit steps)
+  job.reordered(steps) else panic("a shuffle lost a step")
+}
+
+// Makes one more bend in every way, keeping one clear order for each set of bends that's made.
+fn has_clear_order(job: Job) -> Bool {
+  var orders: List<Job> = [job]
+  for index in 0..job.steps.size {
+    var longer = Map<List<Size>, Job>()
+    for order in orders {
+      for other in index..job.steps.size {
+        var trial = copy order
+        trial.swap_steps(index, other)
+        made = trial.steps[..=index].map(step => step.bend).sorted()
+        for end in End.all {
+          trial.hold(index, end)
+          if not longer.has(made) and strike_of(trial, index) is none { longer[made] = trial }
+        }
+      }
+    }
+
+    orders = longer.values()
+  }
+
+  not orders.is_empty()
+}
+
+test "keeping one order for each set of bends is as good as trying every order" (seed: u64) {
+  job = random_job(seed, 5)
+  expect has_clear_order(job) == can_be_finished(job, 0)
+}
+
+// The search, each walk alone and the hunt alone all have to agree with this answer.
+fn expect_answer(job: Job, is_possible: Bool, max_tries: Size) {
+  for way in Way.all {
+    var walk = Walk.new(way, job.steps.size), progress = Progress.walking
+    while progress is :walking { progress = walk.advance(job) }
+    expect (progress is :arrived(_)) == is_possible
+    if progress is :arrived(steps) {
+      expect job.reordered(steps) is some(found) and is_clear(found)
+    }
+  }
+
+  var hunter = Search.new(job)
+  while is_possible and hunter.hunt is not none { expect hunter.hunt_for_knot() is :walking }
+
+  outcome = outcome_within(max_tries, job)
+  expect if is_possible { outcome is :found(_) } else { outcome is :impossible }
+}
+
+test "with six to twelve bends, it finds an order just when there is one" {
+  set_time_limit(120s)
+  var rng = random.new(1), mended = 0, hopeless = 0
+  for round in 0..105 {
+    var job = tight_job(edit rng, 6 + round % 7)
+    job = shuffled(edit rng, job)
+    edit obstacle = job.bench.obstacles[rng.below(4)]
+    if edit obstacle.outline is :wall(near) {
+      near.distance = Length.units(near.distance.units * (5 + rng.below(5)) / 10)
+    }
+
+    is_possible = has_clear_order(job)
+    expect_answer(job, is_possible, max_tries: 100_000)
+    if not is_possible { hopeless += 1 } else if not is_clear(job) { mended += 1 }
+  }
+
+  expect mended > 15 and hopeless > 15
+}
+
+test "an ornament of up to thirty bends that can be made is never ruled out" {
+  set_time_limit(120s)
+  var rng = random.new(2)
+  for bend_count in 13..=30 {
+    var job = tight_job(edit rng, bend_count)
+    job = shuffled(edit rng, job)
+    expect outcome_within(100_000, job) is :found(_)
+  }
+}
+
+// This is all that the hunt takes for granted, and a search seldom lasts until its longer
+// stretches.
+test "a clear order stays clear for every stretch that the hunt cuts out" {
+  set_time_limit(120s)
+  var rng = random.new(3)
+  for bend_count in [7, 9, 12, 16, 20, 25] {
+    job = tight_job(edit rng, bend_count)
+    for count in 1..bend_count {
+      for first in 0..=bend_count - count {
+        hunt = KnotHunt.start(job, first, count) else panic("no stretch")
+        steps = job.steps
+          .filter(step => first <= step.bend < first + count)
+          .map(step => Step { ..step, bend: step.bend - first })
+        expect hunt.stretch.reordered(steps) is some(order) and is_clear(order)
+      }
+    }
+  }
 }
