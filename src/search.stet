@@ -105,10 +105,12 @@ fn Walk.candidate(self, job: Job, choice: Size) -> Step {
   if choice % 2 == 0 { step } else { Step { ..step, held: step.held.other() } }
 }
 
-fn Walk.shape(self, job: Job) -> Shape {
+// Whichever way the walk goes, a step starts with its own bend straight.
+fn Walk.shape_before(self, job: Job, step: Step) -> Shape {
   var shape = job.bar.unbent_shape()
   for index, bend in job.bar.bends {
-    if @is_chosen[index] == (@way is :bending) { shape[index] = turn(bend.side, bend.angle) }
+    is_bent = index != step.bend and @is_chosen[index] == (@way is :bending)
+    if is_bent { shape[index] = turn(bend.side, bend.angle) }
   }
 
   shape
@@ -129,7 +131,7 @@ fn Walk.advance(edit self, job: Job) -> Progress {
     with_step[step.bend] = true
     if @dead_ends.has(with_step) { continue }
 
-    if Swing.new(job, @shape(job), step).first_strike() is none {
+    if Swing.new(job.bar, job.bench, @shape_before(job, step), step).first_strike() is none {
       @choices.push(choice)
       (@is_chosen, @next_choice) = (with_step, 0)
     } else {

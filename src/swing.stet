@@ -1,9 +1,9 @@
 // One bend's swing round the post, and the check of whether it strikes anything.
 import ./arm { Arm, lay_out }
-import ./bar { Shape }
-import ./bench { Obstacle }
+import ./bar { Bar, Shape }
+import ./bench { Bench, Obstacle }
 import ./geometry { Point, Segment, Solid, dot_at, heading, post }
-import ./grip { Pull }
+import ./grip { Pull, grip_for }
 import ./job { Job, Step }
 import ./measure { Degrees, to_float }
 
@@ -40,33 +40,34 @@ pub type Swing {
 pub fn position_of(angle: Degrees) -> Position { angle.units * (degree / 10) }
 
 // The swing that makes a step's bend, from straight, in a bar whose other bends have this shape.
-pub fn Swing.new(job: Job, shape: Shape, step: Step) -> Swing {
+pub fn Swing.new(bar: Bar, bench: Bench, shape: Shape, step: Step) -> Swing {
   // It finishes at the angle that was entered, whose units are tenths of a degree.
-  claim 10 * result.finish == job.bar.bends[step.bend].angle.units * degree
-  claim result.pull == job.bench.pull
-  claim identical(result.radius, to_float(job.bar.thickness) / 2)
+  claim 10 * result.finish == bar.bends[step.bend].angle.units * degree
+  claim result.pull == bench.pull
+  claim identical(result.radius, to_float(bar.thickness) / 2)
 
   // Each arm runs from the step's bend to its own end, with the grip that the smith is told.
   claim result.held.end == step.held and result.free.end != step.held
   claim every part in [result.held, result.free] {
-    identical(part, lay_out(job.bar, shape, step.bend, part.end, job.grip(step)))
+    told = grip_for(bar.bends[step.bend].side, bench.pull, step.held)
+    identical(part, lay_out(bar, shape, step.bend, part.end, told))
   }
 
   // It looks out for every obstacle and for the held arm, and for nothing else.
   claim every hazard: Hazard {
-    result.has_hazard(hazard) == result.is_hazard(hazard, job.bench.obstacles)
+    result.has_hazard(hazard) == result.is_hazard(hazard, bench.obstacles)
   }
 
-  grip = job.grip(step)
+  grip = grip_for(bar.bends[step.bend].side, bench.pull, step.held)
   var swing = Swing {
-    held: lay_out(job.bar, shape, step.bend, step.held, grip),
-    free: lay_out(job.bar, shape, step.bend, step.held.other(), grip),
-    finish: position_of(job.bar.bends[step.bend].angle),
-    pull: job.bench.pull,
-    radius: to_float(job.bar.thickness) / 2,
+    held: lay_out(bar, shape, step.bend, step.held, grip),
+    free: lay_out(bar, shape, step.bend, step.held.other(), grip),
+    finish: position_of(bar.bends[step.bend].angle),
+    pull: bench.pull,
+    radius: to_float(bar.thickness) / 2,
   }
 
-  for index, obstacle in job.bench.obstacles { swing.add_obstacle(index, obstacle.outline.solid()) }
+  for index, obstacle in bench.obstacles { swing.add_obstacle(index, obstacle.outline.solid()) }
   swing.add_held_arm()
   swing
 }
@@ -305,9 +306,9 @@ pub fn swing_of(job: Job, index: Size) -> Swing {
   require index < job.steps.size
 
   // It's this step's swing, in the shape that the steps before it leave.
-  claim identical(result, Swing.new(job, job.shape_after(index), job.steps[index]))
+  claim identical(result, Swing.new(job.bar, job.bench, job.shape_after(index), job.steps[index]))
 
-  Swing.new(job, job.shape_after(index), job.steps[index])
+  Swing.new(job.bar, job.bench, job.shape_after(index), job.steps[index])
 }
 
 // Checks a step as if those before it had been made, whether or not they're blocked.
