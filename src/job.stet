@@ -59,7 +59,26 @@ pub fn Job.shape_after(self, count: Size) -> Shape {
 
 spec fn times_made(bend: Int, steps: [Step]) -> Int { steps.count(step => step.bend == bend) }
 
-spec fn is_made(bend: Int, steps: [Step]) -> Bool { steps.any(step => step.bend == bend) }
+pub spec fn is_made(bend: Int, steps: [Step]) -> Bool { steps.any(step => step.bend == bend) }
+
+pub proof fn makes_every_bend(job: Job) {
+  claim every bend in 0..job.bar.bends.size { is_made(bend, job.steps) }
+}
+
+pub proof fn makes_no_bend_twice(job: Job, index: Size) {
+  require index < job.steps.size
+
+  claim not is_made(job.steps[index].bend, job.steps[..index])
+
+  prove every bend in 0..job.bar.bends.size { times_made(bend, job.steps) == 1 }
+
+  bend = job.steps[index].bend
+  prove times_made(bend, job.steps) == 1
+  prove times_made(bend, job.steps)
+    == times_made(bend, job.steps[..index]) + times_made(bend, job.steps[index..])
+  prove times_made(bend, job.steps[index..]) > 0
+  prove times_made(bend, job.steps[..index]) == 0
+}
 
 pub fn Job.swap_steps(edit self, first: Size, second: Size) {
   require first < @steps.size and second < @steps.size

@@ -1,7 +1,10 @@
 // Looks for an order in which no step is blocked. The number of orders explodes with the number of
 // bends, so the search goes one swing at a time, and its caller decides how long to keep at it.
-import ./bar { Shape, turn }
-import ./job { Job, Step }
+part search_proof
+
+import ./bar { Bar, Shape, turn }
+import ./job { Job, Step, is_made, makes_every_bend, makes_no_bend_twice }
+import ./measure { Degrees }
 import ./swing { Swing, strike_of }
 
 pub type Outcome = still_looking | found(Job) | impossible
@@ -15,8 +18,12 @@ pub type Search {
   walks: [Walk; 2],
   hunt: KnotHunt?,
 }
+  claim @walks[0].has_missed_nothing(@job) and @walks[1].has_missed_nothing(@job)
+  claim if @hunt is some(hunt) { hunt.has_missed_nothing(@job) }
 
 pub fn Search.new(job: Job) -> Search {
+  claim result.job == job
+
   count = job.steps.size
   walks = [Walk.new(:bending, count), Walk.new(:unbending, count)]
   Search { job, walks, hunt: KnotHunt.start(job, 0, 1) }
@@ -25,6 +32,9 @@ pub fn Search.new(job: Job) -> Search {
 pub fn Search.advance(edit self) -> Outcome {
   claim @job == old @job
   claim if result is :found(suggestion) { is_sound(suggestion, @job) }
+
+  // It gives up only if no order works for the bar, or for a stretch that's cut out of it.
+  claim if result is :impossible { is_hopeless(@job) or has_knot(@job) }
 
   progress = if @tries % 3 == 2 { @hunt_for_knot() } else { @walks[@tries % 3].advance(@job) }
   @tries += 1
@@ -40,6 +50,32 @@ pub spec fn is_sound(suggestion: Job, job: Job) -> Bool {
   suggestion.bar == job.bar
     and suggestion.bench == job.bench
     and every index in 0..suggestion.steps.size { strike_of(suggestion, index) is none }
+}
+
+// It's an order of the job's bends, with any ends held, whose check finds every step clear.
+pub spec fn works(order: Job, job: Job) -> Bool {
+  order.bar == job.bar and order.bench == job.bench and every index in 0..order.steps.size {
+    strike_of(order, index) returns _ and strike_of(order, index) is none
+  }
+}
+
+pub spec fn is_hopeless(job: Job) -> Bool {
+  every order: Job { not works(order, job) }
+}
+
+pub spec fn has_knot(job: Job) -> Bool {
+  any stretch: Job, first_bend: Size {
+    is_cut_from(stretch, job, first_bend) and is_hopeless(stretch)
+  }
+}
+
+// It has some of the job's bends in a row, with the straight at each end, on the same bench.
+pub spec fn is_cut_from(stretch: Job, job: Job, first_bend: Size) -> Bool {
+  first_bend + stretch.bar.bends.size <= job.bar.bends.size
+    and stretch.bar.bends == job.bar.bends[first_bend..first_bend + stretch.bar.bends.size]
+    and stretch.bar.first_straight == job.bar.straight(first_bend)
+    and stretch.bar.thickness == job.bar.thickness
+    and stretch.bench == job.bench
 }
 
 fn vetted(job: Job, steps: [Step]) -> Job? {
@@ -60,6 +96,8 @@ type KnotHunt { first_bend: Size, stretch: Job, walk: Walk }
 
 // Returns none once the stretch would be the whole bar.
 fn KnotHunt.start(job: Job, first_bend: Size, count: Size) -> KnotHunt? {
+  claim if result is some(hunt) { hunt.has_missed_nothing(job) }
+
   if count >= job.steps.size { return none }
   if first_bend + count > job.steps.size { return KnotHunt.start(job, 0, count + 1) }
 
@@ -73,6 +111,9 @@ fn KnotHunt.start(job: Job, first_bend: Size, count: Size) -> KnotHunt? {
 }
 
 fn Search.hunt_for_knot(edit self) -> Progress {
+  claim @job == old @job
+  claim if result is :exhausted { has_knot(@job) }
+
   edit hunt = @hunt else return :walking
   progress = hunt.walk.advance(hunt.stretch)
   if progress is not :arrived(_) { return progress }
@@ -101,12 +142,18 @@ fn Walk.new(way: Way, bend_count: Size) -> Walk {
 
 // The smith's own order and ends come first, so that a suggestion keeps much of them.
 fn Walk.candidate(self, job: Job, choice: Size) -> Step {
+  claim if choice < 2 * job.steps.size { result == step_for(job, @way, choice) }
+
   step = job.steps[if @way is :bending { choice / 2 } else { job.steps.size - 1 - choice / 2 }]
   if choice % 2 == 0 { step } else { Step { ..step, held: step.held.other() } }
 }
 
 // Whichever way the walk goes, a step starts with its own bend straight.
 fn Walk.shape_before(self, job: Job, step: Step) -> Shape {
+  require @is_chosen.size == job.steps.size
+
+  claim is_shape_before(result, job.bar, @way, @is_chosen, step)
+
   var shape = job.bar.unbent_shape()
   for index, bend in job.bar.bends {
     is_bent = index != step.bend and @is_chosen[index] == (@way is :bending)
@@ -118,12 +165,20 @@ fn Walk.shape_before(self, job: Job, step: Step) -> Shape {
 
 // Checks at most one swing.
 fn Walk.advance(edit self, job: Job) -> Progress {
+  proved require @has_missed_nothing(job)
+
+  claim @has_missed_nothing(job)
+  claim if result is :exhausted { is_hopeless(job) }
+
   if @choices.size == job.steps.size {
     steps = @choices.map(choice => @candidate(job, choice))
     return :arrived(if @way is :bending { steps } else { steps.reversed() })
   }
 
   for choice in @next_choice..2 * job.steps.size {
+    invariant identical(self, old self)
+    invariant is_ruled_out_before(job, @way, @is_chosen, choice)
+
     step = @candidate(job, choice)
     if @is_chosen[step.bend] { continue }
 
@@ -132,6 +187,8 @@ fn Walk.advance(edit self, job: Job) -> Progress {
     if @dead_ends.has(with_step) { continue }
 
     if Swing.new(job.bar, job.bench, @shape_before(job, step), step).first_strike() is none {
+      prove with_step.with_item_at(step.bend, false) == @is_chosen
+      prove is_trail(job, @way, @choices + [choice], with_step)
       @choices.push(choice)
       (@is_chosen, @next_choice) = (with_step, 0)
     } else {
@@ -139,6 +196,11 @@ fn Walk.advance(edit self, job: Job) -> Progress {
     }
 
     return :walking
+  }
+
+  proof is_doomed_with_no_choices(job, @way, @is_chosen)
+  prove if @choices.is_empty() { is_hopeless(job) } by {
+    is_hopeless_from_the_start(job, @way, @is_chosen)
   }
 
   last = @choices.pop() else return :exhausted
