@@ -3,7 +3,7 @@ import ./checked { Checked }
 import ./drawing { Zoom }
 import ./form { Form }
 import ./job { Job }
-import ./search { Search }
+import ./search { Search, has_knot, is_hopeless, is_sound }
 import ./swing { Position, test_interval }
 
 pub table Page | title: Str | key: Char {
@@ -114,6 +114,8 @@ pub fn App.hold_other_end(edit self) {
 }
 
 pub fn App.start_search(edit self) {
+  claim if @work.blocked_count() > 0 { @mode is :searching(search) and search.job == @work.job }
+
   if @work.blocked_count() == 0 {
     @notice = "Every step is already clear."
   } else {
@@ -123,6 +125,16 @@ pub fn App.start_search(edit self) {
 
 // A longer bar takes longer to check, so it gets fewer tries between two looks at the keyboard.
 pub fn App.search_a_while(edit self) {
+  claim @work == old @work
+  claim if old @mode is :searching(started) {
+    match @mode {
+      :searching(search) => search.job == started.job
+      :suggesting(suggestion) => is_sound(suggestion.job, started.job)
+      :browsing => is_hopeless(started.job) or has_knot(started.job)
+      :entering(_) => false
+    }
+  }
+
   for _ in 0..=5000 / (@work.job.steps.size + 1) {
     :searching(search) = edit @mode else return
     match search.advance() {
@@ -140,6 +152,8 @@ pub fn App.search_a_while(edit self) {
 }
 
 pub fn App.accept_suggestion(edit self) {
+  claim if old @mode is :suggesting(suggestion) { @work.job == suggestion.job }
+
   :suggesting(suggestion) = replace(edit @mode, :browsing) else return
   @change((edit job) => job = suggestion.job)
 }

@@ -1,6 +1,9 @@
+import random
 import ./example { greek_key }
+import ./job { Job }
 import ./samples { random_job }
 import ./smith { Smith, down, escape, left, right, up }
+import ./swing { strike_of }
 
 test "the card's page follows the order, and scrolls" {
   var smith = Smith.new(greek_key())
@@ -13,9 +16,13 @@ test "the card's page follows the order, and scrolls" {
   expect smith.sees("SHOP CARD: 6 bends, 2 flips, all clear")
 }
 
-test "any keys, on a screen of any size, can all be undone" (seed: u64, choices: [u8; 60]) {
-  keys: List<Text> = "123334[]hsz uadwbrp\r\r\r\r\r\t9".chars.map(char => "{char}")
+fn keys_to_try() -> List<Text> {
+  "123334[]hsz uadwbrp\r\r\r\r\r\t9".chars.map(char => "{char}")
     + [up, down, left, right, escape, "\r\r\r", "a\r\r\r", "3s"]
+}
+
+test "any keys, on a screen of any size, can all be undone" (seed: u64, choices: [u8; 60]) {
+  keys = keys_to_try()
   job = random_job(seed, 5)
   var smith = Smith.new(job, size: (Int(seed % 91), Int(seed % 29)))
   for choice in choices {
@@ -26,4 +33,60 @@ test "any keys, on a screen of any size, can all be undone" (seed: u64, choices:
   smith.press(escape)
   smith.press("u".repeat(smith.app.past.size))
   expect smith.job() == job
+}
+
+// Checks the screen's verdicts against a fresh check of the job that it should be showing.
+fn expect_fresh_verdicts(smith: Smith, job: Job) {
+  if job.steps.is_empty() { return }
+
+  is_blocked = List.filled_by(job.steps.size, index => strike_of(job, index) is not none)
+  blocked = is_blocked.count(each => each)
+  lines = smith.screen.lines()
+  expect lines[0].trim_end()
+    .ends_with(if blocked == 0 { ", all clear" } else { ", {blocked} BLOCKED" })
+  if smith.app.page is not :order { return }
+
+  expect smith.sees("This swing is clear.") == not is_blocked[smith.app.step]
+  for index, step in job.steps {
+    cells = lines[3 + index].split_text("││").first() else ""
+    words = cells.trim_prefix("│").words().list()
+    expect words[0] == "{step.bend + 1}" and words[2] == step.held.letter
+    expect words[3] == job.grip(step).face.name
+    expect words[4] == if is_blocked[index] { "BLOCKED" } else { "clear" }
+  }
+}
+
+test "whatever is pressed, no verdict is stale, and a suggestion is for the job as it stands" {
+  set_time_limit(120s)
+  keys = keys_to_try()
+  var rng = random.new(1), searches = 0, suggestions = 0
+  for seed in 0..24 {
+    var smith =
+      Smith.new(if seed % 2 == 0 { greek_key() } else { random_job(u64(seed), 8) }, size: (80, 26))
+    for _ in 0..60 {
+      (before, was_busy) = (smith.job(), smith.app.mode is :searching(_) | :suggesting(_))
+      key = keys[rng.below(keys.size)]
+      smith.press(key)
+      smith.wait(rng.below(2))
+      job = smith.job()
+      if was_busy and key.size == 1 { expect job.bar == before.bar and job.bench == before.bench }
+
+      match smith.app.mode {
+        :browsing => expect_fresh_verdicts(smith, job)
+        :entering(_) => {}
+        :searching(search) => {
+          expect search.job == job
+          searches += 1
+        }
+        :suggesting(suggestion) => {
+          expect suggestion.job.bar == job.bar and suggestion.job.bench == job.bench
+          expect_fresh_verdicts(smith, suggestion.job)
+          expect not smith.sees("BLOCKED")
+          suggestions += 1
+        }
+      }
+    }
+  }
+
+  expect searches > 20 and suggestions > 20
 }
