@@ -34,4 +34,4 @@
 - A search has no time limit, and on a bar with many bends it may take very long. Esc stops it.
 - A new file is written at the first change. A save that fails is shown, and tried again. If it still
   fails at the end, or something else has changed the file, the job is printed as JSON in place of the
-  card, and the exit code is 1. Ctrl-C prints no card.
+  card, and the exit code is 1, unless a signal such as SIGTERM ended it. Ctrl-C prints no card.

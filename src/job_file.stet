@@ -22,6 +22,8 @@ pub fn to_json(job: Job) -> Text { json.pretty(json.encode(job)) }
 
 // Returns none if there's no such file yet.
 pub fn JobFile.load(edit self) -> Job? {
+  claim never uses files except [files.read]
+
   contents = io.read(@path) catch io.Error { reason: :missing, .. } { return none }
   job = json.decode_saved<Job>(contents)
   @expected = [job]
@@ -29,15 +31,27 @@ pub fn JobFile.load(edit self) -> Job? {
 }
 
 pub fn JobFile.save(edit self, job: Job) {
+  claim never uses files except [io.update]
+
   @expected.push_unique(job)
-  io.update(@path, contents => {
-    if contents is some(bytes) {
-      found = json.decode_saved<Job>(bytes) catch _ { fail ChangedElsewhere {} }
-      if not @expected.has(found) { fail ChangedElsewhere {} }
+  io.update(@path, contents => replacement(contents, @expected, job))
+  @expected = [job]
+}
+
+// What to write over a file's contents, which are none if it's missing.
+fn replacement(contents: [u8]?, expected: [Job], job: Job) -> List<u8> {
+  // Nothing is written over anything but an expected job.
+  claim succeeds
+    == if contents is some(bytes) {
+      json.decode_saved<Job>(bytes) returns found and expected.has(found)
+    } else {
+      true
     }
 
-    "{to_json(job)}\n".into_bytes()
-  })
+  if contents is some(bytes) {
+    found = json.decode_saved<Job>(bytes) catch _ { fail ChangedElsewhere {} }
+    if not expected.has(found) { fail ChangedElsewhere {} }
+  }
 
-  @expected = [job]
+  "{to_json(job)}\n".into_bytes()
 }

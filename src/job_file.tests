@@ -18,6 +18,31 @@ test "a job reads back as it was saved" (seed: u64) {
   expect loaded() == random_job(seed, 8)
 }
 
+test "so does any job, whatever its names and sizes" (job: Job) {
+  var file = JobFile.new("gate.json")
+  file.save(job)
+  expect loaded() == job
+}
+
+test "whatever has been put in the file since it was read is left alone" {
+  var file = JobFile.new("gate.json")
+  if each(true, false) { file.save(greek_key()) }
+  contents = each("coal, borax", "", "\{}", to_json(job_of(7, []))).bytes
+  Fs.files["gate.json"] = copy contents
+  for _ in 0..2 { expect file.save(job_of(100, [])) fails ChangedElsewhere {} }
+  expect Fs.files["gate.json"] == contents
+}
+
+test "an older version that has been put back is left alone too" {
+  var file = JobFile.new("gate.json")
+  file.save(greek_key())
+  backup = copy Fs.files["gate.json"]
+  file.save(job_of(100, []))
+  Fs.files["gate.json"] = backup
+  expect file.save(job_of(200, [])) fails ChangedElsewhere {}
+  expect loaded() == greek_key()
+}
+
 test "a file that breaks a rule is refused" {
   (good, bad) = each(
     (`"bend":1`, `"bend":0`),
@@ -45,4 +70,12 @@ test "whatever fails, the file has the old job or the new one" {
   is_saved = simulate(() => sim.with_crashes(() => replaces_job(after)))
   Disk.restart(Sim.below(9))
   expect loaded() == after or (loaded() == before and not is_saved)
+}
+
+test "a save that fails, even after it has reached the disk, doesn't stop the next" {
+  var file = JobFile.new("gate.json")
+  file.save(greek_key())
+  simulate(() => file.save(job_of(100, [])) catch _ {})
+  file.save(job_of(200, []))
+  expect loaded() == job_of(200, [])
 }

@@ -22,6 +22,9 @@ data Options {
 
 Options is cli.Cli { file as "FILE" }
 
+// A file is written in one place, which looks first at what it holds.
+claim never uses files except [JobFile.load, JobFile.save]
+
 // How long the program has to finish after a signal such as SIGTERM.
 const time_to_stop = 5s
 const retry_interval = 2s

@@ -1,7 +1,9 @@
 // These run whole copies of the program on a simulated machine.
 import server/scenarios {
-  HostProcess, becomes_true, main_host, read_file, run_command, start_command,
+  HostProcess, becomes_true, main_host, read_file, run_command, start_command, wait, write_file,
 }
+import ./example
+import ./job_file
 import ./main
 
 fn with_program(scene: fn()) {
@@ -53,6 +55,54 @@ test "a full disk is reported, and the save is tried again" with scenarios {
     expect becomes_true(5s, () => read_file("gate.json") is not none)
     process.type_text("q")
     expect process.wait_for_exit(1s) == 0
+  })
+}
+
+test "however it's stopped, a job that can't be saved is printed" with scenarios {
+  stop = each("q", "\x03", "SIGTERM")
+  with_program(() => {
+    process = open("gate.json")
+    main_host().edit_disk(disk => disk.free_bytes = 0)
+    process.type_text("a12.5\r\r\r")
+    expect becomes_true(1s, () => process.terminal_output().contains("SAVED"))
+    if stop == "SIGTERM" { process.signal(:term) } else { process.type_text(stop) }
+    expect process.wait_for_exit(10s) == if stop == "SIGTERM" { 143 } else { 1 }
+    expect process.stdout().contains("\"angle\": 12.5")
+      and not process.stdout().contains("SHOP CARD")
+  })
+}
+
+test "however it's stopped, a save that failed gets a last try" with scenarios {
+  (stop, exit_code) = each(("q", 0), ("\x03", 130), ("SIGTERM", 143))
+  with_program(() => {
+    process = open("gate.json")
+    main_host().edit_disk(disk => disk.free_bytes = 0)
+    process.type_text("a12.5\r\r\r")
+    expect becomes_true(1s, () => process.terminal_output().contains("SAVED"))
+    main_host().edit_disk(disk => disk.free_bytes = 1_000_000)
+    if stop == "SIGTERM" { process.signal(:term) } else { process.type_text(stop) }
+    expect process.wait_for_exit(1s) == exit_code and saved_card().contains("12.5° left")
+  })
+}
+
+test "an undo and an accepted suggestion are saved, and a mere suggestion isn't" with scenarios {
+  with_program(() => {
+    write_file("gate.json", job_file.to_json(example.greek_key()))
+    process = open("gate.json")
+    process.type_text("s")
+    expect becomes_true(1s, () => process.terminal_output().contains("Suggested"))
+    expect saved_card().contains("1 BLOCKED")
+    process.type_text("\r")
+    expect becomes_true(1s, () => saved_card().contains("all clear"))
+    process.type_text("u")
+    expect becomes_true(1s, () => saved_card().contains("1 BLOCKED"))
+
+    // The card is of her own order, even if she quits while another is shown.
+    process.type_text("s")
+    wait(1s)
+    process.type_text("q")
+    expect process.wait_for_exit(1s) == 0
+      and process.stdout().contains("SHOP CARD: 6 bends, 0 flips, 1 BLOCKED")
   })
 }
 
