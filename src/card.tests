@@ -38,8 +38,7 @@ test "a straight bar is only cut" {
     == "SHOP CARD: No bends yet\n\nCut 500 mm of 10 mm bar."
 }
 
-test "a smith who does what the card says gets her shape, and every warning" (seed: u64) {
-  job = random_job(seed, each(12, 30))
+fn expect_right_steps(job: Job) {
   card = shop_card(Checked.new(job))
   lines = card.lines()
   var shape = job.bar.unbent_shape(), done = 0, holds_a = true, is_up = true
@@ -65,6 +64,24 @@ test "a smith who does what the card says gets her shape, and every warning" (se
   }
 
   expect shape == job.bar.finished_shape()
+}
+
+test "a smith who does what the card says gets her shape, and every warning" (seed: u64) {
+  expect_right_steps(random_job(seed, each(12, 30)))
+}
+
+test "so does one whose card runs to several pages" {
+  turns: List<Degrees> = [90, -90, -22.5, 22.5, 0.1]
+  var job = job_of(100, List.filled_by(200, index => (turns[index % 5], Length.units(500 + index))))
+  for index in 0..200 {
+    job.swap_steps(index, index * 37 % 200)
+    if index % 3 == 0 { job.hold(index, :b) }
+  }
+
+  job.bench.obstacles.push(wall(:back, 3000))
+  last_steps = Checked.new(job).strikes.last_items(20)
+  expect last_steps.has(none) and last_steps.any(strike => strike is not none)
+  expect_right_steps(job)
 }
 
 // Writes a number without the program's own formatting.

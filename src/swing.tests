@@ -118,8 +118,7 @@ test "long legs that cross are caught, however short the straight between them" 
 
 test "a hairpin isn't a strike" { expect strike_of(job_of(100, [(179, 100)]), 0) is none }
 
-test "the bar lies where the plain model puts it" (seed: u64) {
-  job = random_job(seed, 7, scale: each(1, 15, 160))
+fn expect_plain_places(job: Job) {
   for index, step in job.steps {
     swing = swing_of(job, index)
     expected = plain_swing.places(job, index, to_float(job.bar.bends[step.bend].angle))
@@ -131,6 +130,22 @@ test "the bar lies where the plain model puts it" (seed: u64) {
       }
     }
   }
+}
+
+test "the bar lies where the plain model puts it" (seed: u64) {
+  expect_plain_places(random_job(seed, 7, scale: each(1, 15, 160)))
+}
+
+test "so does a bar of a hundred bends, with the slightest and the sharpest" {
+  turns: List<Degrees> = [0.1, -179.9, 0.9, 45, -0.1, 179.9, -90]
+  var job = job_of(100, List.filled_by(100, index => (turns[index % 7], Length.units(300 + index))))
+  for index in 0..100 {
+    job.swap_steps(index, index * 37 % 100)
+    if index % 3 == 0 { job.hold(index, :b) }
+  }
+
+  job.bench.pull = each(Pull.all)
+  expect_plain_places(job)
 }
 
 test "every strike is real, and the plain model finds none before it" {

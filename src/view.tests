@@ -47,6 +47,12 @@ fn expect_fresh_verdicts(smith: Smith, job: Job) {
   if smith.app.page is not :order { return }
 
   expect smith.sees("This swing is clear.") == not is_blocked[smith.app.step]
+
+  // The picture is of the same swing. One X is in its key.
+  if smith.app.pulled is none {
+    expect smith.screen.count("X") == if is_blocked[smith.app.step] { 2 } else { 1 }
+  }
+
   for index, step in job.steps {
     cells = lines[3 + index].split_text("││").first() else ""
     words = cells.trim_prefix("│").words().list()
