@@ -70,14 +70,8 @@ pub proof fn makes_no_bend_twice(job: Job, index: Size) {
 
   claim not is_made(job.steps[index].bend, job.steps[..index])
 
-  prove every bend in 0..job.bar.bends.size { times_made(bend, job.steps) == 1 }
-
   bend = job.steps[index].bend
   prove times_made(bend, job.steps) == 1
-  prove times_made(bend, job.steps)
-    == times_made(bend, job.steps[..index]) + times_made(bend, job.steps[index..])
-  prove times_made(bend, job.steps[index..]) > 0
-  prove times_made(bend, job.steps[..index]) == 0
 }
 
 pub fn Job.swap_steps(edit self, first: Size, second: Size) {

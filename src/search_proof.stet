@@ -98,7 +98,6 @@ proof fn is_a_choice(job: Job, way: Way, step: Step) {
   claim any choice in 0..2 * job.steps.size { step_for(job, way, choice) == step }
 
   makes_every_bend(job)
-  prove is_made(step.bend, job.steps)
   if job.steps.find_where(each => each.bend == step.bend) is some(at) {
     first = 2 * if way is :bending { at } else { job.steps.size - 1 - at }
     prove step_for(job, way, first) == step or step_for(job, way, first + 1) == step
@@ -112,28 +111,22 @@ proof fn goes_on(job: Job, way: Way, is_chosen: [Bool], order: Job, count: Int) 
 
   claim not is_ruled_out_before(job, way, is_chosen, 2 * job.steps.size)
 
-  makes_every_bend(order)
   index = if way is :bending { count } else { count - 1 }
-  prove 0 <= index < order.steps.size
   step = order.steps[index]
   makes_no_bend_twice(order, index)
-  prove every bend in 0..order.steps.size {
-    is_made(bend, order.steps[..index + 1])
-      == (bend == step.bend or is_made(bend, order.steps[..index]))
-  }
 
+  // The walk hasn't chosen that step's bend yet.
   prove not is_chosen[step.bend]
+
+  // The set that it leads to isn't doomed, since this order passes through that too.
   next = if way is :bending { count + 1 } else { count - 1 }
   prove passes_through(order, next, way, is_chosen.with_item_at(step.bend, true))
-  prove not is_doomed(job, way, is_chosen.with_item_at(step.bend, true))
-  prove strike_of(order, index) returns _ and strike_of(order, index) is none
-  prove order.shape_after(index) returns _
-  prove is_shape_before(order.shape_after(index), job.bar, way, is_chosen, step)
+
+  // Nor is it blocked, since the walk checks it in the very shape that the order's check does.
   prove every shape: Shape {
     if is_shape_before(shape, job.bar, way, is_chosen, step) { shape == order.shape_after(index) }
   }
 
-  prove not is_blocked(job, way, is_chosen, step)
   is_a_choice(job, way, step)
 }
 
@@ -161,7 +154,5 @@ proof fn is_hopeless_from_the_start(job: Job, way: Way, is_chosen: [Bool]) {
     if works(order, job) {
       passes_through(order, if way is :bending { 0 } else { order.steps.size }, way, is_chosen)
     }
-  } by {
-    makes_every_bend(order)
   }
 }

@@ -120,6 +120,7 @@ fn Swing.add_held_arm(edit self) {
   (held_legs, free_legs) = (@held.legs_beyond(2 * @radius), @free.legs_beyond(2 * @radius))
   free_rings = free_legs.map(((_, leg)) => ring_of(:rod(leg, @radius)))
   for done, (held_index, held_leg) in held_legs {
+    // Each held leg so far has been set against every free leg.
     invariant every hazard: Hazard {
       @has_hazard(hazard)
         == ((old self).has_hazard(hazard) or @is_between(hazard, held_legs[..done], free_legs))
