@@ -31,6 +31,8 @@
 - A wall has no ends, and everything beyond it is solid. Walls and blocks are square to the held end.
 - A new bend is made last, holding end A. Deleting a bend deletes the straight after it too.
 - A suggestion tries the present order and ends first. It doesn't look for the fewest flips.
+- A graze that goes unnoticed in the whole bar may be noticed in a stretch of it. The search can then
+  say that no order works, though one with that graze is marked clear.
 - A search has no time limit, and on a bar with many bends it may take very long. Esc stops it.
 - A new file is written at the first change. A save that fails is shown, and tried again. If it still
   fails at the end, or something else has changed the file, the job is printed as JSON in place of the

@@ -56,20 +56,42 @@ when you have to flip the bar. Marks make no allowance for the iron that a bend 
 ## What's proved, and what's tested
 
 Proved:
-- Every order has each bend exactly once, whatever you've edited.
-- Every order ends with each mark bent by the angle, and to the side, that you entered. That rests
-  on a table of what a pull does for each way of holding the bar, which is only tested.
-- A step's verdict is "blocked" exactly when a touch is found at one of its tested positions, which
-  include the start, every 5° and the finish. No verdict is left over from before an edit.
-- Neighboring marks are one straight apart, and an entry that's refused changes nothing.
+- Every order has each bend exactly once, whatever you've edited. Moving a step or holding the other
+  end changes neither the bar nor the bench, and an entry that's refused changes nothing.
+- Every order ends with each mark bent by the angle, and to the side, that you entered. The face that
+  you're told to turn up is proved from where a pull leaves the bar's two ends on the bench.
+- A step is checked in the half-finished shape that the steps before it leave, with the grip that
+  you're told. Its tested positions include the start, every 5° and the angle that you entered, and
+  none lies outside the swing.
+- A step's verdict is "blocked" exactly when a touch is found at one of those positions, and it names
+  the first. A touch is looked for between each leg and each obstacle or held leg in its reach, but
+  for the two legs that form the bend and the bar next to the post. The proof stops at the geometry:
+  where the legs lie, what's in reach and how wide a gap is. No verdict is left over from an edit.
+- With any number of bends, the search gives up only if no order, with any ends held, passes the check,
+  for the bar or for a stretch that's cut out of it. It isn't proved that a search ends.
+- Each row of the card's marks has the sum of the straights before it, and the cut is the sum of them
+  all. A step calls for a flip or a swap of ends just when the grip changes that way. If any step is
+  blocked, the heading says so. The proof stops short of how numbers are written, how the rows are
+  laid out, and the table of steps.
+- Only the save writes to a file, and the function that gives it the new contents refuses unless the
+  file is missing or holds an expected job. Keeping track of which jobs to expect is only tested.
 
-Checked on every call: a suggestion has the same bar and bench, and each of its steps passes the
-check that yours get. It's proved that the search can't skip this.
+Checked as it runs:
+- A suggestion has the same bar and bench, and each of its steps passes the check that yours get.
+  It's proved that the search can't skip this.
+- What you type, and a file that's read, are checked against the ranges. A file also has to make each
+  bend exactly once.
 
 Only tested:
-- The geometry that lays the bar out and finds touches, including those between the 5° positions.
-  It's compared with a separate, plain model.
-- That "no order works" is said only when none does. It's compared with trying every order, for bars
-  of up to five bends.
-- The screens, the pictures and the words and numbers on the card.
-- Saving, through crashes, a full disk and two copies of the program on one file.
+- The geometry, and that nothing is jumped between the 5° positions. It's compared with a separate,
+  plain model that works out the narrowest gap over the whole swing, for bars of up to seven bends
+  with straights of up to 32 m. The thinnest and longest bars have cases of their own.
+- That a stretch which can't be made dooms the whole bar. "No order works" is compared with trying
+  every order for up to five bends, and every set of bends for up to twelve. Ornaments of up to
+  thirty that are known to have an order all get one.
+- The printed card, which is read back: the marks and the cut for up to 1,001 bends, and the steps
+  and their warnings for up to 200.
+- The screens and the pictures. After random keys, the verdicts that are shown match a fresh check,
+  and a suggestion is for the bar and bench as they stand.
+- Saving, through crashes, a full disk, Ctrl-C, SIGTERM and two copies of the program on one file.
+  If another program writes the file in the very instant of a save, its change can be lost.
