@@ -116,6 +116,16 @@ test "long legs that cross are caught, however short the straight between them" 
   expect strike_of(job_of(100, [(100, 8), (100, 100)]), 1)?.contact == hits_itself
 }
 
+// The bar doubles back with a millimeter of room, and last of all its end is turned in.
+test "a lip strikes the leg that it's bent into, even if it's no longer than the bar is thick" {
+  var job = job_of(each(5, 10, 10.1), [(90, 200), (90, 11), (90, 300)])
+  job.swap_steps(0, 1)
+  job.swap_steps(1, 2)
+  job.hold(2, each(:a, :b))
+  expect strike_of(job, 0) is none and strike_of(job, 1) is none
+  expect strike_of(job, 2)?.contact == hits_itself
+}
+
 test "a hairpin isn't a strike" { expect strike_of(job_of(100, [(179, 100)]), 0) is none }
 
 fn expect_plain_places(job: Job) {
