@@ -40,7 +40,7 @@ pub fn places(job: Job, step_index: Size, pulled: F64) -> List<Place> {
   })
 }
 
-fn partway(a: Place, b: Place, share: F64) -> Place {
+pub fn partway(a: Place, b: Place, share: F64) -> Place {
   (a.0 + (b.0 - a.0) * share, a.1 + (b.1 - a.1) * share)
 }
 

@@ -1,3 +1,6 @@
+import random
+import ./bar { Bend }
+import ./grip { End }
 import ./measure { Length }
 import ./plain_swing
 import ./samples { job_of, pin, random_job, wall }
@@ -127,6 +130,66 @@ test "a lip strikes the leg that it's bent into, even if it's no longer than the
 }
 
 test "a hairpin isn't a strike" { expect strike_of(job_of(100, [(179, 100)]), 0) is none }
+
+// A 10 mm bar, in a shuffled order, whose straights are mostly about as short as it's thick.
+fn stubby_job(edit rng: random.Rng) -> Job {
+  var job = Job.new(10, Length.units(10 + rng.below(150)))
+  for index in 0..3 + rng.below(3) {
+    bend = Bend {
+      side: if rng.below(5) == 0 { :right } else { :left },
+      angle: Degrees.units(300 + rng.below(1100)),
+      straight: Length.units(10 + rng.below(if rng.below(2) == 0 { 150 } else { 500 })),
+    }
+
+    job.insert_bend(rng.below(index + 1), bend)
+    job.hold(index, End.all[rng.below(2)])
+  }
+
+  job
+}
+
+// A place on the finished bar, with its straight and how far it is from end A.
+type Spot { place: plain_swing.Place, straight: Int, along: F64 }
+
+fn finished_spots(job: Job) -> List<Spot> {
+  last = job.steps.size - 1
+  corners = plain_swing.places(job, last, to_float(job.bar.bends[job.steps[last].bend].angle))
+  var spots = List<Spot>(), start = 0.0
+  for straight in 0..=job.bar.bends.size {
+    (from, to) = (corners[straight], corners[straight + 1])
+    length = plain_swing.distance(from, to)
+    for twentieth in 0..=20 {
+      share = F64(twentieth) / 20
+      place = plain_swing.partway(from, to, share)
+      spots.push(Spot { place, straight, along: start + length * share })
+    }
+
+    start += length
+  }
+
+  spots
+}
+
+// This knows nothing of posts or swings. Iron that's near along the bar, or on the two legs of one
+// bend, is joined anyway. No other iron can share a place.
+test "no clear order ends with the bar inside itself" {
+  set_time_limit(120s)
+  var rng = random.new(1), clear = 0
+  for _ in 0..3000 {
+    job = stubby_job(edit rng)
+    if job.steps.size.any_below(index => strike_of(job, index) is not none) { continue }
+
+    spots = finished_spots(job)
+    expect spots.all(one => spots.all(other => {
+      is_apart = other.straight > one.straight + 1 and other.along > one.along + 30
+      not is_apart or plain_swing.distance(one.place, other.place) > 10
+    }))
+
+    clear += 1
+  }
+
+  expect clear > 500
+}
 
 fn expect_plain_places(job: Job) {
   for index, step in job.steps {
