@@ -25,7 +25,7 @@
 - The bar takes up half its thickness on each side of its center line, and that far past each end.
   An exact fit counts as a strike. A graze less than 0.1 mm deep can go unnoticed in mid-swing.
 - The two legs that form a bend never count as striking each other, however sharp it is. Nor does the
-  bar strike itself within one thickness of the post, measured along it.
+  first thickness of bar on one side of the post strike the first two on the other.
 - A step is also blocked if either end has no room to lie before the pull.
 - The steps after a blocked one are checked as if it had been made.
 - A wall has no ends, and everything beyond it is solid. Walls and blocks are square to the held end.

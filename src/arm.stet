@@ -91,3 +91,19 @@ pub fn Arm.legs_beyond(self, length: F64) -> List<(Size, Segment)> {
 
   beyond
 }
+
+// The part that `legs_beyond` drops.
+pub fn Arm.legs_within(self, length: F64) -> List<(Size, Segment)> {
+  var within = List<(Size, Segment)>(), to_keep = length
+  for index, leg in @legs {
+    if to_keep >= leg.length() {
+      within.push((index, leg))
+    } else if to_keep > 0 {
+      within.push((index, Segment { ..leg, to: leg.from.mix(leg.to, to_keep / leg.length()) }))
+    }
+
+    to_keep -= leg.length()
+  }
+
+  within
+}

@@ -28,6 +28,15 @@ test "the bar next to the post is dropped, even round a corner" {
   expect arm.legs_beyond(31).is_empty()
 }
 
+test "or it's all that's kept" {
+  arm = arm_of(:a, Grip { held: :a, face: :up })
+  expect arm.legs_within(5) is [(0, leg)] and is_at(leg.from, 0, 0) and is_at(leg.to, -5, 0)
+  expect arm.legs_within(24) is [(0, first), (1, second)]
+    and is_at(first.to, -20, 0)
+    and is_at(second.to, -20, 4)
+  expect arm.legs_within(31) is [_, (1, last)] and is_at(last.to, -20, 10)
+}
+
 test "the finished bar turns left and right as it's read from end A" {
   whole = finished(job_of(10, [(90, 20), (-90, 30)]).bar)
   expect whole.legs.size == 3 and is_at(whole.marks[1].place, 10, 20) and is_at(whole.tip, 40, 20)

@@ -76,12 +76,12 @@ fn distance_to_line(place: Place, a: Place, b: Place) -> F64 {
   distance(place, partway(a, b, (along / distance(a, b).powi(2)).clamp(0, 1)))
 }
 
-// A straight that's at least a thickness of bar from the post.
+// A straight that's at least so many thicknesses of bar from the post.
 type Piece { from: Place, to: Place, is_past_a_corner: Bool }
 
-fn pieces(job: Job, step_index: Size, walk: [Place], way: Int) -> List<Piece> {
+fn pieces(job: Job, step_index: Size, walk: [Place], way: Int, thicknesses: F64) -> List<Piece> {
   var found = List<Piece>(), at = job.steps[step_index].bend + 1
-  var to_skip = number(job.bar.thickness), is_past_a_corner = false
+  var to_skip = thicknesses * number(job.bar.thickness), is_past_a_corner = false
   while 0 <= at + way < walk.size {
     (from, to) = (walk[at], walk[at + way])
     share = max(to_skip, 0) / distance(from, to)
@@ -96,6 +96,8 @@ fn pieces(job: Job, step_index: Size, walk: [Place], way: Int) -> List<Piece> {
 
   found
 }
+
+const skips = [0.0, 1.0, 2.0]
 
 // The narrowest gap between the bar and anything, which is negative for an overlap.
 pub fn clearance(job: Job, step_index: Size, pulled: F64) -> F64 {
@@ -113,12 +115,19 @@ pub fn clearance(job: Job, step_index: Size, pulled: F64) -> F64 {
     }
   }
 
-  for one in pieces(job, step_index, walk, -1) {
-    for other in pieces(job, step_index, walk, 1) {
-      if not one.is_past_a_corner and not other.is_past_a_corner { continue }
-      gap = least_along(one.from, one.to, place => distance_to_line(place, other.from, other.to))
-      least = min(least, gap - thickness)
+  // Two thicknesses are skipped at the post, from either side or one from each.
+  var pairs = List<(Piece, Piece)>()
+  for skipped in skips {
+    for one in pieces(job, step_index, walk, -1, skipped) {
+      for other in pieces(job, step_index, walk, 1, 2 - skipped) {
+        if one.is_past_a_corner or other.is_past_a_corner { pairs.push_unique((one, other)) }
+      }
     }
+  }
+
+  for (one, other) in pairs {
+    gap = least_along(one.from, one.to, place => distance_to_line(place, other.from, other.to))
+    least = min(least, gap - thickness)
   }
 
   least
@@ -168,11 +177,17 @@ fn turns_toward(place: Place, edge: Edge) -> List<F64> {
 fn tightest_angles(job: Job, step_index: Size) -> List<F64> {
   (step, walk) = (job.steps[step_index], places(job, step_index, 0))
   free_way = if step.held is :a { 1 } else { -1 }
-  fixed = job.bench.obstacles.flat_map(obstacle => edges_of(obstacle.outline))
-    + pieces(job, step_index, walk, -free_way).map(piece => (piece.from, piece.to))
-  free_places = if step.held is :a { walk[step.bend + 1..] } else { walk[..=step.bend + 1] }
-  moving = List.filled_by(free_places.size - 1, at => (free_places[at], free_places[at + 1]))
-    + pieces(job, step_index, walk, free_way).first_items(1).map(piece => (piece.from, piece.to))
+  var fixed = job.bench.obstacles.flat_map(obstacle => edges_of(obstacle.outline))
+  var moving = List<Edge>()
+  for skipped in skips {
+    for piece in pieces(job, step_index, walk, -free_way, skipped) {
+      fixed.push((piece.from, piece.to))
+    }
+
+    for piece in pieces(job, step_index, walk, free_way, skipped) {
+      moving.push((piece.from, piece.to))
+    }
+  }
 
   var turns = List<F64>()
   for one in moving {

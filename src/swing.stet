@@ -107,17 +107,28 @@ fn Swing.add_obstacle(edit self, index: Size, solid: Solid) {
   }
 }
 
-// The arms are joined at the post, and that's no strike. So this leaves out the two legs that form
-// the bend, and one thickness of bar on each side of it.
+// The arms are joined at the post, and that's no strike. So the first thickness of each arm is set
+// only against what's more than two thicknesses along the other.
 fn Swing.add_held_arm(edit self) {
   claim identical(self, Swing { ..old self, hazards: @hazards })
   claim every hazard: Hazard {
-    @has_hazard(hazard)
-      == ((old self).has_hazard(hazard)
-        or @is_between(hazard, @held.legs_beyond(2 * @radius), @free.legs_beyond(2 * @radius)))
+    @has_hazard(hazard) == ((old self).has_hazard(hazard) or @is_between_arms(hazard))
   }
 
-  (held_legs, free_legs) = (@held.legs_beyond(2 * @radius), @free.legs_beyond(2 * @radius))
+  (one, two) = (2 * @radius, 4 * @radius)
+  @add_pairs(@held.legs_beyond(one), @free.legs_beyond(one))
+  @add_pairs(@held.legs_within(one), @free.legs_beyond(two))
+  @add_pairs(@held.legs_beyond(two), @free.legs_within(one))
+}
+
+// The two legs that form the bend are joined too, so that pair is left out.
+fn Swing.add_pairs(edit self, held_legs: [(Size, Segment)], free_legs: [(Size, Segment)]) {
+  claim identical(self, Swing { ..old self, hazards: @hazards })
+  claim every hazard: Hazard {
+    @has_hazard(hazard)
+      == ((old self).has_hazard(hazard) or @is_between(hazard, held_legs, free_legs))
+  }
+
   free_rings = free_legs.map(((_, leg)) => ring_of(:rod(leg, @radius)))
   for done, (held_index, held_leg) in held_legs {
     // Each held leg so far has been set against every free leg.
@@ -150,7 +161,13 @@ spec fn Swing.has_hazard(self, hazard: Hazard) -> Bool {
 spec fn Swing.is_hazard(self, hazard: Hazard, obstacles: [Obstacle]) -> Bool {
   (any index, obstacle in obstacles {
     @is_against(hazard, index, obstacle.outline.solid(), @held.legs, @free.legs)
-  }) or @is_between(hazard, @held.legs_beyond(2 * @radius), @free.legs_beyond(2 * @radius))
+  }) or @is_between_arms(hazard)
+}
+
+spec fn Swing.is_between_arms(self, hazard: Hazard) -> Bool {
+  @is_between(hazard, @held.legs_beyond(2 * @radius), @free.legs_beyond(2 * @radius))
+    or @is_between(hazard, @held.legs_within(2 * @radius), @free.legs_beyond(4 * @radius))
+    or @is_between(hazard, @held.legs_beyond(4 * @radius), @free.legs_within(2 * @radius))
 }
 
 // It's a held leg that lies against this obstacle, or a free leg that can reach it.
