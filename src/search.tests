@@ -3,7 +3,7 @@ import ./bar { Bend, Side }
 import ./bench { Direction }
 import ./grip { End, Pull }
 import ./measure { Degrees, Length }
-import ./samples { job_of, random_job, wall }
+import ./samples { job_of, pin, random_job, wall }
 
 fn outcome_within(max_tries: Size, job: Job) -> Outcome {
   var search = Search.new(job)
@@ -73,6 +73,15 @@ test "one knot among forty easy bends is found quickly" {
   easy = List.filled_by(20, index => zigzag(index))
   knot: List<(Degrees, Length)> = [(120, 40), (120, 70)]
   expect outcome_within(2000, job_of(100, easy + knot + easy)) is :impossible
+}
+
+// The second corner passes the pin with no room at all.
+test "a graze doesn't rule out a bar that has an order which is marked clear" {
+  var job = job_of(440, [(90, 240), (120, 100), (-30, 50)])
+  job.bench.obstacles.push(pin(200, 150, 10))
+  job.swap_steps(1, 2)
+  job.swap_steps(0, 1)
+  expect (outcome_within(2000, job) is :impossible) == not can_be_finished(job, 0)
 }
 
 fn zigzag(index: Int) -> (Degrees, Length) {

@@ -48,6 +48,16 @@ test "an exact fit is a touch, and a tenth more is clear" {
   expect strike_of(with_obstacle(job_of(100, [(90, 500)]), wall(:back, 505.1)), 0) is none
 }
 
+// The tip is 500 mm from the post and the pin is 510, and neither fit comes at a round angle.
+test "an exact fit is a touch in mid-swing too" {
+  (near, far) = each((300, 400), (400, 300))
+  var job = job_of(100, [(90, Length.units(10 * near)), (90, Length.units(10 * far))])
+  job.swap_steps(0, 1)
+  expect strike_of(with_obstacle(job, wall(:back, 505)), 1)?.contact == tail_hits
+  expect strike_of(with_obstacle(job, pin(-142.8, 489.6, 10)), 1)?.contact == tail_hits
+  expect strike_of(with_obstacle(job, wall(:back, 505.1)), 1) is none
+}
+
 test "the longest, thinnest tail doesn't jump the thinnest pin" {
   var job = with_obstacle(job_of(100, [(90, 100_000)]), pin(72_000, 54_000, 0.1))
   job.set_start(0.1, 100)
