@@ -1,7 +1,7 @@
 import random
 import ./bar { Bend }
 import ./grip { End }
-import ./measure { Length }
+import ./measure { Length, Tenths }
 import ./plain_swing
 import ./samples { job_of, pin, random_job, wall }
 
@@ -299,4 +299,43 @@ test "at no angle does a bar of any size pass through anything" {
   }
 
   expect clear > 500 and on_bench > 50 and on_itself > 50
+}
+
+fn nearest_tenth(value: F64) -> Tenths {
+  Tenths.units((value * 10).round().to_int() else panic("lengths have limits"))
+}
+
+// A pin that this corner brushes in mid-swing, by less than a hundred-thousandth of a millimeter.
+fn brushed_pin(edit rng: random.Rng, swing: Swing, corner: Point) -> Obstacle? {
+  diameter = Length.units(1 + rng.below(if rng.below(2) == 0 { 3 } else { 500 }))
+  exact_fit = corner.length() + swing.radius + to_float(diameter) / 2
+  for _ in 0..5000 {
+    aim = corner.rotate(swing.rotation(rng.below(swing.finish))) * exact_fit / corner.length()
+    (x, y) = (nearest_tenth(aim.x), nearest_tenth(aim.y))
+    depth = exact_fit - to_float(x).hypot(to_float(y))
+    if 0 <= depth < 1e-5 { return pin(x, y, diameter) }
+  }
+
+  none
+}
+
+test "however lightly the bar brushes something, the step is blocked" {
+  set_time_limit(120s)
+  var rng = random.new(2), brushes = 0
+  for seed in 0..600 {
+    var job = random_job(u64(seed), 6, scale: 1 + seed % 2 * 14)
+    if seed % 3 == 0 { job.set_start(0.1, job.bar.first_straight) }
+    job.bench.obstacles.clear()
+    for index in 0..job.steps.size {
+      swing = swing_of(job, index)
+      if swing.first_strike() is not none { continue }
+
+      farthest = swing.free.legs.max_by(leg => leg.to.length()) else panic("an arm has a leg")
+      obstacle = brushed_pin(edit rng, swing, farthest.to) else continue
+      expect strike_of(with_obstacle(job, obstacle), index) is not none
+      brushes += 1
+    }
+  }
+
+  expect brushes > 200
 }
