@@ -23,7 +23,7 @@
 ## Other rules
 - A length is 0.1 mm to 100 m. A bend is 0.1° to 179.9° from straight, so a U is two bends.
 - The bar takes up half its thickness on each side of its center line, and that far past each end.
-  An exact fit counts as a strike. A graze less than 0.1 mm deep can go unnoticed in mid-swing.
+  An exact fit counts as a strike, anywhere in the swing.
 - The two legs that form a bend never count as striking each other, however sharp it is. Nor does the
   first thickness of bar on one side of the post strike the first two on the other.
 - A step is also blocked if either end has no room to lie before the pull.
@@ -31,8 +31,6 @@
 - A wall has no ends, and everything beyond it is solid. Walls and blocks are square to the held end.
 - A new bend is made last, holding end A. Deleting a bend deletes the straight after it too.
 - A suggestion tries the present order and ends first. It doesn't look for the fewest flips.
-- A graze that goes unnoticed in the whole bar may be noticed in a stretch of it. The search can then
-  say that no order works, though one with that graze is marked clear.
 - A search has no time limit, and on a bar with many bends it may take very long. Esc stops it.
 - A new file is written at the first change. A save that fails is shown, and tried again. If it still
   fails at the end, or something else has changed the file, the job is printed as JSON in place of the

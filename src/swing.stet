@@ -8,13 +8,10 @@ import ./job { Job, Step }
 import ./measure { Degrees, to_float }
 
 // How far the free arm has been pulled, in trillionths of a degree. One of those has to move the
-// farthest tip by less than a graze, or else it could jump something.
+// farthest tip by less than a stride, or else it could jump something.
 pub type Position = Int
 pub const degree = 1_000_000_000_000
 pub const test_interval = 5 * degree
-
-// The deepest graze, in millimeters, that can go unnoticed between two tested positions.
-const max_graze = 0.1
 
 // A gap this small is a touch, so that rounding doesn't decide an exact fit.
 const touching = 1e-6
@@ -259,7 +256,24 @@ pub fn Swing.touch_at(self, position: Position) -> Touch? {
   none
 }
 
-// Creeps up on each hazard, by turns that are too small to do more than close the gap and graze it.
+// The turn that moves a place so many millimeters, if it's `reach` from the post.
+fn turn_to_move(distance: F64, reach: F64) -> Position {
+  claim result >= 1
+
+  ((distance / reach).to_degrees() * F64(degree)).to_int_clamped(1, 180 * degree)
+}
+
+// A turn that's too small to step over an exact fit. The bar is round and so is its path, so the
+// gap stays within `touching` for at least this far, half on each side of the fit.
+//
+// It's rounded down to a power of two, so that a longer leg is tested wherever a shorter one is.
+// The search relies on that, when it blames the whole bar for a strike in a stretch of it.
+fn stride_for(radius: F64, reach: F64) -> Position {
+  distance = 2 * (touching * min(radius, reach)).sqrt()
+  1 << (turn_to_move(distance, reach).bit_width() - 1)
+}
+
+// Creeps up on each hazard by whole strides, and skips only those that can't close the gap.
 fn Swing.earliest_touch(self) -> Position? {
   claim if result is some(position) { 0 <= position < @finish }
   claim if result is some(position) {
@@ -270,12 +284,12 @@ fn Swing.earliest_touch(self) -> Position? {
   for hazard in @hazards {
     // They can meet only where both reach, and nothing there moves faster than its rim.
     reach = min(hazard.leg.reach(), hazard.solid.reach() + @radius)
+    stride = stride_for(@radius, reach)
     var position = 0
     while position < (earliest else @finish) {
       gap = @gap(hazard, @rotation(position)).distance
       if gap <= touching { earliest = position }
-      safe_degrees = ((gap + max_graze) / reach).to_degrees()
-      position += (safe_degrees * F64(degree)).to_int_clamped(1, 180 * degree)
+      position += turn_to_move(gap - touching, reach).round_up(stride)
     }
   }
 

@@ -98,11 +98,17 @@ test "a tip doesn't jump another that's 30 km from the post" {
   expect is_near(strike_of(job, last), 90, hits_itself)
 }
 
-test "a graze of more than a tenth is noticed in mid-swing, and a tenth of room is clear" {
+test "the bar's own tips touch at an exact fit, and a tenth of room is clear" {
   reach = each(1000, 3000, 80_000)
   exact_fit = Length.units(10 * reach) - 10
-  expect strike_of(hook(reach, 10, exact_fit + 0.2), 2)?.contact == hits_itself
+  expect strike_of(hook(reach, 10, exact_fit + each(0, 0.2)), 2)?.contact == hits_itself
   expect strike_of(hook(reach, 10, exact_fit - 0.1), 2) is none
+}
+
+test "a longer leg is tested wherever a shorter one is" (thickness: Length, reach: [Length; 2]) {
+  radius = to_float(thickness) / 2
+  (shorter, longer) = (to_float(reach[0]), to_float(reach[0] + reach[1]))
+  expect stride_for(radius, shorter) % stride_for(radius, longer) == 0
 }
 
 fn frame(first: Length, last: Length) -> Job { job_of(first, [(90, 200), (90, 200), (90, last)]) }
@@ -241,7 +247,7 @@ test "every strike is real, and the plain model finds none before it" {
       strike = swing.first_strike()
       stop = strike?.position else swing.finish
       for position in 0..stop by degree {
-        expect plain_swing.clearance(job, index, F64(position) / F64(degree)) > -0.1
+        expect plain_swing.clearance(job, index, F64(position) / F64(degree)) > 0
       }
 
       at_stop = plain_swing.clearance(job, index, F64(stop) / F64(degree))
@@ -288,8 +294,8 @@ test "at no angle does a bar of any size pass through anything" {
       expect if strike is none { at_stop > 0 } else { at_stop < 1e-4 }
       if stop == 0 { continue }
 
-      // It's stopped before it has gone more than a graze into anything.
-      expect plain_swing.least_clearance(job, index, stop) > -0.1001
+      // It's stopped before it has gone more than a stride into anything.
+      expect plain_swing.least_clearance(job, index, stop) > if strike is none { 0 } else { -0.006 }
       match strike?.contact.target {
         none => clear += 1
         some(:obstacle(_)) => on_bench += 1
