@@ -42,3 +42,23 @@ test "a picture has an X just when its step is blocked" (seed: u64) {
     expect picture(job, index, position).contains("X") == (strike is not none)
   }
 }
+
+// The runs of letters and digits in a picture.
+fn labels_in(text: Str) -> List<Text> {
+  spaced = text.chars.map(char => if char is '0'..='9' | 'A'..='Z' { "{char}" } else { " " })
+  spaced.join("").words().map(word => "{word}")
+}
+
+fn ornament(job: Job) -> Text {
+  var frame = Frame.new((48, 16))
+  draw_ornament(edit frame, job.bar, 0)
+  frame.text()
+}
+
+test "the numbers of marks that are close together don't run into one" {
+  job = samples.job_of(40, [(90, 40), (-90, 40), (-90, 40), (90, 40), (90, 40), (-90, 1200)])
+  for text in [ornament(job), picture(job, 4, 0)] {
+    labels = labels_in(text)
+    expect labels.all(label => label.size == 1) and labels.size >= 5
+  }
+}
