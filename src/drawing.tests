@@ -62,3 +62,17 @@ test "the numbers of marks that are close together don't run into one" {
     expect labels.all(label => label.size == 1) and labels.size >= 5
   }
 }
+
+test "every word in a picture names one thing that's there" (seed: u64) {
+  var job = random_job(seed, each(9, 25))
+  job.set_start(job.bar.thickness, each(100, 2000))
+  var pictures: List<Text> = [ornament(job)]
+  for index in 0..min(job.steps.size, 3) { pictures.push(picture(job, index, 0)) }
+
+  var names = Set.of(List.filled_by(job.steps.size, index => "{index + 1}"))
+  for letter in ["A", "B", "O", "X"] { names.add(letter) }
+  for text in pictures {
+    labels = labels_in(text)
+    expect labels.all(label => names.has(label)) and Set.of(labels).size == labels.size
+  }
+}
