@@ -30,6 +30,7 @@
 - The steps after a blocked one are checked as if it had been made.
 - A wall has no ends, and everything beyond it is solid. Walls and blocks are square to the held end.
 - A new bend is made last, holding end A. Deleting a bend deletes the straight after it too.
+- A picture leaves out a label that it has no room for.
 - A suggestion tries the present order and ends first. It doesn't look for the fewest flips.
 - A search has no time limit, and on a bar with many bends it may take very long. Esc stops it.
 - A new file is written at the first change. A save that fails is shown, and tried again. If it still

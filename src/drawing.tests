@@ -70,7 +70,9 @@ test "every word in a picture names one thing that's there" (seed: u64) {
   for index in 0..min(job.steps.size, 3) { pictures.push(picture(job, index, 0)) }
 
   var names = Set.of(List.filled_by(job.steps.size, index => "{index + 1}"))
-  for letter in ["A", "B", "O", "X"] { names.add(letter) }
+
+  // The post and a strike are drawn where they are, which may be side by side.
+  for word in ["A", "B", "O", "X", "OX", "XO"] { names.add(word) }
   for text in pictures {
     labels = labels_in(text)
     expect labels.all(label => names.has(label)) and Set.of(labels).size == labels.size

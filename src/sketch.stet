@@ -98,8 +98,8 @@ pub fn Sketch.stamp(edit self, place: Point, glyph: Char, style: Style) {
   if @index_of(column, row) is some(index) { @cells[index] = :glyph(glyph, style) }
 }
 
-// Writes ASCII text beside a place, over nothing but blanks and dim dots. If there's no such room,
-// it's left out.
+// Writes ASCII text beside a place, over nothing but blanks and dim dots, and not up against other
+// text. If there's no such room, it's left out.
 pub fn Sketch.label(edit self, place: Point, text: Str, style: Style) {
   (column, row) = @cell_of(place)
   back = -text.size
@@ -113,13 +113,18 @@ pub fn Sketch.label(edit self, place: Point, text: Str, style: Style) {
     (1, 1),
     (back, 1),
   ] {
-    start = @index_of(column + right, row + down) else continue
-    if column + right + text.size > @columns { continue }
+    (first, end, line) = (column + right, column + right + text.size, row + down)
+    start = @index_of(first, line) else continue
+    if end > @columns or @has_text_at(first - 1, line) or @has_text_at(end, line) { continue }
     if not @cells[start..start + text.size].all(cell => cell.is_faint()) { continue }
 
     for at, byte in text.bytes { @cells[start + at] = :glyph(Char(byte), style) }
     return
   }
+}
+
+fn Sketch.has_text_at(self, column: Int, row: Int) -> Bool {
+  @index_of(column, row) is some(index) and @cells[index] is :glyph('!'..='~', _)
 }
 
 fn Cell.is_faint(self) -> Bool { self is :blank or (self is :dots(_, style) and style.dim) }
