@@ -86,6 +86,8 @@ pub fn App.ask(edit self, take questions: Form) { @mode = :entering(questions) }
 
 // After a mistake, the form stays open.
 pub fn App.submit_form(edit self) {
+  claim if fails { @work == old @work and @past == old @past }
+
   :entering(answers) = copy @mode else return
   @change((edit job) => answers.apply(edit job))
   @mode = :browsing
@@ -102,6 +104,8 @@ pub fn App.select_step(edit self, step: Size) {
 
 // Moves the selected step one place earlier or later, and keeps it selected.
 pub fn App.move_step(edit self, offset: Int) {
+  claim @work.job.bar == old @work.job.bar and @work.job.bench == old @work.job.bench
+
   (from, to) = (@step, @step + offset)
   if not (0 <= to < @work.job.steps.size) { return }
   @change((edit job) => job.swap_steps(from, to))
@@ -109,6 +113,8 @@ pub fn App.move_step(edit self, offset: Int) {
 }
 
 pub fn App.hold_other_end(edit self) {
+  claim @work.job.bar == old @work.job.bar and @work.job.bench == old @work.job.bench
+
   index = @step
   @change((edit job) => job.hold(index, job.steps[index].held.other()))
 }

@@ -32,6 +32,7 @@ pub fn JobFile.load(edit self) -> Job? {
 
 pub fn JobFile.save(edit self, job: Job) {
   claim never uses files except [io.update]
+  claim if succeeds { replacement(job: job) returned _ }
 
   @expected.push_unique(job)
   io.update(@path, contents => replacement(contents, @expected, job))
@@ -47,6 +48,8 @@ fn replacement(contents: [u8]?, expected: [Job], job: Job) -> List<u8> {
     } else {
       true
     }
+
+  claim if succeeds { result == "{to_json(job)}\n".bytes }
 
   if contents is some(bytes) {
     found = json.decode_saved<Job>(bytes) catch _ { fail ChangedElsewhere {} }
