@@ -12,7 +12,7 @@ prints a shop card of marks, flips and bends.
 │   1  90° B    down clear     ││▓▓▓▓▓▓▓▓▓▓▓▓▓▓▓▓▓▓▓▓▓▓▓▓▓▓▓▓▓▓▓▓▓▓▓▓▓▓▓▓▓▓▓▓▓▓│
 │   2  90° B    down clear     ││▓▓▓▓▓▓▓▓▓▓▓▓▓▓▓▓▓▓▓▓▓▓▓▓X▓▓▓▓▓▓▓▓▓▓▓▓▓▓▓▓▓▓▓▓▓│
 │   3  90° B    down clear     ││░░░░                   ⡰⠁B⠐⢀                  │
-│   4  90° B    down clear     ││░░░░                  ⡜     ⠐⢀                │
+│   4  90° B    down clear     ││░░░░                  ⡔⠁    ⠐⢀                │
 │   5  90° B    down clear     ││ ░                  ⢀⠎        ⠄               │
 │   6  90° A    down BLOCKED   ││                   ⢠⠊          ⢁              │
 │                              ││                  ⡠⠃            ⠄             │
@@ -65,16 +65,18 @@ Proved:
   none lies outside the swing.
 - A step's verdict is "blocked" exactly when a touch is found at one of those positions, and it names
   the first. A touch is looked for between each leg and each obstacle or held leg in its reach, but
-  for the two legs that form the bend and the bar next to the post. The proof stops at the geometry:
-  where the legs lie, what's in reach and how wide a gap is. No verdict is left over from an edit.
+  for the two legs that form the bend, and where the two sides join at the post. The proof stops at
+  the geometry: where the legs lie, what's in reach and how wide a gap is. No verdict is left over
+  from an edit.
 - With any number of bends, the search gives up only if no order, with any ends held, passes the check,
   for the bar or for a stretch that's cut out of it. It isn't proved that a search ends.
 - Each row of the card's marks has the sum of the straights before it, and the cut is the sum of them
   all. A step calls for a flip or a swap of ends just when the grip changes that way. If any step is
   blocked, the heading says so. The proof stops short of how numbers are written, how the rows are
   laid out, and the table of steps.
-- Only the save writes to a file, and the function that gives it the new contents refuses unless the
-  file is missing or holds an expected job. Keeping track of which jobs to expect is only tested.
+- Only the save writes to a file, and it can't succeed without a function that refuses unless the
+  file is missing or holds an expected job, and otherwise gives the new job's JSON. Passing bytes
+  between the file and that function, and keeping track of which jobs to expect, are only tested.
 
 Checked as it runs:
 - A suggestion has the same bar and bench, and each of its steps passes the check that yours get.
@@ -85,13 +87,14 @@ Checked as it runs:
 Only tested:
 - The geometry, and that nothing is jumped between the 5° positions. It's compared with a separate,
   plain model that works out the narrowest gap over the whole swing, for bars of up to seven bends
-  with straights of up to 32 m. The thinnest and longest bars have cases of their own.
+  with straights of up to 32 m. The thinnest and longest bars have cases of their own, and so do
+  exact fits and the lightest brushes. Stubby ornaments that are all clear are measured for overlaps.
 - That a stretch which can't be made dooms the whole bar. "No order works" is compared with trying
   every order for up to five bends, and every set of bends for up to twelve. Ornaments of up to
   thirty that are known to have an order all get one.
 - The printed card, which is read back: the marks and the cut for up to 1,001 bends, and the steps
   and their warnings for up to 200.
 - The screens and the pictures. After random keys, the verdicts that are shown match a fresh check,
-  and a suggestion is for the bar and bench as they stand.
+  and a suggestion is for the bar and bench as they stand. No two labels run together.
 - Saving, through crashes, a full disk, Ctrl-C, SIGTERM and two copies of the program on one file.
   If another program writes the file in the very instant of a save, its change can be lost.
