@@ -1,22 +1,8 @@
 # Notes
 
 ## Open questions about the spec
-- **How is the bar held?** The spec names only a post. Here the held end lies to the post's left, and
-  the free end is always pulled the same way round it. So a bend to the other side needs a flip.
-- **Should marks allow for the iron that a bend takes up, or for springback?** They don't. Corners are
-  sharp, lengths run along the bar's center line, and the post is a point at the corner.
-- **Which units?** Millimeters and degrees, each to a tenth.
-- **Can the bar be lifted over something?** No. It stays flat, and every obstacle is tall enough to
-  stop it. So an ornament that crosses or closes on itself is blocked in every order.
-- **How sharp can one bend be?** Any, up to 179.9°. The two legs that form a bend never count as
-  striking each other, so a hairpin is clear though its legs lie inside each other. The alternative
-  is a sharpest angle, or a bend radius, that depends on the thickness.
-- **Is there always room to swap ends or flip?** It's assumed. Only the laying and the pull are checked,
-  so a 3 m bar between walls 0.8 m apart can be told to swap ends. The alternative is to block that.
 - **Are the bar's ends square?** They're taken as round, and as reaching half a thickness past the cut.
   So ends that would clear by less than that are blocked, and a 10 mm frame needs a gap over 10 mm.
-- **Should a search give up?** It has no time limit, and Esc stops it. Forty bends between two walls
-  can take minutes or more. The alternative is to stop by itself, and say that it doesn't know.
 
 ## Rules that must always hold
 1. However I reorder or edit the bends, each one is made exactly once.
@@ -30,10 +16,15 @@
 7. My saved work isn't lost, and a file that holds something else is never overwritten.
 
 ## Other rules
-- A length is 0.1 mm to 100 m. A bend is 0.1° to 179.9° from straight, so a U is two bends.
+- Units are millimeters and degrees, each to a tenth. A length is 0.1 mm to 100 m. A bend is 0.1° to
+  179.9° from straight, so a U is two bends.
+- Corners are sharp: lengths run along the bar's center line, and the post is a point at the corner.
+- The bar stays flat while it's pulled, and every obstacle is tall enough to stop it. So an ornament
+  that crosses or closes on itself is blocked in every order.
 - The bar takes up half its thickness on each side of its center line. An exact fit counts as a
   strike, anywhere in the swing.
-- The first thickness of bar on one side of the post never strikes the first two on the other.
+- The first thickness of bar on one side of the post never strikes the first two on the other. Nor
+  do the two legs that form the bend strike each other, so a hairpin is clear.
 - A step is also blocked if either end has no room to lie before the pull.
 - The steps after a blocked one are checked as if it had been made.
 - A wall has no ends, and everything beyond it is solid. Walls and blocks are square to the held end.

@@ -53,6 +53,9 @@ Lengths are in millimeters. The bar is read from end A to end B, with its marked
 end lies left of the post and the free end is always pulled the same way, so the program works out
 when you have to flip the bar. Marks make no allowance for the iron that a bend takes up.
 
+Only the laying and the pull are checked. Room to swap ends or flip isn't, since you can stand the bar
+on end for that. A search has no time limit, and Esc stops it.
+
 ## What's proved, and what's tested
 
 Proved:
