@@ -55,6 +55,11 @@ fn least_along(a: Place, b: Place, measure: fn(Place) -> F64) -> F64 {
   measure(low)
 }
 
+// From a place that's this far outside each side of a square corner. It's negative inside.
+fn distance_to_corner(one: F64, other: F64) -> F64 {
+  if one > 0 and other > 0 { one.hypot(other) } else { max(one, other) }
+}
+
 fn distance_to_outline(place: Place, outline: Outline) -> F64 {
   (x, y) = place
   match outline {
@@ -64,34 +69,79 @@ fn distance_to_outline(place: Place, outline: Outline) -> F64 {
       :right => x
       :left => -x
     }
-    :block(block) => max((x - number(block.x)).abs() - number(block.width) / 2, 0)
-      .hypot(max((y - number(block.y)).abs() - number(block.depth) / 2, 0))
+    :block(block) => distance_to_corner(
+      (x - number(block.x)).abs() - number(block.width) / 2,
+      (y - number(block.y)).abs() - number(block.depth) / 2,
+    )
     :round(round) =>
       distance(place, (number(round.x), number(round.y))) - number(round.diameter) / 2
   }
 }
 
 fn distance_to_line(place: Place, a: Place, b: Place) -> F64 {
+  if a == b { return distance(place, a) }
+
   along = (place.0 - a.0) * (b.0 - a.0) + (place.1 - a.1) * (b.1 - a.1)
   distance(place, partway(a, b, (along / distance(a, b).powi(2)).clamp(0, 1)))
 }
 
-// A straight that's at least so many thicknesses of bar from the post.
-type Piece { from: Place, to: Place, is_past_a_corner: Bool }
+// Some iron between two corners. It's round at `from`, and at `to` unless that's a cut.
+type Piece { from: Place, to: Place, radius: F64, is_past_a_corner: Bool, is_cut: Bool }
 
+// The place that's so far along the piece, and so far to its left.
+fn Piece.place(self, along: F64, across: F64) -> Place {
+  (length, (x, y)) = (distance(@from, @to), (@to.0 - @from.0, @to.1 - @from.1))
+  (@from.0 + (along * x - across * y) / length, @from.1 + (along * y + across * x) / length)
+}
+
+fn distance_to_piece(place: Place, piece: Piece) -> F64 {
+  if not piece.is_cut { return distance_to_line(place, piece.from, piece.to) - piece.radius }
+
+  length = distance(piece.from, piece.to)
+  (x, y) = (place.0 - piece.from.0, place.1 - piece.from.1)
+  ahead = ((piece.to.0 - piece.from.0) / length, (piece.to.1 - piece.from.1) / length)
+  (along, across) = (x * ahead.0 + y * ahead.1, y * ahead.0 - x * ahead.1)
+  distance_to_corner(along - length, (if along < 0 { x.hypot(y) } else { across.abs() }) - piece.radius)
+}
+
+// The least of `so_far` and the piece's distance from something convex.
+fn least_in(piece: Piece, so_far: F64, measure: fn(Place) -> F64) -> F64 {
+  if_round = least_along(piece.from, piece.to, measure) - piece.radius
+  if not piece.is_cut or if_round >= so_far { return min(so_far, if_round) }
+
+  // Each line along the piece starts on the round at `from`, and stops at the cut.
+  least = least_along((0, -piece.radius), (0, piece.radius), ((_, across)) => {
+    start = -(piece.radius.powi(2) - across.powi(2)).sqrt()
+    stop = distance(piece.from, piece.to)
+    least_along(piece.place(start, across), piece.place(stop, across), measure)
+  })
+
+  min(so_far, least)
+}
+
+// One way from the post, the iron that's at least so many thicknesses along the bar.
 fn pieces(job: Job, step_index: Size, walk: [Place], way: Int, thicknesses: F64) -> List<Piece> {
-  var found = List<Piece>(), at = job.steps[step_index].bend + 1
-  var to_skip = thicknesses * number(job.bar.thickness), is_past_a_corner = false
+  post = job.steps[step_index].bend + 1
+  var found = List<Piece>(), corner = post, at = post
+  var to_skip = thicknesses * number(job.bar.thickness)
   while 0 <= at + way < walk.size {
-    (from, to) = (walk[at], walk[at + way])
-    share = max(to_skip, 0) / distance(from, to)
-    if share < 1 - 1e-9 {
-      found.push(Piece { from: partway(from, to, share), to, is_past_a_corner })
+    at += way
+    is_cut = at == 0 or at == walk.size - 1
+    if not is_cut and not is_bent(job, step_index, at - 1) { continue }
+
+    (from, to, radius) = (walk[corner], walk[at], number(job.bar.thickness) / 2)
+    leg = Piece { from, to, radius, is_past_a_corner: corner != post, is_cut }
+    if to_skip < 1e-7 {
+      found.push(leg)
+
+      // The bend is round, however short the lip after it.
+      if is_cut { found.push(Piece { ..leg, to: from, is_cut: false }) }
+    } else if to_skip < distance(from, to) - 1e-7 {
+      found.push(Piece { ..leg, from: partway(from, to, to_skip / distance(from, to)) })
     }
 
     to_skip -= distance(from, to)
-    at += way
-    if is_bent(job, step_index, at - 1) { is_past_a_corner = true }
+    corner = at
   }
 
   found
@@ -99,19 +149,16 @@ fn pieces(job: Job, step_index: Size, walk: [Place], way: Int, thicknesses: F64)
 
 const skips = [0.0, 1.0, 2.0]
 
+// An overlap is measured only this far, which is to the middle of the thinnest bar.
+const deepest = -0.05
+
 // The narrowest gap between the bar and anything, which is negative for an overlap.
 pub fn clearance(job: Job, step_index: Size, pulled: F64) -> F64 {
   walk = places(job, step_index, pulled)
-  thickness = number(job.bar.thickness)
   var least = F64.infinity()
-  for obstacle in job.bench.obstacles {
-    for at in 1..walk.size {
-      gap = least_along(
-        walk[at - 1],
-        walk[at],
-        place => distance_to_outline(place, obstacle.outline),
-      )
-      least = min(least, gap - thickness / 2)
+  for piece in pieces(job, step_index, walk, -1, 0) + pieces(job, step_index, walk, 1, 0) {
+    for obstacle in job.bench.obstacles {
+      least = least_in(piece, least, place => distance_to_outline(place, obstacle.outline))
     }
   }
 
@@ -120,17 +167,16 @@ pub fn clearance(job: Job, step_index: Size, pulled: F64) -> F64 {
   for skipped in skips {
     for one in pieces(job, step_index, walk, -1, skipped) {
       for other in pieces(job, step_index, walk, 1, 2 - skipped) {
-        if one.is_past_a_corner or other.is_past_a_corner { pairs.push_unique((one, other)) }
+        if one.is_past_a_corner or other.is_past_a_corner {
+          // A round piece is the quicker one to search.
+          pairs.push_unique(if one.is_cut { (other, one) } else { (one, other) })
+        }
       }
     }
   }
 
-  for (one, other) in pairs {
-    gap = least_along(one.from, one.to, place => distance_to_line(place, other.from, other.to))
-    least = min(least, gap - thickness)
-  }
-
-  least
+  for (one, other) in pairs { least = least_in(one, least, place => distance_to_piece(place, other)) }
+  max(least, deepest)
 }
 
 type Edge = (Place, Place)
@@ -159,6 +205,13 @@ fn edges_of(outline: Outline) -> List<Edge> {
   }
 }
 
+// Its center line, and the face of its cut.
+fn Piece.edges(self) -> List<Edge> {
+  length = distance(@from, @to)
+  if not @is_cut { return [(@from, @to)] }
+  [(@from, @to), (@place(length, -@radius), @place(length, @radius))]
+}
+
 fn bearing_of(place: Place) -> F64 { place.1.atan2(place.0) }
 
 // A place that circles the post is nearest to an edge as it passes one of its ends, comes square to
@@ -180,13 +233,8 @@ fn tightest_angles(job: Job, step_index: Size) -> List<F64> {
   var fixed = job.bench.obstacles.flat_map(obstacle => edges_of(obstacle.outline))
   var moving = List<Edge>()
   for skipped in skips {
-    for piece in pieces(job, step_index, walk, -free_way, skipped) {
-      fixed.push((piece.from, piece.to))
-    }
-
-    for piece in pieces(job, step_index, walk, free_way, skipped) {
-      moving.push((piece.from, piece.to))
-    }
+    for piece in pieces(job, step_index, walk, -free_way, skipped) { fixed.append(piece.edges()) }
+    for piece in pieces(job, step_index, walk, free_way, skipped) { moving.append(piece.edges()) }
   }
 
   var turns = List<F64>()

@@ -25,6 +25,10 @@ pub fn pin(x: Offset, y: Offset, diameter: Length) -> Obstacle {
   Obstacle { name: "pin", outline: :round(Round { x, y, diameter }) }
 }
 
+pub fn block(x: Offset, y: Offset, side: Length) -> Obstacle {
+  Obstacle { name: "block", outline: :block(Block { x, y, width: side, depth: side }) }
+}
+
 fn between(edit rng: random.Rng, low: Int, high: Int) -> Tenths {
   Tenths.units(low * 10 + rng.below((high - low) * 10 + 1))
 }

@@ -3,7 +3,7 @@ import ./bar { Bend }
 import ./grip { End }
 import ./measure { Length, Tenths }
 import ./plain_swing
-import ./samples { job_of, pin, random_job, wall }
+import ./samples { block, job_of, pin, random_job, wall }
 
 fn with_obstacle(take job: Job, take obstacle: Obstacle) -> Job {
   job.bench.obstacles.push(obstacle)
@@ -103,6 +103,30 @@ test "the bar's own tips touch at an exact fit, and a tenth of room is clear" {
   exact_fit = Length.units(10 * reach) - 10
   expect strike_of(hook(reach, 10, exact_fit + each(0, 0.2)), 2)?.contact == hits_itself
   expect strike_of(hook(reach, 10, exact_fit - 0.1), 2) is none
+}
+
+// A corner that passes another touches it for far less than a stride. The free end's corner is at
+// (5 * length, 5 * half), and a 3-4-5 turn brings it to a place that can be entered exactly.
+test "the corner of a cut doesn't jump another corner that it fits exactly" {
+  var rng = random.new(5)
+  for _ in 0..300 {
+    half = Length.units(1 + rng.below(40))
+    length = 10 * half + Length.units(rng.below(10.pow(1 + rng.below(5))))
+    (across, back) = (3 * length - 4 * half, 4 * length + 3 * half)
+    for room in [Tenths.units(0), 0.1] {
+      var job =
+        with_obstacle(job_of(100, [(90, 5 * length - room)]), block(across + 5, back + 5, 10))
+      job.set_start(10 * half, 100)
+      expect strike_of(job, 0)?.contact == if room == 0 { tail_hits } else { none }
+
+      // The held arm curls round until the inner corner of its own cut is in such a place.
+      (rise, run) = (4 * length + 2 * half, 6 * length + 4 * half)
+      var curl = job_of(1, [(90, rise), (90, run), (170, 5 * length - room)])
+      curl.set_start(10 * half, 3 * length)
+      curl.bench.pull = Pull.all[rng.below(2)]
+      expect strike_of(curl, 2)?.contact == if room == 0 { hits_itself } else { none }
+    }
+  }
 }
 
 test "a longer leg is tested wherever a shorter one is" (thickness: Length, reach: [Length; 2]) {
@@ -275,6 +299,24 @@ test "the plain model's narrowest gap is no wider than the gap at any angle" {
   }
 }
 
+// Checks a step's verdict against the plain model's whole swing, and returns it.
+fn expect_plain_verdict(job: Job, index: Size) -> Strike? {
+  strike = strike_of(job, index)
+  stop = if strike is some(found) {
+    F64(found.position) / F64(degree)
+  } else {
+    to_float(job.bar.bends[job.steps[index].bend].angle)
+  }
+
+  at_stop = plain_swing.clearance(job, index, stop)
+  expect if strike is none { at_stop > 0 } else { at_stop < 1e-4 }
+
+  // It's stopped before it has gone more than a stride into anything.
+  expect stop == 0
+    or plain_swing.least_clearance(job, index, stop) > if strike is none { 0 } else { -0.006 }
+  strike
+}
+
 // The straights are up to 200 mm, 3 m and 32 m.
 test "at no angle does a bar of any size pass through anything" {
   set_time_limit(120s)
@@ -282,20 +324,10 @@ test "at no angle does a bar of any size pass through anything" {
   var clear = 0, on_bench = 0, on_itself = 0
   for seed in 1000..1500 {
     job = random_job(u64(seed), 7, scale)
-    for index, step in job.steps {
-      strike = strike_of(job, index)
-      stop = if strike is some(found) {
-        F64(found.position) / F64(degree)
-      } else {
-        to_float(job.bar.bends[step.bend].angle)
-      }
+    for index in 0..job.steps.size {
+      strike = expect_plain_verdict(job, index)
+      if strike?.position == 0 { continue }
 
-      at_stop = plain_swing.clearance(job, index, stop)
-      expect if strike is none { at_stop > 0 } else { at_stop < 1e-4 }
-      if stop == 0 { continue }
-
-      // It's stopped before it has gone more than a stride into anything.
-      expect plain_swing.least_clearance(job, index, stop) > if strike is none { 0 } else { -0.006 }
       match strike?.contact.target {
         none => clear += 1
         some(:obstacle(_)) => on_bench += 1
@@ -307,14 +339,46 @@ test "at no angle does a bar of any size pass through anything" {
   expect clear > 500 and on_bench > 50 and on_itself > 50
 }
 
+// Here the cuts are close to the post, to bends and to unbent marks, whose roundness isn't theirs.
+test "a stubby bar is blocked just when iron that's really there meets something" {
+  set_time_limit(120s)
+  var rng = random.new(4), clear = 0, on_bench = 0, on_itself = 0
+  for _ in 0..400 {
+    var job = stubby_job(edit rng)
+    (x, y) = (Tenths.units(rng.below(1200) - 600), Tenths.units(rng.below(1200) - 600))
+    size = Length.units(1 + rng.below(100))
+    job.bench.obstacles.push(if rng.below(2) == 0 { pin(x, y, size) } else { block(x, y, size) })
+    for index in 0..job.steps.size {
+      match expect_plain_verdict(job, index)?.contact.target {
+        none => clear += 1
+        some(:obstacle(_)) => on_bench += 1
+        some(:itself) => on_itself += 1
+      }
+    }
+  }
+
+  expect clear > 500 and on_bench > 100 and on_itself > 100
+}
+
 fn nearest_tenth(value: F64) -> Tenths {
   Tenths.units((value * 10).round().to_int() else panic("lengths have limits"))
 }
 
-// A pin that this corner brushes in mid-swing, by less than a hundred-thousandth of a millimeter.
-fn brushed_pin(edit rng: random.Rng, swing: Swing, corner: Point) -> Obstacle? {
+// The free arm's iron that's farthest from the post: the outside of a bend, or a corner of the cut.
+fn outermost(swing: Swing) -> Point {
+  (legs, radius) = (swing.free.legs, swing.radius)
+  last = legs[legs.size - 1]
+  across = (last.to - last.from).perpendicular() * radius / last.length()
+  bends = legs[1..].map(leg => leg.from * (1 + radius / leg.from.length()))
+  places = bends + [last.to + across, last.to - across]
+  places.max_by(place => place.length()) else panic("a cut has corners")
+}
+
+// A pin that the bar brushes in mid-swing, by less than a hundred-thousandth of a millimeter.
+fn brushed_pin(edit rng: random.Rng, swing: Swing) -> Obstacle? {
+  corner = outermost(swing)
   diameter = Length.units(1 + rng.below(if rng.below(2) == 0 { 3 } else { 500 }))
-  exact_fit = corner.length() + swing.radius + to_float(diameter) / 2
+  exact_fit = corner.length() + to_float(diameter) / 2
   for _ in 0..5000 {
     aim = corner.rotate(swing.rotation(rng.below(swing.finish))) * exact_fit / corner.length()
     (x, y) = (nearest_tenth(aim.x), nearest_tenth(aim.y))
@@ -336,8 +400,7 @@ test "however lightly the bar brushes something, the step is blocked" {
       swing = swing_of(job, index)
       if swing.first_strike() is not none { continue }
 
-      farthest = swing.free.legs.max_by(leg => leg.to.length()) else panic("an arm has a leg")
-      obstacle = brushed_pin(edit rng, swing, farthest.to) else continue
+      obstacle = brushed_pin(edit rng, swing) else continue
       expect strike_of(with_obstacle(job, obstacle), index) is not none
       brushes += 1
     }
