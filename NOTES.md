@@ -1,15 +1,14 @@
 # Notes
 
 ## Open questions about the spec
-- **Are the bar's ends square?** They're taken as round, and as reaching half a thickness past the cut.
-  So ends that would clear by less than that are blocked, and a 10 mm frame needs a gap over 10 mm.
+None.
 
 ## Rules that must always hold
 1. However I reorder or edit the bends, each one is made exactly once.
 2. Every ordering ends in the shape that I entered, if I hold and flip the bar as I'm told.
-3. A step is marked blocked if, and only if, a tested position in its swing meets an obstacle or the
-   bar itself. The mark is never left over from before an edit.
-4. Nothing is so thin that the bar can pass through it between two tested positions.
+3. A step is marked blocked if, and only if, iron that's really there meets an obstacle or the bar
+   itself in its swing. The mark is never left over from before an edit.
+4. Nothing is jumped between two tested positions, however thin, not even by the corner of a cut.
 5. A suggested reordering passes that same check, and changes neither my bar nor my bench. I'm told
    that no order works only when none does.
 6. The shop card has the right marks, flips and bends, and never passes off a blocked step as clear.
@@ -22,7 +21,11 @@
 - The bar stays flat while it's pulled, and every obstacle is tall enough to stop it. So an ornament
   that crosses or closes on itself is blocked in every order.
 - The bar takes up half its thickness on each side of its center line. An exact fit counts as a
-  strike, anywhere in the swing.
+  strike, anywhere in the swing, and a tenth of a millimeter of room is clear.
+- Both ends are cut square: the last straight is a rectangle that stops at the cut, and its two corners
+  strike like the rest. The outside of a bend is round, and that reaches past the cut of a lip that's
+  shorter than half the thickness.
+- The angle of a strike is rounded down to a tenth of a degree.
 - The first thickness of bar on one side of the post never strikes the first two on the other. Nor
   do the two legs that form the bend strike each other, so a hairpin is clear.
 - A step is also blocked if either end has no room to lie before the pull.

@@ -7,15 +7,15 @@ prints a shop card of marks, flips and bends.
 
 ```
  1 Bar   2 Bench   3 Order   4 Card                  6 bends, 0 flips, 1 BLOCKED
-╭ Order ───────────────────────╮╭ From above, pulled 58.2° ────────────────────╮
+╭ Order ───────────────────────╮╭ From above, pulled 58.5° ────────────────────╮
 │Mark Pull Hold Face           ││▓▓▓▓▓▓▓▓▓▓▓▓▓▓▓▓▓▓▓▓▓▓▓▓▓▓▓▓▓▓▓▓▓▓▓▓▓▓▓▓▓▓▓▓▓▓│
 │   1  90° B    down clear     ││▓▓▓▓▓▓▓▓▓▓▓▓▓▓▓▓▓▓▓▓▓▓▓▓▓▓▓▓▓▓▓▓▓▓▓▓▓▓▓▓▓▓▓▓▓▓│
 │   2  90° B    down clear     ││▓▓▓▓▓▓▓▓▓▓▓▓▓▓▓▓▓▓▓▓▓▓▓▓X▓▓▓▓▓▓▓▓▓▓▓▓▓▓▓▓▓▓▓▓▓│
 │   3  90° B    down clear     ││░░░░                   ⡰⠁B⠐⢀                  │
-│   4  90° B    down clear     ││░░░░                  ⡔⠁    ⠐⢀                │
+│   4  90° B    down clear     ││░░░░                  ⡜     ⠐⢀                │
 │   5  90° B    down clear     ││ ░                  ⢀⠎        ⠄               │
 │   6  90° A    down BLOCKED   ││                   ⢠⠊          ⢁              │
-│                              ││                  ⡠⠃            ⠄             │
+│                              ││                  ⡰⠁            ⠄             │
 │                              ││             5   ⡔⠁             ⡁             │
 │                              ││             ⢠⠤⠤O⠄2⠄⠄⠄⠤⠠⠠⠠⠠⠠⠠⠠⠠⠠⠠             │
 │                              ││             ⢸ 1⣀⣀⣀                           │
@@ -26,7 +26,7 @@ prints a shop card of marks, flips and bends.
 │                              ││O post  X strike  ░ obstacle  ⠂⠂ swing        │
 ╰──────────────────────────────╯╰──────────────────────────────────────────────╯
 Step 6: swap ends, hold end A, marks down, pull 90° at mark 6.
-BLOCKED: the free end strikes the back wall at 58.2°.
+BLOCKED: the free end strikes the back wall at 58.5°.
 ```
 
 ## Running it
@@ -51,7 +51,8 @@ for a suggestion, Enter to take it, and `q` to quit and print the card.
 
 Lengths are in millimeters. The bar is read from end A to end B, with its marked face up. The held
 end lies left of the post and the free end is always pulled the same way, so the program works out
-when you have to flip the bar. Marks make no allowance for the iron that a bend takes up.
+when you have to flip the bar. Marks make no allowance for the iron that a bend takes up. Both
+ends are cut square, so a frame needs only the gap that you want for the weld.
 
 Only the laying and the pull are checked. Room to swap ends or flip isn't, since you can stand the bar
 on end for that. A search has no time limit, and Esc stops it.

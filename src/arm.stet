@@ -1,6 +1,6 @@
 // Lays out the part of a half-finished bar that's on one side of the post.
 import ./bar { Bar, Shape }
-import ./geometry { Point, Segment, heading, post }
+import ./geometry { Point, Rod, Segment, dot_at, heading, post }
 import ./grip { End, Grip }
 import ./measure { to_float }
 
@@ -77,7 +77,7 @@ pub fn Arm.turned(self, rotation: Point) -> Arm {
 
 // What's left of the legs without this much of the bar next to the post, each with its position in
 // the arm.
-pub fn Arm.legs_beyond(self, length: F64) -> List<(Size, Segment)> {
+fn Arm.legs_beyond(self, length: F64) -> List<(Size, Segment)> {
   var beyond = List<(Size, Segment)>(), to_drop = length
   for index, leg in @legs {
     if to_drop <= 0 {
@@ -93,7 +93,7 @@ pub fn Arm.legs_beyond(self, length: F64) -> List<(Size, Segment)> {
 }
 
 // The part that `legs_beyond` drops.
-pub fn Arm.legs_within(self, length: F64) -> List<(Size, Segment)> {
+fn Arm.legs_within(self, length: F64) -> List<(Size, Segment)> {
   var within = List<(Size, Segment)>(), to_keep = length
   for index, leg in @legs {
     if to_keep >= leg.length() {
@@ -106,4 +106,35 @@ pub fn Arm.legs_within(self, length: F64) -> List<(Size, Segment)> {
   }
 
   within
+}
+
+// The iron round these parts of the legs. Bends are round, and the bar's end is cut square. So any
+// part of the last leg stops square, or else its roundness could reach past the cut.
+fn Arm.iron_of(self, parts: [(Size, Segment)], radius: F64) -> List<(Size, Rod)> {
+  var iron = List<(Size, Rod)>()
+  for (index, center) in parts {
+    leg = @legs[index]
+    is_last = index == @legs.size - 1
+    cut: Point? = if is_last { (leg.to - leg.from) / leg.length() } else { none }
+    iron.push((index, Rod { center, radius, cut }))
+
+    // A bend's own roundness does reach past the cut of a short enough lip.
+    if is_last and leg.length() < radius and center.from == leg.from {
+      iron.push((index, Rod { center: dot_at(leg.from), radius }))
+    }
+  }
+
+  iron
+}
+
+pub fn Arm.iron(self, radius: F64) -> List<Rod> {
+  @iron_of(@legs_beyond(0), radius).map(((_, rod)) => rod)
+}
+
+pub fn Arm.iron_beyond(self, length: F64, radius: F64) -> List<(Size, Rod)> {
+  @iron_of(@legs_beyond(length), radius)
+}
+
+pub fn Arm.iron_within(self, length: F64, radius: F64) -> List<(Size, Rod)> {
+  @iron_of(@legs_within(length), radius)
 }

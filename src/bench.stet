@@ -1,5 +1,5 @@
 // What stands around the bending post.
-import ./geometry { Solid, dot_at, point }
+import ./geometry { Rod, Solid, dot_at, point }
 import ./grip { Pull }
 import ./measure { Length, Offset, to_float }
 
@@ -49,7 +49,7 @@ pub fn Outline.solid(self) -> Solid {
     }
     :round(round) => {
       center = point(to_float(round.x), to_float(round.y))
-      :rod(dot_at(center), to_float(round.diameter) / 2)
+      :rod(Rod { center: dot_at(center), radius: to_float(round.diameter) / 2 })
     }
   }
 }
@@ -59,7 +59,8 @@ test "each outline becomes the solid that it describes" {
     == :half_plane(point(0, -1), 40)
   expect Outline.block(Block { x: 10, y: -20, width: 4, depth: 6 }).solid()
     == :rectangle(point(8, -23), point(12, -17))
-  expect Outline.round(Round { x: 1, y: 2, diameter: 5 }).solid() == :rod(dot_at(point(1, 2)), 2.5)
+  expect Outline.round(Round { x: 1, y: 2, diameter: 5 }).solid()
+    == :rod(Rod { center: dot_at(point(1, 2)), radius: 2.5 })
 }
 
 expect is_name("leg vise") and not is_name(" ") and not is_name("a\x1b[2J") and not is_name("a\nb")

@@ -4,7 +4,7 @@ import ./samples { job_of, random_job, wall }
 test "a card with every kind of handling, and a blocked step" {
   var job = job_of(100, [(90, 50.5), (22.5, 60), (-90, 70), (45, 80), (90, 1000)])
   job.hold(3, :b)
-  job.bench.obstacles.push(wall(:back, 1004))
+  job.bench.obstacles.push(wall(:back, 1000))
   expect shop_card(Checked.new(job)) == """
     SHOP CARD: 5 bends, 2 flips, 3 BLOCKED
 
@@ -23,13 +23,13 @@ test "a card with every kind of handling, and a blocked step" {
 
     Step  First            Hold   Marks  At post   Pull
        1  lay the bar      end A  up     mark 1     90°
-          BLOCKED: the free end strikes the back wall at 52.4°
+          BLOCKED: the free end strikes the back wall at 52.2°
        2  slide            end A  up     mark 2   22.5°
        3  FLIP             end A  down   mark 3     90°
-          BLOCKED: the free end strikes the back wall at 60.3°
+          BLOCKED: the free end strikes the back wall at 60.1°
        4  swap ends        end B  down   mark 4     45°
        5  swap ends, FLIP  end A  up     mark 5     90°
-          BLOCKED: the free end strikes the back wall at 87.4°
+          BLOCKED: the free end strikes the back wall at 89.4°
     """
 }
 
@@ -154,5 +154,5 @@ test "a warning says what's in the way" {
   expect shop_card(Checked.new(job))
     .ends_with("BLOCKED: the free end can't be laid, as it meets the right wall")
   expect shop_card(Checked.new(job_of(200, [(90, 200), (90, 200), (90, 200)])))
-    .ends_with("BLOCKED: the bar strikes itself at 87.1°")
+    .ends_with("BLOCKED: the bar strikes itself at 88.5°")
 }

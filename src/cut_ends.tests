@@ -33,8 +33,9 @@ test "a frame with a gap for the weld is clear" {
   expect card.summary(Checked.new(frame(each(149, 149.9)))) == "4 bends, 0 flips, all clear"
 }
 
+// The inner corners meet at 86.18°, and the card rounds down.
 test "a frame with no gap can't be made" {
-  expect verdicts(frame(150)) == ["clear", "clear", "clear", "the bar strikes itself at 86.2°"]
+  expect verdicts(frame(150)) == ["clear", "clear", "clear", "the bar strikes itself at 86.1°"]
   expect after_search(frame(150)).sees("No order works")
 }
 
@@ -82,9 +83,10 @@ test "the outside of a bend is round" {
   expect verdicts(beside(job, wall(:back, 505.1))) == ["clear", "clear"]
 }
 
+// It's at 5.89°.
 test "the corner of a lip strikes the leg that it's bent into" {
   var job = job_of(10, [(90, 200), (90, 11), (90, 300)])
   job.swap_steps(0, 1)
   job.swap_steps(1, 2)
-  expect verdicts(job) == ["clear", "clear", "the bar strikes itself at 5.9°"]
+  expect verdicts(job) == ["clear", "clear", "the bar strikes itself at 5.8°"]
 }

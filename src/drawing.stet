@@ -3,7 +3,7 @@ import extra/tui { Frame, Style }
 import ./arm { Arm }
 import ./bar { Bar }
 import ./bench { Bench }
-import ./geometry { Point, Segment, Solid, point, post }
+import ./geometry { Point, Rod, Segment, Solid, point, post }
 import ./sketch { Sketch }
 import ./swing { Position, Swing }
 
@@ -24,7 +24,10 @@ fn landmarks(solid: Solid) -> List<Point> {
   match solid {
     :half_plane(direction, distance) => [direction * distance]
     :rectangle(low, high) => [low, high]
-    :rod(center, radius) => [center.from - point(radius, radius), center.to + point(radius, radius)]
+    :rod(Rod { center, radius, .. }) => [
+      center.from - point(radius, radius),
+      center.to + point(radius, radius),
+    ]
   }
 }
 

@@ -6,13 +6,16 @@ pub type Point = vectors.Vec2<F64>
 
 pub data Segment { from: Point, to: Point }
 
+// Everything within a radius of a segment. If that has no length, it's a disc. If it has a `cut`,
+// which is the direction that it runs in, it stops square at `center.to`.
+pub data Rod { center: Segment, radius: F64, cut: Point? = none }
+
 // Something that the bar can strike.
 pub type Solid =
   // Everything that's at least this far from the post, in a direction whose length is 1.
   | half_plane(direction: Point, distance: F64)
   | rectangle(low: Point, high: Point)
-  // Everything within a radius of a segment. If that has no length, it's a disc.
-  | rod(Segment, radius: F64)
+  | rod(Rod)
 
 // A distance, which is 0 or less for an overlap, and where on the segment it's measured from.
 pub data Gap { distance: F64, point: Point }
@@ -50,13 +53,21 @@ fn narrower(a: Gap, b: Gap) -> Gap {
   if b.distance < a.distance { b } else { a }
 }
 
-// Two segments are closest at an end of one of them, or else where they cross.
+// Two segments are closest at an end of one of them, or else where they cross. Most of a check's
+// time goes here, so it compares squares.
 fn Segment.gap_to_segment(self, other: Segment) -> Gap {
-  var gap = Gap { distance: other.distance_to(@from), point: @from }
-  for place in [@to, @nearest_to(other.from), @nearest_to(other.to)] {
-    gap = narrower(gap, Gap { distance: other.distance_to(place), point: place })
+  var place = @from, offset = other.nearest_to(@from) - @from
+  for (own, fixed) in [
+    (@to, other.nearest_to(@to)),
+    (@nearest_to(other.from), other.from),
+    (@nearest_to(other.to), other.to),
+  ] {
+    if (fixed - own).length_squared() < offset.length_squared() {
+      (place, offset) = (own, fixed - own)
+    }
   }
 
+  gap = Gap { distance: offset.length(), point: place }
   along = other.to - other.from
   (from_side, to_side) = (along.cross(@from - other.from), along.cross(@to - other.from))
   if from_side * to_side >= 0 { return gap }
@@ -66,15 +77,27 @@ fn Segment.gap_to_segment(self, other: Segment) -> Gap {
   narrower(gap, Gap { distance: other.distance_to(crossing), point: crossing })
 }
 
+fn corners_of(low: Point, high: Point) -> [Point; 4] {
+  [low, point(high.x, low.y), high, point(low.x, high.y)]
+}
+
 fn Segment.gap_to_rectangle(self, low: Point, high: Point) -> Gap {
   // Measuring from one end covers a segment that's wholly inside.
   var gap = Gap { distance: (@from.max(low).min(high) - @from).length(), point: @from }
-  corners = [low, point(high.x, low.y), high, point(low.x, high.y)]
+  corners = corners_of(low, high)
   for index, corner in corners {
     gap = narrower(gap, @gap_to_segment(Segment { from: corner, to: corners[(index + 1) % 4] }))
   }
 
   gap
+}
+
+fn Segment.gap_to_rod(self, rod: Rod) -> Gap {
+  gap = @gap_to_segment(rod.center)
+
+  // If it's nearest to the round end that's been cut off, what's left is nearest at the cut.
+  if rod.face() is some(face) and rod.is_past_cut(gap.point) { return @gap_to_segment(face) }
+  Gap { ..gap, distance: gap.distance - rod.radius }
 }
 
 pub fn Segment.gap_to(self, solid: Solid) -> Gap {
@@ -84,18 +107,53 @@ pub fn Segment.gap_to(self, solid: Solid) -> Gap {
       Gap { distance: distance - @to.dot(direction), point: @to },
     )
     :rectangle(low, high) => @gap_to_rectangle(low, high)
-    :rod(center, radius) => {
-      gap = @gap_to_segment(center)
-      Gap { ..gap, distance: gap.distance - radius }
-    }
+    :rod(rod) => @gap_to_rod(rod)
   }
 }
 
-// How far its farthest point is from the post.
+pub fn Rod.turned(self, rotation: Point) -> Rod {
+  Rod { ..self, center: @center.turned(rotation), cut: @cut.map(ahead => ahead.rotate(rotation)) }
+}
+
+// The cut, from corner to corner.
+pub fn Rod.face(self) -> Segment? {
+  across = (try @cut).perpendicular() * @radius
+  Segment { from: @center.to - across, to: @center.to + across }
+}
+
+// A place that's level with the cut counts, even if rounding has put it just short.
+fn Rod.is_past_cut(self, place: Point) -> Bool {
+  @cut is some(ahead) and (place - @center.to).dot(ahead) > -1e-7
+}
+
+// The gap is measured from the rod's surface, and its point is on the center line.
+pub fn Rod.gap_to(self, solid: Solid) -> Gap {
+  gap = @center.gap_to(solid)
+  if @face() is some(face) and @is_past_cut(gap.point) {
+    return Gap { ..gap, distance: face.gap_to(solid).distance }
+  }
+
+  Gap { ..gap, distance: gap.distance - @radius }
+}
+
+// None of it is farther from the post than this.
+pub fn Rod.reach(self) -> F64 { @center.reach() + @radius }
+
+// None of it is farther from the post than this.
 pub fn Solid.reach(self) -> F64 {
   match self {
     :half_plane(_, _) => F64.infinity()
     :rectangle(low, high) => low.abs().max(high.abs()).length()
-    :rod(center, radius) => center.reach() + radius
+    :rod(rod) => rod.reach()
+  }
+}
+
+// Its sharp corners, and the centers of its round ones.
+pub fn Solid.corners(self) -> List<Point> {
+  match self {
+    :half_plane(_, _) => []
+    :rectangle(low, high) => corners_of(low, high)
+    :rod(rod) if rod.face() is some(face) => [rod.center.from, face.from, face.to]
+    :rod(rod) => [rod.center.from, rod.center.to]
   }
 }

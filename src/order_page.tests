@@ -7,7 +7,7 @@ test "it opens on the first blocked step, and says why" {
   var smith = Smith.new(greek_key())
   expect smith.sees("6 bends, 0 flips, 1 BLOCKED")
   expect smith.sees("Step 6: swap ends, hold end A, marks down, pull 90° at mark 6.")
-  expect smith.sees("BLOCKED: the free end strikes the back wall at 58.2°.")
+  expect smith.sees("BLOCKED: the free end strikes the back wall at 58.5°.")
   smith.press(up)
   expect smith.sees("Step 5:") and smith.sees("This swing is clear.")
 }
@@ -33,7 +33,7 @@ test "a step stops at each end of the list" {
 
 test "the arrows go through the tested positions, including the strike" {
   var smith = Smith.new(greek_key())
-  for (keys, angle) in [(left, "55"), (right, "58.2"), (right, "60"), (left, "58.2")] {
+  for (keys, angle) in [(left, "55"), (right, "58.5"), (right, "60"), (left, "58.5")] {
     smith.press(keys)
     expect smith.sees("pulled {angle}°")
   }
@@ -50,7 +50,7 @@ test "Space plays the swing as far as the strike" {
   smith.wait(2)
   expect smith.sees("pulled 10°")
   smith.wait(20)
-  expect smith.sees("pulled 58.2°") and not smith.app.is_playing
+  expect smith.sees("pulled 58.5°") and not smith.app.is_playing
 }
 
 test "with no bends, the keys do nothing" {

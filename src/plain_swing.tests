@@ -95,13 +95,18 @@ fn Piece.place(self, along: F64, across: F64) -> Place {
 }
 
 fn distance_to_piece(place: Place, piece: Piece) -> F64 {
-  if not piece.is_cut { return distance_to_line(place, piece.from, piece.to) - piece.radius }
+  if not piece.is_cut {
+    return distance_to_line(place, piece.from, piece.to) - piece.radius
+  }
 
   length = distance(piece.from, piece.to)
   (x, y) = (place.0 - piece.from.0, place.1 - piece.from.1)
   ahead = ((piece.to.0 - piece.from.0) / length, (piece.to.1 - piece.from.1) / length)
   (along, across) = (x * ahead.0 + y * ahead.1, y * ahead.0 - x * ahead.1)
-  distance_to_corner(along - length, (if along < 0 { x.hypot(y) } else { across.abs() }) - piece.radius)
+  distance_to_corner(
+    along - length,
+    (if along < 0 { x.hypot(y) } else { across.abs() }) - piece.radius,
+  )
 }
 
 // The least of `so_far` and the piece's distance from something convex.
@@ -154,8 +159,13 @@ const deepest = -0.05
 
 // The narrowest gap between the bar and anything, which is negative for an overlap.
 pub fn clearance(job: Job, step_index: Size, pulled: F64) -> F64 {
+  narrow(F64.infinity(), job, step_index, pulled)
+}
+
+// The least of `so_far` and the clearance.
+fn narrow(so_far: F64, job: Job, step_index: Size, pulled: F64) -> F64 {
   walk = places(job, step_index, pulled)
-  var least = F64.infinity()
+  var least = so_far
   for piece in pieces(job, step_index, walk, -1, 0) + pieces(job, step_index, walk, 1, 0) {
     for obstacle in job.bench.obstacles {
       least = least_in(piece, least, place => distance_to_outline(place, obstacle.outline))
@@ -175,7 +185,10 @@ pub fn clearance(job: Job, step_index: Size, pulled: F64) -> F64 {
     }
   }
 
-  for (one, other) in pairs { least = least_in(one, least, place => distance_to_piece(place, other)) }
+  for (one, other) in pairs {
+    least = least_in(one, least, place => distance_to_piece(place, other))
+  }
+
   max(least, deepest)
 }
 
@@ -255,7 +268,7 @@ fn tightest_angles(job: Job, step_index: Size) -> List<F64> {
 pub fn least_clearance(job: Job, step_index: Size, pulled: F64) -> F64 {
   var least = min(clearance(job, step_index, 0), clearance(job, step_index, pulled))
   for angle in tightest_angles(job, step_index) {
-    if angle < pulled { least = min(least, clearance(job, step_index, angle)) }
+    if angle < pulled { least = narrow(least, job, step_index, angle) }
   }
 
   least

@@ -19,7 +19,7 @@ test "a corner is drawn to scale, with y upward and a label beside it" {
 test "a pin is seen wherever it falls in a cell" {
   var sketch = small_sketch()
   place = point(F64(each(0..5)), F64(each(0..9))) / 2
-  sketch.fill(:rod(geometry.dot_at(place), 0.001), '#', Style {})
+  sketch.fill(:rod(geometry.Rod { center: geometry.dot_at(place), radius: 0.001 }), '#', Style {})
   expect lines_of(sketch).any(line => line.contains("#"))
 }
 

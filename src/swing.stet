@@ -2,7 +2,7 @@
 import ./arm { Arm, lay_out }
 import ./bar { Bar, Shape }
 import ./bench { Bench, Obstacle }
-import ./geometry { Point, Segment, Solid, dot_at, heading, post }
+import ./geometry { Point, Rod, Solid, dot_at, heading, post }
 import ./grip { Pull, grip_for }
 import ./job { Job, Step }
 import ./measure { Degrees, to_float }
@@ -22,7 +22,7 @@ pub data Contact { part: Part, target: Target }
 pub data Strike { position: Position, contact: Contact }
 
 // A leg of the bar, as it lies before the pull, and something that it might meet.
-type Hazard { leg: Segment, solid: Solid, contact: Contact }
+type Hazard { leg: Rod, solid: Solid, contact: Contact }
 
 pub type Swing {
   pub readonly held: Arm,
@@ -64,41 +64,42 @@ pub fn Swing.new(bar: Bar, bench: Bench, shape: Shape, step: Step) -> Swing {
     radius: to_float(bar.thickness) / 2,
   }
 
-  for index, obstacle in bench.obstacles { swing.add_obstacle(index, obstacle.outline.solid()) }
+  (held, free) = (swing.held.iron(swing.radius), swing.free.iron(swing.radius))
+  for index, obstacle in bench.obstacles {
+    swing.add_obstacle(index, obstacle.outline.solid(), held, free)
+  }
+
   swing.add_held_arm()
   swing
 }
 
-fn Swing.add_obstacle(edit self, index: Size, solid: Solid) {
+fn Swing.add_obstacle(edit self, index: Size, solid: Solid, held: [Rod], free: [Rod]) {
   claim identical(self, Swing { ..old self, hazards: @hazards })
   claim every hazard: Hazard {
     @has_hazard(hazard)
-      == ((old self).has_hazard(hazard)
-        or @is_against(hazard, index, solid, @held.legs, @free.legs))
+      == ((old self).has_hazard(hazard) or @is_against(hazard, index, solid, held, free))
   }
 
   target = Target.obstacle(index)
-  for done, leg in @held.legs {
+  for done, leg in held {
     invariant every hazard: Hazard {
       @has_hazard(hazard)
-        == ((old self).has_hazard(hazard)
-          or @is_against(hazard, index, solid, @held.legs[..done], []))
+        == ((old self).has_hazard(hazard) or @is_against(hazard, index, solid, held[..done], []))
     }
 
-    if leg.gap_to(solid).distance <= @radius + touching {
+    if leg.gap_to(solid).distance <= touching {
       @hazards.push(Hazard { leg, solid, contact: Contact { part: :held, target } })
     }
   }
 
   ring = ring_of(solid)
-  for done, leg in @free.legs {
+  for done, leg in free {
     invariant every hazard: Hazard {
       @has_hazard(hazard)
-        == ((old self).has_hazard(hazard)
-          or @is_against(hazard, index, solid, @held.legs, @free.legs[..done]))
+        == ((old self).has_hazard(hazard) or @is_against(hazard, index, solid, held, free[..done]))
     }
 
-    if ring.overlaps(ring_of(:rod(leg, @radius))) {
+    if ring.overlaps(ring_of(:rod(leg))) {
       @hazards.push(Hazard { leg, solid, contact: Contact { part: :free, target } })
     }
   }
@@ -113,20 +114,20 @@ fn Swing.add_held_arm(edit self) {
   }
 
   (one, two) = (2 * @radius, 4 * @radius)
-  @add_pairs(@held.legs_beyond(one), @free.legs_beyond(one))
-  @add_pairs(@held.legs_within(one), @free.legs_beyond(two))
-  @add_pairs(@held.legs_beyond(two), @free.legs_within(one))
+  @add_pairs(@held.iron_beyond(one, @radius), @free.iron_beyond(one, @radius))
+  @add_pairs(@held.iron_within(one, @radius), @free.iron_beyond(two, @radius))
+  @add_pairs(@held.iron_beyond(two, @radius), @free.iron_within(one, @radius))
 }
 
 // The two legs that form the bend are joined too, so that pair is left out.
-fn Swing.add_pairs(edit self, held_legs: [(Size, Segment)], free_legs: [(Size, Segment)]) {
+fn Swing.add_pairs(edit self, held_legs: [(Size, Rod)], free_legs: [(Size, Rod)]) {
   claim identical(self, Swing { ..old self, hazards: @hazards })
   claim every hazard: Hazard {
     @has_hazard(hazard)
       == ((old self).has_hazard(hazard) or @is_between(hazard, held_legs, free_legs))
   }
 
-  free_rings = free_legs.map(((_, leg)) => ring_of(:rod(leg, @radius)))
+  free_rings = free_legs.map(((_, leg)) => ring_of(:rod(leg)))
   for done, (held_index, held_leg) in held_legs {
     // Each held leg so far has been set against every free leg.
     invariant every hazard: Hazard {
@@ -134,7 +135,7 @@ fn Swing.add_pairs(edit self, held_legs: [(Size, Segment)], free_legs: [(Size, S
         == ((old self).has_hazard(hazard) or @is_between(hazard, held_legs[..done], free_legs))
     }
 
-    solid = Solid.rod(held_leg, @radius)
+    solid = Solid.rod(held_leg)
     ring = ring_of(solid)
     for at, (free_index, leg) in free_legs {
       invariant every hazard: Hazard {
@@ -156,15 +157,17 @@ spec fn Swing.has_hazard(self, hazard: Hazard) -> Bool {
 }
 
 spec fn Swing.is_hazard(self, hazard: Hazard, obstacles: [Obstacle]) -> Bool {
+  (held, free) = (@held.iron(@radius), @free.iron(@radius))
   (any index, obstacle in obstacles {
-    @is_against(hazard, index, obstacle.outline.solid(), @held.legs, @free.legs)
+    @is_against(hazard, index, obstacle.outline.solid(), held, free)
   }) or @is_between_arms(hazard)
 }
 
 spec fn Swing.is_between_arms(self, hazard: Hazard) -> Bool {
-  @is_between(hazard, @held.legs_beyond(2 * @radius), @free.legs_beyond(2 * @radius))
-    or @is_between(hazard, @held.legs_within(2 * @radius), @free.legs_beyond(4 * @radius))
-    or @is_between(hazard, @held.legs_beyond(4 * @radius), @free.legs_within(2 * @radius))
+  (one, two) = (2 * @radius, 4 * @radius)
+  @is_between(hazard, @held.iron_beyond(one, @radius), @free.iron_beyond(one, @radius))
+    or @is_between(hazard, @held.iron_within(one, @radius), @free.iron_beyond(two, @radius))
+    or @is_between(hazard, @held.iron_beyond(two, @radius), @free.iron_within(one, @radius))
 }
 
 // It's a held leg that lies against this obstacle, or a free leg that can reach it.
@@ -173,39 +176,34 @@ spec fn Swing.is_against(
   hazard: Hazard,
   index: Int,
   solid: Solid,
-  held: [Segment],
-  free: [Segment],
+  held: [Rod],
+  free: [Rod],
 ) -> Bool {
   hazard.contact.target is :obstacle(named)
     and named == index
     and identical(hazard.solid, solid)
     and match hazard.contact.part {
       :held => (any leg in held { identical(leg, hazard.leg) })
-        and hazard.leg.gap_to(solid).distance <= @radius + touching
+        and hazard.leg.gap_to(solid).distance <= touching
       :free => (any leg in free { identical(leg, hazard.leg) }) and @is_in_reach(hazard)
     }
 }
 
 // It's a free leg and a held leg that it can reach, other than the two that form the bend.
-spec fn Swing.is_between(
-  self,
-  hazard: Hazard,
-  held: [(Size, Segment)],
-  free: [(Size, Segment)],
-) -> Bool {
+spec fn Swing.is_between(self, hazard: Hazard, held: [(Size, Rod)], free: [(Size, Rod)]) -> Bool {
   hazard.contact == Contact { part: :free, target: :itself }
     and @is_in_reach(hazard)
     and any fixed in held {
       any moving in free {
         (fixed.0, moving.0) != (0, 0)
           and identical(hazard.leg, moving.1)
-          and identical(hazard.solid, :rod(fixed.1, @radius))
+          and identical(hazard.solid, :rod(fixed.1))
       }
     }
 }
 
 spec fn Swing.is_in_reach(self, hazard: Hazard) -> Bool {
-  ring_of(hazard.solid).overlaps(ring_of(:rod(hazard.leg, @radius)))
+  ring_of(hazard.solid).overlaps(ring_of(:rod(hazard.leg)))
 }
 
 // The distances from the post that something covers. A pull doesn't change them, so two things can
@@ -228,8 +226,7 @@ pub fn Swing.rotation(self, position: Position) -> Point { heading(@degrees(posi
 // The gap between the bar's surface and the hazard's solid.
 fn Swing.gap(self, hazard: Hazard, rotation: Point) -> geometry.Gap {
   leg = if hazard.contact.part is :free { hazard.leg.turned(rotation) } else { hazard.leg }
-  gap = leg.gap_to(hazard.solid)
-  geometry.Gap { ..gap, distance: gap.distance - @radius }
+  leg.gap_to(hazard.solid)
 }
 
 spec fn Swing.is_touching(self, hazard: Hazard, position: Position) -> Bool {
@@ -263,14 +260,33 @@ fn turn_to_move(distance: F64, reach: F64) -> Position {
   ((distance / reach).to_degrees() * F64(degree)).to_int_clamped(1, 180 * degree)
 }
 
-// A turn that's too small to step over an exact fit. The bar is round and so is its path, so the
-// gap stays within `touching` for at least this far, half on each side of the fit.
+// A turn that's too small to step over an exact fit, unless that's at the corner of a cut. The rest
+// of the bar is round and so is its path, so the gap stays within `touching` for at least this far,
+// half on each side of the fit.
 //
 // It's rounded down to a power of two, so that a longer leg is tested wherever a shorter one is.
 // The search relies on that, when it blames the whole bar for a strike in a stretch of it.
 fn stride_for(radius: F64, reach: F64) -> Position {
-  distance = 2 * (touching * min(radius, reach)).sqrt()
+  distance = 2 * (touching * radius).sqrt()
   1 << (turn_to_move(distance, reach).bit_width() - 1)
+}
+
+// Where a corner of the leg's cut is in line with the post and a corner of the solid. Two corners
+// can meet for less than a stride, but only around there, and only if they pass close by.
+fn Swing.passings(self, hazard: Hazard) -> List<Position> {
+  face = hazard.leg.face() else return []
+  var positions = List<Position>()
+  for fixed in hazard.solid.corners() {
+    for moving in [face.from, face.to] {
+      if (moving.length() - fixed.length()).abs() > 2 * @radius { continue }
+
+      turn = moving.cross(fixed).atan2(moving.dot(fixed)).to_degrees() * F64(degree)
+      position = turn.round().to_int() else panic("it's at most half a circle")
+      positions.push(if @pull is :counterclockwise { position } else { -position })
+    }
+  }
+
+  positions
 }
 
 // Creeps up on each hazard by whole strides, and skips only those that can't close the gap.
@@ -290,6 +306,13 @@ fn Swing.earliest_touch(self) -> Position? {
       gap = @gap(hazard, @rotation(position)).distance
       if gap <= touching { earliest = position }
       position += turn_to_move(gap - touching, reach).round_up(stride)
+    }
+
+    // No stride misses a gap of half a touch. So what's found here in a stretch of the bar is found
+    // in the whole bar too, which has no corner there.
+    for passing in @passings(hazard) {
+      if not (0 <= passing < (earliest else @finish)) { continue }
+      if @gap(hazard, @rotation(passing)).distance <= touching / 2 { earliest = passing }
     }
   }
 

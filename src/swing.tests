@@ -44,18 +44,18 @@ test "the held end needs room to lie" {
 }
 
 test "an exact fit is a touch, and a tenth more is clear" {
-  expect strike_of(with_obstacle(job_of(100, [(90, 500)]), wall(:back, 505)), 0) is not none
-  expect strike_of(with_obstacle(job_of(100, [(90, 500)]), wall(:back, 505.1)), 0) is none
+  expect strike_of(with_obstacle(job_of(100, [(90, 500)]), block(-10, 400, 10)), 0) is not none
+  expect strike_of(with_obstacle(job_of(100, [(90, 500)]), block(-10.1, 400, 10)), 0) is none
 }
 
-// The tip is 500 mm from the post and the pin is 510, and neither fit comes at a round angle.
+// The last bend is 500 mm from the post and the pin is 510, and neither fit comes at a round angle.
 test "an exact fit is a touch in mid-swing too" {
   (near, far) = each((300, 400), (400, 300))
-  var job = job_of(100, [(90, Length.units(10 * near)), (90, Length.units(10 * far))])
-  job.swap_steps(0, 1)
-  expect strike_of(with_obstacle(job, wall(:back, 505)), 1)?.contact == tail_hits
-  expect strike_of(with_obstacle(job, pin(-142.8, 489.6, 10)), 1)?.contact == tail_hits
-  expect strike_of(with_obstacle(job, wall(:back, 505.1)), 1) is none
+  var job = job_of(100, [(90, Length.units(10 * near)), (90, Length.units(10 * far)), (135, 50)])
+  job.swap_steps(0, 2)
+  expect strike_of(with_obstacle(job, wall(:back, 505)), 2)?.contact == tail_hits
+  expect strike_of(with_obstacle(job, pin(-142.8, 489.6, 10)), 2)?.contact == tail_hits
+  expect strike_of(with_obstacle(job, wall(:back, 505.1)), 2) is none
 }
 
 test "the longest, thinnest tail doesn't jump the thinnest pin" {
@@ -98,11 +98,29 @@ test "a tip doesn't jump another that's 30 km from the post" {
   expect is_near(strike_of(job, last), 90, hits_itself)
 }
 
-test "the bar's own tips touch at an exact fit, and a tenth of room is clear" {
+// The corners of the two cuts overlap by less than a hundredth of a millimeter.
+test "the bar's own tips touch at the closest fit, and a tenth of room is clear" {
+  reach = each(1000, 3000, 80_000)
+  closest_fit = Length.units(10 * reach) - 4
+  expect strike_of(hook(reach, 10, closest_fit + each(0, 0.2)), 2)?.contact == hits_itself
+  expect strike_of(hook(reach, 10, closest_fit - 0.1), 2) is none
+}
+
+// Each tip has a lip that's turned out of the way, so it's the outsides of two bends that pass.
+fn lipped_hook(reach: Int, free_length: Length) -> Job {
+  var job = hook(reach, 10, free_length)
+  job.insert_bend(3, Bend { side: :left, angle: 135, straight: 50 })
+  job.insert_bend(0, Bend { side: :right, angle: 90, straight: job.bar.first_straight })
+  job.set_start(10, 50)
+  job.swap_steps(2, 4)
+  job
+}
+
+test "the bar's own bends touch at an exact fit, and a tenth of room is clear" {
   reach = each(1000, 3000, 80_000)
   exact_fit = Length.units(10 * reach) - 10
-  expect strike_of(hook(reach, 10, exact_fit + each(0, 0.2)), 2)?.contact == hits_itself
-  expect strike_of(hook(reach, 10, exact_fit - 0.1), 2) is none
+  expect strike_of(lipped_hook(reach, exact_fit + each(0, 0.2)), 4)?.contact == hits_itself
+  expect strike_of(lipped_hook(reach, exact_fit - 0.1), 4) is none
 }
 
 // A corner that passes another touches it for far less than a stride. The free end's corner is at
@@ -111,7 +129,7 @@ test "the corner of a cut doesn't jump another corner that it fits exactly" {
   var rng = random.new(5)
   for _ in 0..300 {
     half = Length.units(1 + rng.below(40))
-    length = 10 * half + Length.units(rng.below(10.pow(1 + rng.below(5))))
+    length = 10 * half + Tenths.units(rng.below(10.pow(1 + rng.below(5))))
     (across, back) = (3 * length - 4 * half, 4 * length + 3 * half)
     for room in [Tenths.units(0), 0.1] {
       var job =
@@ -188,20 +206,33 @@ fn stubby_job(edit rng: random.Rng) -> Job {
   job
 }
 
-// A place on the finished bar, with its straight and how far it is from end A.
-type Spot { place: plain_swing.Place, straight: Int, along: F64 }
+// A disc of iron in the finished bar, with its straight and how far it is from end A.
+type Spot { place: plain_swing.Place, radius: F64, straight: Int, along: F64 }
 
 fn finished_spots(job: Job) -> List<Spot> {
   last = job.steps.size - 1
   corners = plain_swing.places(job, last, to_float(job.bar.bends[job.steps[last].bend].angle))
   var spots = List<Spot>(), start = 0.0
+  whole_length = to_float(job.bar.length())
   for straight in 0..=job.bar.bends.size {
     (from, to) = (corners[straight], corners[straight + 1])
     length = plain_swing.distance(from, to)
     for twentieth in 0..=20 {
       share = F64(twentieth) / 20
       place = plain_swing.partway(from, to, share)
-      spots.push(Spot { place, straight, along: start + length * share })
+      along = start + length * share
+      radius = min(min(along, whole_length - along), 5)
+      if radius == 5 {
+        spots.push(Spot { place, radius, straight, along })
+        continue
+      }
+
+      // Close to a cut, only smaller discs fit. They go out to its corners.
+      for side in [-1.0, 0.0, 1.0] {
+        out = side * (5 - radius) / length
+        beside = (place.0 + (from.1 - to.1) * out, place.1 + (to.0 - from.0) * out)
+        spots.push(Spot { place: beside, radius, straight, along })
+      }
     }
 
     start += length
@@ -222,7 +253,7 @@ test "no clear order ends with the bar inside itself" {
     spots = finished_spots(job)
     expect spots.all(one => spots.all(other => {
       is_apart = other.straight > one.straight + 1 and other.along > one.along + 30
-      not is_apart or plain_swing.distance(one.place, other.place) > 10
+      not is_apart or plain_swing.distance(one.place, other.place) > one.radius + other.radius
     }))
 
     clear += 1
