@@ -187,6 +187,11 @@ test "a lip strikes the leg that it's bent into, even if it's no longer than the
   expect strike_of(job, 2)?.contact == hits_itself
 }
 
+// The held arm is just one thickness long, and the free one is under two.
+test "a cut that's exactly a thickness from the post is still next to the post" {
+  expect strike_of(job_of(2, [(45, 8), (165, 19)]), 1) is none
+}
+
 test "a hairpin isn't a strike" { expect strike_of(job_of(100, [(179, 100)]), 0) is none }
 
 // A 10 mm bar, in a shuffled order, whose straights are mostly about as short as it's thick.
