@@ -1,4 +1,5 @@
 import ./geometry { point }
+import ./measure { Degrees, Length }
 import ./samples { job_of }
 
 fn is_at(place: Point, x: F64, y: F64) -> Bool { (place - point(x, y)).length() < 1e-9 }
@@ -35,6 +36,20 @@ test "or it's all that's kept" {
     and is_at(first.to, -20, 0)
     and is_at(second.to, -20, 4)
   expect arm.legs_within(31) is [_, (1, last)] and is_at(last.to, -20, 10)
+}
+
+test "a leg is within or beyond a length just as its straights add up" (numbers: [(u8, u8); 4]) {
+  bends = numbers.map(
+    ((turn, straight)) => (Degrees.units(1 + 7 * Int(turn)), Length.units(1 + Int(straight)))
+  )
+  bar = job_of(0.3, bends).bar
+  whole = finished(bar)
+  for last in 0..=bends.size {
+    length = to_float(bar.mark(last))
+    within = whole.legs_within(length)
+    beyond = whole.legs_beyond(length)
+    expect within.size == last + 1 and (within + beyond).map(((_, leg)) => leg) == whole.legs
+  }
 }
 
 test "the finished bar turns left and right as it's read from end A" {
