@@ -75,6 +75,10 @@ pub fn Arm.turned(self, rotation: Point) -> Arm {
   }
 }
 
+// What's left of a length once a leg is taken from it. Lengths are whole tenths, so rounding to one
+// keeps a sliver of the leg from falling on the wrong side.
+fn left_after(length: F64, leg: Segment) -> F64 { ((length - leg.length()) * 10).round() / 10 }
+
 // What's left of the legs without this much of the bar next to the post, each with its position in
 // the arm.
 fn Arm.legs_beyond(self, length: F64) -> List<(Size, Segment)> {
@@ -82,11 +86,14 @@ fn Arm.legs_beyond(self, length: F64) -> List<(Size, Segment)> {
   for index, leg in @legs {
     if to_drop <= 0 {
       beyond.push((index, leg))
-    } else if to_drop < leg.length() {
+      continue
+    }
+
+    if left_after(to_drop, leg) < 0 {
       beyond.push((index, Segment { ..leg, from: leg.from.mix(leg.to, to_drop / leg.length()) }))
     }
 
-    to_drop -= leg.length()
+    to_drop = left_after(to_drop, leg)
   }
 
   beyond
@@ -96,13 +103,15 @@ fn Arm.legs_beyond(self, length: F64) -> List<(Size, Segment)> {
 fn Arm.legs_within(self, length: F64) -> List<(Size, Segment)> {
   var within = List<(Size, Segment)>(), to_keep = length
   for index, leg in @legs {
-    if to_keep >= leg.length() {
+    if to_keep <= 0 { break }
+
+    if left_after(to_keep, leg) >= 0 {
       within.push((index, leg))
-    } else if to_keep > 0 {
+    } else {
       within.push((index, Segment { ..leg, to: leg.from.mix(leg.to, to_keep / leg.length()) }))
     }
 
-    to_keep -= leg.length()
+    to_keep = left_after(to_keep, leg)
   }
 
   within
