@@ -2,9 +2,11 @@
 import server/scenarios {
   HostProcess, becomes_true, main_host, read_file, run_command, start_command, wait, write_file,
 }
+import extra/tui
 import ./example
 import ./job_file
 import ./main
+import ./samples { job_of, wall }
 
 fn with_program(scene: fn()) {
   scenarios.run(main.main, autostart: false, files: [("list.txt", "coal, borax")], scene)
@@ -55,6 +57,32 @@ test "a full disk is reported, and the save is tried again" with scenarios {
     expect becomes_true(5s, () => read_file("gate.json") is not none)
     process.type_text("q")
     expect process.wait_for_exit(1s) == 0
+  })
+}
+
+fn screen_of(process: HostProcess) -> Text {
+  var screen = tui.Pane.new(80, 24, 0)
+  _ = screen.push(process.terminal_output())
+  screen.frame(0).text()
+}
+
+test "a failed save stays in sight beside a suggestion and a notice" with scenarios {
+  with_program(() => {
+    var job = job_of(100, [(90, 500), (90, 100)])
+    job.bench.obstacles.push(wall(:back, 450))
+    write_file("gate.json", job_file.to_json(job))
+    process = open("gate.json")
+    write_file("gate.json", "coal, borax")
+    for (keys, message) in [
+      ("\x1b[Bh", "NOT SAVED: something else has changed the file"),
+      ("s", "Every swing in this order is clear. Up and Down show each one."),
+      ("\r", "NOT SAVED: something else has changed the file"),
+      ("s", "Every step is already clear."),
+    ] {
+      process.type_text(keys)
+      expect becomes_true(1s, () => screen_of(process).contains(message))
+      expect screen_of(process).contains("NOT SAVED")
+    }
   })
 }
 
