@@ -1,7 +1,7 @@
 import random
 import ./example { greek_key }
 import ./job { Job }
-import ./samples { random_job }
+import ./samples { job_of, random_job }
 import ./smith { Smith, down, escape, left, right, up }
 import ./swing { strike_of }
 
@@ -95,4 +95,35 @@ test "whatever is pressed, no verdict is stale, and a suggestion is for the job 
   }
 
   expect searches > 20 and suggestions > 20
+}
+
+// Two smiths press the same keys, and one of them can't save.
+test "whatever is going on, a failed save is on the screen, and hides nothing" {
+  set_time_limit(120s)
+  keys = keys_to_try() + ["3s", "9".repeat(200)]
+  scenes = [
+    "Looking for", "Suggested", "already clear", "No order", "Esc cancels", "Printed when",
+    "Obstacles", "Finished",
+  ]
+  var rng = random.new(2), seen = Set<Text>()
+  for seed in 0..24 {
+    closed_frame = job_of(200, [(90, 200), (90, 200), (90, 200)])
+    job = [greek_key(), closed_frame, random_job(u64(seed), 25)][seed % 3]
+    var saved = Smith.new(job), unsaved = Smith.new(job)
+    unsaved.warning = "NOT SAVED: {"the disk is full ".repeat(1 + seed % 2 * 20)}"
+    for _ in 0..50 {
+      (key, beats) = (keys[rng.below(keys.size)], rng.below(2))
+      saved.press(key)
+      saved.wait(beats)
+      unsaved.press(key)
+      unsaved.wait(beats)
+      expect unsaved.sees("NOT SAVED") and not saved.sees("NOT SAVED")
+      expect saved.screen.lines().all(line => unsaved.sees(line.trim()))
+      for scene in scenes {
+        if saved.sees(scene) { seen.add(scene) }
+      }
+    }
+  }
+
+  expect seen.size == scenes.size
 }
