@@ -13,6 +13,8 @@ None.
    that no order works only when none does.
 6. The shop card has the right marks, flips and bends, and never passes off a blocked step as clear.
 7. My saved work isn't lost, and a file that holds something else is never overwritten.
+8. While my work is unsaved because a save failed, the screen says "NOT SAVED", on every page and
+   whatever else is going on.
 
 ## Other rules
 - Units are millimeters and degrees, each to a tenth. A length is 0.1 mm to 100 m. A bend is 0.1° to
@@ -34,6 +36,8 @@ None.
 - A new bend is made last, holding end A. Deleting a bend deletes the straight after it too.
 - A picture leaves out a label that it has no room for.
 - A suggestion tries the present order and ends first. It doesn't look for the fewest flips.
-- A new file is written at the first change. A save that fails is shown, and tried again. If it still
+- A new file is written at the first change. A save that fails is tried again every 2 s. If it still
   fails at the end, or something else has changed the file, the job is printed as JSON in place of the
   card, and the exit code is 1, unless a signal such as SIGTERM ended it. Ctrl-C prints no card.
+- At 80 by 24, a search's progress, a suggestion and a notice are shown in full. The reason for a failed
+  save is cut short to make room, and the reminder that the example isn't saved gives way.

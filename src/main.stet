@@ -48,12 +48,9 @@ fn Saver.save_changes(edit self, job: Job, retries: Bool) {
   file.save(job) catch e { @failure = "{e}" }
 }
 
-fn Saver.warning(self) -> Text {
-  if @file is none {
-    return "This example isn't saved. To keep a job, name a file when you start."
-  }
-
-  if @failure is some(reason) { "NOT SAVED: {reason}" } else { "" }
+fn Saver.saving(self) -> view.Saving {
+  if @file is none { return :example }
+  if @failure is some(reason) { :failed("{reason}") } else { :saved }
 }
 
 // Takes over the terminal, runs the view until it ends, and then puts the terminal back.
@@ -61,7 +58,7 @@ fn run_on_screen(edit app: App, edit saver: Saver) -> ui.Ending {
   (ending, received) = terminal.full_screen(time_to_stop, screen => with ScreenIo = screen.io() {
     // `ui.run` would copy a search's growing memory at every event.
     ui.run_without_undo((edit provider) => with ui.View = edit provider {
-      view.show(edit app, saver.warning())
+      view.show(edit app, saver.saving())
       retries = saver.failure is not none and ui.every("retry", retry_interval)
       saver.save_changes(app.work.job, retries)
     })

@@ -20,6 +20,12 @@ test "q quits, puts the terminal back and prints the card" {
   expect Stdout.out.contains("      BLOCKED: the free end strikes the vise")
 }
 
+test "the example says that it isn't saved" {
+  run_as_written()
+  Stdin.after(1s, "q")
+  expect main() == 0 and Stdout.out.contains("isn't") and not Stdout.out.contains("SAVED")
+}
+
 test "Ctrl-C isn't a success" {
   run_as_written()
   Stdin.after(1s, "\x03")

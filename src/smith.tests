@@ -10,7 +10,7 @@ pub const right = "\x1b[C"
 pub const left = "\x1b[D"
 pub const escape = "\x1b"
 
-pub data Smith { app: App, session: ui.Session, screen: Text = "", warning: Text = "" }
+pub data Smith { app: App, session: ui.Session, screen: Text = "", saving: view.Saving = :saved }
 
 pub fn Smith.new(job: Job, size: (Int, Int) = (80, 24)) -> Smith {
   var smith = Smith { app: App.new(job), session: ui.Session.new(size) }
@@ -20,7 +20,10 @@ pub fn Smith.new(job: Job, size: (Int, Int) = (80, 24)) -> Smith {
 
 pub fn Smith.look(edit self) {
   edit app = @app
-  frame = @session.render((edit provider) => with ui.View = edit provider { view.show(edit app, @warning) })
+  frame = @session.render((edit provider) => with ui.View = edit provider {
+    view.show(edit app, @saving)
+  })
+
   @screen = frame.text()
 }
 

@@ -8,8 +8,12 @@ import ./card
 import ./form_dialog
 import ./order_page
 
+pub type Saving = saved | example | failed(reason: Text)
+
+const status_style = Style { color: :yellow }
+
 // This runs again after every key or timer, so it changes the state only inside a handler.
-pub fn show(edit app: App, warning: Str = "") {
+pub fn show(edit app: App, saving: Saving) {
   // A notice stays until the next key.
   ui.intercept_keys(_ => {
     app.notice.clear()
@@ -26,7 +30,7 @@ pub fn show(edit app: App, warning: Str = "") {
 
   if app.mode is :browsing and ui.is_pressed(:char('u'), help: "undo") { app.undo() }
   if ui.is_pressed(:char('q'), help: "quit") { ui.quit() }
-  ui.label(status(app, warning), style: Style { color: :yellow })
+  status_line(status(app), saving)
 
   // A fixed height keeps the picture from jumping as the keys change.
   ui.column(height: :fixed(2), () => ui.key_help())
@@ -42,12 +46,30 @@ fn card_page(app: App) {
   )
 }
 
-fn status(app: App, warning: Str) -> Text {
+// A form shows its own notice.
+fn status(app: App) -> Text {
   match app.mode {
-    :browsing => if app.notice.is_empty() { warning } else { app.notice }
-    :entering(_) => warning
+    :browsing => app.notice
+    :entering(_) => ""
     :searching(search) => "Looking for an order that works: {search.tries.with_commas()} tries"
     :suggesting(_) => "Every swing in this order is clear. Up and Down show each one."
+  }
+}
+
+// A failed save is always shown, and only its reason gives way. So at 80 columns, a message has to
+// fit in 70.
+fn status_line(message: Str, saving: Saving) {
+  match saving {
+    :failed(reason) => ui.row(() => {
+      ui.label("NOT SAVED", style: status_style)
+      ui.label(": {reason}", style: status_style, width: :fill)
+      if not message.is_empty() { ui.label(" {message}", style: status_style) }
+    })
+    :example if message.is_empty() => ui.label(
+      "This example isn't saved. To keep a job, name a file when you start.",
+      style: status_style,
+    )
+    :example | :saved => ui.label(message, style: status_style)
   }
 }
 

@@ -110,7 +110,7 @@ test "whatever is going on, a failed save is on the screen, and hides nothing" {
     closed_frame = job_of(200, [(90, 200), (90, 200), (90, 200)])
     job = [greek_key(), closed_frame, random_job(u64(seed), 25)][seed % 3]
     var saved = Smith.new(job), unsaved = Smith.new(job)
-    unsaved.warning = "NOT SAVED: {"the disk is full ".repeat(1 + seed % 2 * 20)}"
+    unsaved.saving = :failed("the disk is full ".repeat(1 + seed % 2 * 20))
     for _ in 0..50 {
       (key, beats) = (keys[rng.below(keys.size)], rng.below(2))
       saved.press(key)
