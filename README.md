@@ -70,8 +70,8 @@ Proved:
 - A step's verdict is "blocked" exactly when a touch is found at one of those positions, and it names
   the first. A touch is looked for between each leg and each obstacle or held leg in its reach, but
   for the two legs that form the bend, and where the two sides join at the post. The proof stops at
-  the geometry: where the legs lie, what's in reach and how wide a gap is. No verdict is left over
-  from an edit.
+  the geometry: where the legs lie, where they're round or cut square, what's in reach and how wide a
+  gap is. No verdict is left over from an edit.
 - With any number of bends, the search gives up only if no order, with any ends held, passes the check,
   for the bar or for a stretch that's cut out of it. It isn't proved that a search ends.
 - Each row of the card's marks has the sum of the straights before it, and the cut is the sum of them
@@ -89,16 +89,18 @@ Checked as it runs:
   bend exactly once.
 
 Only tested:
-- The geometry, and that nothing is jumped between the 5° positions. It's compared with a separate,
-  plain model that works out the narrowest gap over the whole swing, for bars of up to seven bends
-  with straights of up to 32 m. The thinnest and longest bars have cases of their own, and so do
-  exact fits and the lightest brushes. Stubby ornaments that are all clear are measured for overlaps.
+- The geometry, square ends included, and that nothing is jumped between the 5° positions. It's
+  compared with a separate, plain model that works out the narrowest gap over the whole swing, for bars
+  of up to seven bends, from stubby ones to straights of 32 m. The thinnest and longest bars have cases
+  of their own, and so do exact fits, even of corner to corner, and the lightest brushes. Stubby
+  ornaments that are all clear are measured for overlaps.
 - That a stretch which can't be made dooms the whole bar. "No order works" is compared with trying
   every order for up to five bends, and every set of bends for up to twelve. Ornaments of up to
   thirty that are known to have an order all get one.
 - The printed card, which is read back: the marks and the cut for up to 1,001 bends, and the steps
   and their warnings for up to 200.
 - The screens and the pictures. After random keys, the verdicts that are shown match a fresh check,
-  and a suggestion is for the bar and bench as they stand. No two labels run together.
+  and a suggestion is for the bar and bench as they stand. No two labels run together. At 80 by 24,
+  a failed save shows "NOT SAVED" on every screen, and hides nothing else.
 - Saving, through crashes, a full disk, Ctrl-C, SIGTERM and two copies of the program on one file.
   If another program writes the file in the very instant of a save, its change can be lost.
