@@ -5,33 +5,48 @@ None.
 
 ## Rules that must always hold
 1. However I reorder or edit the bends, each one is made exactly once.
-2. Every ordering ends in the shape that I entered, if I hold and flip the bar as I'm told.
-3. A step is marked blocked if, and only if, iron that's really there meets an obstacle or the bar
-   itself in its swing. The mark is never left over from before an edit.
+2. Every ordering ends in the shape that I entered, with its corners rounded to my post, if I cut,
+   mark, hold and flip the bar as I'm told.
+3. A step is marked blocked if, and only if, iron that's really there meets an obstacle, the post or
+   the bar itself, as it really winds round the post. The mark is never left over from before an edit.
 4. Nothing is jumped between two tested positions, however thin, not even by the corner of a cut.
 5. A suggested reordering passes that same check, and changes neither my bar nor my bench. I'm told
    that no order works only when none does.
 6. The shop card has the right marks, flips and bends, and never passes off a blocked step as clear.
+   No cut or mark is more than 0.05 mm out, however many bends there are, and the screen agrees with it.
 7. My saved work isn't lost, and a file that holds something else is never overwritten.
 8. While my work is unsaved because a save failed, the screen says "NOT SAVED", on every page and
    whatever else is going on.
+9. While a straight is too short for its bends, I get no cut, marks or suggestion, and no step is
+   shown as clear or blocked. I can still edit and save the job.
 
 ## Other rules
 - Units are millimeters and degrees, each to a tenth. A length is 0.1 mm to 100 m. A bend is 0.1° to
   179.9° from straight, so a U is two bends.
-- Corners are sharp: lengths run along the bar's center line, and the post is a point at the corner.
+- Straights run along the bar's center line, to where those lines would cross. A post of 0 is a point
+  at that corner, and the corner is sharp.
+- Round a post above 0, a bend of angle a is an arc of radius R = (diameter + thickness) / 2. It takes
+  R × tan(a / 2) from each straight beside it, and until it's made it's straight bar of the arc's length.
+- The cut and each mark are rounded once, to the nearest tenth, and a half goes up.
+- Bends may use up a straight exactly. The least length for one that's too short is rounded up to a
+  tenth. Until it's mended, the ornament is drawn with sharp corners, and no swing is drawn.
+- Obstacles are placed from the post's center. The bar lies in front of the post for a counterclockwise
+  pull, and behind it for a clockwise one.
 - The bar stays flat while it's pulled, and every obstacle is tall enough to stop it. So an ornament
   that crosses or closes on itself is blocked in every order.
 - The bar takes up half its thickness on each side of its center line. An exact fit counts as a
   strike, anywhere in the swing, and a tenth of a millimeter of room is clear.
+- Against the post alone, an exact fit is clear. Iron strikes it once it's a hundredth of a millimeter in.
 - Both ends are cut square: the last straight is a rectangle that stops at the cut, and its two corners
-  strike like the rest. The outside of a bend is round, and that reaches past the cut of a lip that's
-  shorter than half the thickness.
+  strike like the rest. The outside of a bend is round. With a post of 0, that reaches past the cut of a
+  lip that's shorter than half the thickness.
 - The angle of a strike is rounded down to a tenth of a degree.
-- The first thickness of bar on one side of the post never strikes the first two on the other. Nor
-  do the two legs that form the bend strike each other, so a hairpin is clear.
+- With a post of 0, the first thickness of bar on one side of it never strikes the first two on the
+  other. Nor do the two legs that form the bend strike each other, so a hairpin is clear. Round a post
+  above 0, any iron that comes against other iron strikes it.
 - A step is also blocked if either end has no room to lie before the pull.
-- The steps after a blocked one are checked as if it had been made.
+- The steps after a blocked one are checked as if it had been made. Iron that it left crossed doesn't
+  block a later step in which both parts are held, or both swing together.
 - A wall has no ends, and everything beyond it is solid. Walls and blocks are square to the held end.
 - A new bend is made last, holding end A. Deleting a bend deletes the straight after it too.
 - A picture leaves out a label that it has no room for.
