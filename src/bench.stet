@@ -1,7 +1,7 @@
-// What stands around the bending post.
+// The bending post, and what stands around its center.
 import ./geometry { Rod, Solid, dot_at, point }
 import ./grip { Pull }
-import ./measure { Length, Offset, to_float }
+import ./measure { Length, Offset, PostDiameter, to_float }
 
 // Where a wall is, for a smith who stands at the front.
 pub table Direction | x: F64 | y: F64 {
@@ -24,7 +24,11 @@ pub type Name = Text where is_name(it), "must be one line of text"
 
 pub data Obstacle { name: Name, outline: Outline }
 
-pub data Bench { pull: Pull = :counterclockwise, obstacles: List<Obstacle> = [] }
+pub data Bench {
+  pull: Pull = :counterclockwise,
+  obstacles: List<Obstacle> = [],
+  post: PostDiameter = 0,
+}
 
 fn is_name(text: Str) -> Bool {
   not text.is_blank() and not text.chars.any(char => char.is_unsafe_to_print())

@@ -40,6 +40,10 @@ pub fn show(edit app: App) {
     })
   })
 
+  if bench.post > 0 {
+    ui.label("The post is {short(bench.post)} mm across. Obstacles are placed from its center.")
+  }
+
   ui.label("The held end lies left of the post, O. The free end goes {bench.pull.name}.")
   ui.label("For a place to the left of the post or in front of it, type a negative number.")
   keys(edit app)
@@ -50,6 +54,7 @@ fn keys(edit app: App) {
   if ui.is_pressed(:char('b'), help: "add block") { app.ask(form.new_obstacle(new_block)) }
   if ui.is_pressed(:char('r'), help: "add round") { app.ask(form.new_obstacle(new_round)) }
   if ui.is_pressed(:char('p'), help: "pull other way") { app.reverse_pull() }
+  if ui.is_pressed(:char('o'), help: "post") { app.ask(form.post(app.work.job.bench.post)) }
 
   selected = app.work.job.bench.obstacles.get(app.obstacle) else return
   if ui.is_pressed(:enter, help: "change") { app.ask(form.change_obstacle(app.obstacle, selected)) }

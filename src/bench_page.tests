@@ -1,5 +1,5 @@
 import ./example { greek_key }
-import ./samples { job_of, pin, wall }
+import ./samples { job_of, on_post, pin, wall }
 import ./smith { Smith, down }
 
 test "the verdict follows a wall as it's added, moved and deleted" {
@@ -30,4 +30,24 @@ test "deleting the last obstacle selects the one before it" {
   var smith = Smith.new(greek_key())
   smith.press("2{down}{down}dd")
   expect smith.job().bench.obstacles == [wall(:back, 600)]
+}
+
+test "the post is typed in, made a point again, and brought back" {
+  var smith = Smith.new(greek_key())
+  expect smith.job().bench.post == 0 and job_of(100, []).bench.post == 0
+  smith.press("2o30\r")
+  expect smith.job() == on_post(30, greek_key()) and smith.sees("The post is 30 mm across")
+  expect smith.sees("o post") and smith.sees("q quit")
+  smith.press("o\r")
+  expect smith.job().bench.post == 30
+  smith.press("o0\r")
+  expect smith.job() == greek_key() and not smith.sees("mm across")
+  smith.press("u")
+  expect smith.job().bench.post == 30
+}
+
+test "a post that's neither a length nor 0 is refused" {
+  var smith = Smith.new(greek_key())
+  smith.press("2o{each("-0.1", "100000.1", "0.05", "wide")}\r")
+  expect smith.sees("Type ") and smith.sees("Esc cancels") and smith.job() == greek_key()
 }

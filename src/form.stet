@@ -1,15 +1,16 @@
-// The questions that the smith answers to enter a bend or an obstacle. Typed numbers get their
-// ranges checked here.
+// The questions that the smith answers to enter a bend, the post or an obstacle. Typed numbers get
+// their ranges checked here.
 import ./bar { Bar, Bend, Side }
 import ./bench { Block, Direction, Name, Obstacle, Outline, Round, Wall }
 import ./job { Job }
-import ./measure { Angle, Length, Offset, Tenths, short }
+import ./measure { Angle, Length, Offset, PostDiameter, Tenths, short }
 
 // A field that's left blank keeps its current value.
 pub data Field { label: Text, current: Text, typed: Text = "" }
 
 pub type Purpose =
   | start
+  | post
   | new_bend(Size)
   | change_bend(Size)
   // The outline is the one that the fields were made from.
@@ -28,6 +29,14 @@ pub fn start(bar: Bar) -> Form {
       number("First straight, mm", bar.first_straight),
       number("Thickness, mm", bar.thickness),
     ],
+  }
+}
+
+pub fn post(diameter: PostDiameter) -> Form {
+  Form {
+    title: "The post",
+    purpose: :post,
+    fields: [number("Diameter, mm (0: a point)", diameter)],
   }
 }
 
@@ -97,6 +106,7 @@ pub fn Form.apply(self, edit job: Job) {
       (first_straight, thickness) = (@length(0), @length(1))
       job.set_start(thickness, first_straight)
     }
+    :post => job.bench.post = @post_diameter(0)
     :new_bend(index) => job.insert_bend(index, @bend())
     :change_bend(index) => job.set_bend(index, @bend())
     :new_obstacle(model) => job.bench.obstacles.push(@obstacle(model))
@@ -140,6 +150,11 @@ fn Form.decimal(self, field: Size) -> Tenths {
 
 fn Form.length(self, field: Size) -> Length {
   Length.of(@decimal(field)) else fail Mistake { field, message: "Type 0.1 to 100000 mm." }
+}
+
+fn Form.post_diameter(self, field: Size) -> PostDiameter {
+  PostDiameter.of(@decimal(field))
+    else fail Mistake { field, message: "Type 0.1 to 100000 mm, or 0 for a point." }
 }
 
 fn Form.offset(self, field: Size) -> Offset {

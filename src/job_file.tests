@@ -1,7 +1,7 @@
 import sim
 import system { FakeDisk }
 import ./example { greek_key }
-import ./samples { job_of, random_job }
+import ./samples { job_of, on_post, random_job }
 
 with Fs, Disk, FileInfo, FileControl = FakeDisk.new()
 
@@ -22,6 +22,15 @@ test "so does any job, whatever its names and sizes" (job: Job) {
   var file = JobFile.new("gate.json")
   file.save(job)
   expect loaded() == job
+}
+
+test "a file from before posts had a size has a point" {
+  before = `{"bar":{"thickness":10,"first_straight":7},"steps":[],"bench":{"obstacles":[]}}`
+  Fs.files["gate.json"] = copy before.bytes
+  var file = JobFile.new("gate.json")
+  expect file.load() == on_post(0, job_of(7, []))
+  file.save(on_post(30, job_of(7, [])))
+  expect loaded()?.bench.post == 30
 }
 
 test "whatever has been put in the file since it was read is left alone" {
@@ -50,6 +59,7 @@ test "a file that breaks a rule is refused" {
     (`{"bend":1,"held":"b"},`, ""),
     (`"angle":90.0`, `"angle":180.0`),
     (`"thickness":10.0`, `"thickness":0`),
+    (`"post":0.0`, `"post":-0.1`),
     (`"obstacles"`, `"obstacle"`),
     (`"vise"`, `"\u001b[2J"`),
   )

@@ -8,6 +8,9 @@ pub type Degrees = Tenths
 pub type Length = Millimeters where 0.1 <= it <= 100_000
 pub type Offset = Millimeters where -100_000 <= it <= 100_000
 
+// A post of 0 is a point.
+pub type PostDiameter = Millimeters where 0 <= it <= 100_000
+
 // How far a bend turns away from straight. At 180 degrees the bar would lie inside itself.
 pub type Angle = Degrees where 0.1 <= it <= 179.9
 

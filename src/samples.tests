@@ -4,7 +4,7 @@ import ./bar { Bend, Side }
 import ./bench { Block, Direction, Obstacle, Outline, Round, Wall }
 import ./grip { End, Pull }
 import ./job { Job }
-import ./measure { Degrees, Length, Offset, Tenths }
+import ./measure { Degrees, Length, Offset, PostDiameter, Tenths }
 
 // A 10 mm bar. Each pair is a turn, positive to the left, and the straight after it.
 pub fn job_of(first_straight: Length, bends: [(Degrees, Length)]) -> Job {
@@ -14,6 +14,11 @@ pub fn job_of(first_straight: Length, bends: [(Degrees, Length)]) -> Job {
     job.insert_bend(index, Bend { side, angle: turn.abs(), straight })
   }
 
+  job
+}
+
+pub fn on_post(post: PostDiameter, take job: Job) -> Job {
+  job.bench.post = post
   job
 }
 
