@@ -1,5 +1,6 @@
 // The straights and bends from end A to end B, beside a picture of the finished ornament.
 import extra/term_ui as ui
+import ./allowance { marking }
 import ./app { App }
 import ./bar { Bar }
 import ./card
@@ -33,7 +34,8 @@ pub fn show(edit app: App) {
     })
   })
 
-  ui.label("{short(bar.length())} mm of {short(bar.thickness)} mm bar, read from end A to end B.")
+  cut = marking(app.work.job).cut
+  ui.label("{short(cut)} mm of {short(bar.thickness)} mm bar, read from end A to end B.")
 
   if ui.is_pressed(:char('a'), help: "add a bend after") { app.ask(form.new_bend(app.bar_row)) }
   if ui.is_pressed(:enter, help: "change") { app.ask(form_for(bar, app.bar_row)) }

@@ -1,10 +1,11 @@
 // The shop card of marks, flips and bends. The screen borrows its wording.
 import unicode
-import ./bar { Bar, Bend }
+import ./allowance { marking }
+import ./bar { Bend }
 import ./checked { Checked }
 import ./grip { Grip }
 import ./job { Job }
-import ./measure { Degrees, short }
+import ./measure { Degrees, PostDiameter, short }
 import ./swing { Position, Strike, degree }
 
 // What the smith does with the bar before a step.
@@ -75,22 +76,35 @@ pub fn summary(checked: Checked) -> Text {
 }
 
 // The mark table's cells, below a row of titles.
-fn mark_rows(bar: Bar) -> List<List<Text>> {
+fn mark_rows(job: Job) -> List<List<Text>> {
   // Each bend has its own row, with its own distance from end A.
-  claim result.size == bar.bends.size + 1
-  claim every index, bend in bar.bends {
-    result[index + 1] == ["{index + 1}", "{short(bar.mark(index))} mm", describe_bend(bend)]
+  claim result.size == job.bar.bends.size + 1
+  claim every index, bend in job.bar.bends {
+    result[index + 1]
+      == ["{index + 1}", "{short(marking(job).marks[index])} mm", describe_bend(bend)]
   }
 
+  marks = marking(job).marks
   var rows: List<List<Text>> = [["Mark", "From end A", "Turns (reading from A, marks up)"]]
-  for index, bend in bar.bends {
-    rows.push(["{index + 1}", "{short(bar.mark(index))} mm", describe_bend(bend)])
+  for index, bend in job.bar.bends {
+    rows.push(["{index + 1}", "{short(marks[index])} mm", describe_bend(bend)])
   }
 
   rows
 }
 
-fn mark_table(job: Job) -> Text { unicode.format_table(mark_rows(job.bar), [:right, :right]) }
+fn mark_table(job: Job) -> Text { unicode.format_table(mark_rows(job), [:right, :right]) }
+
+fn about_marks(post: PostDiameter) -> Text {
+  if post == 0 {
+    return "Marks are on the center line, with no allowance for the bends."
+  }
+
+  """
+    Each mark is where the bar touches the {short(post)} mm post before its pull.
+    The marks suit only the ends that this card has you hold.
+    """
+}
 
 fn step_table(checked: Checked) -> Text {
   job = checked.job
@@ -119,19 +133,19 @@ fn step_table(checked: Checked) -> Text {
 
 pub fn shop_card(checked: Checked) -> Text {
   claim result.starts_with(
-    "SHOP CARD: {summary(checked)}\n\nCut {short(checked.job.bar.length())} mm"
+    "SHOP CARD: {summary(checked)}\n\nCut {short(marking(checked.job).cut)} mm"
   )
 
   job = checked.job
   heading = "SHOP CARD: {summary(checked)}"
-  cut = "Cut {short(job.bar.length())} mm of {short(job.bar.thickness)} mm bar."
+  cut = "Cut {short(marking(job).cut)} mm of {short(job.bar.thickness)} mm bar."
   if job.steps.is_empty() { return "{heading}\n\n{cut}" }
 
   """
     {heading}
 
     {cut} Make every mark on the same face.
-    Marks are on the center line, with no allowance for the bends.
+    {about_marks(job.bench.post)}
 
     {mark_table(job).trim_end()}
 

@@ -1,5 +1,5 @@
 import ./measure { Length }
-import ./samples { job_of, random_job, wall }
+import ./samples { job_of, on_post, random_job, wall }
 
 test "a card with every kind of handling, and a blocked step" {
   var job = job_of(100, [(90, 50.5), (22.5, 60), (-90, 70), (45, 80), (90, 1000)])
@@ -31,6 +31,19 @@ test "a card with every kind of handling, and a blocked step" {
        5  swap ends, FLIP  end A  up     mark 5     90°
           BLOCKED: the free end strikes the back wall at 89.4°
     """
+}
+
+test "a card for a real post names it, and says that the marks depend on the ends" {
+  expect shop_card(Checked.new(on_post(30, job_of(100, [(90, 500)])))).starts_with("""
+    SHOP CARD: 1 bend, 0 flips, all clear
+
+    Cut 591.4 mm of 10 mm bar. Make every mark on the same face.
+    Each mark is where the bar touches the 30 mm post before its pull.
+    The marks suit only the ends that this card has you hold.
+
+    Mark  From end A  Turns (reading from A, marks up)
+       1       80 mm  90° left
+    """)
 }
 
 test "a straight bar is only cut" {

@@ -31,6 +31,14 @@ pub fn Job.grip(self, step: Step) -> Grip {
   grip_for(@bar.bends[step.bend].side, @bench.pull, step.held)
 }
 
+pub fn Job.end_held_for(self, bend: Size) -> End {
+  require bend < @bar.bends.size
+
+  claim @steps.has(Step { bend, held: result })
+
+  @steps.first_where(step => step.bend == bend)?.held else panic("each bend has a step")
+}
+
 // The half-finished shape, worked out by doing the first steps as the smith is told to.
 pub fn Job.shape_after(self, count: Size) -> Shape {
   require count <= @steps.size

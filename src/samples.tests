@@ -85,3 +85,27 @@ pub fn random_job(seed: u64, max_bends: Size, scale: Int = 1) -> Job {
 
   job
 }
+
+// A random job round a real post. Each straight is lengthened by what its bends take, or sometimes
+// is only just long enough for them.
+pub fn random_job_on_post(seed: u64, max_bends: Size, scale: Int = 1) -> Job {
+  var rng = random.new(~seed)
+  post = Length.units(1 + rng.below(if rng.below(5) == 0 { 30 } else { 1200 }))
+  var job = on_post(post, random_job(seed, max_bends, scale))
+  setbacks = job.bar.bends.map(
+    bend => F64((post + job.bar.thickness).units) / 2
+      * (F64(bend.angle.units) / 20).to_radians().tan()
+  )
+  for index in 0..=setbacks.size {
+    taken = setbacks[max(index - 1, 0)..min(index + 1, setbacks.size)].sum()
+    least = Tenths.units(taken.ceil().to_int() else panic("lengths have limits"))
+    straight = if least > 0 and rng.below(4) == 0 { least } else { least + job.bar.straight(index) }
+    if index == 0 {
+      job.set_start(job.bar.thickness, straight)
+    } else {
+      job.set_bend(index - 1, Bend { ..job.bar.bends[index - 1], straight })
+    }
+  }
+
+  job
+}

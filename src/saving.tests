@@ -66,6 +66,28 @@ fn screen_of(process: HostProcess) -> Text {
   screen.frame(0).text()
 }
 
+test "a job round a real post has the same card when it's opened again" with scenarios {
+  with_program(() => {
+    write_file("gate.json", job_file.to_json(job_of(100, [(90, 500)])))
+    process = open("gate.json")
+    for (keys, cut, mark) in [
+      ("2o30\r1", "591.4", "80"),
+      ("3h1", "591.4", "111.4"),
+      ("2o0\r1", "600", "100"),
+      ("u", "591.4", "111.4"),
+    ] {
+      process.type_text(keys)
+      expect becomes_true(1s, () => saved_card().contains(" {mark} mm  90° left"))
+      expect saved_card().contains("Cut {cut} mm")
+      expect becomes_true(1s, () => screen_of(process).contains("{cut} mm of 10 mm bar"))
+    }
+
+    process.type_text("q")
+    expect process.wait_for_exit(1s) == 0
+    expect saved_card().lines().all(line => process.stdout().contains(line))
+  })
+}
+
 test "a failed save stays in sight beside a suggestion and a notice" with scenarios {
   with_program(() => {
     var job = job_of(100, [(90, 500), (90, 100)])

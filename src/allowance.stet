@@ -1,0 +1,95 @@
+// What bends round a real post do to the bar's lengths. Each takes a setback from the straights
+// beside it, and uses an arc in their place. With a post of 0, both are nothing.
+import ./bar { Bar }
+import ./job { Job }
+import ./measure { Millimeters, PostDiameter, to_float }
+
+// Setbacks and arcs are whole numbers of these, so that adding them up rounds nothing more.
+pub type Picometers = Int
+const tenth: Picometers = 100_000_000
+
+fn picometers(millimeters: F64) -> Picometers {
+  (millimeters * F64(10 * tenth)).round().to_int() else panic("lengths have limits")
+}
+
+// The radius of a bend's center line.
+pub fn bend_radius(bar: Bar, post: PostDiameter) -> F64 {
+  if post == 0 { 0 } else { to_float(post + bar.thickness) / 2 }
+}
+
+// It's nothing for a bend that would be beyond either end.
+fn setback(bar: Bar, post: PostDiameter, bend: Int) -> Picometers {
+  if post == 0 or not (0 <= bend < bar.bends.size) { return 0 }
+  picometers(bend_radius(bar, post) * (to_float(bar.bends[bend].angle) / 2).to_radians().tan())
+}
+
+fn arc_length(bar: Bar, post: PostDiameter, bend: Size) -> Picometers {
+  if post == 0 { return 0 }
+  picometers(bend_radius(bar, post) * to_float(bar.bends[bend].angle).to_radians())
+}
+
+// What the bends at a straight's two ends take from it.
+fn taken_from(bar: Bar, post: PostDiameter, straight: Size) -> Picometers {
+  setback(bar, post, straight - 1) + setback(bar, post, straight)
+}
+
+// How far it is along the center line from end A to the far end of what's left of a straight.
+spec fn center_line_to(bar: Bar, post: PostDiameter, straight: Size) -> Int {
+  left = bar.straight(straight).units * tenth - taken_from(bar, post, straight)
+  if straight == 0 { return left }
+  center_line_to(bar, post, straight - 1) + arc_length(bar, post, straight - 1) + left
+}
+
+spec fn is_within_half_a_tenth(length: Millimeters, exact: Int) -> Bool {
+  -50_000_000 <= length.units * 100_000_000 - exact <= 50_000_000
+}
+
+// To the nearest tenth, with a half going up.
+fn rounded(length: Picometers) -> Millimeters {
+  Millimeters.units((length + tenth / 2).floor_div(tenth))
+}
+
+// Where to cut the straight bar, and where to mark each bend, from end A.
+pub data Marking { cut: Millimeters, marks: List<Millimeters> }
+
+pub fn marking(job: Job) -> Marking {
+  // The cut is the center line's length, and a mark is the end of its arc that's nearer the held
+  // end, however many bends there are.
+  claim is_within_half_a_tenth(
+    result.cut,
+    center_line_to(job.bar, job.bench.post, job.bar.bends.size),
+  )
+  claim result.marks.size == job.bar.bends.size
+  claim every bend, mark in result.marks { is_within_half_a_tenth(mark, exact_mark(job, bend)) }
+
+  // With a post of 0, they're just the sums of the straights.
+  claim if job.bench.post == 0 {
+    result.cut == job.bar.length()
+      and every bend, mark in result.marks { mark == job.bar.mark(bend) }
+  }
+
+  (bar, post) = (job.bar, job.bench.post)
+  var marks = List<Millimeters>()
+  var drawn: Millimeters = bar.first_straight, allowance = -taken_from(bar, post, 0)
+  for index, bend in bar.bends {
+    invariant drawn.units * tenth + allowance == center_line_to(bar, post, index)
+
+    arc = arc_length(bar, post, index)
+    marks.push(
+      drawn + rounded(if job.end_held_for(index) is :a { allowance } else { allowance + arc })
+    )
+    drawn += bend.straight
+    allowance += arc - taken_from(bar, post, index + 1)
+  }
+
+  Marking { cut: drawn + rounded(allowance), marks }
+}
+
+spec fn exact_mark(job: Job, bend: Size) -> Int {
+  start = center_line_to(job.bar, job.bench.post, bend)
+  if job.end_held_for(bend) is :a {
+    start
+  } else {
+    start + arc_length(job.bar, job.bench.post, bend)
+  }
+}
