@@ -33,6 +33,40 @@ fn taken_from(bar: Bar, post: PostDiameter, straight: Size) -> Picometers {
   setback(bar, post, straight - 1) + setback(bar, post, straight)
 }
 
+// Two setbacks that use up a straight exactly may come to this much more, once each is rounded.
+const rounding_error: Picometers = 1
+
+// The least length that would do for a straight, if it's too short for its bends.
+pub fn needed_for(bar: Bar, post: PostDiameter, straight: Size) -> Millimeters? {
+  claim (result is none) == is_enough(bar.straight(straight), taken_from(bar, post, straight))
+  claim if result is some(least) {
+    taken = taken_from(bar, post, straight)
+    is_enough(least, taken) and not is_enough(least - 0.1, taken)
+  }
+
+  claim if post == 0 { result is none }
+
+  least = Millimeters.units((taken_from(bar, post, straight) - rounding_error).ceil_div(tenth))
+  if bar.straight(straight) < least { least } else { none }
+}
+
+spec fn is_enough(length: Millimeters, taken: Picometers) -> Bool {
+  length.units * 100_000_000 >= taken - 1
+}
+
+pub fn too_short_count(job: Job) -> Size {
+  claim (result == 0) == every straight in 0..=job.bar.bends.size {
+    needed_for(job.bar, job.bench.post, straight) is none
+  }
+
+  var count: Size = 0
+  for straight in 0..job.bar.bends.size + 1 {
+    if needed_for(job.bar, job.bench.post, straight) is not none { count += 1 }
+  }
+
+  count
+}
+
 // How far it is along the center line from end A to the far end of what's left of a straight.
 spec fn center_line_to(bar: Bar, post: PostDiameter, straight: Size) -> Int {
   left = bar.straight(straight).units * tenth - taken_from(bar, post, straight)

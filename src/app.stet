@@ -38,7 +38,7 @@ pub data App {
 
 pub fn App.new(take job: Job) -> App {
   work = Checked.new(job)
-  page: Page = if work.strikes.is_empty() { :bar } else { :order }
+  page: Page = if work.job.steps.is_empty() { :bar } else { :order }
   App { page, step: work.strikes.find_where(strike => strike is not none) else 0, work }
 }
 
@@ -121,8 +121,11 @@ pub fn App.hold_other_end(edit self) {
 
 pub fn App.start_search(edit self) {
   claim if @work.blocked_count() > 0 { @mode is :searching(search) and search.job == @work.job }
+  claim if @work.too_short > 0 { identical(@mode, old @mode) }
 
-  if @work.blocked_count() == 0 {
+  if @work.too_short > 0 {
+    @notice = "A straight is too short for its bends. Lengthen it on the Bar page."
+  } else if @work.blocked_count() == 0 {
     @notice = "Every step is already clear."
   } else {
     @mode = :searching(Search.new(@work.job))

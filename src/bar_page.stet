@@ -1,11 +1,13 @@
 // The straights and bends from end A to end B, beside a picture of the finished ornament.
 import extra/term_ui as ui
-import ./allowance { marking }
+import extra/tui { Style }
+import ./allowance { marking, needed_for }
 import ./app { App }
 import ./bar { Bar }
 import ./card
 import ./drawing
 import ./form { Form }
+import ./job { Job }
 import ./measure { short }
 
 const columns = [
@@ -14,32 +16,50 @@ const columns = [
   ui.TableColumn { title: "Then", width: :fit, align: :right },
 ]
 
+// It's there only while a straight is too short.
+const flag_column = ui.TableColumn { title: "Too short", width: :fit }
+const flag_style = Style { color: :red, bold: true }
+
 pub fn show(edit app: App) {
   bar = app.work.job.bar
   ui.row(height: :fill, () => {
-    ui.panel("Bar", width: :fixed(32), () => {
-      app.bar_row = ui.table_list(
-        "bends",
-        columns,
-        bar.bends.size + 1,
-        app.bar_row,
-        (row, column) => {
-          ui.label(cells(bar, row)[column], align: columns[column].align)
-        },
-      )
-    })
-
+    bend_list(edit app)
     ui.panel("Finished, with the marks up", width: :fill, () => {
       ui.canvas((edit frame) => drawing.draw_ornament(edit frame, bar, app.bar_row))
     })
   })
 
-  cut = marking(app.work.job).cut
-  ui.label("{short(cut)} mm of {short(bar.thickness)} mm bar, read from end A to end B.")
+  length: Text = if app.work.too_short > 0 {
+    ""
+  } else {
+    "{short(marking(app.work.job).cut)} mm of "
+  }
+
+  ui.label("{length}{short(bar.thickness)} mm bar, read from end A to end B.")
 
   if ui.is_pressed(:char('a'), help: "add a bend after") { app.ask(form.new_bend(app.bar_row)) }
   if ui.is_pressed(:enter, help: "change") { app.ask(form_for(bar, app.bar_row)) }
   if app.bar_row > 0 and ui.is_pressed(:char('d'), help: "delete") { app.remove_bend() }
+}
+
+fn bend_list(edit app: App) {
+  job = app.work.job
+  flags = List.filled_by(job.bar.bends.size + 1, row => flag(job, row))
+  flag_width = flags.map(text => text.size).max() else panic("a bar has a straight")
+  var shown: List<ui.TableColumn> = copy columns[..]
+  if flag_width > 0 { shown.push(flag_column) }
+
+  ui.panel("Bar", width: :fixed(32 + flag_width), () => {
+    app.bar_row = ui.table_list("bends", shown, flags.size, app.bar_row, (row, column) => {
+      if column == columns.size { return ui.label(flags[row], style: flag_style) }
+      ui.label(cells(job.bar, row)[column], align: columns[column].align)
+    })
+  })
+}
+
+fn flag(job: Job, row: Size) -> Text {
+  least = needed_for(job.bar, job.bench.post, row) else return ""
+  "needs {short(least)} mm"
 }
 
 fn form_for(bar: Bar, row: Size) -> Form {

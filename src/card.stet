@@ -1,6 +1,6 @@
 // The shop card of marks, flips and bends. The screen borrows its wording.
 import unicode
-import ./allowance { marking }
+import ./allowance { marking, needed_for }
 import ./bar { Bend }
 import ./checked { Checked }
 import ./grip { Grip }
@@ -67,12 +67,16 @@ pub fn summary(checked: Checked) -> Text {
     result.ends_with(", all clear")
   }
 
+  claim if checked.too_short > 0 { result.ends_with(" TOO SHORT") }
+
   (steps, blocked) = (checked.job.steps.size, checked.blocked_count())
+  bends = steps.with_noun("bend", "bends")
+  if checked.too_short > 0 { return "{bends}, {checked.too_short} TOO SHORT" }
   if steps == 0 { return "No bends yet" }
 
   flips = List.filled_by(steps, index => handling(checked.job, index)).count(each => each.is_flip)
   verdict = if blocked == 0 { "all clear" } else { "{blocked} BLOCKED" }
-  "{steps.with_noun("bend", "bends")}, {flips.with_noun("flip", "flips")}, {verdict}"
+  "{bends}, {flips.with_noun("flip", "flips")}, {verdict}"
 }
 
 // The mark table's cells, below a row of titles.
@@ -131,13 +135,33 @@ fn step_table(checked: Checked) -> Text {
   text
 }
 
+fn describe_straight(job: Job, straight: Size) -> Text {
+  if straight == 0 { return "between end A and mark 1" }
+  if straight == job.bar.bends.size { return "between mark {straight} and end B" }
+  "between marks {straight} and {straight + 1}"
+}
+
+fn too_short_list(job: Job) -> Text {
+  var text = "For {short(job.bar.thickness)} mm bar round a {short(job.bench.post)} mm post:"
+  for straight in 0..=job.bar.bends.size {
+    least = needed_for(job.bar, job.bench.post, straight) else continue
+    text.add("\nThe straight {describe_straight(job, straight)} needs {short(least)} mm.")
+  }
+
+  text
+}
+
 pub fn shop_card(checked: Checked) -> Text {
-  claim result.starts_with(
-    "SHOP CARD: {summary(checked)}\n\nCut {short(marking(checked.job).cut)} mm"
-  )
+  claim if checked.too_short > 0 {
+    result == "SHOP CARD: {summary(checked)}\n\n{too_short_list(checked.job)}"
+  } else {
+    result.starts_with("SHOP CARD: {summary(checked)}\n\nCut {short(marking(checked.job).cut)} mm")
+  }
 
   job = checked.job
   heading = "SHOP CARD: {summary(checked)}"
+  if checked.too_short > 0 { return "{heading}\n\n{too_short_list(job)}" }
+
   cut = "Cut {short(marking(job).cut)} mm of {short(job.bar.thickness)} mm bar."
   if job.steps.is_empty() { return "{heading}\n\n{cut}" }
 

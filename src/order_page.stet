@@ -41,19 +41,17 @@ pub fn show(edit app: App) {
   if app.mode is :browsing { reordering_keys(edit app) }
   if app.mode is :searching(_) { searching_keys(edit app) }
   if app.mode is :suggesting(_) { suggestion_keys(edit app) }
-  picture_keys(edit app)
+  if app.shown().too_short == 0 { picture_keys(edit app) }
 }
 
 fn step_list(edit app: App) {
   checked = app.shown()
-  columns = Column.all.map(column => ui.TableColumn {
-    title: column.title,
-    width: :fit,
-    align: column.align,
-  })
+  shown = Column.all.filter(column => column is not :verdict or checked.too_short == 0)
+  columns =
+    shown.map(column => ui.TableColumn { title: column.title, width: :fit, align: column.align })
 
   selected = ui.table_list("steps", columns, checked.strikes.size, app.step, (row, index) => {
-    column = Column.all[index]
+    column = shown[index]
     style = if column is :verdict {
       verdict_style(checked.strikes[row] is not none)
     } else {
@@ -78,6 +76,14 @@ fn cell(checked: Checked, row: Size, column: Column) -> Text {
 }
 
 fn picture(app: App) {
+  if app.shown().too_short > 0 {
+    return ui.panel("From above", width: :fill, () => {
+      ui.text(
+        "No swing can be checked until every straight has room for its bends. Press 1 to see which need more."
+      )
+    })
+  }
+
   job = app.shown().job
   title = "From above, pulled {card.describe_position(app.position())}"
   ui.panel(title, width: :fill, () => {
@@ -96,12 +102,14 @@ fn picture(app: App) {
 }
 
 fn caption(checked: Checked, index: Size) {
-  (job, verdict) = (checked.job, checked.strikes[index])
+  job = checked.job
   step = job.steps[index]
   grip = "hold end {step.held.letter}, marks {job.grip(step).face.name}"
   pull = "pull {short(job.bar.bends[step.bend].angle)}° at mark {step.bend + 1}"
   ui.label("Step {index + 1}: {card.handling(job, index).words}, {grip}, {pull}.")
+  if checked.too_short > 0 { return }
 
+  verdict = checked.strikes[index]
   words: Text = if verdict is some(strike) {
     "BLOCKED: {card.describe_strike(job, strike)}."
   } else {

@@ -81,9 +81,7 @@ fn header(edit app: App) {
     }
 
     ui.spacer()
-    ui.label(
-      card.summary(app.shown()),
-      style: order_page.verdict_style(app.shown().blocked_count() > 0),
-    )
+    is_stuck = app.shown().too_short > 0 or app.shown().blocked_count() > 0
+    ui.label(card.summary(app.shown()), style: order_page.verdict_style(is_stuck))
   })
 }
