@@ -1,5 +1,5 @@
-// Distances on the bench, in millimeters. The post is at the origin, x runs to the right and y runs
-// away from the smith.
+// Distances on the bench, in millimeters. The post's center is at the origin, x runs to the right
+// and y runs away from the smith.
 import vectors
 
 pub type Point = vectors.Vec2<F64>
@@ -41,7 +41,7 @@ pub fn Segment.turned(self, rotation: Point) -> Segment {
   Segment { from: @from.rotate(rotation), to: @to.rotate(rotation) }
 }
 
-fn Segment.nearest_to(self, other: Point) -> Point {
+pub fn Segment.nearest_to(self, other: Point) -> Point {
   along = @to - @from
   if along.length_squared() == 0 { return @from }
   @from + along * ((other - @from).dot(along) / along.length_squared()).clamp(0, 1)
@@ -49,13 +49,13 @@ fn Segment.nearest_to(self, other: Point) -> Point {
 
 fn Segment.distance_to(self, other: Point) -> F64 { (@nearest_to(other) - other).length() }
 
-fn narrower(a: Gap, b: Gap) -> Gap {
+pub fn narrower(a: Gap, b: Gap) -> Gap {
   if b.distance < a.distance { b } else { a }
 }
 
 // Two segments are closest at an end of one of them, or else where they cross. Most of a check's
 // time goes here, so it compares squares.
-fn Segment.gap_to_segment(self, other: Segment) -> Gap {
+pub fn Segment.gap_to_segment(self, other: Segment) -> Gap {
   var place = @from, offset = other.nearest_to(@from) - @from
   for (own, fixed) in [
     (@to, other.nearest_to(@to)),

@@ -1,0 +1,82 @@
+// The iron of one straight or one round bend, and its distance from other things.
+import ./curve { Curve, Line, Motion }
+import ./geometry { Gap, Point, Rod, Solid, narrower, point }
+
+// Everything that's within `radius` to either side of a curve. Both of its ends are square.
+pub data Strip { center: Curve, radius: F64 }
+
+pub fn Strip.moved(self, motion: Motion) -> Strip {
+  Strip { ..self, center: @center.moved(motion) }
+}
+
+// A rod that holds all of it, and is quicker to measure.
+pub fn Strip.bound(self) -> Rod {
+  Rod { center: @center.chord(), radius: @radius + @center.bulge() }
+}
+
+fn Strip.face(self, middle: Point, across: Point) -> Curve {
+  :line(Line { from: middle - across * @radius, ahead: across, length: 2 * @radius })
+}
+
+fn Strip.faces(self) -> [Curve; 2] {
+  ends = @center.chord()
+  match @center {
+    :line(line) => [
+      @face(ends.from, line.ahead.perpendicular()),
+      @face(ends.to, line.ahead.perpendicular()),
+    ]
+    :arc(arc) => [@face(ends.from, arc.from), @face(ends.to, arc.to)]
+  }
+}
+
+fn Strip.edges(self) -> [Curve; 4] {
+  faces = @faces()
+  [faces[0], faces[1], @center.shifted(@radius), @center.shifted(-@radius)]
+}
+
+// It's 0 inside.
+fn Strip.distance_to(self, place: Point) -> F64 {
+  if @center.distance_beside(place) is some(beside) { return max(beside - @radius, 0) }
+  faces = @faces()
+  min(faces[0].distance_to(place), faces[1].distance_to(place))
+}
+
+// The gap is 0 for an overlap, and then its point is in both.
+pub fn Strip.gap_to_strip(self, other: Strip) -> Gap {
+  // Measuring from one place in each covers a strip that's wholly inside the other.
+  (own, fixed) = (@center.chord().from, other.center.chord().from)
+  var gap = narrower(
+    Gap { distance: other.distance_to(own), point: own },
+    Gap { distance: @distance_to(fixed), point: fixed },
+  )
+  other_edges = other.edges()
+  for edge in @edges() {
+    for other_edge in other_edges { gap = narrower(gap, edge.gap_to(other_edge)) }
+  }
+
+  gap
+}
+
+// The gap is 0 or less for an overlap, and then its point is in the strip.
+pub fn Strip.gap_to(self, solid: Solid) -> Gap {
+  match solid {
+    :half_plane(direction, distance) => narrower(
+      @center.shifted(@radius).gap_to_half_plane(direction, distance),
+      @center.shifted(-@radius).gap_to_half_plane(direction, distance),
+    )
+    :rectangle(low, high) => {
+      middle = Line {
+        from: point(low.x, (low.y + high.y) / 2),
+        ahead: point(1, 0),
+        length: high.x - low.x,
+      }
+
+      @gap_to_strip(Strip { center: :line(middle), radius: (high.y - low.y) / 2 })
+    }
+    :rod(disc) => {
+      if disc.center.from != disc.center.to { panic("the only rods on a bench are discs") }
+      place = disc.center.from
+      Gap { distance: @distance_to(place) - disc.radius, point: @center.nearest_to(place) }
+    }
+  }
+}
