@@ -8,8 +8,8 @@ import ./measure { Millimeters, PostDiameter, to_float }
 pub type Picometers = Int
 const tenth: Picometers = 100_000_000
 
-fn picometers(millimeters: F64) -> Picometers {
-  (millimeters * F64(10 * tenth)).round().to_int() else panic("lengths have limits")
+fn picometers(length: F64) -> Picometers {
+  (length * F64(10 * tenth)).round().to_int() else panic("lengths have limits")
 }
 
 // The radius of a bend's center line.
@@ -31,6 +31,18 @@ fn arc_length(bar: Bar, post: PostDiameter, bend: Size) -> Picometers {
 // What the bends at a straight's two ends take from it.
 fn taken_from(bar: Bar, post: PostDiameter, straight: Size) -> Picometers {
   setback(bar, post, straight - 1) + setback(bar, post, straight)
+}
+
+fn millimeters(length: Picometers) -> F64 { F64(length) / F64(10 * tenth) }
+
+// How much bar a bend uses, whether or not it has been made.
+pub fn bend_length(bar: Bar, post: PostDiameter, bend: Size) -> F64 {
+  millimeters(arc_length(bar, post, bend))
+}
+
+// What its bends leave of a straight, which is nothing if it's too short.
+pub fn flat_length(bar: Bar, post: PostDiameter, straight: Size) -> F64 {
+  millimeters(max(bar.straight(straight).units * tenth - taken_from(bar, post, straight), 0))
 }
 
 // Two setbacks that use up a straight exactly may come to this much more, once each is rounded.

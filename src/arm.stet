@@ -1,17 +1,23 @@
 // Lays out the part of a half-finished bar that's on one side of the post.
+import ./allowance { bend_length, bend_radius, flat_length }
 import ./bar { Bar, Shape }
-import ./geometry { Point, Rod, Segment, dot_at, heading, post }
+import ./bench { Bench }
+import ./curve { Arc, Motion }
+import ./geometry { Point, Rod, Segment, dot_at, heading, point }
 import ./grip { End, Grip }
-import ./measure { to_float }
+import ./measure { PostDiameter, to_float }
 
-pub data Mark { bend: Size, place: Point }
+// The two ends of a bend's length of bar, going out from the post. With a post of 0, they're the
+// same.
+pub data Mark { bend: Size, near: Point, far: Point }
 
-// The legs run outward from the post, from corner to corner, so one may pass several unbent marks.
-pub data Arm { end: End, tip: Point, legs: List<Segment>, marks: List<Mark> }
+// The legs run outward from the post, from bend to bend, so one may pass several unbent marks.
+// Round a real post, there's an arc between each leg and the next.
+pub data Arm { end: End, tip: Point, legs: List<Segment>, arcs: List<Arc>, marks: List<Mark> }
 
 // The arm from the bend that's at the post to one end of the bar, before the pull. The held arm
 // leaves the post to the left, and the free arm to the right.
-pub fn lay_out(bar: Bar, shape: Shape, at_post: Size, end: End, grip: Grip) -> Arm {
+pub fn lay_out(bar: Bar, bench: Bench, shape: Shape, at_post: Size, end: End, grip: Grip) -> Arm {
   require at_post < bar.bends.size and shape.size == bar.bends.size
 
   // It has every mark from the post to that end, and no other.
@@ -23,55 +29,72 @@ pub fn lay_out(bar: Bar, shape: Shape, at_post: Size, end: End, grip: Grip) -> A
 
   first_straight = if end is :a { at_post } else { at_post + 1 }
   is_mirrored = (end is :a) != (grip.face is :down)
-  walk(
-    bar,
-    shape,
-    first_straight,
-    end,
-    heading(if end == grip.held { 180 } else { 0 }),
-    is_mirrored,
-  )
+  start = point(0, -bench.pull.sense() * bend_radius(bar, bench.post))
+  direction = heading(if end == grip.held { 180 } else { 0 })
+
+  // The bend at the post is still straight bar, and it's part of the free arm.
+  unwound = if end == grip.held { 0 } else { bend_length(bar, bench.post, at_post) }
+  lead = Segment { from: start, to: start + direction * unwound }
+  walk(bar, bench.post, shape, first_straight, end, lead, direction, is_mirrored)
 }
 
 // The whole finished bar with its marks up, leaving end A to the right.
-pub fn finished(bar: Bar) -> Arm { walk(bar, bar.finished_shape(), 0, :b, heading(0), false) }
+pub fn finished(bar: Bar, post: PostDiameter) -> Arm {
+  walk(bar, post, bar.finished_shape(), 0, :b, dot_at(point(0, 0)), heading(0), false)
+}
 
+// `lead` is the bar that comes before the first straight.
 fn walk(
   bar: Bar,
+  post: PostDiameter,
   shape: Shape,
   first_straight: Size,
   end: End,
+  lead: Segment,
   first_direction: Point,
   is_mirrored: Bool,
 ) -> Arm {
   mark_count = if end is :a { first_straight } else { bar.bends.size - first_straight }
-  var arm = Arm { end, tip: post, legs: [], marks: [] }, corner = post, direction = first_direction
+  var arm = Arm { end, tip: lead.to, legs: [], arcs: [], marks: [] }
+  var leg_start = lead.from, direction = first_direction
   for passed in 0..=mark_count {
     straight = if end is :a { first_straight - passed } else { first_straight + passed }
-    arm.tip += direction * to_float(bar.straight(straight))
+    arm.tip += direction * flat_length(bar, post, straight)
     if passed == mark_count { break }
 
-    bend = if end is :a { straight - 1 } else { straight }
-    arm.marks.push(Mark { bend, place: arm.tip })
+    (bend, near) = (if end is :a { straight - 1 } else { straight }, arm.tip)
     if shape[bend] != 0 {
-      arm.legs.push(Segment { from: corner, to: arm.tip })
-      corner = arm.tip
-      turn = to_float(shape[bend])
-      direction = direction.rotate(heading(if is_mirrored { -turn } else { turn }))
+      arm.legs.push(Segment { from: leg_start, to: near })
+      turn = to_float(if is_mirrored { -shape[bend] } else { shape[bend] })
+      if post > 0 {
+        arc = Arc.leaving(near, direction, bend_radius(bar, post), turn)
+        arm.arcs.push(arc)
+        arm.tip = arc.at(arc.to)
+      }
+
+      (leg_start, direction) = (arm.tip, direction.rotate(heading(turn)))
+    } else if post > 0 {
+      arm.tip += direction * bend_length(bar, post, bend)
     }
+
+    arm.marks.push(Mark { bend, near, far: arm.tip })
   }
 
-  arm.legs.push(Segment { from: corner, to: arm.tip })
+  arm.legs.push(Segment { from: leg_start, to: arm.tip })
   arm
 }
 
-// Turns it round the post by a `heading`.
-pub fn Arm.turned(self, rotation: Point) -> Arm {
+pub fn Arm.moved(self, motion: Motion) -> Arm {
   Arm {
     end: @end,
-    tip: @tip.rotate(rotation),
-    legs: @legs.map(leg => leg.turned(rotation)),
-    marks: @marks.map(mark => Mark { ..mark, place: mark.place.rotate(rotation) }),
+    tip: motion.carry(@tip),
+    legs: @legs.map(leg => Segment { from: motion.carry(leg.from), to: motion.carry(leg.to) }),
+    arcs: @arcs.map(arc => arc.moved(motion)),
+    marks: @marks.map(mark => Mark {
+      ..mark,
+      near: motion.carry(mark.near),
+      far: motion.carry(mark.far),
+    }),
   }
 }
 

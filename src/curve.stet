@@ -26,8 +26,26 @@ pub fn Arc.new(center: Point, radius: F64, from: Point, degrees: F64) -> Arc {
   Arc { center, radius, degrees, from, to: from.rotate(heading(degrees)) }
 }
 
+// The arc that sets off from a place in this direction.
+pub fn Arc.leaving(start: Point, ahead: Point, radius: F64, degrees: F64) -> Arc {
+  inward = if degrees < 0 { -ahead.perpendicular() } else { ahead.perpendicular() }
+  Arc.new(start + inward * radius, radius, -inward, degrees)
+}
+
+// The direction that it ends up going in.
+pub fn Arc.ahead(self) -> Point { @to.perpendicular() * @sense() }
+
 // The place on its circle that's in this direction from the center.
 pub fn Arc.at(self, direction: Point) -> Point { @center + direction * @radius }
+
+pub fn Arc.moved(self, motion: Motion) -> Arc {
+  Arc {
+    ..self,
+    center: motion.carry(@center),
+    from: @from.rotate(motion.rotation),
+    to: @to.rotate(motion.rotation),
+  }
+}
 
 fn Arc.spans(self, direction: Point) -> Bool {
   @from.cross(direction) * @sense() >= 0
@@ -82,12 +100,7 @@ pub fn Curve.moved(self, motion: Motion) -> Curve {
       from: motion.carry(line.from),
       ahead: line.ahead.rotate(motion.rotation),
     })
-    :arc(arc) => :arc(Arc {
-      ..arc,
-      center: motion.carry(arc.center),
-      from: arc.from.rotate(motion.rotation),
-      to: arc.to.rotate(motion.rotation),
-    })
+    :arc(arc) => :arc(arc.moved(motion))
   }
 }
 

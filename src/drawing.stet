@@ -45,16 +45,14 @@ fn add_obstacles(edit sketch: Sketch, bench: Bench, chosen: Size?, chosen_style:
 
 fn add_labels(edit sketch: Sketch, part: Arm, end_style: Style) {
   sketch.label(part.tip, part.end.letter, end_style)
-  for mark in part.marks { sketch.label(mark.place, "{mark.bend + 1}", Style {}) }
+  for mark in part.marks { sketch.label(mark.near, "{mark.bend + 1}", Style {}) }
 }
 
 // Draws the bar at one position, over its starting place and the paths of its corners. The scale
 // suits the whole swing, so that it stays still as the bar moves.
 pub fn draw_swing(edit frame: Frame, bench: Bench, swing: Swing, position: Position, zoom: Zoom) {
   var places = corners(swing.held) + [post]
-  for tested in swing.tested_positions() {
-    places.append(corners(swing.free.turned(swing.rotation(tested))))
-  }
+  for tested in swing.tested_positions() { places.append(corners(swing.free_at(tested))) }
 
   if zoom is :bench { places.append(bench_landmarks(bench)) }
 
@@ -65,7 +63,7 @@ pub fn draw_swing(edit frame: Frame, bench: Bench, swing: Swing, position: Posit
   for leg in swing.free.legs { sketch.line(leg, faint_style, spacing: 2) }
   add_obstacles(edit sketch, bench, struck, struck_style)
 
-  free = swing.free.turned(swing.rotation(position))
+  free = swing.free_at(position)
   for leg in swing.held.legs { sketch.line(leg, held_style) }
   for leg in free.legs { sketch.line(leg, free_style) }
   sketch.stamp(post, 'O', post_style)
@@ -78,7 +76,7 @@ pub fn draw_swing(edit frame: Frame, bench: Bench, swing: Swing, position: Posit
 
 // Draws the finished bar, with one of its straights picked out.
 pub fn draw_ornament(edit frame: Frame, bar: Bar, straight: Size) {
-  whole = arm.finished(bar)
+  whole = arm.finished(bar, 0)
   start = whole.legs[0].from
   var sketch = Sketch.new(frame.columns, frame.rows, corners(whole) + [start])
   for leg in whole.legs { sketch.line(leg, held_style) }

@@ -25,6 +25,11 @@ pub fn Pull.other(self) -> Pull {
   if self is :clockwise { :counterclockwise } else { :clockwise }
 }
 
+// It's positive for counterclockwise, as angles on the bench are.
+pub fn Pull.sense(self) -> F64 {
+  if self is :counterclockwise { 1 } else { -1 }
+}
+
 // What a pull does to the bar. Reading it from end B swaps left and right, and so does turning it
 // over.
 pub table side_made(pull: Pull, held: End, face: Face) -> Side {

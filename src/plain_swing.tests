@@ -7,11 +7,11 @@ import ./measure { Tenths }
 
 pub type Place = (F64, F64)
 
-fn number(value: Tenths) -> F64 { F64(value.units) * 0.1 }
+pub fn number(value: Tenths) -> F64 { F64(value.units) * 0.1 }
 
 pub fn distance(a: Place, b: Place) -> F64 { (a.0 - b.0).hypot(a.1 - b.1) }
 
-fn is_bent(job: Job, step_index: Size, bend: Int) -> Bool {
+pub fn is_bent(job: Job, step_index: Size, bend: Int) -> Bool {
   job.steps[..=step_index].any(step => step.bend == bend)
 }
 

@@ -1,8 +1,10 @@
 // One bend's swing round the post, and the check of whether it strikes anything.
+import ./allowance { bend_radius }
 import ./arm { Arm, lay_out }
 import ./bar { Bar, Shape }
 import ./bench { Bench, Obstacle }
-import ./geometry { Point, Rod, Solid, dot_at, heading, post }
+import ./curve { Arc, Motion }
+import ./geometry { Point, Rod, Solid, dot_at, heading, point, post }
 import ./grip { Pull, grip_for }
 import ./job { Job, Step }
 import ./measure { Degrees, to_float }
@@ -30,6 +32,7 @@ pub type Swing {
   pub readonly finish: Position,
   pull: Pull,
   radius: F64,
+  bend_radius: F64,
   hazards: List<Hazard> = [],
 }
   claim @finish > 0
@@ -47,7 +50,7 @@ pub fn Swing.new(bar: Bar, bench: Bench, shape: Shape, step: Step) -> Swing {
   claim result.held.end == step.held and result.free.end != step.held
   claim every part in [result.held, result.free] {
     told = grip_for(bar.bends[step.bend].side, bench.pull, step.held)
-    identical(part, lay_out(bar, shape, step.bend, part.end, told))
+    identical(part, lay_out(bar, bench, shape, step.bend, part.end, told))
   }
 
   // It looks out for every obstacle and for the held arm, and for nothing else.
@@ -57,11 +60,12 @@ pub fn Swing.new(bar: Bar, bench: Bench, shape: Shape, step: Step) -> Swing {
 
   grip = grip_for(bar.bends[step.bend].side, bench.pull, step.held)
   var swing = Swing {
-    held: lay_out(bar, shape, step.bend, step.held, grip),
-    free: lay_out(bar, shape, step.bend, step.held.other(), grip),
+    held: lay_out(bar, bench, shape, step.bend, step.held, grip),
+    free: lay_out(bar, bench, shape, step.bend, step.held.other(), grip),
     finish: position_of(bar.bends[step.bend].angle),
     pull: bench.pull,
     radius: to_float(bar.thickness) / 2,
+    bend_radius: bend_radius(bar, bench.post),
   }
 
   (held, free) = (swing.held.iron(swing.radius), swing.free.iron(swing.radius))
@@ -222,6 +226,23 @@ pub fn Swing.degrees(self, position: Position) -> F64 {
 }
 
 pub fn Swing.rotation(self, position: Position) -> Point { heading(@degrees(position)) }
+
+pub fn Swing.motion(self, position: Position) -> Motion {
+  Motion.new(@bend_radius, @degrees(position))
+}
+
+// As much of the bend as has been wound round the post.
+pub fn Swing.wound_at(self, position: Position) -> Arc {
+  Arc.new(post, @bend_radius, point(0, -@pull.sense()), @degrees(position))
+}
+
+// What's left of the free arm, whose first leg now starts where the wound part ends.
+pub fn Swing.free_at(self, position: Position) -> Arm {
+  wound = @wound_at(position)
+  var free = @free.moved(@motion(position))
+  free.legs[0].from = wound.at(wound.to)
+  free
+}
 
 // The gap between the bar's surface and the hazard's solid.
 fn Swing.gap(self, hazard: Hazard, rotation: Point) -> geometry.Gap {

@@ -271,11 +271,12 @@ fn expect_plain_places(job: Job) {
   for index, step in job.steps {
     swing = swing_of(job, index)
     expected = plain_swing.places(job, index, to_float(job.bar.bends[step.bend].angle))
-    for part in [swing.held, swing.free.turned(swing.rotation(swing.finish))] {
+    for part in [swing.held, swing.free_at(swing.finish)] {
       end = expected[if part.end is :a { 0 } else { expected.size - 1 }]
       expect plain_swing.distance((part.tip.x, part.tip.y), end) < 1e-6
       for mark in part.marks {
-        expect plain_swing.distance((mark.place.x, mark.place.y), expected[mark.bend + 1]) < 1e-6
+        expect plain_swing.distance((mark.near.x, mark.near.y), expected[mark.bend + 1]) < 1e-6
+        expect mark.far == mark.near
       }
     }
   }
