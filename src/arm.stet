@@ -2,10 +2,11 @@
 import ./allowance { bend_length, bend_radius, flat_length }
 import ./bar { Bar, Shape }
 import ./bench { Bench }
-import ./curve { Arc, Motion }
+import ./curve { Arc, Line, Motion }
 import ./geometry { Point, Rod, Segment, dot_at, heading, point }
 import ./grip { End, Grip }
 import ./measure { PostDiameter, to_float }
+import ./strip { Strip }
 
 // The two ends of a bend's length of bar, going out from the post. With a post of 0, they're the
 // same.
@@ -96,6 +97,26 @@ pub fn Arm.moved(self, motion: Motion) -> Arm {
       far: motion.carry(mark.far),
     }),
   }
+}
+
+// The iron of an arm that's bent round a real post, and that leaves it in this direction.
+pub fn Arm.strips(self, first_direction: Point, radius: F64) -> List<Strip> {
+  require @arcs.size == @legs.size - 1
+
+  var strips = List<Strip>(), ahead = first_direction
+  for index, leg in @legs {
+    strips.push(Strip {
+      center: :line(Line { from: leg.from, ahead, length: leg.length() }),
+      radius,
+    })
+
+    if @arcs.get(index) is some(arc) {
+      strips.push(Strip { center: :arc(arc), radius })
+      ahead = arc.ahead()
+    }
+  }
+
+  strips
 }
 
 // What's left of a length once a leg is taken from it. Lengths are whole tenths, so rounding to one

@@ -51,8 +51,12 @@ pub fn describe_position(position: Position) -> Text {
 
 pub fn describe_strike(job: Job, strike: Strike) -> Text {
   angle = describe_position(strike.position)
-  :obstacle(index) = strike.contact.target else return "the bar strikes itself at {angle}"
-  name = job.bench.obstacles[index].title()
+  name: Text = match strike.contact.target {
+    :itself => return "the bar strikes itself at {angle}"
+    :post => "post"
+    :obstacle(index) => job.bench.obstacles[index].title()
+  }
+
   match strike.contact.part {
     :held => "the held end can't be laid, as it meets the {name}"
     :free if strike.position == 0 => "the free end can't be laid, as it meets the {name}"

@@ -8,18 +8,18 @@ import ./samples { job_of, pin, wall }
 import ./smith { Smith }
 import ./swing { strike_of }
 
-fn beside(take job: Job, take obstacle: Obstacle) -> Job {
+pub fn beside(take job: Job, take obstacle: Obstacle) -> Job {
   job.bench.obstacles.push(obstacle)
   job
 }
 
-fn verdicts(job: Job) -> List<Text> {
+pub fn verdicts(job: Job) -> List<Text> {
   Checked.new(job).strikes.map(verdict => {
     if verdict is some(strike) { card.describe_strike(job, strike) } else { "clear" }
   })
 }
 
-fn after_search(job: Job) -> Smith {
+pub fn after_search(job: Job) -> Smith {
   var smith = Smith.new(job)
   smith.press("s")
   smith.wait(2)
@@ -27,7 +27,7 @@ fn after_search(job: Job) -> Smith {
 }
 
 // It's 300 by 200, and its ends meet in one long side.
-fn frame(end: Length) -> Job { job_of(end, [(90, 200), (90, 300), (90, 200), (90, end)]) }
+pub fn frame(end: Length) -> Job { job_of(end, [(90, 200), (90, 300), (90, 200), (90, end)]) }
 
 test "a frame with a gap for the weld is clear" {
   expect card.summary(Checked.new(frame(each(149, 149.9)))) == "4 bends, 0 flips, all clear"

@@ -1,8 +1,14 @@
 // Pulls round a post that has a size.
+import ./allowance { Marking, marking }
+import ./bench { Direction }
+import ./cut_ends { beside, frame, verdicts }
 import ./geometry { Point }
+import ./grip { End, Pull }
+import ./job { Job }
+import ./measure { Length }
 import ./plain_swing { Place, distance }
 import ./plain_winding
-import ./samples { random_job_on_post }
+import ./samples { job_of, on_post, pin, random_job_on_post, wall }
 import ./swing { Position, degree, swing_of }
 
 fn in_degrees(position: Position) -> F64 { F64(position) / F64(degree) }
@@ -33,4 +39,86 @@ test "the bar lies where the plain model puts it, all through its swing" (seed: 
       }
     }
   }
+}
+
+fn is_clear(job: Job) -> Bool { verdicts(job) == List.filled(job.steps.size, "clear") }
+
+fn ell() -> Job { on_post(30, job_of(100, [(90, 500)])) }
+
+test "a frame is clear only if it has a gap" {
+  expect is_clear(on_post(30, frame(each(149, 149.9))))
+  expect verdicts(on_post(30, frame(150)))
+    == ["clear", "clear", "clear", "the bar strikes itself at 85.6°"]
+}
+
+// The second is just short of 78.3°, and the card rounds down.
+test "a frame's first steps strike the wall" {
+  expect verdicts(beside(on_post(30, frame(149)), wall(:back, 600))) == [
+    "the free end strikes the back wall at 48.2°",
+    "the free end strikes the back wall at 78.2°",
+    "clear",
+    "clear",
+  ]
+}
+
+test "walls are placed from the post's center, and the pull decides which side the bar lies on" {
+  var job = ell()
+  job.bench.pull = each(Pull.all)
+  (ahead, behind) = if job.bench.pull is :clockwise {
+    (Direction.front, Direction.back)
+  } else {
+    (Direction.back, Direction.front)
+  }
+
+  expect verdicts(beside(job, wall(ahead, 480)))
+    == ["the free end strikes the {ahead.name} wall at 88.8°"]
+  expect verdicts(beside(job, wall(behind, 25)))
+    == ["the held end can't be laid, as it meets the {behind.name} wall"]
+  expect verdicts(beside(job, wall(:left, 80)))
+    == ["the held end can't be laid, as it meets the left wall"]
+  job.bench.obstacles = [wall(ahead, 480.1), wall(behind, 25.1), wall(:left, 80.1)]
+  expect is_clear(job)
+}
+
+test "the free end shortens as it winds" {
+  expect verdicts(beside(ell(), pin(365, 335, 1))) == ["the free end strikes the pin at 44.2°"]
+  expect is_clear(beside(ell(), pin(365, 340, 1)))
+  expect not is_clear(beside(on_post(0, ell()), pin(365, each(335, 340), 1)))
+}
+
+test "a U lies against the post, and is clear however it's made" {
+  var job = on_post(30, job_of(100, [(90, 40), (90, 100)]))
+  expect marking(job) == Marking { cut: 222.8, marks: [80, 111.4] }
+  if each(false, true) { job = on_post(30, job_of(20, [(90, 40), (90, 20)])) }
+  job.swap_steps(0, each(0, 1))
+  job.hold(1, each(End.all))
+  job.bench.pull = each(Pull.all)
+  expect is_clear(job)
+}
+
+fn curl(first: Length) -> Job {
+  on_post(30, job_of(first, [(90, 100), (90, 100), (90, 120), (45, 200)]))
+}
+
+test "the post is in the way of an end that curls back" {
+  expect verdicts(curl(70))
+    == ["clear", "clear", "clear", "the held end can't be laid, as it meets the post"]
+  expect is_clear(curl(65))
+}
+
+// The cut comes straight down on the back of the post.
+test "an exact fit against the post is clear, and a tenth more strikes" {
+  for (first, verdict) in [
+    (Length.units(650), "clear"),
+    (65.1, "the held end can't be laid, as it meets the post"),
+  ] {
+    expect verdicts(on_post(30, job_of(first, [(90, 100), (90, 100), (90, 120), (90, 20)])))[3]
+      == verdict
+  }
+}
+
+test "a hairpin is clear, but legs that close past parallel strike" {
+  expect is_clear(on_post(0.1, job_of(6000, [(179.9, 6000)])))
+  expect verdicts(on_post(0.1, job_of(12, [(90, 12), (100, 13)])))[1]
+    .starts_with("the bar strikes itself")
 }

@@ -80,3 +80,23 @@ pub fn Strip.gap_to(self, solid: Solid) -> Gap {
     }
   }
 }
+
+// These two are quick while the gap is wide, and then give only the least that it could be.
+// Otherwise they're exact, and their point is on the center line.
+pub fn Strip.least_gap_to(self, solid: Solid) -> Gap {
+  bound = @bound()
+  rough = bound.gap_to(solid)
+  if rough.distance > bound.radius / 4 { rough } else { @centered(@gap_to(solid)) }
+}
+
+pub fn Strip.least_gap_to_strip(self, other: Strip) -> Gap {
+  (own, fixed) = (@bound(), other.bound())
+  rough = own.gap_to(:rod(fixed))
+  if rough.distance > (own.radius + fixed.radius) / 4 {
+    rough
+  } else {
+    @centered(@gap_to_strip(other))
+  }
+}
+
+fn Strip.centered(self, gap: Gap) -> Gap { Gap { ..gap, point: @center.nearest_to(gap.point) } }

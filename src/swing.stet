@@ -1,13 +1,17 @@
-// One bend's swing round the post, and the check of whether it strikes anything.
+// One bend's swing round the post, and the check of whether it strikes anything. The hazards
+// here are those of a post of 0, on which the free arm pivots. winding.stet has a real post's.
+part winding
+
 import ./allowance { bend_radius }
 import ./arm { Arm, lay_out }
 import ./bar { Bar, Shape }
 import ./bench { Bench, Obstacle }
-import ./curve { Arc, Motion }
+import ./curve { Arc, Line, Motion }
 import ./geometry { Point, Rod, Solid, dot_at, heading, point, post }
 import ./grip { Pull, grip_for }
 import ./job { Job, Step }
 import ./measure { Degrees, to_float }
+import ./strip { Strip }
 
 // How far the free arm has been pulled, in trillionths of a degree. One of those has to move the
 // farthest tip by less than a stride, or else it could jump something.
@@ -19,7 +23,7 @@ pub const test_interval = 5 * degree
 const touching = 1e-6
 
 pub type Part = held | free
-pub type Target = obstacle(Size) | itself
+pub type Target = obstacle(Size) | itself | post
 pub data Contact { part: Part, target: Target }
 pub data Strike { position: Position, contact: Contact }
 
@@ -34,6 +38,9 @@ pub type Swing {
   radius: F64,
   bend_radius: F64,
   hazards: List<Hazard> = [],
+  // A real post has these two in place of hazards.
+  winding: Winding? = none,
+  pairs: List<Pair> = [],
 }
   claim @finish > 0
 
@@ -54,8 +61,16 @@ pub fn Swing.new(bar: Bar, bench: Bench, shape: Shape, step: Step) -> Swing {
   }
 
   // It looks out for every obstacle and for the held arm, and for nothing else.
-  claim every hazard: Hazard {
-    result.has_hazard(hazard) == result.is_hazard(hazard, bench.obstacles)
+  claim (result.winding is none) == (bench.post == 0)
+  claim if bench.post == 0 {
+    every hazard: Hazard {
+      result.has_hazard(hazard) == result.is_hazard(hazard, bench.obstacles)
+    }
+  }
+
+  // A real post is in the way too.
+  claim if result.winding is some(winding) {
+    identical(winding.fixtures, fixtures_of(bench)) and result.pairs == winding.pairs()
   }
 
   grip = grip_for(bar.bends[step.bend].side, bench.pull, step.held)
@@ -66,6 +81,12 @@ pub fn Swing.new(bar: Bar, bench: Bench, shape: Shape, step: Step) -> Swing {
     pull: bench.pull,
     radius: to_float(bar.thickness) / 2,
     bend_radius: bend_radius(bar, bench.post),
+  }
+
+  if bench.post > 0 {
+    winding = Winding.new(swing, bench)
+    (swing.pairs, swing.winding) = (winding.pairs(), winding)
+    return swing
   }
 
   (held, free) = (swing.held.iron(swing.radius), swing.free.iron(swing.radius))
@@ -210,7 +231,7 @@ spec fn Swing.is_in_reach(self, hazard: Hazard) -> Bool {
   ring_of(hazard.solid).overlaps(ring_of(:rod(hazard.leg)))
 }
 
-// The distances from the post that something covers. A pull doesn't change them, so two things can
+// The distances from the post that something covers. Turning doesn't change them, so two things can
 // meet only if their rings overlap.
 type Ring { inner: F64, outer: F64 }
 
@@ -254,16 +275,32 @@ spec fn Swing.is_touching(self, hazard: Hazard, position: Position) -> Bool {
   @gap(hazard, @rotation(position)).distance <= touching
 }
 
+spec fn Swing.has_touch(self, position: Position) -> Bool {
+  if @winding is some(winding) {
+    any pair in @pairs { winding.is_touching(pair, position) }
+  } else {
+    any hazard in @hazards { @is_touching(hazard, position) }
+  }
+}
+
+spec fn Swing.has_contact(self, contact: Contact, position: Position) -> Bool {
+  if @winding is some(winding) {
+    any pair in @pairs {
+      winding.contact(pair) == contact and winding.is_touching(pair, position)
+    }
+  } else {
+    any hazard in @hazards { hazard.contact == contact and @is_touching(hazard, position) }
+  }
+}
+
 pub data Touch { contact: Contact, place: Point }
 
 // What the bar meets when it has been pulled this far, if anything.
 pub fn Swing.touch_at(self, position: Position) -> Touch? {
-  claim (result is none) == every hazard in @hazards { not @is_touching(hazard, position) }
-  claim if result is some(touch) {
-    any hazard in @hazards {
-      hazard.contact == touch.contact and @is_touching(hazard, position)
-    }
-  }
+  claim (result is none) == not @has_touch(position)
+  claim if result is some(touch) { @has_contact(touch.contact, position) }
+
+  if @winding is some(winding) { return winding.touch_at(@pairs, position) }
 
   rotation = @rotation(position)
   for hazard in @hazards {
@@ -313,9 +350,9 @@ fn Swing.passings(self, hazard: Hazard) -> List<Position> {
 // Creeps up on each hazard by whole strides, and skips only those that can't close the gap.
 fn Swing.earliest_touch(self) -> Position? {
   claim if result is some(position) { 0 <= position < @finish }
-  claim if result is some(position) {
-    any hazard in @hazards { @is_touching(hazard, position) }
-  }
+  claim if result is some(position) { @has_touch(position) }
+
+  if @winding is some(winding) { return winding.earliest_touch(@pairs, @finish) }
 
   var earliest: Position? = none
   for hazard in @hazards {

@@ -317,6 +317,7 @@ test "every strike is real, and the plain model finds none before it" {
         none => clear += 1
         some(:obstacle(_)) => on_bench += 1
         some(:itself) => on_itself += 1
+        some(:post) => panic("a point is never in the way")
       }
     }
   }
@@ -369,6 +370,7 @@ test "at no angle does a bar of any size pass through anything" {
         none => clear += 1
         some(:obstacle(_)) => on_bench += 1
         some(:itself) => on_itself += 1
+        some(:post) => panic("a point is never in the way")
       }
     }
   }
@@ -390,6 +392,7 @@ test "a stubby bar is blocked just when iron that's really there meets something
         none => clear += 1
         some(:obstacle(_)) => on_bench += 1
         some(:itself) => on_itself += 1
+        some(:post) => panic("a point is never in the way")
       }
     }
   }
