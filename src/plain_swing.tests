@@ -56,11 +56,11 @@ fn least_along(a: Place, b: Place, measure: fn(Place) -> F64) -> F64 {
 }
 
 // From a place that's this far outside each side of a square corner. It's negative inside.
-fn distance_to_corner(one: F64, other: F64) -> F64 {
+pub fn distance_to_corner(one: F64, other: F64) -> F64 {
   if one > 0 and other > 0 { one.hypot(other) } else { max(one, other) }
 }
 
-fn distance_to_outline(place: Place, outline: Outline) -> F64 {
+pub fn distance_to_outline(place: Place, outline: Outline) -> F64 {
   (x, y) = place
   match outline {
     :wall(wall) => number(wall.distance) - match wall.direction {
@@ -78,7 +78,7 @@ fn distance_to_outline(place: Place, outline: Outline) -> F64 {
   }
 }
 
-fn distance_to_line(place: Place, a: Place, b: Place) -> F64 {
+pub fn distance_to_line(place: Place, a: Place, b: Place) -> F64 {
   if a == b { return distance(place, a) }
 
   along = (place.0 - a.0) * (b.0 - a.0) + (place.1 - a.1) * (b.1 - a.1)

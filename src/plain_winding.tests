@@ -1,8 +1,11 @@
 // A slow, plain model of a pull round a real post. For every angle, it follows the whole bar from
 // end A, and then moves it onto the post. It shares no geometry with the program.
 import math { pi }
+import ./bench { Outline }
 import ./job { Job }
-import ./plain_swing { Place, is_bent, number }
+import ./plain_swing {
+  Place, distance, distance_to_corner, distance_to_line, distance_to_outline, is_bent, number,
+}
 
 // A straight, or a bend whose curvature is positive to the left. The course is in radians.
 pub data Run { start: Place, course: F64, length: F64, curvature: F64 }
@@ -73,4 +76,114 @@ pub fn runs(job: Job, step_index: Size, pulled: F64) -> List<Run> {
       curvature: run.curvature * mirror,
     }
   })
+}
+
+// It's negative inside.
+fn distance_to_run(place: Place, run: Run, half: F64) -> F64 {
+  (x, y) = (place.0 - run.start.0, place.1 - run.start.1)
+  (cos, sin) = (run.course.cos(), run.course.sin())
+  (ahead, left) = (x * cos + y * sin, y * cos - x * sin)
+  if run.curvature == 0 {
+    return distance_to_corner(max(-ahead, ahead - run.length), left.abs() - half)
+  }
+
+  to_face = min(
+    distance_to_line(place, run.place(0, -half), run.place(0, half)),
+    distance_to_line(place, run.place(run.length, -half), run.place(run.length, half)),
+  )
+  radius = 1 / run.curvature.abs()
+  outward = radius - left * run.curvature * radius
+  if not (0 < ahead.atan2(outward) * radius < run.length) { return to_face }
+  max((ahead.hypot(outward) - radius).abs() - half, -to_face)
+}
+
+// A gap is measured only up to this.
+const widest = 0.5
+
+// Halves a line until each bit is either far from the thing or short enough to have just one dip.
+fn least_between(low: F64, high: F64, length: F64, measure: fn(F64) -> F64) -> F64 {
+  var least = widest, bits: List<(F64, F64, F64)> = [(low, high, length)]
+  while bits.pop() is some((from, to, size)) {
+    middle = (from + to) / 2
+    if measure(middle) - size / 2 >= least { continue }
+    if size > 4 {
+      bits.extend([(from, middle, size / 2), (middle, to, size / 2)])
+      continue
+    }
+
+    var near = from, far = to
+    for _ in 0..36 {
+      third = (far - near) / 3
+      if measure(near + third) < measure(far - third) { far -= third } else { near += third }
+    }
+
+    least = min(least, min(measure(near), min(measure(from), measure(to))))
+    if least < -widest { break }
+  }
+
+  least
+}
+
+// The least distance from the run's two sides and two faces.
+fn least_round(run: Run, half: F64, measure: fn(Place) -> F64) -> F64 {
+  if measure(run.place(run.length / 2)) > run.length / 2 + half + widest { return widest }
+
+  var least = widest
+  for across in [-half, half] {
+    side = run.length * (1 - across * run.curvature)
+    least =
+      min(least, least_between(0, run.length, side, along => measure(run.place(along, across))))
+  }
+
+  for along in [0, run.length] {
+    least =
+      min(least, least_between(-half, half, 2 * half, across => measure(run.place(along, across))))
+  }
+
+  least
+}
+
+// A thing that's small enough may be wholly inside the iron.
+fn center_of(outline: Outline) -> Place? {
+  match outline {
+    :wall(_) => none
+    :block(block) => (number(block.x), number(block.y))
+    :round(round) => (number(round.x), number(round.y))
+  }
+}
+
+// Each of these is negative for an overlap.
+pub data Gaps { obstacles: List<F64>, post: F64, itself: F64 }
+
+pub fn gaps(job: Job, step_index: Size, pulled: F64) -> Gaps {
+  (bar, half) = (runs(job, step_index, pulled), number(job.bar.thickness) / 2)
+  var found = Gaps { obstacles: job.bench.obstacles.map(_ => widest), post: widest, itself: widest }
+  for run in bar {
+    found.post = min(found.post, distance_to_run((0, 0), run, half) - number(job.bench.post) / 2)
+    for index, obstacle in job.bench.obstacles {
+      edit least = found.obstacles[index]
+      least =
+        min(least, least_round(run, half, place => distance_to_outline(place, obstacle.outline)))
+      if center_of(obstacle.outline) is some(center) {
+        least = min(least, distance_to_run(center, run, half))
+      }
+    }
+  }
+
+  // Two runs on one side of the post don't move toward each other.
+  wound = wound_index(job, step_index)
+  for first in 0..=wound {
+    for second in max(wound, first + 1)..bar.size {
+      (one, other) = (bar[first], bar[second])
+      is_joined = bar[first + 1..second].sum(run => run.length) < 1e-6
+      if is_joined or one.length == 0 or other.length == 0 { continue }
+
+      found.itself =
+        min(found.itself, least_round(one, half, place => distance_to_run(place, other, half)))
+      found.itself =
+        min(found.itself, least_round(other, half, place => distance_to_run(place, one, half)))
+    }
+  }
+
+  found
 }

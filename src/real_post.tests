@@ -1,15 +1,16 @@
 // Pulls round a post that has a size.
+import random
 import ./allowance { Marking, marking }
 import ./bench { Direction }
 import ./cut_ends { beside, frame, verdicts }
 import ./geometry { Point }
 import ./grip { End, Pull }
 import ./job { Job }
-import ./measure { Length }
+import ./measure { Length, Tenths, to_float }
 import ./plain_swing { Place, distance }
 import ./plain_winding
-import ./samples { job_of, on_post, pin, random_job_on_post, wall }
-import ./swing { Position, degree, swing_of }
+import ./samples { curly_job_on_post, job_of, on_post, pin, random_job_on_post, wall }
+import ./swing { Position, Strike, degree, strike_of, swing_of }
 
 fn in_degrees(position: Position) -> F64 { F64(position) / F64(degree) }
 
@@ -121,4 +122,92 @@ test "a hairpin is clear, but legs that close past parallel strike" {
   expect is_clear(on_post(0.1, job_of(6000, [(179.9, 6000)])))
   expect verdicts(on_post(0.1, job_of(12, [(90, 12), (100, 13)])))[1]
     .starts_with("the bar strikes itself")
+}
+
+// Checks a step's verdict against the plain model, at its stop and every few degrees before.
+fn expect_plain_verdict(job: Job, index: Size) -> Strike? {
+  swing = swing_of(job, index)
+  strike = swing.first_strike()
+  stop = strike?.position else swing.finish
+  for back in (if strike is none { 0 } else { degree / 1000 })..=stop by 3 * degree {
+    gaps = plain_winding.gaps(job, index, in_degrees(stop - back))
+    expect gaps.obstacles.all(gap => gap > 0) and gaps.itself > 0 and gaps.post > -0.01
+  }
+
+  gaps = plain_winding.gaps(job, index, in_degrees(stop))
+  match strike?.contact.target {
+    none => {}
+    some(:obstacle(struck)) => expect gaps.obstacles[struck] < 1e-5
+    some(:itself) => expect gaps.itself < 1e-5
+    some(:post) => expect gaps.post < -0.009
+  }
+
+  // A picture can be pulled on past a strike.
+  last = plain_winding.gaps(job, index, in_degrees(swing.finish))
+  is_apart = last.obstacles.all(gap => gap > 1e-5) and last.itself > 1e-5 and last.post > -0.01
+  expect (swing.touch_at(swing.finish) is none) == is_apart
+  strike
+}
+
+test "every strike is real and rightly named, and the plain model finds none before it" {
+  set_time_limit(120s)
+  var clear = 0, on_bench = 0, on_itself = 0, on_the_post = 0
+  for seed in 0..600 {
+    job = if seed % 2 == 0 {
+      curly_job_on_post(u64(seed))
+    } else {
+      random_job_on_post(u64(seed), 7, scale: [1, 15, 160][seed % 3])
+    }
+
+    for index in 0..job.steps.size {
+      strike = expect_plain_verdict(job, index)
+      if strike?.position == 0 { continue }
+
+      match strike?.contact.target {
+        none => clear += 1
+        some(:obstacle(_)) => on_bench += 1
+        some(:itself) => on_itself += 1
+        some(:post) => on_the_post += 1
+      }
+    }
+  }
+
+  expect clear > 500 and on_bench > 50 and on_itself > 50 and on_the_post > 5
+}
+
+fn nearest_tenth(value: F64) -> Tenths {
+  Tenths.from_float(value, :half_up) else panic("lengths have limits")
+}
+
+// The model says where a corner of the free end's cut is in mid-swing, and a pin's edge is put
+// there.
+test "the thinnest pin is never jumped, even by a corner that only brushes it" {
+  set_time_limit(120s)
+  var rng = random.new(1), brushes = 0
+  for seed in 0..300 {
+    var job = random_job_on_post(u64(seed), 5, scale: 1 + seed % 2 * 14)
+    if seed % 3 == 0 { job.set_start(0.1, job.bar.first_straight) }
+    job.bench.obstacles.clear()
+    for index, step in job.steps {
+      swing = swing_of(job, index)
+      if swing.first_strike() is not none { continue }
+
+      for _ in 0..500 {
+        position = rng.below(swing.finish)
+        runs = plain_winding.runs(job, index, in_degrees(position))
+        run = runs[if step.held is :a { runs.size - 1 } else { 0 }]
+        across = to_float(job.bar.thickness) * [-0.5, 0.5][rng.below(2)]
+        corner = run.place(if step.held is :a { run.length } else { 0 }, across)
+        (x, y) = (nearest_tenth(corner.0), nearest_tenth(corner.1))
+        if not (0.0499 < distance(corner, (to_float(x), to_float(y))) <= 0.05) { continue }
+
+        expect strike_of(beside(job, pin(x, y, 0.1)), index) is some(strike)
+          and strike.position <= position
+        brushes += 1
+        break
+      }
+    }
+  }
+
+  expect brushes > 300
 }

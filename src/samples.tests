@@ -86,12 +86,31 @@ pub fn random_job(seed: u64, max_bends: Size, scale: Int = 1) -> Job {
   job
 }
 
-// A random job round a real post. Each straight is lengthened by what its bends take, or sometimes
-// is only just long enough for them.
 pub fn random_job_on_post(seed: u64, max_bends: Size, scale: Int = 1) -> Job {
+  on_random_post(seed, random_job(seed, max_bends, scale))
+}
+
+// Its bends are close together and mostly go one way, so it curls back to the post and to itself.
+pub fn curly_job_on_post(seed: u64) -> Job {
+  var rng = random.new(seed)
+  var job = Job.new(between(edit rng, 1, 16), between(edit rng, 1, 80))
+  for index in 0..3 + rng.below(3) {
+    side: Side = if rng.below(6) == 0 { :right } else { :left }
+    bend = Bend { side, angle: between(edit rng, 20, 140), straight: between(edit rng, 1, 80) }
+    job.insert_bend(rng.below(index + 1), bend)
+    job.hold(index, End.all[rng.below(2)])
+  }
+
+  job.bench.pull = Pull.all[rng.below(2)]
+  on_random_post(seed, job)
+}
+
+// Each straight is lengthened by what its bends take, or sometimes is only just long enough for
+// them.
+fn on_random_post(seed: u64, take job: Job) -> Job {
   var rng = random.new(~seed)
   post = Length.units(1 + rng.below(if rng.below(5) == 0 { 30 } else { 1200 }))
-  var job = on_post(post, random_job(seed, max_bends, scale))
+  job.bench.post = post
   setbacks = job.bar.bends.map(
     bend => F64((post + job.bar.thickness).units) / 2
       * (F64(bend.angle.units) / 20).to_radians().tan()
