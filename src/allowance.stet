@@ -33,6 +33,14 @@ fn taken_from(bar: Bar, post: PostDiameter, straight: Size) -> Picometers {
   setback(bar, post, straight - 1) + setback(bar, post, straight)
 }
 
+// What a bend takes from each straight beside it, rounded up.
+pub fn whole_setback(bar: Bar, post: PostDiameter, bend: Int) -> Millimeters {
+  claim result.units * tenth >= setback(bar, post, bend)
+  claim if post == 0 { result == 0 }
+
+  Millimeters.units(setback(bar, post, bend).ceil_div(tenth))
+}
+
 fn millimeters(length: Picometers) -> F64 { F64(length) / F64(10 * tenth) }
 
 // How much bar a bend uses, whether or not it has been made.

@@ -2,7 +2,7 @@
 import random
 import ./allowance { Marking, marking }
 import ./bench { Direction }
-import ./cut_ends { beside, frame, verdicts }
+import ./cut_ends { after_search, beside, frame, verdicts }
 import ./geometry { Point }
 import ./grip { End, Pull }
 import ./job { Job }
@@ -60,6 +60,25 @@ test "a frame's first steps strike the wall" {
     "clear",
     "clear",
   ]
+}
+
+test "no order closes a frame with no gap" {
+  expect after_search(on_post(30, frame(150))).sees("No order works")
+}
+
+test "a suggestion clears the wall, and the card's marks follow its ends" {
+  var smith = after_search(beside(on_post(30, frame(149)), wall(:back, 600)))
+  smith.press("\r4")
+  expect is_clear(smith.job()) and smith.job().steps.any(step => step.held is :b)
+  for step in smith.job().steps {
+    marks = if step.held is :a {
+      ["129", "320.4", "611.8", "803.2"]
+    } else {
+      ["160.4", "351.8", "643.2", "834.7"]
+    }
+
+    expect smith.sees(" {marks[step.bend]} mm  90° left")
+  }
 }
 
 test "walls are placed from the post's center, and the pull decides which side the bar lies on" {

@@ -2,9 +2,10 @@
 // bends, so the search goes one swing at a time, and its caller decides how long to keep at it.
 part search_proof
 
-import ./bar { Bar, Shape, turn }
+import ./allowance { whole_setback }
+import ./bar { Bar, Bend, Shape, turn }
 import ./job { Job, Step, is_made, makes_every_bend, makes_no_bend_twice }
-import ./measure { Degrees }
+import ./measure { Degrees, Length, Millimeters }
 import ./swing { Swing, strike_of }
 
 pub type Outcome = still_looking | found(Job) | impossible
@@ -69,13 +70,26 @@ pub spec fn has_knot(job: Job) -> Bool {
   }
 }
 
-// It has some of the job's bends in a row, with the straight at each end, on the same bench.
+// It has some of the job's bends in a row, on the same bench. At each end, it has what the next
+// bend leaves of the straight, so that it has no iron that the job doesn't.
 pub spec fn is_cut_from(stretch: Job, job: Job, first_bend: Size) -> Bool {
-  first_bend + stretch.bar.bends.size <= job.bar.bends.size
-    and stretch.bar.bends == job.bar.bends[first_bend..first_bend + stretch.bar.bends.size]
-    and stretch.bar.first_straight == job.bar.straight(first_bend)
+  end = first_bend + stretch.bar.bends.size
+  end <= job.bar.bends.size
+    and stretch.bar.first_straight == stub(job, first_bend, first_bend - 1)
     and stretch.bar.thickness == job.bar.thickness
     and stretch.bench == job.bench
+    and every index, bend in stretch.bar.bends {
+      whole = job.bar.bends[first_bend + index]
+      bend.side == whole.side
+        and bend.angle == whole.angle
+        and bend.straight
+          == if first_bend + index + 1 < end { whole.straight } else { stub(job, end, end) }
+    }
+}
+
+// What's left of a straight when a bend beside it is cut off.
+fn stub(job: Job, straight: Size, cut_off: Int) -> Millimeters {
+  job.bar.straight(straight) - whole_setback(job.bar, job.bench.post, cut_off)
 }
 
 fn vetted(job: Job, steps: [Step]) -> Job? {
@@ -98,16 +112,37 @@ type KnotHunt { first_bend: Size, stretch: Job, walk: Walk }
 fn KnotHunt.start(job: Job, first_bend: Size, count: Size) -> KnotHunt? {
   claim if result is some(hunt) { hunt.has_missed_nothing(job) }
 
-  if count >= job.steps.size { return none }
-  if first_bend + count > job.steps.size { return KnotHunt.start(job, 0, count + 1) }
+  for size in count..job.steps.size {
+    for first in (if size == count { first_bend } else { 0 })..job.steps.size - size + 1 {
+      stretch = cut_out(job, first, size) else continue
+      return KnotHunt { first_bend: first, stretch, walk: Walk.new(:unbending, size) }
+    }
+  }
 
-  var stretch = Job.new(job.bar.thickness, job.bar.straight(first_bend))
+  none
+}
+
+// Returns none if less than a tenth would be left at one of its ends.
+fn cut_out(job: Job, first_bend: Size, count: Size) -> Job? {
+  require first_bend + count <= job.bar.bends.size
+
+  claim if result is some(stretch) {
+    is_cut_from(stretch, job, first_bend) and stretch.steps.size == count
+  }
+
+  end = first_bend + count
+  last_straight = try Length.of(stub(job, end, end))
+  var stretch = Job.new(job.bar.thickness, try Length.of(stub(job, first_bend, first_bend - 1)))
   for index in 0..count {
-    stretch.insert_bend(index, job.bar.bends[first_bend + index])
+    bend = job.bar.bends[first_bend + index]
+    stretch.insert_bend(
+      index,
+      if index + 1 < count { bend } else { Bend { ..bend, straight: last_straight } },
+    )
   }
 
   stretch.bench = copy job.bench
-  KnotHunt { first_bend, stretch, walk: Walk.new(:unbending, count) }
+  stretch
 }
 
 fn Search.hunt_for_knot(edit self) -> Progress {

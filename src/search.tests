@@ -1,9 +1,10 @@
 import random
-import ./bar { Bend, Side }
+import ./allowance { too_short_count }
+import ./bar { Side }
 import ./bench { Direction }
 import ./grip { End, Pull }
-import ./measure { Degrees, Length }
-import ./samples { job_of, pin, random_job, wall }
+import ./measure { PostDiameter }
+import ./samples { curly_job_on_post, job_of, on_post, pin, random_job, random_job_on_post, wall }
 
 fn outcome_within(max_tries: Size, job: Job) -> Outcome {
   var search = Search.new(job)
@@ -58,6 +59,38 @@ test "each walk finds an order just when trying every order does" {
   expect mended > 30 and hopeless > 30
 }
 
+test "so does each walk round a real post" {
+  set_time_limit(120s)
+  var mended = 0, hopeless = 0
+  for seed in 0..600 {
+    job = if seed % 3 == 0 {
+      curly_job_on_post(u64(seed))
+    } else {
+      random_job_on_post(u64(seed), 5)
+    }
+
+    is_possible = can_be_finished(job, 0)
+    expect_answer(job, is_possible, max_tries: 2000)
+    if not is_possible { hopeless += 1 } else if not is_clear(job) { mended += 1 }
+  }
+
+  expect mended > 30 and hopeless > 30
+}
+
+// The hairpin's corner is drawn 229 mm beyond its iron, and that would be in the wall.
+test "a stretch isn't blamed for a corner that's only on the drawing" {
+  var job = on_post(30, job_of(400, [(90, 400), (-170, 240)]))
+  job.bench.obstacles.push(wall(:back, 300))
+  expect is_clear(job)
+  expect_answer(job, true, max_tries: 100)
+}
+
+test "a stretch that would have no end is passed over" {
+  slight = on_post(30, job_of(100, [(60, 11.6), (0.1, 100)]))
+  expect too_short_count(slight) == 0 and cut_out(slight, 1, 1) is none
+  expect_answer(slight, true, max_tries: 100)
+}
+
 test "a bar that's too long for the shop is ruled out at once" {
   var job = job_of(100, List.filled_by(40, index => zigzag(index)))
   job.bench.obstacles = [wall(:left, 1000), wall(:right, 1000)]
@@ -73,6 +106,7 @@ test "one knot among forty easy bends is found quickly" {
   easy = List.filled_by(20, index => zigzag(index))
   knot: List<(Degrees, Length)> = [(120, 40), (120, 70)]
   expect outcome_within(2000, job_of(100, easy + knot + easy)) is :impossible
+  expect outcome_within(2000, on_post(10, job_of(100, easy + knot + easy))) is :impossible
 }
 
 // The second corner passes the pin with no room at all.
@@ -90,8 +124,8 @@ fn zigzag(index: Int) -> (Degrees, Length) {
 
 // A job whose order is clear, but with no room to spare at any wall. Most random bars of this many
 // bends cross themselves, so this one is grown a bend at a time.
-fn tight_job(edit rng: random.Rng, bend_count: Size) -> Job {
-  var job = Job.new(Length.units(10 + rng.below(150)), 100)
+fn tight_job(edit rng: random.Rng, bend_count: Size, post: PostDiameter = 0) -> Job {
+  var job = on_post(post, Job.new(Length.units(10 + rng.below(150)), 100))
   job.bench.pull = Pull.all[rng.below(2)]
   while job.steps.size < bend_count {
     angle = Degrees.units(if rng.below(2) == 0 { 900 } else { 100 + rng.below(1500) })
@@ -104,7 +138,7 @@ fn tight_job(edit rng: random.Rng, bend_count: Size) -> Job {
     })
 
     longer.hold(job.steps.size, End.all[rng.below(2)])
-    if is_clear(longer) { job = longer }
+    if too_short_count(longer) == 0 and is_clear(longer) { job = longer }
   }
 
   for index, direction in Direction.all {
@@ -195,9 +229,10 @@ test "with six to twelve bends, it finds an order just when there is one" {
 
 test "an ornament of up to thirty bends that can be made is never ruled out" {
   set_time_limit(120s)
+  post: PostDiameter = each(0, 30)
   var rng = random.new(2)
   for bend_count in 13..=30 {
-    var job = tight_job(edit rng, bend_count)
+    var job = tight_job(edit rng, bend_count, post)
     job = shuffled(edit rng, job)
     expect outcome_within(100_000, job) is :found(_)
   }
@@ -207,9 +242,10 @@ test "an ornament of up to thirty bends that can be made is never ruled out" {
 // stretches.
 test "a clear order stays clear for every stretch that the hunt cuts out" {
   set_time_limit(120s)
+  post: PostDiameter = each(0, 30, 90)
   var rng = random.new(3)
   for bend_count in [7, 9, 12, 16, 20, 25] {
-    job = tight_job(edit rng, bend_count)
+    job = tight_job(edit rng, bend_count, post)
     for count in 1..bend_count {
       for first in 0..=bend_count - count {
         hunt = KnotHunt.start(job, first, count) else panic("no stretch")
