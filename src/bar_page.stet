@@ -25,7 +25,7 @@ pub fn show(edit app: App) {
   ui.row(height: :fill, () => {
     bend_list(edit app)
     ui.panel("Finished, with the marks up", width: :fill, () => {
-      ui.canvas((edit frame) => drawing.draw_ornament(edit frame, bar, app.bar_row))
+      ui.canvas((edit frame) => drawing.draw_ornament(edit frame, app.work.job, app.bar_row))
     })
   })
 

@@ -36,7 +36,7 @@ pub fn show(edit app: App) {
     })
 
     ui.panel("From above, with you at the bottom", width: :fill, () => {
-      ui.canvas((edit frame) => drawing.draw_bench(edit frame, bench, app.obstacle))
+      ui.canvas((edit frame) => drawing.draw_bench(edit frame, app.work.job, app.obstacle))
     })
   })
 

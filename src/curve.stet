@@ -38,6 +38,8 @@ pub fn Arc.ahead(self) -> Point { @to.perpendicular() * @sense() }
 // The place on its circle that's in this direction from the center.
 pub fn Arc.at(self, direction: Point) -> Point { @center + direction * @radius }
 
+pub fn Arc.partway(self, share: F64) -> Point { @at(@from.rotate(heading(@degrees * share))) }
+
 pub fn Arc.moved(self, motion: Motion) -> Arc {
   Arc {
     ..self,

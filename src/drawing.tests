@@ -1,10 +1,10 @@
 import ./example
-import ./job { Job }
-import ./samples { random_job }
+import ./measure { Length, PostDiameter }
+import ./samples { curly_job_on_post, job_of, on_post, random_job, random_job_on_post }
 
 fn picture(job: Job, index: Size, position: Position, zoom: Zoom = :swing) -> Text {
   var frame = Frame.new((48, 16))
-  draw_swing(edit frame, job.bench, swing.swing_of(job, index), position, zoom)
+  draw_swing(edit frame, job, swing.swing_of(job, index), position, zoom)
   frame.text()
 }
 
@@ -35,7 +35,7 @@ test "zooming out brings in a distant obstacle" {
 }
 
 test "a picture has an X just when its step is blocked" (seed: u64) {
-  job = random_job(seed, 4)
+  job = each(random_job(seed, 4), random_job_on_post(seed, 4), curly_job_on_post(seed))
   for index in 0..job.steps.size {
     strike = swing.strike_of(job, index)
     position = strike?.position else swing.swing_of(job, index).finish
@@ -51,7 +51,7 @@ fn labels_in(text: Str) -> List<Text> {
 
 fn ornament(job: Job) -> Text {
   var frame = Frame.new((48, 16))
-  draw_ornament(edit frame, job.bar, 0)
+  draw_ornament(edit frame, job, 0)
   frame.text()
 }
 
@@ -77,4 +77,51 @@ test "every word in a picture names one thing that's there" (seed: u64) {
     labels = labels_in(text)
     expect labels.all(label => names.has(label)) and Set.of(labels).size == labels.size
   }
+}
+
+fn is_dots(char: Char) -> Bool { 0x2800 < Int(char) <= 0x28ff }
+
+// The columns that have dots, counted from the post's, in its row.
+fn dots_beside_post(text: Str) -> List<Int> {
+  (center, row) = cell_of(text, 'O')
+  chars = text.lines()[row].char_list()
+  List
+    .filled_by(chars.size, column => column - center)
+    .filter(away => is_dots(chars[center + away]))
+}
+
+// The U's legs are 100 mm from the post's center.
+test "the post is drawn to scale, between the legs of a U" {
+  (diameter, thickness) = each((Length.units(500), Length.units(1500)), (100, 100))
+  var job = on_post(diameter, job_of(150, [(90, 200), (90, 150)]))
+  job.set_start(thickness, 150)
+  columns = dots_beside_post(picture(job, 1, swing.position_of(90)))
+  [leg, rim, other_rim, other_leg, ..] = columns else panic("it has only {columns}")
+  expect (F64(other_rim - rim) - F64(other_leg - leg) * to_float(diameter) / 200).abs() <= 1
+}
+
+test "the plan of the bench has a rim round a real post" {
+  diameter: PostDiameter = each(0, 30)
+  var frame = Frame.new((48, 16))
+  draw_bench(edit frame, on_post(diameter, job_of(100, [])), 0)
+  text = frame.text()
+  (column, row) = cell_of(text, 'O')
+  behind = text.lines()[row - 3..row].filter_map(line => line.char_list().get(column - 1))
+  expect behind.any(char => is_dots(char)) == (diameter > 0)
+}
+
+test "a bend is drawn round, with its mark at the end that's nearer the held one" {
+  var job = on_post(190, job_of(110, [(90, 110)]))
+  text = ornament(job)
+  ((a_column, a_row), (b_column, b_row)) = (cell_of(text, 'A'), cell_of(text, 'B'))
+  expect text.lines()[a_row].trim_end().char_count() < b_column - 5
+  expect (cell_of(text, '1').0 - a_column).abs() <= 3
+
+  job.hold(0, :b)
+  expect (cell_of(ornament(job), '1').1 - b_row).abs() <= 3
+}
+
+test "an ornament with a straight that's too short is drawn as it was entered" {
+  job = job_of(100, [(90, 39.9), (90, 100)])
+  expect ornament(on_post(30, job)) == ornament(job)
 }

@@ -88,13 +88,7 @@ fn picture(app: App) {
   title = "From above, pulled {card.describe_position(app.position())}"
   ui.panel(title, width: :fill, () => {
     ui.canvas((edit frame) => {
-      drawing.draw_swing(
-        edit frame,
-        job.bench,
-        swing.swing_of(job, app.step),
-        app.position(),
-        app.zoom,
-      )
+      drawing.draw_swing(edit frame, job, swing.swing_of(job, app.step), app.position(), app.zoom)
     })
 
     ui.label("O post  X strike  ░ obstacle  ⠂⠂ swing", style: Style { dim: true })

@@ -1,6 +1,7 @@
 // Draws things on the bench in a grid of characters, to scale. Lines use Braille's dots, of which a
 // cell has 2 by 4, so that they're about square.
 import extra/tui { Frame, Style }
+import ./curve { Arc, Motion }
 import ./geometry { Point, Segment, Solid, dot_at, point }
 
 type Cell = blank | dots(u8, Style) | glyph(Char, Style)
@@ -72,11 +73,16 @@ pub fn Sketch.line(edit self, segment: Segment, style: Style, spacing: F64 = 1) 
   }
 }
 
-// The dotted path of a place that turns counterclockwise round the post.
-pub fn Sketch.arc(edit self, start: Point, degrees: F64, style: Style) {
-  steps = @steps_along(start.length() * degrees.abs().to_radians(), 3)
+pub fn Sketch.arc(edit self, arc: Arc, style: Style, spacing: F64 = 1) {
+  steps = @steps_along(arc.radius * arc.degrees.abs().to_radians(), spacing)
+  for step in 0..=steps { @plot(arc.partway(F64(step) / F64(steps)), style) }
+}
+
+// The dotted path of a place on the free arm, as that winds counterclockwise round the post.
+pub fn Sketch.path(edit self, start: Point, bend_radius: F64, degrees: F64, style: Style) {
+  steps = @steps_along((start.length() + bend_radius) * degrees.abs().to_radians(), 3)
   for step in 0..=steps {
-    @plot(start.rotate(geometry.heading(degrees * F64(step) / F64(steps))), style)
+    @plot(Motion.new(bend_radius, degrees * F64(step) / F64(steps)).carry(start), style)
   }
 }
 
