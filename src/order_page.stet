@@ -50,7 +50,7 @@ fn step_list(edit app: App) {
   columns =
     shown.map(column => ui.TableColumn { title: column.title, width: :fit, align: column.align })
 
-  selected = ui.table_list("steps", columns, checked.strikes.size, app.step, (row, index) => {
+  selected = ui.table_list("steps", columns, checked.job.steps.size, app.step, (row, index) => {
     column = shown[index]
     style = if column is :verdict {
       verdict_style(checked.strikes[row] is not none)

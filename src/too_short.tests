@@ -50,6 +50,7 @@ test "no step has a verdict, though the order can still be changed" {
     expect not smith.sees("clear") and not smith.sees("BLOCKED") and not smith.sees("mm of")
   }
 
+  expect smith.sees("│   2  90° A    up ") and smith.sees("│   1  90° B    down ")
   expect smith.marks() == [2, 1] and smith.app.mode is :browsing
   smith.saving = :failed("the disk is full")
   smith.look()

@@ -1,4 +1,5 @@
 import random
+import ./allowance { too_short_count }
 import ./example { greek_key }
 import ./job { Job }
 import ./samples { job_of, random_job }
@@ -18,7 +19,7 @@ test "the card's page follows the order, and scrolls" {
 
 fn keys_to_try() -> List<Text> {
   "123334[]hsz uadwbrp\r\r\r\r\r\t9".chars.map(char => "{char}")
-    + [up, down, left, right, escape, "\r\r\r", "a\r\r\r", "3s"]
+    + [up, down, left, right, escape, "\r\r\r", "a\r\r\r", "3s", "2o30\r3", "2o300\r3", "2o0\r3"]
 }
 
 test "any keys, on a screen of any size, can all be undone" (seed: u64, choices: [u8; 60]) {
@@ -38,6 +39,12 @@ test "any keys, on a screen of any size, can all be undone" (seed: u64, choices:
 // Checks the screen's verdicts against a fresh check of the job that it should be showing.
 fn expect_fresh_verdicts(smith: Smith, job: Job) {
   if job.steps.is_empty() { return }
+
+  if too_short_count(job) > 0 {
+    expect smith.sees(", {too_short_count(job)} TOO SHORT")
+    expect not smith.sees("clear") and not smith.sees("BLOCKED")
+    return
+  }
 
   is_blocked = List.filled_by(job.steps.size, index => strike_of(job, index) is not none)
   blocked = is_blocked.count(each => each)
@@ -66,7 +73,7 @@ test "whatever is pressed, no verdict is stale, and a suggestion is for the job 
   set_time_limit(120s)
   keys = keys_to_try()
   var rng = random.new(1), searches = 0, suggestions = 0
-  for seed in 0..24 {
+  for seed in 0..36 {
     var smith =
       Smith.new(if seed % 2 == 0 { greek_key() } else { random_job(u64(seed), 8) }, size: (80, 26))
     for _ in 0..60 {
