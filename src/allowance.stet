@@ -50,6 +50,7 @@ pub fn bend_length(bar: Bar, post: PostDiameter, bend: Size) -> F64 {
 
 // What its bends leave of a straight, which is nothing if it's too short.
 pub fn flat_length(bar: Bar, post: PostDiameter, straight: Size) -> F64 {
+  if post == 0 { return to_float(bar.straight(straight)) }
   millimeters(max(bar.straight(straight).units * tenth - taken_from(bar, post, straight), 0))
 }
 
@@ -89,6 +90,8 @@ pub fn too_short_count(job: Job) -> Size {
 
 // How far it is along the center line from end A to the far end of what's left of a straight.
 spec fn center_line_to(bar: Bar, post: PostDiameter, straight: Size) -> Int {
+  require straight <= bar.bends.size
+
   left = bar.straight(straight).units * tenth - taken_from(bar, post, straight)
   if straight == 0 { return left }
   center_line_to(bar, post, straight - 1) + arc_length(bar, post, straight - 1) + left
@@ -127,6 +130,8 @@ pub fn marking(job: Job) -> Marking {
   var drawn: Millimeters = bar.first_straight, allowance = -taken_from(bar, post, 0)
   for index, bend in bar.bends {
     invariant drawn.units * tenth + allowance == center_line_to(bar, post, index)
+    invariant drawn == bar.first_straight + bar.bends[..index].sum(each => each.straight)
+    invariant if post == 0 { allowance == 0 }
 
     arc = arc_length(bar, post, index)
     marks.push(
@@ -140,6 +145,8 @@ pub fn marking(job: Job) -> Marking {
 }
 
 spec fn exact_mark(job: Job, bend: Size) -> Int {
+  require bend < job.bar.bends.size
+
   start = center_line_to(job.bar, job.bench.post, bend)
   if job.end_held_for(bend) is :a {
     start

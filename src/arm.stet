@@ -58,6 +58,8 @@ fn walk(
   mark_count = if end is :a { first_straight } else { bar.bends.size - first_straight }
   var arm = Arm { end, tip: lead.to, legs: [], arcs: [], marks: [] }
   var leg_start = lead.from, direction = first_direction
+  arm.marks.reserve(mark_count)
+  arm.legs.reserve(mark_count + 1)
   for passed in 0..=mark_count {
     straight = if end is :a { first_straight - passed } else { first_straight + passed }
     arm.tip += direction * flat_length(bar, post, straight)
@@ -127,6 +129,7 @@ fn left_after(length: F64, leg: Segment) -> F64 { ((length - leg.length()) * 10)
 // the arm.
 fn Arm.legs_beyond(self, length: F64) -> List<(Size, Segment)> {
   var beyond = List<(Size, Segment)>(), to_drop = length
+  beyond.reserve(@legs.size)
   for index, leg in @legs {
     if to_drop <= 0 {
       beyond.push((index, leg))
@@ -165,6 +168,7 @@ fn Arm.legs_within(self, length: F64) -> List<(Size, Segment)> {
 // part of the last leg stops square, or else its roundness could reach past the cut.
 fn Arm.iron_of(self, parts: [(Size, Segment)], radius: F64) -> List<(Size, Rod)> {
   var iron = List<(Size, Rod)>()
+  iron.reserve(parts.size)
   for (index, center) in parts {
     leg = @legs[index]
     is_last = index == @legs.size - 1

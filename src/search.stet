@@ -124,7 +124,7 @@ fn KnotHunt.start(job: Job, first_bend: Size, count: Size) -> KnotHunt? {
 
 // Returns none if less than a tenth would be left at one of its ends.
 fn cut_out(job: Job, first_bend: Size, count: Size) -> Job? {
-  require first_bend + count <= job.bar.bends.size
+  require count > 0 and first_bend + count <= job.bar.bends.size
 
   claim if result is some(stretch) {
     is_cut_from(stretch, job, first_bend) and stretch.steps.size == count
@@ -134,13 +134,12 @@ fn cut_out(job: Job, first_bend: Size, count: Size) -> Job? {
   last_straight = try Length.of(stub(job, end, end))
   var stretch = Job.new(job.bar.thickness, try Length.of(stub(job, first_bend, first_bend - 1)))
   for index in 0..count {
-    bend = job.bar.bends[first_bend + index]
-    stretch.insert_bend(
-      index,
-      if index + 1 < count { bend } else { Bend { ..bend, straight: last_straight } },
-    )
+    invariant stretch.bar.bends == job.bar.bends[first_bend..first_bend + index]
+
+    stretch.insert_bend(index, job.bar.bends[first_bend + index])
   }
 
+  stretch.set_bend(count - 1, Bend { ..job.bar.bends[end - 1], straight: last_straight })
   stretch.bench = copy job.bench
   stretch
 }

@@ -33,7 +33,7 @@ type Winding {
   pieces: List<Piece>,
   wound: Size,
   fixtures: List<Fixture>,
-}
+} where wound < pieces.size
 
 fn Winding.new(swing: Swing, bench: Bench) -> Winding {
   bend = Strip { center: :arc(swing.wound_at(swing.finish)), radius: swing.radius }
@@ -116,32 +116,59 @@ fn Winding.can_meet(self, piece: Piece, other: Piece) -> Bool {
 
 // The pairs that might touch somewhere in the swing.
 fn Winding.pairs(self) -> List<Pair> {
-  claim every piece: Size, fixture: Size {
-    result.has(:fixture(piece, fixture))
-      == (piece < @pieces.size
-        and fixture < @fixtures.size
-        and can_reach(@pieces[piece], @fixtures[fixture]))
-  }
-
-  claim every piece: Size, other: Size {
-    result.has(:iron(piece, other))
-      == (other <= @wound <= piece < @pieces.size and @can_meet(@pieces[piece], @pieces[other]))
-  }
+  claim every pair: Pair { result.has(pair) == @might_touch(pair) }
 
   var pairs = List<Pair>()
   for fixture in 0..@fixtures.size {
+    invariant every pair: Pair {
+      pairs.has(pair) == (@might_touch(pair) and is_before(pair, :fixture(0, fixture)))
+    }
+
     for piece in 0..@pieces.size {
+      invariant every pair: Pair {
+        pairs.has(pair) == (@might_touch(pair) and is_before(pair, :fixture(piece, fixture)))
+      }
+
       if can_reach(@pieces[piece], @fixtures[fixture]) { pairs.push(:fixture(piece, fixture)) }
     }
   }
 
   for other in 0..@wound + 1 {
+    invariant every pair: Pair {
+      pairs.has(pair) == (@might_touch(pair) and is_before(pair, :iron(0, other)))
+    }
+
     for piece in @wound..@pieces.size {
+      invariant every pair: Pair {
+        pairs.has(pair) == (@might_touch(pair) and is_before(pair, :iron(piece, other)))
+      }
+
       if @can_meet(@pieces[piece], @pieces[other]) { pairs.push(:iron(piece, other)) }
     }
   }
 
   pairs
+}
+
+spec fn Winding.might_touch(self, pair: Pair) -> Bool {
+  match pair {
+    :fixture(piece, fixture) => piece < @pieces.size
+      and fixture < @fixtures.size
+      and can_reach(@pieces[piece], @fixtures[fixture])
+    :iron(piece, other) =>
+      other <= @wound <= piece < @pieces.size and @can_meet(@pieces[piece], @pieces[other])
+  }
+}
+
+// The order in which `pairs` goes through them.
+spec fn is_before(pair: Pair, next: Pair) -> Bool {
+  match (pair, next) {
+    (:fixture(piece, other), :fixture(next_piece, next_other))
+      | (:iron(piece, other), :iron(next_piece, next_other)) =>
+        other < next_other or (other == next_other and piece < next_piece)
+    (:fixture(_, _), :iron(_, _)) => true
+    (:iron(_, _), :fixture(_, _)) => false
+  }
 }
 
 fn Winding.contact(self, pair: Pair) -> Contact {
