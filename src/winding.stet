@@ -120,10 +120,6 @@ fn Winding.pairs(self) -> List<Pair> {
 
   var pairs = List<Pair>()
   for fixture in 0..@fixtures.size {
-    invariant every pair: Pair {
-      pairs.has(pair) == (@might_touch(pair) and is_before(pair, :fixture(0, fixture)))
-    }
-
     for piece in 0..@pieces.size {
       invariant every pair: Pair {
         pairs.has(pair) == (@might_touch(pair) and is_before(pair, :fixture(piece, fixture)))
@@ -134,10 +130,6 @@ fn Winding.pairs(self) -> List<Pair> {
   }
 
   for other in 0..@wound + 1 {
-    invariant every pair: Pair {
-      pairs.has(pair) == (@might_touch(pair) and is_before(pair, :iron(0, other)))
-    }
-
     for piece in @wound..@pieces.size {
       invariant every pair: Pair {
         pairs.has(pair) == (@might_touch(pair) and is_before(pair, :iron(piece, other)))
