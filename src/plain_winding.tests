@@ -175,7 +175,7 @@ pub fn gaps(job: Job, step_index: Size, pulled: F64) -> Gaps {
   for first in 0..=wound {
     for second in max(wound, first + 1)..bar.size {
       (one, other) = (bar[first], bar[second])
-      is_joined = bar[first + 1..second].sum(run => run.length) < 1e-6
+      is_joined = bar[first + 1..second].sum(run => run.length) < 1e-4
       if is_joined or one.length == 0 or other.length == 0 { continue }
 
       found.itself =

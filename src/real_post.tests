@@ -194,6 +194,14 @@ test "every strike is real and rightly named, and the plain model finds none bef
   expect clear > 500 and on_bench > 50 and on_itself > 50 and on_the_post > 5
 }
 
+// The two bends leave a hundred-thousandth of a millimeter between them.
+test "bends that are joined by a sliver of straight don't strike each other" {
+  var job = on_post(111.9, job_of(125.8, [(83.3, 138), (109.7, 202.2)]))
+  job.set_start(7.6, 125.8)
+  job.hold(1, each(End.all))
+  expect expect_plain_verdict(job, 1) is none
+}
+
 fn nearest_tenth(value: F64) -> Tenths {
   Tenths.from_float(value, :half_up) else panic("lengths have limits")
 }

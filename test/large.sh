@@ -19,3 +19,10 @@ awk 'BEGIN {
 grep -qx "SHOP CARD: 1,000 bends, 997 flips, 1 BLOCKED" card.txt
 grep -q "^Cut 100000000 mm of 0.1 mm bar" card.txt
 tail -n 1 card.txt | grep -q "BLOCKED: the bar strikes itself"
+
+# Round a post, each corner is 30.1 * (1 - pi / 4) mm shorter.
+sed 's/"bench":{}/"bench":{"post":30}/' stairs.json > rounded.json
+"$PROGRAM" rounded.json --card > card.txt
+grep -qx "SHOP CARD: 1,000 bends, 997 flips, 1 BLOCKED" card.txt
+grep -q "^Cut 99993540.5 mm of 0.1 mm bar" card.txt
+tail -n 1 card.txt | grep -q "BLOCKED: the bar strikes itself"
