@@ -78,9 +78,7 @@ fn cell(checked: Checked, row: Size, column: Column) -> Text {
 fn picture(app: App) {
   if app.shown().too_short > 0 {
     return ui.panel("From above", width: :fill, () => {
-      ui.text(
-        "No swing can be checked until every straight has room for its bends. Press 1 to see which need more."
-      )
+      ui.text("No swing can be checked until each straight has room for its bends. See page 1.")
     })
   }
 
