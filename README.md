@@ -45,14 +45,23 @@ for a suggestion, Enter to take it, and `q` to quit and print the card.
 | Any | `1` to `4` choose a page, Up and Down select, `u` undoes, `q` quits |
 | 1 Bar | `a` adds a bend after the selected straight, Enter changes, `d` deletes |
 | 2 Bench | `w`, `b` and `r` add a wall, a block or a round, Enter changes, `d` deletes, `p` reverses the pull |
+| | `o` sets the post's diameter, which is 0 for a point |
 | 3 Order | `[` and `]` move a step earlier or later, `h` holds the other end, `s` suggests an order |
 | | Space plays the swing, Left and Right step through it, `z` zooms out to the whole bench |
 | 4 Card | Up and Down scroll |
 
 Lengths are in millimeters. The bar is read from end A to end B, with its marked face up. The held
 end lies left of the post and the free end is always pulled the same way, so the program works out
-when you have to flip the bar. Marks make no allowance for the iron that a bend takes up. Both
-ends are cut square, so a frame needs only the gap that you want for the weld.
+when you have to flip the bar. Both ends are cut square, so a frame needs only the gap that you want
+for the weld.
+
+Enter straights as you draw them, to where their center lines would cross. A job starts with a post of
+0, whose corners are sharp and whose marks make no allowance. Give the post its diameter, and each bend
+is an arc round it, which the cut and the marks allow for. A mark is then where the bar touches the
+post before its pull, so it moves if you hold the other end: mark the bar from the card that you'll
+bend by. Obstacles are placed from the post's center, and the post can be struck too. If bends would
+take more than a straight has, the Bar page and the card say how long it needs to be, and nothing is
+checked until it is.
 
 Only the laying and the pull are checked. Room to swap ends or flip isn't, since you can stand the bar
 on end for that. A search has no time limit, and Esc stops it.
@@ -69,15 +78,23 @@ Proved:
   none lies outside the swing.
 - A step's verdict is "blocked" exactly when a touch is found at one of those positions, and it names
   the first. A touch is looked for between each leg and each obstacle or held leg in its reach, but
-  for the two legs that form the bend, and where the two sides join at the post. The proof stops at
-  the geometry: where the legs lie, where they're round or cut square, what's in reach and how wide a
-  gap is. No verdict is left over from an edit.
+  for the two legs that form the bend, and where the two sides join at a post of 0. Round a real post,
+  it's looked for between each piece of the bar and each obstacle, the post or a piece across the post,
+  if that's in its reach. The proof stops at the geometry: what the legs and pieces are and where they
+  lie, where they're round or cut square, what's in reach and how wide a gap is. No verdict is left
+  over from an edit.
 - With any number of bends, the search gives up only if no order, with any ends held, passes the check,
   for the bar or for a stretch that's cut out of it. It isn't proved that a search ends.
-- Each row of the card's marks has the sum of the straights before it, and the cut is the sum of them
-  all. A step calls for a flip or a swap of ends just when the grip changes that way. If any step is
-  blocked, the heading says so. The proof stops short of how numbers are written, how the rows are
-  laid out, and the table of steps.
+- With any number of bends, the card's cut is within 0.05 mm of the sum of the arcs and what they leave
+  of the straights. Each mark is as close to the end of its arc that's nearer the held end. With a post
+  of 0, they're exactly the sums of the straights. One bend's arc, and what it takes from a straight,
+  are worked out to a billionth of a millimeter, and that trigonometry is only tested.
+- A straight is too short just when its bends take more than it has, by over that billionth, and its
+  least length is the first tenth that would do. Then no step has a verdict, no search starts, and the
+  heading says "TOO SHORT". The card's list of them and the Bar page's flags are only tested.
+- A step calls for a flip or a swap of ends just when the grip changes that way. If any step is
+  blocked, the heading says so. The proof stops short of how the card's numbers are written, how its
+  rows are laid out, and the table of steps.
 - Only the save writes to a file, and it can't succeed without a function that refuses unless the
   file is missing or holds an expected job, and otherwise gives the new job's JSON. Passing bytes
   between the file and that function, and keeping track of which jobs to expect, are only tested.
@@ -94,11 +111,15 @@ Only tested:
   of up to seven bends, from stubby ones to straights of 32 m. The thinnest and longest bars have cases
   of their own, and so do exact fits, even of corner to corner, and the lightest brushes. Stubby
   ornaments that are all clear are measured for overlaps.
+- The winding round a real post. It has a plain model of its own, which checks where the bar lies, each
+  strike and what it names, and the gaps at every 3° before it, for up to seven bends. Between those
+  angles, pins are put where a corner only brushes them. Exact fits against the post have their own cases.
 - That a stretch which can't be made dooms the whole bar. "No order works" is compared with trying
   every order for up to five bends, and every set of bends for up to twelve. Ornaments of up to
-  thirty that are known to have an order all get one.
+  thirty that are known to have an order all get one. All but the sets are tried round a real post too.
 - The printed card, which is read back: the marks and the cut for up to 1,001 bends, and the steps
-  and their warnings for up to 200.
+  and their warnings for up to 200. Round a real post, the marks are worked back to the corners that
+  you drew, for up to 30 bends in any order, and for 1,000 right angles.
 - The screens and the pictures. After random keys, the verdicts that are shown match a fresh check,
   and a suggestion is for the bar and bench as they stand. No two labels run together. At 80 by 24,
   a failed save shows "NOT SAVED" on every screen, and hides nothing else.
