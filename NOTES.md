@@ -1,14 +1,19 @@
 # Notes
 
 ## Open questions about the spec
-None.
+- Should a step be checked as far as its pull? The springback ticket doesn't say, but the iron really
+  goes there, so by rule 3 it is. A frame whose gap closes in those last degrees is now blocked.
+- Round a real post, the springback winds a little more bar (1 mm for 3°, with 10 mm bar on a 30 mm
+  post). What if a bend that's already made is nearer than that, as in a tight U? It's taken to keep
+  its shape, so if it curls toward the post it strikes it. Holding the other end avoids that.
 
 ## Rules that must always hold
 1. However I reorder or edit the bends, each one is made exactly once.
 2. Every ordering ends in the shape that I entered, with its corners rounded to my post, if I cut,
    mark, hold and flip the bar as I'm told.
 3. A step is marked blocked if, and only if, iron that's really there meets an obstacle, the post or
-   the bar itself, as it really winds round the post. The mark is never left over from before an edit.
+   the bar itself, as it really winds round the post, all the way to the step's pull. The mark is never
+   left over from before an edit.
 4. Nothing is jumped between two tested positions, however thin, not even by the corner of a cut.
 5. A suggested reordering passes that same check, and changes neither my bar nor my bench. I'm told
    that no order works only when none does.
@@ -19,6 +24,8 @@ None.
    whatever else is going on.
 9. While a straight is too short for its bends, I get no cut, marks or suggestion, and no step is
    shown as clear or blocked. I can still edit and save the job.
+10. Every pull that I'm told is its bend's angle plus the springback, on the screen and on the card
+    alike. None is more than 179.9°: an entry or a file that would need more is refused.
 
 ## Other rules
 - Units are millimeters and degrees, each to a tenth. A length is 0.1 mm to 100 m. A bend is 0.1° to
@@ -27,6 +34,11 @@ None.
   at that corner, and the corner is sharp.
 - Round a post above 0, a bend of angle a is an arc of radius R = (diameter + thickness) / 2. It takes
   R × tan(a / 2) from each straight beside it, and until it's made it's straight bar of the arc's length.
+- The springback is 0° to 15°, for the whole job. A bend settles at the angle that I entered, and that's
+  the angle in later steps, the cut, the marks and what it takes from its straights.
+- Round a real post, a pull winds only the straight bar that's there. If that runs out at the cut, the
+  iron goes no further. If it runs out at a made bend, the free end rolls on with that bend unchanged.
+- A card with no steps has no line about springback.
 - The cut and each mark are rounded once, to the nearest tenth, and a half goes up.
 - Bends may use up a straight exactly. The least length for one that's too short is rounded up to a
   tenth. Until it's mended, the ornament is drawn with sharp corners, and no swing is drawn.
