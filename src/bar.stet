@@ -1,12 +1,17 @@
 // The ornament as it's designed: straights and bends, read from end A to end B with the marks up.
-import ./measure { Angle, Degrees, Length, Millimeters }
+import ./measure { Angle, Degrees, Length, Millimeters, Springback }
 
 pub type Side = left | right
 
 // A bend, and the straight that follows it.
 pub data Bend { side: Side, angle: Angle, straight: Length }
 
-pub data Bar { thickness: Length, first_straight: Length, bends: List<Bend> = [] }
+pub data Bar {
+  thickness: Length,
+  first_straight: Length,
+  bends: List<Bend> = [],
+  springback: Springback = 0,
+}
 
 // A finished or half-finished bar's turn at each mark: positive to the left, and 0 if it's unbent.
 pub type Shape = List<Degrees>
@@ -20,6 +25,9 @@ pub fn turn(side: Side, angle: Angle) -> Degrees {
 pub fn Bar.unbent_shape(self) -> Shape { List.filled(@bends.size, Degrees.units(0)) }
 
 pub fn Bar.finished_shape(self) -> Shape { @bends.map(bend => turn(bend.side, bend.angle)) }
+
+// How far a bend is pulled, so that it settles at its angle.
+pub fn Bar.pull_for(self, bend: Bend) -> Degrees { bend.angle + @springback }
 
 // Straight i leads up to bend i, and the last one leads to end B.
 pub fn Bar.straight(self, index: Size) -> Length {

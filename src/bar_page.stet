@@ -35,11 +35,18 @@ pub fn show(edit app: App) {
     "{short(marking(app.work.job).cut)} mm of "
   }
 
-  ui.label("{length}{short(bar.thickness)} mm bar, read from end A to end B.")
+  springback: Text = if bar.springback > 0 {
+    ", with {short(bar.springback)}° springback"
+  } else {
+    ""
+  }
+
+  ui.label("{length}{short(bar.thickness)} mm bar, read from end A to end B{springback}.")
 
   if ui.is_pressed(:char('a'), help: "add a bend after") { app.ask(form.new_bend(app.bar_row)) }
   if ui.is_pressed(:enter, help: "change") { app.ask(form_for(bar, app.bar_row)) }
   if app.bar_row > 0 and ui.is_pressed(:char('d'), help: "delete") { app.remove_bend() }
+  if ui.is_pressed(:char('s'), help: "springback") { app.ask(form.springback(bar.springback)) }
 }
 
 fn bend_list(edit app: App) {

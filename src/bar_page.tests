@@ -1,4 +1,5 @@
-import ./samples { job_of }
+import ./example { greek_key }
+import ./samples { job_of, springy }
 import ./smith { Smith, down, escape, up }
 
 test "an ornament is typed in, and its steps appear" {
@@ -33,4 +34,56 @@ test "a form takes the letters, and Esc drops it" {
   smith.press(escape)
   expect not smith.session.has_quit() and not smith.sees("New bend")
   expect smith.job() == job_of(100, [])
+}
+
+test "the springback is typed in, named under the list, and undone" {
+  plain = job_of(100, [(90, 500)])
+  expect plain.bar.springback == 0 and greek_key().bar.springback == 0
+  var smith = Smith.new(plain)
+  smith.press("1")
+  expect smith.sees("s springback") and smith.sees("q quit")
+  before = copy smith.screen
+  smith.press("s3\r")
+  expect smith.job() == springy(3, plain)
+  expect smith.sees("600 mm of 10 mm bar, read from end A to end B, with 3° springback.")
+
+  // The list and the picture keep the angle that was entered.
+  expect smith.screen.lines().filter(line => line.contains("│"))
+    == before.lines().filter(line => line.contains("│"))
+
+  smith.press("s\r")
+  expect smith.job() == springy(3, plain)
+  smith.press("s0\r")
+  expect smith.screen == before
+  smith.press("u")
+  expect smith.job() == springy(3, plain)
+}
+
+test "a springback that isn't 0 to 15, to a tenth, is refused" {
+  var smith = Smith.new(job_of(100, [(90, 500)]))
+  smith.press("1s{each("-1", "15.1", "2.55", "x")}\r")
+  expect smith.sees("Type ")
+    and smith.sees("Esc cancels")
+    and smith.job() == job_of(100, [(90, 500)])
+}
+
+test "no entry can make a pull of more than 179.9°" {
+  var smith = Smith.new(job_of(100, [(175, 500)]))
+  smith.press("1s4.9\r")
+  (keys, reason) = each(
+    ("s5\r", "Mark 1's pull would be 180°"),
+    ("{down}\r175.1\r\r\r", "Springback makes the pull 180°"),
+    ("a175.1\rr\r\r", "Springback makes the pull 180°"),
+    ("a179.9\r\r\r", "Springback makes the pull 184.8°"),
+  )
+  smith.press(keys)
+  expect smith.sees("{reason}. The most is 179.9°.") and smith.sees("Esc cancels")
+  expect smith.job() == springy(4.9, job_of(100, [(175, 500)])) and smith.app.past.size == 1
+}
+
+test "a bend may be pulled just 179.9°, and the refusal names the one that can't" {
+  var smith = Smith.new(springy(4.9, job_of(100, [(10, 500)])))
+  smith.press("1{down}a175\rr\r\rs15\r")
+  expect smith.job() == springy(4.9, job_of(100, [(10, 500), (-175, 100)]))
+  expect smith.sees("Mark 2's pull would be 190°.")
 }

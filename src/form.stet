@@ -1,15 +1,16 @@
-// The questions that the smith answers to enter a bend, the post or an obstacle. Typed numbers get
-// their ranges checked here.
+// The questions that the smith answers to enter a bend, the springback, the post or an obstacle.
+// Typed numbers get their ranges checked here.
 import ./bar { Bar, Bend, Side }
 import ./bench { Block, Direction, Name, Obstacle, Outline, Round, Wall }
 import ./job { Job }
-import ./measure { Angle, Length, Offset, PostDiameter, Tenths, short }
+import ./measure { Angle, Length, Offset, PostDiameter, Springback, Tenths, max_pull, short }
 
 // A field that's left blank keeps its current value.
 pub data Field { label: Text, current: Text, typed: Text = "" }
 
 pub type Purpose =
   | start
+  | springback
   | post
   | new_bend(Size)
   | change_bend(Size)
@@ -29,6 +30,14 @@ pub fn start(bar: Bar) -> Form {
       number("First straight, mm", bar.first_straight),
       number("Thickness, mm", bar.thickness),
     ],
+  }
+}
+
+pub fn springback(current: Springback) -> Form {
+  Form {
+    title: "Springback",
+    purpose: :springback,
+    fields: [number("Degrees, for every bend", current)],
   }
 }
 
@@ -106,20 +115,54 @@ pub fn Form.apply(self, edit job: Job) {
       (first_straight, thickness) = (@length(0), @length(1))
       job.set_start(thickness, first_straight)
     }
+    :springback => job.set_springback(@springback(job.bar))
     :post => job.bench.post = @post_diameter(0)
-    :new_bend(index) => job.insert_bend(index, @bend())
-    :change_bend(index) => job.set_bend(index, @bend())
+    :new_bend(index) => job.insert_bend(index, @bend(job.bar))
+    :change_bend(index) => job.set_bend(index, @bend(job.bar))
     :new_obstacle(model) => job.bench.obstacles.push(@obstacle(model))
     :change_obstacle(index, model) => job.bench.obstacles[index] = @obstacle(model)
   }
 }
 
-fn Form.bend(self) -> Bend {
-  Bend {
+fn Form.springback(self, bar: Bar) -> Springback {
+  // It's taken just when it's in range and every bend can still be pulled.
+  claim succeeds
+    == (@decimal(0) returns typed
+      and 0 <= typed <= 15
+      and every bend in bar.bends { bend.angle + typed <= 179.9 })
+  claim if succeeds { result == @decimal(0) }
+
+  degrees = Springback.of(@decimal(0))
+    else fail Mistake { field: 0, message: "Type 0 to 15 degrees." }
+  for index, bend in bar.bends {
+    pull = bend.angle + degrees
+    if pull > max_pull {
+      fail pulled_too_far("Mark {index + 1}'s pull would be {short(pull)}°")
+    }
+  }
+
+  degrees
+}
+
+fn pulled_too_far(reason: Str) -> Mistake {
+  Mistake { field: 0, message: "{reason}. The most is {short(max_pull)}°." }
+}
+
+fn Form.bend(self, bar: Bar) -> Bend {
+  claim if succeeds { result.angle + bar.springback <= 179.9 }
+
+  bend = Bend {
     angle: @angle(0),
     side: Side.all[@choice(1, Side.all.map(side => "{side.name}"))],
     straight: @length(2),
   }
+
+  pull = bar.pull_for(bend)
+  if pull > max_pull {
+    fail pulled_too_far("Springback makes the pull {short(pull)}°")
+  }
+
+  bend
 }
 
 fn Form.obstacle(self, model: Outline) -> Obstacle {

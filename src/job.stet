@@ -3,7 +3,7 @@ import json { Json }
 import ./bar { Bar, Bend, Shape, turn }
 import ./bench { Bench }
 import ./grip { End, Grip, grip_for, side_made, side_seen }
-import ./measure { Length }
+import ./measure { Length, Springback, max_pull }
 
 // `bend` is a position in the bar's list of bends.
 pub data Step { bend: Size, held: End }
@@ -14,6 +14,8 @@ pub type Job { pub readonly bar: Bar, pub readonly steps: List<Step>, pub bench:
   // allow(slow-guard): checking the swings of a job that has been read costs far more.
   claim every bend in 0..@bar.bends.size { @steps.count(step => step.bend == bend) == 1 },
     "each bend must be made exactly once"
+  claim every bend in @bar.bends { bend.angle + @bar.springback <= 179.9 },
+    "a bend's angle plus the springback can't be more than 179.9 degrees"
 
 pub Job is Json { is_saved = true }
 
@@ -120,8 +122,16 @@ pub fn Job.set_start(edit self, thickness: Length, first_straight: Length) {
   @bar.first_straight = first_straight
 }
 
+pub fn Job.set_springback(edit self, springback: Springback) {
+  require @bar.bends.all(bend => bend.angle + springback <= max_pull)
+
+  claim @bar == Bar { ..old @bar, springback } and @steps == old @steps and @bench == old @bench
+
+  @bar.springback = springback
+}
+
 pub fn Job.set_bend(edit self, index: Size, bend: Bend) {
-  require index < @bar.bends.size
+  require index < @bar.bends.size and @bar.pull_for(bend) <= max_pull
 
   claim @bar.bends == (old @bar.bends).with_item_at(index, bend) and @steps == old @steps
 
@@ -130,7 +140,7 @@ pub fn Job.set_bend(edit self, index: Size, bend: Bend) {
 
 // The new bend is made last, and the others keep their order.
 pub fn Job.insert_bend(edit self, index: Size, bend: Bend) {
-  require index <= @bar.bends.size
+  require index <= @bar.bends.size and @bar.pull_for(bend) <= max_pull
 
   claim @bar.bends == (old @bar.bends)[..index] + [bend] + (old @bar.bends)[index..]
 

@@ -1,7 +1,7 @@
 import sim
 import system { FakeDisk }
 import ./example { greek_key }
-import ./samples { job_of, on_post, random_job }
+import ./samples { job_of, on_post, random_job, springy }
 
 with Fs, Disk, FileInfo, FileControl = FakeDisk.new()
 
@@ -33,6 +33,24 @@ test "a file from before posts had a size has a point" {
   expect loaded()?.bench.post == 30
 }
 
+test "a file from before springback has none" {
+  before = `{"bar":{"thickness":10,"first_straight":7,"bends":[]},"steps":[],"bench":{"post":30}}`
+  Fs.files["gate.json"] = copy before.bytes
+  var file = JobFile.new("gate.json")
+  expect file.load() == springy(0, on_post(30, job_of(7, [])))
+  file.save(springy(2.5, job_of(7, [])))
+  expect loaded()?.bar.springback == 2.5
+}
+
+test "a file with a pull of more than 179.9° is refused" {
+  most = springy(4.9, job_of(100, [(90, 100), (-175, 500)]))
+  Fs.files["gate.json"] = json.encode(most).into_bytes()
+  expect loaded() == most
+  (good, bad) = each((":4.9", ":5"), (":175.0", ":175.1"))
+  Fs.files["gate.json"] = json.encode(most).replace(good, bad).into_bytes()
+  expect loaded() fails json.Error { .. }
+}
+
 test "whatever has been put in the file since it was read is left alone" {
   var file = JobFile.new("gate.json")
   if each(true, false) { file.save(greek_key()) }
@@ -60,6 +78,9 @@ test "a file that breaks a rule is refused" {
     (`"angle":90.0`, `"angle":180.0`),
     (`"thickness":10.0`, `"thickness":0`),
     (`"post":0.0`, `"post":-0.1`),
+    (`"springback":0.0`, `"springback":-0.1`),
+    (`"springback":0.0`, `"springback":15.1`),
+    (`"springback":0.0`, `"springback":2.55`),
     (`"obstacles"`, `"obstacle"`),
     (`"vise"`, `"\u001b[2J"`),
   )

@@ -14,6 +14,11 @@ pub type PostDiameter = Millimeters where 0 <= it <= 100_000
 // How far a bend turns away from straight. At 180 degrees the bar would lie inside itself.
 pub type Angle = Degrees where 0.1 <= it <= 179.9
 
+// How much further than its angle a bend has to be pulled.
+pub type Springback = Degrees where 0 <= it <= 15
+
+pub const max_pull: Degrees = 179.9
+
 // Writes 90 for 90.0.
 pub fn short(value: Tenths) -> Text { value.text().without_trailing_zeros() }
 

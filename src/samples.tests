@@ -4,7 +4,7 @@ import ./bar { Bend, Side }
 import ./bench { Block, Direction, Obstacle, Outline, Round, Wall }
 import ./grip { End, Pull }
 import ./job { Job }
-import ./measure { Degrees, Length, Offset, PostDiameter, Tenths }
+import ./measure { Degrees, Length, Offset, PostDiameter, Springback, Tenths }
 
 // A 10 mm bar. Each pair is a turn, positive to the left, and the straight after it.
 pub fn job_of(first_straight: Length, bends: [(Degrees, Length)]) -> Job {
@@ -19,6 +19,11 @@ pub fn job_of(first_straight: Length, bends: [(Degrees, Length)]) -> Job {
 
 pub fn on_post(post: PostDiameter, take job: Job) -> Job {
   job.bench.post = post
+  job
+}
+
+pub fn springy(springback: Springback, take job: Job) -> Job {
+  job.set_springback(springback)
   job
 }
 
