@@ -176,7 +176,7 @@ fn App.rest_swing(edit self) { (@pulled, @is_playing) = (none, false) }
 
 fn App.finish(self) -> Position {
   job = @shown().job
-  swing.position_of(job.bar.bends[job.steps[@step].bend].angle)
+  swing.position_of(job.bar.pull_for(job.bar.bends[job.steps[@step].bend]))
 }
 
 // How far the selected swing gets before it's finished or stopped.

@@ -27,6 +27,13 @@ pub fn springy(springback: Springback, take job: Job) -> Job {
   job
 }
 
+// It has as much as it can take, or else some lesser amount.
+pub fn with_random_springback(seed: u64, take job: Job) -> Job {
+  var rng = random.new(seed ^ 0x5b)
+  most = min(1799 - (job.bar.bends.map(bend => bend.angle.units).max() else 0), 150)
+  springy(Degrees.units(if rng.below(3) == 0 { most } else { rng.below(most + 1) }), job)
+}
+
 pub fn wall(direction: Direction, distance: Length) -> Obstacle {
   Obstacle { name: "wall", outline: :wall(Wall { direction, distance }) }
 }

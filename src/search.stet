@@ -77,6 +77,7 @@ pub spec fn is_cut_from(stretch: Job, job: Job, first_bend: Size) -> Bool {
   end <= job.bar.bends.size
     and stretch.bar.first_straight == stub(job, first_bend, first_bend - 1)
     and stretch.bar.thickness == job.bar.thickness
+    and stretch.bar.springback == job.bar.springback
     and stretch.bench == job.bench
     and every index, bend in stretch.bar.bends {
       whole = job.bar.bends[first_bend + index]
@@ -133,6 +134,7 @@ fn cut_out(job: Job, first_bend: Size, count: Size) -> Job? {
   end = first_bend + count
   last_straight = try Length.of(stub(job, end, end))
   var stretch = Job.new(job.bar.thickness, try Length.of(stub(job, first_bend, first_bend - 1)))
+  stretch.set_springback(job.bar.springback)
   for index in 0..count {
     invariant stretch.bar.bends == job.bar.bends[first_bend..first_bend + index]
 

@@ -4,7 +4,10 @@ import ./bar { Side }
 import ./bench { Direction }
 import ./grip { End, Pull }
 import ./measure { PostDiameter }
-import ./samples { curly_job_on_post, job_of, on_post, pin, random_job, random_job_on_post, wall }
+import ./samples {
+  curly_job_on_post, job_of, on_post, pin, random_job, random_job_on_post, springy, wall,
+  with_random_springback,
+}
 
 fn outcome_within(max_tries: Size, job: Job) -> Outcome {
   var search = Search.new(job)
@@ -77,6 +80,19 @@ test "so does each walk round a real post" {
   expect mended > 30 and hopeless > 30
 }
 
+test "so does each walk with springback" {
+  set_time_limit(120s)
+  var mended = 0, hopeless = 0
+  for seed in 0..400 {
+    job = with_random_springback(u64(seed), random_job(u64(seed), 5))
+    is_possible = can_be_finished(job, 0)
+    expect_answer(job, is_possible, max_tries: 2000)
+    if not is_possible { hopeless += 1 } else if not is_clear(job) { mended += 1 }
+  }
+
+  expect mended > 30 and hopeless > 30
+}
+
 // The hairpin's corner is drawn 229 mm beyond its iron, and that would be in the wall.
 test "a stretch isn't blamed for a corner that's only on the drawing" {
   var job = on_post(30, job_of(400, [(90, 400), (-170, 240)]))
@@ -107,6 +123,14 @@ test "one knot among forty easy bends is found quickly" {
   knot: List<(Degrees, Length)> = [(120, 40), (120, 70)]
   expect outcome_within(2000, job_of(100, easy + knot + easy)) is :impossible
   expect outcome_within(2000, on_post(10, job_of(100, easy + knot + easy))) is :impossible
+}
+
+test "so is one that only the springback ties" {
+  easy = List.filled_by(20, index => zigzag(index))
+  narrow_u: List<(Degrees, Length)> = [(-90, 20), (-90, 100), (90, 100)]
+  job = job_of(100, easy + [(90, 100)] + narrow_u + easy)
+  expect is_clear(job)
+  expect outcome_within(2000, springy(15, job)) is :impossible
 }
 
 // The second corner passes the pin with no room at all.

@@ -48,8 +48,8 @@ pub fn position_of(angle: Degrees) -> Position { angle.units * (degree / 10) }
 
 // The swing that makes a step's bend, from straight, in a bar whose other bends have this shape.
 pub fn Swing.new(bar: Bar, bench: Bench, shape: Shape, step: Step) -> Swing {
-  // It finishes at the angle that was entered, whose units are tenths of a degree.
-  claim 10 * result.finish == bar.bends[step.bend].angle.units * degree
+  // It goes past the angle that was entered by the springback. Their units are tenths of a degree.
+  claim 10 * result.finish == (bar.bends[step.bend].angle + bar.springback).units * degree
   claim result.pull == bench.pull
   claim identical(result.radius, to_float(bar.thickness) / 2)
 
@@ -77,7 +77,7 @@ pub fn Swing.new(bar: Bar, bench: Bench, shape: Shape, step: Step) -> Swing {
   var swing = Swing {
     held: lay_out(bar, bench, shape, step.bend, step.held, grip),
     free: lay_out(bar, bench, shape, step.bend, step.held.other(), grip),
-    finish: position_of(bar.bends[step.bend].angle),
+    finish: position_of(bar.pull_for(bar.bends[step.bend])),
     pull: bench.pull,
     radius: to_float(bar.thickness) / 2,
     bend_radius: bend_radius(bar, bench.post),
@@ -428,9 +428,10 @@ pub fn swing_of(job: Job, index: Size) -> Swing {
 pub fn strike_of(job: Job, index: Size) -> Strike? {
   claim result == swing_of(job, index).first_strike()
 
-  // No step is blocked by something that the bar would meet only beyond its bend.
+  // No step is blocked by something that the bar would meet only beyond its pull.
   claim if result is some(strike) {
-    0 <= 10 * strike.position <= job.bar.bends[job.steps[index].bend].angle.units * degree
+    pull = job.bar.bends[job.steps[index].bend].angle + job.bar.springback
+    0 <= 10 * strike.position <= pull.units * degree
   }
 
   swing_of(job, index).first_strike()

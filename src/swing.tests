@@ -3,7 +3,7 @@ import ./bar { Bend }
 import ./grip { End }
 import ./measure { Length, Tenths }
 import ./plain_swing
-import ./samples { block, job_of, pin, random_job, wall }
+import ./samples { block, job_of, pin, random_job, wall, with_random_springback }
 
 fn with_obstacle(take job: Job, take obstacle: Obstacle) -> Job {
   job.bench.obstacles.push(obstacle)
@@ -343,7 +343,7 @@ fn expect_plain_verdict(job: Job, index: Size) -> Strike? {
   stop = if strike is some(found) {
     F64(found.position) / F64(degree)
   } else {
-    to_float(job.bar.bends[job.steps[index].bend].angle)
+    to_float(job.bar.bends[job.steps[index].bend].angle + job.bar.springback)
   }
 
   at_stop = plain_swing.clearance(job, index, stop)
@@ -376,6 +376,24 @@ test "at no angle does a bar of any size pass through anything" {
   }
 
   expect clear > 500 and on_bench > 50 and on_itself > 50
+}
+
+test "nor does it as it's pulled past its angle" {
+  set_time_limit(120s)
+  var clear = 0, overpulled = 0
+  for seed in 2000..2600 {
+    job = with_random_springback(u64(seed), random_job(u64(seed), 6, scale: 1 + seed % 2 * 14))
+    for index, step in job.steps {
+      match expect_plain_verdict(job, index) {
+        none => clear += 1
+        some(strike) if strike.position > position_of(job.bar.bends[step.bend].angle) =>
+          overpulled += 1
+        some(_) => {}
+      }
+    }
+  }
+
+  expect clear > 500 and overpulled > 20
 }
 
 // Here the cuts are close to the post, to bends and to unbent marks, whose roundness isn't theirs.

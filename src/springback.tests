@@ -1,0 +1,49 @@
+// A step is pulled past its bend's angle, and the bend then settles at that angle.
+import ./cut_ends { after_search, beside, frame, verdicts }
+import ./job { Job }
+import ./samples { job_of, on_post, pin, springy }
+import ./smith { Smith, left, right }
+
+fn ell() -> Job { job_of(100, [(90, 500)]) }
+
+// At 93°, the pin is 0.05 mm from the bar's side.
+test "what's met only past the bend's angle blocks the step" {
+  job = beside(ell(), pin(-26.6, 400, 1))
+  expect verdicts(springy(each(0, 3), job)) == ["clear"]
+  expect verdicts(springy(each(3.1, 15), job)) == ["the free end strikes the pin at 93°"]
+}
+
+test "round a real post, the bar winds on as far as its pull" {
+  job = beside(on_post(30, ell()), pin(0, 400, 1))
+  expect verdicts(springy(each(0, 2), job)) == ["clear"]
+  expect verdicts(springy(3, job)) == ["the free end strikes the pin at 92°"]
+}
+
+test "a later step has the bend as it has settled" {
+  job = springy(15, job_of(500, [(90, 100), (10, 100)]))
+  expect verdicts(beside(job, pin(-105.5, 450, 1)))
+    == ["clear", "the held end can't be laid, as it meets the pin"]
+  expect verdicts(beside(job, pin(-105.6, 450, 1))) == ["clear", "clear"]
+}
+
+// If a corner beside the gap is made last, one end slips past the other.
+test "the springback closes a frame's gap if a far corner is made last, and a suggestion mends it" {
+  var job = on_post(each(0, 30), frame(149))
+  job.swap_steps(1, 3)
+  expect verdicts(job)[3] == "clear"
+  expect verdicts(springy(3, job))[3].starts_with("the bar strikes itself at 90.")
+  var smith = after_search(springy(3, job))
+  smith.press("\r")
+  expect verdicts(smith.job()) == List.filled(4, "clear") and smith.job().bar.springback == 3
+}
+
+test "the picture goes as far as the pull" {
+  var smith = Smith.new(springy(3, ell()))
+  for (keys, angle) in [("", "93"), (left, "90"), (right, "93"), (right, "93"), (" ", "0")] {
+    smith.press(keys)
+    expect smith.sees("pulled {angle}°")
+  }
+
+  smith.wait(25)
+  expect smith.sees("pulled 93°") and not smith.app.is_playing
+}
