@@ -5,7 +5,8 @@
   goes there, so by rule 3 it is. A frame whose gap closes in those last degrees is now blocked.
 - Round a real post, the springback winds a little more bar (1 mm for 3°, with 10 mm bar on a 30 mm
   post). What if a bend that's already made is nearer than that, as in a tight U? It's taken to keep
-  its shape, so if it curls toward the post it strikes it. Holding the other end avoids that.
+  its shape, so if it curls toward the post it strikes it. Holding the other end avoids that. One that
+  curls away is clear, unless it's pressed against a made bend on the held side that's just as near.
 
 ## Rules that must always hold
 1. However I reorder or edit the bends, each one is made exactly once.

@@ -22,7 +22,8 @@ pub fn Run.place(self, along: F64, across: F64 = 0) -> Place {
 }
 
 // Lengths and curvatures from end A. Each straight has one, and each bend has two: the part that
-// has been wound, which is toward the held end, and the part that hasn't.
+// has been wound, which is toward the held end, and the part that hasn't. Past the bend's angle,
+// that part's length is negative.
 fn recipe(job: Job, step_index: Size, pulled: F64) -> List<(F64, F64)> {
   step = job.steps[step_index]
   radius = (number(job.bench.post) + number(job.bar.thickness)) / 2
@@ -53,6 +54,32 @@ fn wound_index(job: Job, step_index: Size) -> Size {
   3 * job.steps[step_index].bend + if job.steps[step_index].held is :a { 1 } else { 2 }
 }
 
+// Cuts this much off the end of a run that's nearer end A, or else off the other.
+fn Run.shortened(self, cut: F64, is_at_start: Bool) -> Run {
+  if not is_at_start { return Run { ..self, length: @length - cut } }
+  Run { ..self, start: @place(cut), course: @course + cut * @curvature, length: @length - cut }
+}
+
+// What's wound past the bend's angle comes out of the straight bar that follows. What that can't
+// give isn't wound.
+fn pay_for_springback(edit bar: List<Run>, wound: Size, holds_a: Bool) {
+  way = if holds_a { 1 } else { -1 }
+  var owed = -bar[wound + way].length, used_up: List<Int> = [wound + way], at = wound + 2 * way
+  if owed <= 0 { return }
+
+  while owed > 0 and 0 <= at < bar.size and (bar[at].curvature == 0 or bar[at].length == 0) {
+    paid = min(owed, bar[at].length)
+    bar[at] = bar[at].shortened(paid, holds_a)
+    if bar[at].length == 0 { used_up.push(at) }
+    (owed, at) = (owed - paid, at + way)
+  }
+
+  bar[wound] = bar[wound].shortened(owed, not holds_a)
+  for index in used_up {
+    bar[index] = bar[wound].shortened(bar[wound].length, holds_a)
+  }
+}
+
 // The bar on the bench, when a step has been pulled so many degrees. Straight i is run 3 * i.
 pub fn runs(job: Job, step_index: Size, pulled: F64) -> List<Run> {
   var found = List<Run>(), start: Place = (0, 0), course = 0.0
@@ -67,6 +94,7 @@ pub fn runs(job: Job, step_index: Size, pulled: F64) -> List<Run> {
   tilt = if holds_a { wound.course } else { wound.course + wound.length * wound.curvature + pi }
   goes_left = (wound.curvature > 0) == holds_a
   mirror = if goes_left == (job.bench.pull is :counterclockwise) { 1.0 } else { -1.0 }
+  pay_for_springback(edit found, wound_index(job, step_index), holds_a)
   found.map(run => {
     (x, y) = (run.start.0 - center.0, run.start.1 - center.1)
     Run {
@@ -172,10 +200,16 @@ pub fn gaps(job: Job, step_index: Size, pulled: F64) -> Gaps {
 
   // Two runs on one side of the post don't move toward each other.
   wound = wound_index(job, step_index)
+
+  // If the free end has rolled on without winding, the bar has a kink, whose inside is this much
+  // too short. Iron that's nearer than that along the inside of the bends is still joined.
+  kink = half * (pulled.to_radians() - bar[wound].length * bar[wound].curvature.abs())
   for first in 0..=wound {
     for second in max(wound, first + 1)..bar.size {
       (one, other) = (bar[first], bar[second])
-      is_joined = bar[first + 1..second].sum(run => run.length) < 1e-4
+      between = bar[first + 1..second]
+      is_joined = between.sum(run => run.length) < 1e-4
+        or between.sum(run => run.length * (1 - half * run.curvature.abs())) < kink
       if is_joined or one.length == 0 or other.length == 0 { continue }
 
       found.itself =

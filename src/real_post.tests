@@ -9,8 +9,11 @@ import ./job { Job }
 import ./measure { Length, Tenths, to_float }
 import ./plain_swing { Place, distance }
 import ./plain_winding
-import ./samples { curly_job_on_post, job_of, on_post, pin, random_job_on_post, wall }
-import ./swing { Position, Strike, degree, strike_of, swing_of }
+import ./samples {
+  curly_job_on_post, job_of, on_post, pin, random_job_on_post, springy, wall,
+  with_random_springback,
+}
+import ./swing { Position, Strike, degree, position_of, strike_of, swing_of }
 
 fn in_degrees(position: Position) -> F64 { F64(position) / F64(degree) }
 
@@ -192,6 +195,50 @@ test "every strike is real and rightly named, and the plain model finds none bef
   }
 
   expect clear > 500 and on_bench > 50 and on_itself > 50 and on_the_post > 5
+}
+
+fn springy_job_on_post(seed: u64) -> Job {
+  job = if seed % 2 == 0 { curly_job_on_post(seed) } else { random_job_on_post(seed, 6) }
+  with_random_springback(seed, job)
+}
+
+test "with springback, the pull ends where the plain model's does" (seed: u64) {
+  job = springy_job_on_post(seed)
+  for index, step in job.steps {
+    runs =
+      plain_winding.runs(job, index, to_float(job.bar.bends[step.bend].angle + job.bar.springback))
+    last = runs[runs.size - 1]
+    swing = swing_of(job, index)
+    free = swing.free_at(swing.finish)
+    expect is_at(free.legs[0].from, runs[3 * step.bend + 2].start)
+    expect is_at(free.tip, if free.end is :a { runs[0].start } else { last.place(last.length) })
+  }
+}
+
+test "and its strikes are the plain model's, even where the straight bar runs out" {
+  set_time_limit(120s)
+  var clear = 0, overpulled = 0, run_out = 0
+  for seed in 0..400 {
+    job = springy_job_on_post(u64(seed))
+    for index, step in job.steps {
+      strike = expect_plain_verdict(job, index)
+      if strike is none { clear += 1 }
+      if (strike?.position else 0) > position_of(job.bar.bends[step.bend].angle) { overpulled += 1 }
+
+      swing = swing_of(job, index)
+      if swing.wound_at(swing.finish).degrees != swing.degrees(swing.finish) { run_out += 1 }
+    }
+  }
+
+  expect clear > 300 and overpulled > 30 and run_out > 100
+}
+
+// The made bend rolls on so far that its start lies over the held leg.
+test "iron that's joined at the post doesn't strike itself when the straight bar runs out" {
+  var job = springy(15, on_post(2.8, job_of(57, [(22.6, 3.4), (-24.2, 18.5)])))
+  job.set_start(13.4, 57)
+  job.swap_steps(0, 1)
+  expect expect_plain_verdict(job, 1) is none
 }
 
 // The two bends leave a hundred-thousandth of a millimeter between them.

@@ -3,7 +3,7 @@ import ./allowance { too_short_count }
 import ./bar { Side }
 import ./bench { Direction }
 import ./grip { End, Pull }
-import ./measure { PostDiameter }
+import ./measure { PostDiameter, Springback }
 import ./samples {
   curly_job_on_post, job_of, on_post, pin, random_job, random_job_on_post, springy, wall,
   with_random_springback,
@@ -80,11 +80,17 @@ test "so does each walk round a real post" {
   expect mended > 30 and hopeless > 30
 }
 
-test "so does each walk with springback" {
+test "so does each walk with springback, on either kind of post" {
   set_time_limit(120s)
   var mended = 0, hopeless = 0
-  for seed in 0..400 {
-    job = with_random_springback(u64(seed), random_job(u64(seed), 5))
+  for index in 0..450 {
+    seed = u64(index)
+    job = with_random_springback(seed, match index % 3 {
+      0 => random_job(seed, 5)
+      1 => random_job_on_post(seed, 5)
+      else => curly_job_on_post(seed)
+    })
+
     is_possible = can_be_finished(job, 0)
     expect_answer(job, is_possible, max_tries: 2000)
     if not is_possible { hopeless += 1 } else if not is_clear(job) { mended += 1 }
@@ -148,8 +154,13 @@ fn zigzag(index: Int) -> (Degrees, Length) {
 
 // A job whose order is clear, but with no room to spare at any wall. Most random bars of this many
 // bends cross themselves, so this one is grown a bend at a time.
-fn tight_job(edit rng: random.Rng, bend_count: Size, post: PostDiameter = 0) -> Job {
-  var job = on_post(post, Job.new(Length.units(10 + rng.below(150)), 100))
+fn tight_job(
+  edit rng: random.Rng,
+  bend_count: Size,
+  post: PostDiameter = 0,
+  springback: Springback = 0,
+) -> Job {
+  var job = springy(springback, on_post(post, Job.new(Length.units(10 + rng.below(150)), 100)))
   job.bench.pull = Pull.all[rng.below(2)]
   while job.steps.size < bend_count {
     angle = Degrees.units(if rng.below(2) == 0 { 900 } else { 100 + rng.below(1500) })
@@ -267,9 +278,10 @@ test "an ornament of up to thirty bends that can be made is never ruled out" {
 test "a clear order stays clear for every stretch that the hunt cuts out" {
   set_time_limit(120s)
   post: PostDiameter = each(0, 30, 90)
+  springback: Springback = each(0, 15)
   var rng = random.new(3)
   for bend_count in [7, 9, 12, 16, 20, 25] {
-    job = tight_job(edit rng, bend_count, post)
+    job = tight_job(edit rng, bend_count, post, springback)
     for count in 1..bend_count {
       for first in 0..=bend_count - count {
         hunt = KnotHunt.start(job, first, count) else panic("no stretch")

@@ -1,7 +1,10 @@
 // A step is pulled past its bend's angle, and the bend then settles at that angle.
+import ./bar { Bend }
 import ./cut_ends { after_search, beside, frame, verdicts }
+import ./grip { Pull }
 import ./job { Job }
-import ./samples { job_of, on_post, pin, springy }
+import ./measure { Degrees, Length }
+import ./samples { job_of, on_post, pin, springy, wall }
 import ./smith { Smith, left, right }
 
 fn ell() -> Job { job_of(100, [(90, 500)]) }
@@ -35,6 +38,33 @@ test "the springback closes a frame's gap if a far corner is made last, and a su
   var smith = after_search(springy(3, job))
   smith.press("\r")
   expect verdicts(smith.job()) == List.filled(4, "clear") and smith.job().bar.springback == 3
+}
+
+// The bend uses up the last straight, so the cut ends level with the post's center.
+test "no iron is wound beyond the cut" {
+  var job = springy(15, on_post(30, job_of(100, [(90, 20)])))
+  expect verdicts(beside(job, wall(:back, 3))) == ["clear"]
+  expect verdicts(beside(job, pin(24.9, 0.2, 0.2))) == ["clear"]
+
+  job.set_bend(0, Bend { side: :left, angle: 90, straight: 21 })
+  expect verdicts(beside(job, pin(24.9, 1.3, 0.2))) == ["the free end strikes the pin at 92.3°"]
+  expect verdicts(beside(job, pin(24.9, 1.4, 0.2))) == ["clear"]
+}
+
+// 3° winds 1.05 mm.
+test "a made bend that's drawn onto the post strikes it, unless it's held or curls away" {
+  for (turn, between, verdict) in [
+    (Degrees.units(900), Length.units(400), "the free end strikes the post at 90°"),
+    (90, 41, "the free end strikes the post at 92.8°"),
+    (90, 41.1, "clear"),
+    (-90, 40, "clear"),
+  ] {
+    var job = springy(3, on_post(30, job_of(100, [(turn, between), (90, 100)])))
+    job.bench.pull = each(Pull.all)
+    expect verdicts(job) == ["clear", "clear"]
+    job.hold(1, :b)
+    expect verdicts(job) == ["clear", verdict]
+  }
 }
 
 test "the picture goes as far as the pull" {

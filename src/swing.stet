@@ -34,6 +34,8 @@ pub type Swing {
   pub readonly held: Arm,
   pub readonly free: Arm,
   pub readonly finish: Position,
+  // Where the bar stops winding. It's before the finish only if the straight bar runs out.
+  fully_wound: Position,
   pull: Pull,
   radius: F64,
   bend_radius: F64,
@@ -74,16 +76,19 @@ pub fn Swing.new(bar: Bar, bench: Bench, shape: Shape, step: Step) -> Swing {
   }
 
   grip = grip_for(bar.bends[step.bend].side, bench.pull, step.held)
+  finish = position_of(bar.pull_for(bar.bends[step.bend]))
   var swing = Swing {
     held: lay_out(bar, bench, shape, step.bend, step.held, grip),
     free: lay_out(bar, bench, shape, step.bend, step.held.other(), grip),
-    finish: position_of(bar.pull_for(bar.bends[step.bend])),
+    finish,
+    fully_wound: finish,
     pull: bench.pull,
     radius: to_float(bar.thickness) / 2,
     bend_radius: bend_radius(bar, bench.post),
   }
 
   if bench.post > 0 {
+    swing.fully_wound = swing.end_of_winding(bar.bends[step.bend].angle)
     winding = Winding.new(swing, bench)
     (swing.pairs, swing.winding) = (winding.pairs(), winding)
     return swing
@@ -254,13 +259,14 @@ pub fn Swing.motion(self, position: Position) -> Motion {
 
 // As much of the bend as has been wound round the post.
 pub fn Swing.wound_at(self, position: Position) -> Arc {
-  Arc.new(post, @bend_radius, point(0, -@pull.sense()), @degrees(position))
+  Arc.new(post, @bend_radius, point(0, -@pull.sense()), @degrees(min(position, @fully_wound)))
 }
 
 // What's left of the free arm, whose first leg now starts where the wound part ends.
 pub fn Swing.free_at(self, position: Position) -> Arm {
   wound = @wound_at(position)
-  var free = @free.moved(@motion(position))
+  is_all_wound = position > @fully_wound and @free.arcs.is_empty()
+  var free = @free.moved(@motion(if is_all_wound { @fully_wound } else { position }))
   free.legs[0].from = wound.at(wound.to)
   free
 }

@@ -28,12 +28,21 @@ type Pair = fixture(Size, Size) | iron(Size, Size)
 type Winding {
   pull: Pull,
   bend_radius: F64,
+  // How many degrees the free arm turns, and how many of bar are wound.
   angle: F64,
+  wound_angle: F64,
   // The held arm's come first, then the wound one, then the free arm's.
   pieces: List<Piece>,
   wound: Size,
   fixtures: List<Fixture>,
 } where wound < pieces.size
+
+// A bend always has the bar for its own angle. The springback winds more, out of the straight that
+// follows, and that may soon end at the cut or at a bend that's made.
+fn Swing.end_of_winding(self, angle: Degrees) -> Position {
+  all_of_it = (@free.legs[0].length() / @bend_radius).to_degrees() * F64(degree)
+  all_of_it.to_int_clamped(position_of(angle), @finish)
+}
 
 fn Winding.new(swing: Swing, bench: Bench) -> Winding {
   bend = Strip { center: :arc(swing.wound_at(swing.finish)), radius: swing.radius }
@@ -42,6 +51,7 @@ fn Winding.new(swing: Swing, bench: Bench) -> Winding {
     pull: swing.pull,
     bend_radius: swing.bend_radius,
     angle: swing.degrees(swing.finish).abs(),
+    wound_angle: swing.degrees(swing.fully_wound).abs(),
     wound: held.size,
     pieces: held
       + [Piece { role: :wound, strip: bend, ring: ring_of(:rod(bend.bound())) }]
@@ -111,7 +121,8 @@ fn can_reach(piece: Piece, fixture: Fixture) -> Bool {
 }
 
 fn Winding.can_meet(self, piece: Piece, other: Piece) -> Bool {
-  piece.ring.overlaps(other.ring) and turn_to_meet(piece, other) <= @angle
+  turn = if piece.role is :free { @angle } else { @wound_angle }
+  piece.ring.overlaps(other.ring) and turn_to_meet(piece, other) <= turn
 }
 
 // The pairs that might touch somewhere in the swing.
@@ -182,13 +193,20 @@ fn Winding.placed(self, piece: Piece, stage: Stage, left_out: (F64, F64) = (0, 0
     (:held, _) => piece.strip
     (:wound, _) => {
       from = heading((left_out.0 - 90) * @pull.sense())
-      degrees = (stage.pulled - left_out.0 - left_out.1) * @pull.sense()
+      degrees = (min(stage.pulled - left_out.1, @wound_angle) - left_out.0) * @pull.sense()
       Strip { ..piece.strip, center: :arc(Arc.new(post, @bend_radius, from, degrees)) }
     }
     (:feeding, :line(leg)) => {
-      fed = stage.motion.slide
+      // Once it's used up, it stays at the end of the wound one.
+      motion = if stage.pulled > @wound_angle {
+        Motion.new(@bend_radius, @wound_angle * @pull.sense())
+      } else {
+        stage.motion
+      }
+
+      fed = motion.slide
       rest = Line { ..leg, from: leg.from + leg.ahead * fed, length: leg.length - fed }
-      Strip { ..piece.strip, center: :line(rest) }.moved(stage.motion)
+      Strip { ..piece.strip, center: :line(rest) }.moved(motion)
     }
     (:feeding | :free, _) => piece.strip.moved(stage.motion)
   }
