@@ -4,8 +4,8 @@ import ./allowance { marking, needed_for }
 import ./bar { Bend }
 import ./checked { Checked }
 import ./grip { Grip }
-import ./job { Job }
-import ./measure { Degrees, PostDiameter, short }
+import ./job { Job, Step }
+import ./measure { Degrees, PostDiameter, Springback, short }
 import ./swing { Position, Strike, degree }
 
 // What the smith does with the bar before a step.
@@ -43,6 +43,12 @@ pub fn handling(job: Job, index: Size) -> Handling {
 }
 
 pub fn describe_bend(bend: Bend) -> Text { "{short(bend.angle)}° {bend.side.name}" }
+
+pub fn describe_pull(job: Job, step: Step) -> Text {
+  claim result == "{short(job.bar.bends[step.bend].angle + job.bar.springback)}°"
+
+  "{short(job.bar.pull_for(job.bar.bends[step.bend]))}°"
+}
 
 // Rounds down to a tenth of a degree.
 pub fn describe_position(position: Position) -> Text {
@@ -114,8 +120,16 @@ fn about_marks(post: PostDiameter) -> Text {
     """
 }
 
-fn step_table(checked: Checked) -> Text {
-  job = checked.job
+fn about_springback(springback: Springback) -> Text {
+  if springback == 0 { "" } else { "Each pull includes {short(springback)}° for springback.\n" }
+}
+
+// The step table's cells, below a row of titles.
+fn step_rows(job: Job) -> List<List<Text>> {
+  // Each step has its own row, which ends with its own pull.
+  claim result.size == job.steps.size + 1
+  claim every index, step in job.steps { result[index + 1].last() == describe_pull(job, step) }
+
   var rows: List<List<Text>> = [["Step", "First", "Hold", "Marks", "At post", "Pull"]]
   for index, step in job.steps {
     rows.push([
@@ -124,11 +138,16 @@ fn step_table(checked: Checked) -> Text {
       "end {step.held.letter}",
       job.grip(step).face.name,
       "mark {step.bend + 1}",
-      "{short(job.bar.bends[step.bend].angle)}°",
+      describe_pull(job, step),
     ])
   }
 
-  aligned = unicode.format_table(rows, [:right, :left, :left, :left, :left, :right])
+  rows
+}
+
+fn step_table(checked: Checked) -> Text {
+  job = checked.job
+  aligned = unicode.format_table(step_rows(job), [:right, :left, :left, :left, :left, :right])
   lines = aligned.lines()
   var text: Text = lines[0]
   for index, verdict in checked.strikes {
@@ -178,7 +197,7 @@ pub fn shop_card(checked: Checked) -> Text {
     {mark_table(job).trim_end()}
 
     Keep the held end left of the post, and pull the free end {job.bench.pull.name}.
-    FLIP turns the other face up. Swapping ends turns the bar flat on the bench.
+    {about_springback(job.bar.springback)}FLIP turns the other face up. Swapping ends turns the bar flat on the bench.
 
     {step_table(checked)}
     """

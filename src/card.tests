@@ -1,5 +1,5 @@
 import ./measure { Length }
-import ./samples { job_of, on_post, random_job, wall }
+import ./samples { job_of, on_post, random_job, springy, wall, with_random_springback }
 
 test "a card with every kind of handling, and a blocked step" {
   var job = job_of(100, [(90, 50.5), (22.5, 60), (-90, 70), (45, 80), (90, 1000)])
@@ -46,8 +46,45 @@ test "a card for a real post names it, and says that the marks depend on the end
     """)
 }
 
+test "a card with springback has it in each pull, and says so" {
+  expect shop_card(Checked.new(springy(3, job_of(100, [(90, 500)])))) == """
+    SHOP CARD: 1 bend, 0 flips, all clear
+
+    Cut 600 mm of 10 mm bar. Make every mark on the same face.
+    Marks are on the center line, with no allowance for the bends.
+
+    Mark  From end A  Turns (reading from A, marks up)
+       1      100 mm  90° left
+
+    Keep the held end left of the post, and pull the free end counterclockwise.
+    Each pull includes 3° for springback.
+    FLIP turns the other face up. Swapping ends turns the bar flat on the bench.
+
+    Step  First        Hold   Marks  At post  Pull
+       1  lay the bar  end A  up     mark 1    93°
+    """
+}
+
+test "round a real post, the springback changes the pulls and not the cut or the marks" {
+  var job = springy(2.5, on_post(30, job_of(150, [(90, 200), (-45, 120), (22.5, 150)])))
+  var pulls = ["92.5°", "47.5°", "25°"], second_mark = "333.1"
+  if each(false, true) {
+    job.swap_steps(1, 2)
+    job.hold(2, :b)
+    (pulls, second_mark) = (["92.5°", "25°", "47.5°"], "348.8")
+  }
+
+  card = shop_card(Checked.new(job))
+  expect card.contains("\nCut 610.5 mm") and card.contains("includes 2.5° for")
+  expect rows_under("Mark  ", card)
+    == ["1 130 mm 90° left", "2 {second_mark} mm 45° right", "3 456.6 mm 22.5° left"]
+  rows = rows_under("Step  ", card)
+  expect rows.size == 3
+  for index, pull in pulls { expect rows[index].ends_with(" {pull}") }
+}
+
 test "a straight bar is only cut" {
-  expect shop_card(Checked.new(job_of(500, [])))
+  expect shop_card(Checked.new(springy(each(0, 3), job_of(500, []))))
     == "SHOP CARD: No bends yet\n\nCut 500 mm of 10 mm bar."
 }
 
@@ -62,7 +99,8 @@ fn expect_right_steps(job: Job) {
     if line.contains("FLIP") { is_up = not is_up }
     expect holds_a == (end == "A") and is_up == (face == "up")
 
-    angle = Degrees.read(pull.trim_suffix("°")) else panic("no angle in {line}")
+    pulled = Degrees.read(pull.trim_suffix("°")) else panic("no angle in {line}")
+    angle = pulled - job.bar.springback
     reversals = [holds_a, is_up, card.contains("counterclockwise")].count(is_usual => not is_usual)
     shape[(mark.to_int() else panic("no mark in {line}")) - 1] += if reversals % 2 == 0 {
       angle
@@ -81,6 +119,12 @@ fn expect_right_steps(job: Job) {
 
 test "a smith who does what the card says gets her shape, and every warning" (seed: u64) {
   expect_right_steps(random_job(seed, each(12, 30)))
+}
+
+test "so does one whose bar springs back" (seed: u64) {
+  job = with_random_springback(seed, random_job(seed, 12))
+  expect_right_steps(job)
+  expect_right_marks(job)
 }
 
 test "so does one whose card runs to several pages" {

@@ -5,7 +5,6 @@ import ./app { App }
 import ./card
 import ./checked { Checked }
 import ./drawing
-import ./measure { short }
 import ./swing
 
 const frame_time = 60ms
@@ -65,10 +64,14 @@ fn step_list(edit app: App) {
 }
 
 fn cell(checked: Checked, row: Size, column: Column) -> Text {
+  claim if column is :pull {
+    result == card.describe_pull(checked.job, checked.job.steps[row])
+  }
+
   step = checked.job.steps[row]
   match column {
     :mark => "{step.bend + 1}"
-    :pull => "{short(checked.job.bar.bends[step.bend].angle)}°"
+    :pull => card.describe_pull(checked.job, step)
     :hold => step.held.letter
     :face => checked.job.grip(step).face.name
     :verdict => if checked.strikes[row] is none { "clear" } else { "BLOCKED" }
@@ -97,7 +100,7 @@ fn caption(checked: Checked, index: Size) {
   job = checked.job
   step = job.steps[index]
   grip = "hold end {step.held.letter}, marks {job.grip(step).face.name}"
-  pull = "pull {short(job.bar.bends[step.bend].angle)}° at mark {step.bend + 1}"
+  pull = "pull {card.describe_pull(job, step)} at mark {step.bend + 1}"
   ui.label("Step {index + 1}: {card.handling(job, index).words}, {grip}, {pull}.")
   if checked.too_short > 0 { return }
 

@@ -34,6 +34,17 @@ test "a change is saved at once, so it outlives a kill" with scenarios {
   })
 }
 
+test "the springback is still there when the job is opened again" with scenarios {
+  with_program(() => {
+    first = open("gate.json")
+    first.type_text("\r100\r\ra\r\r500\rs3\rq")
+    expect first.wait_for_exit(1s) == 0
+    card = saved_card()
+    expect card.contains("Each pull includes 3° for springback.") and card.contains(" 93°")
+    expect first.stdout().contains(card)
+  })
+}
+
 test "of two copies that change one file at once, one saves and one prints its job" with scenarios {
   with_program(() => {
     copies = [open("gate.json"), open("gate.json")]

@@ -67,6 +67,41 @@ test "a made bend that's drawn onto the post strikes it, unless it's held or cur
   }
 }
 
+test "the Order page and the card tell the same pull" {
+  (angle, springback, pull) =
+    each((Degrees.units(900), "3", "93"), (90, "15", "105"), (90, "0", "90"), (175, "4.9", "179.9"))
+  var smith = Smith.new(job_of(100, [(angle, 500)]))
+  smith.press("1s{springback}\r3")
+  expect smith.sees(" {pull}° A    up   clear")
+  expect smith.sees("Step 1: lay the bar, hold end A, marks up, pull {pull}° at mark 1.")
+  smith.press("4")
+  expect smith.sees(" {pull}° ") and smith.sees("for springback") == (springback != "0")
+}
+
+test "a springback of 0 gives the plain card, and undoing it brings the pull back" {
+  var smith = Smith.new(springy(3, ell()))
+  smith.press("1s0\r4")
+  expect smith.sees("mark 1    90°") and not smith.sees("93°") and not smith.sees("springback")
+  smith.press("u")
+  expect smith.sees("mark 1    93°") and smith.sees("Each pull includes 3° for springback.")
+}
+
+test "a blocked step and its suggestion both have the whole pull" {
+  job = springy(3, beside(ell(), wall(:back, 300)))
+  expect Smith.new(job).sees("strikes the back wall at 36.2°") and Smith.new(job).sees("pull 93°")
+  var smith = after_search(job)
+  expect smith.sees("Suggested order") and smith.sees("hold end B, marks down, pull 93° at mark 1.")
+  smith.press("\r")
+  expect smith.job().steps[0].held is :b and smith.job().bar.springback == 3
+}
+
+test "a job that's too short still has its pulls, and needs no more for the springback" {
+  var smith = Smith.new(springy(3, on_post(30, job_of(100, [(90, 39.9), (45, 100), (90, 19.9)]))))
+  expect smith.sees("1 TOO SHORT") and smith.sees("   2  48° A") and smith.sees("pull 93° at")
+  smith.press("1")
+  expect smith.sees("needs 20 mm") and smith.sees("to end B, with 3° springback.")
+}
+
 test "the picture goes as far as the pull" {
   var smith = Smith.new(springy(3, ell()))
   for (keys, angle) in [("", "93"), (left, "90"), (right, "93"), (right, "93"), (" ", "0")] {

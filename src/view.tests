@@ -2,6 +2,7 @@ import random
 import ./allowance { too_short_count }
 import ./example { greek_key }
 import ./job { Job }
+import ./measure { short }
 import ./samples { job_of, random_job }
 import ./smith { Smith, down, escape, left, right, up }
 import ./swing { strike_of }
@@ -20,6 +21,7 @@ test "the card's page follows the order, and scrolls" {
 fn keys_to_try() -> List<Text> {
   "123334[]hsz uadwbrp\r\r\r\r\r\t9".chars.map(char => "{char}")
     + [up, down, left, right, escape, "\r\r\r", "a\r\r\r", "3s", "2o30\r3", "2o300\r3", "2o0\r3"]
+    + ["1s3\r3", "1s15\r3"]
 }
 
 test "any keys, on a screen of any size, can all be undone" (seed: u64, choices: [u8; 60]) {
@@ -64,6 +66,7 @@ fn expect_fresh_verdicts(smith: Smith, job: Job) {
     cells = lines[3 + index].split_text("││").first() else ""
     words = cells.trim_prefix("│").words().list()
     expect words[0] == "{step.bend + 1}" and words[2] == step.held.letter
+    expect words[1] == "{short(job.bar.bends[step.bend].angle + job.bar.springback)}°"
     expect words[3] == job.grip(step).face.name
     expect words[4] == if is_blocked[index] { "BLOCKED" } else { "clear" }
   }
