@@ -26,3 +26,10 @@ sed 's/"bench":{}/"bench":{"post":30}/' stairs.json > rounded.json
 grep -qx "SHOP CARD: 1,000 bends, 997 flips, 1 BLOCKED" card.txt
 grep -q "^Cut 99993540.5 mm of 0.1 mm bar" card.txt
 tail -n 1 card.txt | grep -q "BLOCKED: the bar strikes itself"
+
+# Springback adds to every pull, and leaves the cut as it was.
+sed 's/"thickness"/"springback":15,"thickness"/' rounded.json > springy.json
+"$PROGRAM" springy.json --card > card.txt
+grep -qx "SHOP CARD: 1,000 bends, 997 flips, 1 BLOCKED" card.txt
+grep -q "^Cut 99993540.5 mm of 0.1 mm bar" card.txt
+test "$(grep -c ' 105°$' card.txt)" = 1000
