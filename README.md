@@ -44,6 +44,7 @@ for a suggestion, Enter to take it, and `q` to quit and print the card.
 |-|-|
 | Any | `1` to `4` choose a page, Up and Down select, `u` undoes, `q` quits |
 | 1 Bar | `a` adds a bend after the selected straight, Enter changes, `d` deletes |
+| | `s` sets the springback, which is 0 for none |
 | 2 Bench | `w`, `b` and `r` add a wall, a block or a round, Enter changes, `d` deletes, `p` reverses the pull |
 | | `o` sets the post's diameter, which is 0 for a point |
 | 3 Order | `[` and `]` move a step earlier or later, `h` holds the other end, `s` suggests an order |
@@ -52,8 +53,8 @@ for a suggestion, Enter to take it, and `q` to quit and print the card.
 
 Lengths are in millimeters. The bar is read from end A to end B, with its marked face up. The held
 end lies left of the post and the free end is always pulled the same way, so the program works out
-when you have to flip the bar. Both ends are cut square, so a frame needs only the gap that you want
-for the weld.
+when you have to flip the bar. Both ends are cut square, so with no springback a frame needs only the gap
+that you want for the weld.
 
 Enter straights as you draw them, to where their center lines would cross. A job starts with a post of
 0, whose corners are sharp and whose marks make no allowance. Give the post its diameter, and each bend
@@ -62,6 +63,11 @@ post before its pull, so it moves if you hold the other end: mark the bar from t
 bend by. Obstacles are placed from the post's center, and the post can be struck too. If bends would
 take more than a straight has, the Bar page and the card say how long it needs to be, and nothing is
 checked until it is.
+
+Enter each angle as you want it to end up. If your bar springs back, give the job that figure, from 0°
+to 15°, and every pull that you're told has it added. The cut and the marks don't change. Each swing is
+drawn and checked as far as its pull, so a step that only just fitted may now be blocked. No pull can be
+more than 179.9°.
 
 Only the laying and the pull are checked. Room to swap ends or flip isn't, since you can stand the bar
 on end for that. A search has no time limit, and Esc stops it.
@@ -73,9 +79,12 @@ Proved:
   end changes neither the bar nor the bench, and an entry that's refused changes nothing.
 - Every order ends with each mark bent by the angle, and to the side, that you entered. The face that
   you're told to turn up is proved from where a pull leaves the bar's two ends on the bench.
+- No job has a pull of more than 179.9°. The form takes a springback just when it's 0° to 15° and keeps
+  to that. The pull in each row of the card's steps, and in the Order page's list, is that step's angle
+  plus the springback. The line under the picture, and the card's line about springback, are only tested.
 - A step is checked in the half-finished shape that the steps before it leave, with the grip that
-  you're told. Its tested positions include the start, every 5° and the angle that you entered, and
-  none lies outside the swing.
+  you're told. Its tested positions include the start, every 5° and the whole pull, springback
+  included, and none lies outside the swing.
 - A step's verdict is "blocked" exactly when a touch is found at one of those positions, and it names
   the first. A touch is looked for between each leg and each obstacle or held leg in its reach, but
   for the two legs that form the bend, and where the two sides join at a post of 0. Round a real post,
@@ -94,7 +103,7 @@ Proved:
   heading says "TOO SHORT". The card's list of them and the Bar page's flags are only tested.
 - A step calls for a flip or a swap of ends just when the grip changes that way. If any step is
   blocked, the heading says so. The proof stops short of how the card's numbers are written, how its
-  rows are laid out, and the table of steps.
+  rows are laid out, and the table of steps but for its pulls.
 - Only the save writes to a file, and it can't succeed without a function that refuses unless the
   file is missing or holds an expected job, and otherwise gives the new job's JSON. Passing bytes
   between the file and that function, and keeping track of which jobs to expect, are only tested.
@@ -103,7 +112,7 @@ Checked as it runs:
 - A suggestion has the same bar and bench, and each of its steps passes the check that yours get.
   It's proved that the search can't skip this.
 - What you type, and a file that's read, are checked against the ranges. A file also has to make each
-  bend exactly once.
+  bend exactly once, and have no pull of more than 179.9°.
 
 Only tested:
 - The geometry, square ends included, and that nothing is jumped between the 5° positions. It's
@@ -114,9 +123,12 @@ Only tested:
 - The winding round a real post. It has a plain model of its own, which checks where the bar lies, each
   strike and what it names, and the gaps at every 3° before it, for up to seven bends. Between those
   angles, pins are put where a corner only brushes them. Exact fits against the post have their own cases.
+- The geometry with springback, against both plain models, for up to six bends. That includes where
+  the straight bar runs out before the pull is done, which NOTES.md has a rule for.
 - That a stretch which can't be made dooms the whole bar. "No order works" is compared with trying
   every order for up to five bends, and every set of bends for up to twelve. Ornaments of up to
-  thirty that are known to have an order all get one. All but the sets are tried round a real post too.
+  thirty that are known to have an order all get one. All but the sets are tried round a real post too,
+  and every order is tried with springback as well.
 - The printed card, which is read back: the marks and the cut for up to 1,001 bends, and the steps
   and their warnings for up to 200. Round a real post, the marks are worked back to the corners that
   you drew, for up to 30 bends in any order, and for 1,000 right angles.
