@@ -77,36 +77,37 @@ on end for that. A search has no time limit, and Esc stops it.
 Proved:
 - Every order has each bend exactly once, whatever you've edited. Moving a step or holding the other
   end changes neither the bar nor the bench, and an entry that's refused changes nothing.
-- Every order ends with each mark bent by the angle, and to the side, that you entered. The face that
-  you're told to turn up is proved from where a pull leaves the bar's two ends on the bench.
-- No job has a pull of more than 179.9°. The form takes a springback just when it's 0° to 15° and keeps
-  to that. The pull in each row of the card's steps, and in the Order page's list, is that step's angle
-  plus the springback. The line under the picture, and the card's line about springback, are only tested.
-- A step is checked in the half-finished shape that the steps before it leave, with the grip that
-  you're told. Its tested positions include the start, every 5° and the whole pull, springback
-  included, and none lies outside the swing.
-- A step's verdict is "blocked" exactly when a touch is found at one of those positions, and it names
-  the first. A touch is looked for between each leg and each obstacle or held leg in its reach, but
-  for the two legs that form the bend, and where the two sides join at a post of 0. Round a real post,
-  it's looked for between each piece of the bar and each obstacle, the post or a piece across the post,
-  if that's in its reach. The proof stops at the geometry: what the legs and pieces are and where they
-  lie, where they're round or cut square, what's in reach and how wide a gap is. No verdict is left
-  over from an edit.
-- With any number of bends, the search gives up only if no order, with any ends held, passes the check,
-  for the bar or for a stretch that's cut out of it. It isn't proved that a search ends.
-- With any number of bends, the card's cut is within 0.05 mm of the sum of the arcs and what they leave
-  of the straights. Each mark is as close to the end of its arc that's nearer the held end. With a post
-  of 0, they're exactly the sums of the straights. One bend's arc, and what it takes from a straight,
-  are worked out to a billionth of a millimeter, and that trigonometry is only tested.
-- A straight is too short just when its bends take more than it has, by over that billionth, and its
-  least length is the first tenth that would do. Then no step has a verdict, no search starts, and the
-  heading says "TOO SHORT". The card's list of them and the Bar page's flags are only tested.
-- A step calls for a flip or a swap of ends just when the grip changes that way. If any step is
-  blocked, the heading says so. The proof stops short of how the card's numbers are written, how its
-  rows are laid out, and the table of steps but for its pulls.
-- Only the save writes to a file, and it can't succeed without a function that refuses unless the
-  file is missing or holds an expected job, and otherwise gives the new job's JSON. Passing bytes
-  between the file and that function, and keeping track of which jobs to expect, are only tested.
+- Every order ends with each mark bent by the angle, and to the side, that you entered, given the end
+  and the face that are worked out for each step. A step calls for a flip just when the face changes,
+  and for a swap just when the held end does.
+- A step's pull is its angle plus the springback, in the card's steps and in the Order page's list.
+  No pull is more than 179.9°. The form takes any springback from 0° to 15° that keeps every pull
+  within that, and no other.
+- The card's cut is within 0.05 mm of the length of the bar's center line, with any number of bends.
+  Each mark is within 0.05 mm of where its bend starts, coming from the held end. With a post of 0,
+  they're exactly the sums of the straights.
+- A straight is too short just when its bends take more than it has, and its least length is the first
+  tenth that would do. Then no step has a verdict, no search starts, and the heading says "TOO SHORT".
+- Each step is checked with the earlier bends made, and with its own end held and face up. The positions
+  that are checked include the start, every 5° and the whole pull, and none is beyond the pull.
+- A step is blocked just when a touch is found at one of those positions, and the first is reported.
+  Whatever is in reach is looked at: each obstacle, a real post, and the bar on the other side of the
+  post. Iron that's joined at the post is left out, as NOTES.md says.
+- No verdict is left over from before an edit. If any step is blocked, the heading says so.
+- With any number of bends, the search gives up only if no order passes the check, whichever ends are
+  held, for the whole bar or for some stretch of it. That a bad stretch dooms the whole bar is only
+  tested. It isn't proved that a search ends, and one of 28 bends can run for many minutes.
+- Only the save writes to a file. It has to pass a check that the file is missing, or holds a job that
+  this run read or tried to save. Remembering those jobs, and reading and writing the file, are only
+  tested.
+
+Those proofs stop short of two things, which are only tested:
+- **The geometry.** That's how much bar a bend uses and takes from its straights, where the iron lies,
+  what's in its reach, and whether it touches. So it isn't proved that a clear step really misses
+  everything, or that a blocked one really strikes.
+- **The words that you read.** That's how numbers are written and tables are laid out, and the line under
+  the picture. It's also each step's printed mark, end, face, "FLIP" and "BLOCKED", the line about
+  springback, and the lists of straights that are too short.
 
 Checked as it runs:
 - A suggestion has the same bar and bench, and each of its steps passes the check that yours get.
@@ -136,4 +137,5 @@ Only tested:
   and a suggestion is for the bar and bench as they stand. No two labels run together. At 80 by 24,
   a failed save shows "NOT SAVED" on every screen, and hides nothing else.
 - Saving, through crashes, a full disk, Ctrl-C, SIGTERM and two copies of the program on one file.
-  If another program writes the file in the very instant of a save, its change can be lost.
+  If another program writes the file in the very instant of a save, its change can be lost. If it
+  replaces or deletes the file after your last change, you aren't warned.
