@@ -58,3 +58,42 @@ These follow NOTES.md's open questions, so they aren't bugs.
 - **Springback blocks a frame that closes at a corner.** Straights 193, 300, 200 and 305, with three bends
   of 90° left, are clear with none. With 3°, step 3 strikes itself at 90.3°. That looks right, and `s`
   finds another order.
+
+## 2027-01-09, a second review, of fa6457d
+I found no new bug. The code hasn't changed since the review above, so its three still stand. Cases
+have the same defaults as there.
+
+### What I tried
+- 8,000 cramped jobs round a real post, of up to nine bends, against a model that I wrote, which looks
+  every 0.5°. In 9,800 of the 40,000 steps, the straight runs out in the pull. Each verdict, strike angle
+  and thing struck agreed, to about 0.1 mm, but for one doubtful "strikes itself" like the one above.
+- 6,000 jobs of up to 30 bends, half of them on a grid that invites exact fits. Each was also mirrored,
+  and entered from end B. No verdict or strike angle changed.
+- 200,000 searches of up to eight bends, run from a scratch caller. Each of the 74,000 "No order works"
+  agreed with trying every set of bends and both ends, by the program's own check of a swing.
+- 1,500 searches of scrolls, keys, zigzags and stars of up to 24 bends. All but six ended within
+  600,000 tries, and those six ended too. Cards for spirals and rings of up to 360 bends were instant.
+- 400 runs of random keys through the swings' pictures. None panicked, and each printed its file's card.
+- Typing ahead, pasting, Tab in a form, long lists, long and foreign names, and redirected output.
+- Files with unknown or repeated keys or too many decimals, which are refused. Saving through a dangling
+  link, under a 255-letter name, and after a reformat, a rename or a move of the folder. A read-only
+  file wasn't really tried, since I ran as root.
+
+### For the owner to decide
+These follow NOTES.md, so they aren't bugs. The first two give a card that says "all clear" for a step
+that couldn't be done as it's written.
+- **A suggestion can have me hold an end that has no bar to hold.** Take a post of 30, straights 500 and
+  20, one bend of 90° left, and a left wall at 400. `s` suggests holding end B. The card then has a cut of
+  511.4 mm and its mark at 511.4 mm, so nothing lies left of the post. With 25 in place of 20, I hold
+  5 mm and pull half a meter. Should a held end need a least length, or the card warn of a short one?
+- **I can be told a pull that the iron can't follow.** Take that bar on an empty bench, with a springback
+  of 3, holding end A. The card says to pull 93°. By NOTES.md, the bar runs out at 90° and "goes no
+  further", so it would settle at 87°, against rule 2. Nothing says that the end needs 1.1 mm more.
+- **With a post of 0, a hairpin is clear though one leg ends inside the other.** Straights 100 and 300,
+  with a bend of 178°, leave end A 3.5 mm from the other leg's center line, in 10 mm bar. It's the
+  exception that NOTES.md gives, but a new job starts with that post, and the card has no warning.
+
+### Another input for bug 2 above
+Take a post of 30, a springback of 3, and 25 straights of 120. The 24 bends are 90° left, right, right and
+left, over and over. There's a back wall at 550, and the example's vise. `s` took nearly two minutes and
+3.7 million tries to say "No order works". Twelve shuffles had no answer in 100,000 tries. It used 15 MB.
