@@ -1,9 +1,11 @@
 // These run whole copies of the program on a simulated machine.
 import server/scenarios {
-  HostProcess, becomes_true, main_host, read_file, run_command, start_command, wait, write_file,
+  HostProcess, becomes_true, main_host, read_file, remove_file, run_command, start_command, wait,
+  write_file,
 }
 import extra/tui
 import ./example
+import ./job { Job }
 import ./job_file
 import ./main
 import ./samples { job_of, wall }
@@ -173,5 +175,68 @@ test "a file that isn't a job is left alone, and a missing one has no card" with
     refusal = run_command(arguments)
     expect refusal.exit_code == 1 and refusal.stderr.contains("can't read the job")
     expect read_file("list.txt") == "coal, borax" and read_file("gate.json") is none
+  })
+}
+
+fn ell() -> Job { job_of(100, [(90, 500)]) }
+
+fn ell_held_by_b() -> Job {
+  var job = ell()
+  job.hold(0, :b)
+  job
+}
+
+// Opens the saved ell, holds its other end, and waits until that's saved.
+fn open_and_change() -> HostProcess {
+  write_file("gate.json", job_file.to_json(ell()))
+  process = open("gate.json")
+  process.type_text("h")
+  expect becomes_true(1s, () => saved_card().contains("end B"))
+  process
+}
+
+test "a changed job is printed at the end, if something else has replaced its file" with scenarios {
+  other = each(job_file.to_json(example.greek_key()), job_file.to_json(ell()), "hi")
+  with_program(() => {
+    process = open_and_change()
+    write_file("gate.json", other)
+    process.type_text("q")
+    expect process.wait_for_exit(1s) == 1 and read_file("gate.json") == other
+    expect job_file.to_json(ell_held_by_b()).lines().all(line => process.stdout().contains(line))
+    expect process.terminal_output().contains("something else has changed the file")
+    expect not process.stdout().contains("SHOP CARD")
+  })
+}
+
+test "a changed job is written again at the end, if its file is gone" with scenarios {
+  with_program(() => {
+    process = open_and_change()
+    remove_file("gate.json")
+    process.type_text("q")
+    expect process.wait_for_exit(1s) == 0 and process.stdout().contains("SHOP CARD")
+    expect read_file("gate.json") == "{job_file.to_json(ell_held_by_b())}\n"
+  })
+}
+
+test "a run that changes nothing writes nothing, whatever has become of the file" with scenarios {
+  other: Text? = each(none, "hi")
+  with_program(() => {
+    write_file("gate.json", job_file.to_json(ell()))
+    process = open("gate.json")
+    if other is some(text) { write_file("gate.json", text) } else { remove_file("gate.json") }
+    process.type_text("q")
+    expect process.wait_for_exit(1s) == 0 and process.stdout().contains("SHOP CARD")
+    expect read_file("gate.json") == other
+  })
+}
+
+test "a file that still holds the job needs no save at the end" with scenarios {
+  with_program(() => {
+    process = open_and_change()
+    reformatted = job_file.to_json(ell_held_by_b()).replace("\n", "")
+    write_file("gate.json", reformatted)
+    main_host().edit_disk(disk => disk.free_bytes = 0)
+    process.type_text("q")
+    expect process.wait_for_exit(1s) == 0 and read_file("gate.json") == reformatted
   })
 }
