@@ -240,3 +240,60 @@ test "a file that still holds the job needs no save at the end" with scenarios {
     expect process.wait_for_exit(1s) == 0 and read_file("gate.json") == reformatted
   })
 }
+
+type Event = change | change_on_full_disk | undo | write_words | write_other_job | put_back | delete
+type Stop = quit | interrupt | terminate
+
+test "whatever happens on the way, a changed job ends up in its file or printed" with scenarios {
+  set_time_limit(120s)
+  (events, stop) = ([each(Event.all), each(Event.all), each(Event.all)], each(Stop.all))
+  with_program(() => {
+    write_file("gate.json", job_file.to_json(ell()))
+    process = open("gate.json")
+    var changes = 0, has_changed = false, foreign: Text? = none
+    for event in events {
+      room = if event is :change_on_full_disk { 0 } else { 1_000_000 }
+      main_host().edit_disk(disk => disk.free_bytes = room)
+      match event {
+        :change | :change_on_full_disk => {
+          process.type_text("h")
+          (changes, has_changed) = (changes + 1, true)
+        }
+        :undo => {
+          process.type_text("u")
+          changes = max(changes - 1, 0)
+        }
+        :write_words => foreign = "hi"
+        :write_other_job => foreign = job_file.to_json(example.greek_key())
+        :put_back => {
+          foreign = none
+          write_file("gate.json", job_file.to_json(ell()))
+        }
+        :delete => {
+          foreign = none
+          remove_file("gate.json")
+        }
+      }
+
+      if event is :write_words | :write_other_job and foreign is some(text) {
+        write_file("gate.json", text)
+      }
+
+      wait(100ms)
+    }
+
+    match stop {
+      :quit => process.type_text("q")
+      :interrupt => process.type_text("\x03")
+      :terminate => process.signal(:term)
+    }
+
+    exit_code = process.wait_for_exit(10s) else panic("it didn't end")
+    mine = job_file.to_json(if changes % 2 == 0 { ell() } else { ell_held_by_b() })
+    is_in_file = read_file("gate.json")?.trim() == mine
+    is_printed = process.stdout().replace("\r", "").contains(mine)
+    expect if has_changed { is_in_file or is_printed } else { not is_printed }
+    expect (exit_code == 0) == (stop is :quit and not is_printed)
+    if foreign is some(text) { expect read_file("gate.json") == text }
+  })
+}
