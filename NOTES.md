@@ -20,7 +20,8 @@
    that no order works only when none does.
 6. The shop card has the right marks, flips and bends, and never passes off a blocked step as clear.
    No cut or mark is more than 0.05 mm out, however many bends there are, and the screen agrees with it.
-7. My saved work isn't lost, and a file that holds something else is never overwritten.
+7. My saved work isn't lost, and a file that holds something else is never overwritten. When the
+   program ends after I've changed a job that has a file, the job is in that file or printed.
 8. While my work is unsaved because a save failed, the screen says "NOT SAVED", on every page and
    whatever else is going on.
 9. While a straight is too short for its bends, I get no cut, marks or suggestion, and no step is
@@ -67,5 +68,7 @@
 - A new file is written at the first change. A save that fails is tried again every 2 s. If it still
   fails at the end, or something else has changed the file, the job is printed as JSON in place of the
   card, and the exit code is 1, unless a signal such as SIGTERM ended it. Ctrl-C prints no card.
+- If I've changed the job in this run, even by a change that I undid, the file is looked at again at the
+  end, and written again if it's gone. A run with no change neither looks nor writes.
 - At 80 by 24, a search's progress, a suggestion and a notice are shown in full. The reason for a failed
   save is cut short to make room, and the reminder that the example isn't saved gives way.

@@ -138,4 +138,5 @@ Only tested:
   a failed save shows "NOT SAVED" on every screen, and hides nothing else.
 - Saving, through crashes, a full disk, Ctrl-C, SIGTERM and two copies of the program on one file.
   If another program writes the file in the very instant of a save, its change can be lost. If it
-  replaces or deletes the file after your last change, you aren't warned.
+  replaces the file after your last change, your job is printed as JSON when you quit. If it deletes
+  the file, that's written again.

@@ -30,6 +30,15 @@ pub fn JobFile.load(edit self) -> Job? {
   job
 }
 
+// It's false if the file can't be read. Nor is a pipe read, since that could wait forever.
+pub fn JobFile.holds(self, job: Job) -> Bool {
+  claim never uses files except [files.read]
+
+  (io.stat(@path)?.kind is some(:file) and json.decode_saved<Job>(io.read(@path)) == job) catch _ {
+    false
+  }
+}
+
 pub fn JobFile.save(edit self, job: Job) {
   claim never uses files except [io.update]
   claim if succeeds { replacement(job: job) returned _ }

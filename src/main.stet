@@ -23,14 +23,14 @@ data Options {
 Options is cli.Cli { file as "FILE" }
 
 // A file is written in one place, which looks first at what it holds.
-claim never uses files except [JobFile.load, JobFile.save]
+claim never uses files except [JobFile.load, JobFile.holds, JobFile.save]
 
 // How long the program has to finish after a signal such as SIGTERM.
 const time_to_stop = 5s
 const retry_interval = 2s
 
 // `latest` is the job as it was at the start, or at the last try to save it.
-type Saver { file: JobFile?, latest: Job, failure: LogLine? = none }
+type Saver { file: JobFile?, latest: Job, has_changed: Bool = false, failure: LogLine? = none }
 
 fn Saver.open(options: Options) -> Saver {
   name = options.file else return Saver { file: none, latest: example.greek_key() }
@@ -41,10 +41,18 @@ fn Saver.open(options: Options) -> Saver {
 }
 
 fn Saver.save_changes(edit self, job: Job, retries: Bool) {
-  edit file = @file else return
-  if job == @latest and not (retries and @failure is not none) { return }
+  if job != @latest or (retries and @failure is not none) { @save(job) }
+}
 
-  (@latest, @failure) = (job, none)
+// The file may have been replaced or deleted since the last change was saved.
+fn Saver.save_at_end(edit self, job: Job) {
+  is_lost = @has_changed and @file is some(file) and not file.holds(job)
+  if is_lost { @save(job) } else { @save_changes(job, retries: true) }
+}
+
+fn Saver.save(edit self, job: Job) {
+  edit file = @file else return
+  (@latest, @has_changed, @failure) = (job, true, none)
   file.save(job) catch e { @failure = "{e}" }
 }
 
@@ -75,7 +83,7 @@ fn edit_job(edit app: App, edit saver: Saver) -> u8 {
     io.report(1, "bends: can't use the terminal: {e}")
   }
 
-  saver.save_changes(app.work.job, retries: true)
+  saver.save_at_end(app.work.job)
   reason = saver.failure else return exit_code
   Console.print(job_file.to_json(app.work.job))
   io.report(1, "bends: can't save the job, so it's printed above: {reason}")
