@@ -2,9 +2,10 @@
 import ./allowance { needed_for }
 import ./card { shop_card }
 import ./checked { Checked }
+import ./grip { End }
 import ./job { Job }
 import ./measure { Degrees, Length }
-import ./samples { job_of, on_post }
+import ./samples { job_of, on_post, springy }
 import ./smith { Smith, down, left, right }
 
 fn u_of(middle: Length) -> Job { on_post(30, job_of(100, [(90, middle), (90, 100)])) }
@@ -71,4 +72,36 @@ test "the longest flag fits beside the longest row" {
   var smith = Smith.new(on_post(100_000, job_of(1, List.filled(1000, hairpin))))
   smith.press("1")
   expect smith.sees("179.9° right 99999.9 mm needs 114602989.1 mm")
+}
+
+fn stubby_ell(last: Length) -> Job { springy(3, on_post(30, job_of(500, [(90, last)]))) }
+
+// 3° winds 1.05 mm.
+test "an end needs the bar that the springback winds, whichever end is held" {
+  var job = stubby_ell(each(20, 21))
+  job.hold(0, each(End.all))
+  expect shop_card(Checked.new(job)) == """
+    SHOP CARD: 1 bend, 1 TOO SHORT
+
+    For 10 mm bar round a 30 mm post:
+    The straight between mark 1 and end B needs 21.1 mm.
+    """
+  expect shop_card(Checked.new(springy(3, on_post(30, job_of(21, [(90, 500)])))))
+    .ends_with(":\nThe straight between end A and mark 1 needs 21.1 mm.")
+}
+
+test "with that much, the cut and the mark make no allowance for it" {
+  card = shop_card(Checked.new(stubby_ell(21.1)))
+  expect card.starts_with("SHOP CARD: 1 bend, 0 flips, all clear\n\nCut 512.5 mm")
+  expect card.contains(" 480 mm  90° left") and card.ends_with(" 93°")
+}
+
+test "no more is needed with no springback, no post or no bend, or between two bends" {
+  job = each(
+    springy(0, stubby_ell(20)),
+    on_post(0, stubby_ell(0.1)),
+    springy(15, on_post(30, job_of(0.1, []))),
+    springy(15, u_of(40)),
+  )
+  expect Checked.new(job).too_short == 0
 }
