@@ -1,5 +1,6 @@
 // Jobs for the tests, written by hand or generated.
 import random
+import ./allowance { needed_for }
 import ./bar { Bend, Side }
 import ./bench { Block, Direction, Obstacle, Outline, Round, Wall }
 import ./grip { End, Pull }
@@ -32,6 +33,24 @@ pub fn with_random_springback(seed: u64, take job: Job) -> Job {
   var rng = random.new(seed ^ 0x5b)
   most = min(1799 - (job.bar.bends.map(bend => bend.angle.units).max() else 0), 150)
   springy(Degrees.units(if rng.below(3) == 0 { most } else { rng.below(most + 1) }), job)
+}
+
+fn set_straight(edit job: Job, index: Size, straight: Length) {
+  if index == 0 {
+    job.set_start(job.bar.thickness, straight)
+  } else {
+    job.set_bend(index - 1, Bend { ..job.bar.bends[index - 1], straight })
+  }
+}
+
+// Each straight that's too short is given the length that the card asks for.
+pub fn lengthened(take job: Job) -> Job {
+  for index in 0..=job.bar.bends.size {
+    least = needed_for(job.bar, job.bench.post, index) else continue
+    set_straight(edit job, index, least)
+  }
+
+  job
 }
 
 pub fn wall(direction: Direction, distance: Length) -> Obstacle {
@@ -131,11 +150,7 @@ fn on_random_post(seed: u64, take job: Job) -> Job {
     taken = setbacks[max(index - 1, 0)..min(index + 1, setbacks.size)].sum()
     least = Tenths.units(taken.ceil().to_int() else panic("lengths have limits"))
     straight = if least > 0 and rng.below(4) == 0 { least } else { least + job.bar.straight(index) }
-    if index == 0 {
-      job.set_start(job.bar.thickness, straight)
-    } else {
-      job.set_bend(index - 1, Bend { ..job.bar.bends[index - 1], straight })
-    }
+    set_straight(edit job, index, straight)
   }
 
   job

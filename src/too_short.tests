@@ -1,11 +1,13 @@
 // Straights that their bends would more than use up, on the card and on the screen.
-import ./allowance { needed_for }
+import ./allowance { marking, needed_for }
 import ./card { shop_card }
 import ./checked { Checked }
 import ./grip { End }
 import ./job { Job }
-import ./measure { Degrees, Length }
-import ./samples { job_of, on_post, springy }
+import ./measure { Degrees, Length, to_float }
+import ./samples {
+  job_of, lengthened, on_post, random_job_on_post, springy, with_random_springback,
+}
 import ./smith { Smith, down, left, right }
 
 fn u_of(middle: Length) -> Job { on_post(30, job_of(100, [(90, middle), (90, 100)])) }
@@ -104,4 +106,25 @@ test "no more is needed with no springback, no post or no bend, or between two b
     springy(15, u_of(40)),
   )
   expect Checked.new(job).too_short == 0
+}
+
+// The bar that's beyond a step's mark is read from the card's own cut and marks, which are rounded.
+test "no pull on a card runs past the end of the bar" {
+  var tight = 0
+  for seed in 0..2000 {
+    job = lengthened(with_random_springback(u64(seed), random_job_on_post(u64(seed), 4)))
+    expect Checked.new(job).too_short == 0
+    found = marking(job)
+    radius = to_float(job.bench.post + job.bar.thickness) / 2
+    for step in job.steps {
+      mark = found.marks[step.bend]
+      beyond = to_float(if step.held is :a { found.cut - mark } else { mark })
+      pull = to_float(job.bar.bends[step.bend].angle + job.bar.springback)
+      spare = beyond - radius * pull.to_radians()
+      expect spare > -0.1
+      if spare < 0.2 { tight += 1 }
+    }
+  }
+
+  expect tight > 100
 }
