@@ -28,6 +28,7 @@
    shown as clear or blocked. I can still edit and save the job.
 10. Every pull that I'm told is its bend's angle plus the springback, on the screen and on the card
     alike. None is more than 179.9°: an entry or a file that would need more is refused.
+11. No pull that I'm told runs past the end of the bar. A job in which one would is TOO SHORT.
 
 ## Other rules
 - Units are millimeters and degrees, each to a tenth. A length is 0.1 mm to 100 m. A bend is 0.1° to
@@ -38,12 +39,15 @@
   R × tan(a / 2) from each straight beside it, and until it's made it's straight bar of the arc's length.
 - The springback is 0° to 15°, for the whole job. A bend settles at the angle that I entered, and that's
   the angle in later steps, the cut, the marks and what it takes from its straights.
-- Round a real post, a pull winds only the straight bar that's there. If that runs out at the cut, the
-  iron goes no further. If it runs out at a made bend, the free end rolls on with that bend unchanged.
+- Round a real post, the first and last straights each need what their bend takes, plus R times the
+  springback in radians, whichever end is held. A bar with no bends needs nothing.
+- Round a real post, a pull winds only the straight bar that's there. If it runs out at a made bend, the
+  free end rolls on with that bend unchanged.
 - A card with no steps has no line about springback.
 - The cut and each mark are rounded once, to the nearest tenth, and a half goes up.
 - Bends may use up a straight exactly. The least length for one that's too short is rounded up to a
-  tenth. Until it's mended, the ornament is drawn with sharp corners, and no swing is drawn.
+  tenth. Until it's mended, the ornament is drawn with sharp corners, and no swing is drawn. The Order
+  page still lists each step's pull.
 - Obstacles are placed from the post's center. The bar lies in front of the post for a counterclockwise
   pull, and behind it for a clockwise one.
 - The bar stays flat while it's pulled, and every obstacle is tall enough to stop it. So an ornament

@@ -67,7 +67,8 @@ checked until it is.
 Enter each angle as you want it to end up. If your bar springs back, give the job that figure, from 0°
 to 15°, and every pull that you're told has it added. The cut and the marks don't change. Each swing is
 drawn and checked as far as its pull, so a step that only just fitted may now be blocked. No pull can be
-more than 179.9°.
+more than 179.9°. Round a real post, those extra degrees wind a little more bar, so the first and last
+straights each need that much more: 1.1 mm for 3°, with 10 mm bar on a 30 mm post.
 
 Only the laying and the pull are checked. Room to swap ends or flip isn't, since you can stand the bar
 on end for that. A search has no time limit, and Esc stops it.
@@ -86,8 +87,9 @@ Proved:
 - The card's cut is within 0.05 mm of the length of the bar's center line, with any number of bends.
   Each mark is within 0.05 mm of where its bend starts, coming from the held end. With a post of 0,
   they're exactly the sums of the straights.
-- A straight is too short just when its bends take more than it has, and its least length is the first
-  tenth that would do. Then no step has a verdict, no search starts, and the heading says "TOO SHORT".
+- A straight is too short just when its bends take more than it has, counting what the springback winds
+  if it's the first or the last. Its least length is the first tenth that would do. Then no step has a
+  verdict, no search starts, and the heading says "TOO SHORT".
 - Each step is checked with the earlier bends made, and with its own end held and face up. The positions
   that are checked include the start, every 5° and the whole pull, and none is beyond the pull.
 - A step is blocked just when a touch is found at one of those positions, and the first is reported.
@@ -102,8 +104,8 @@ Proved:
   tested.
 
 Those proofs stop short of two things, which are only tested:
-- **The geometry.** That's how much bar a bend uses and takes from its straights, where the iron lies,
-  what's in its reach, and whether it touches. So it isn't proved that a clear step really misses
+- **The geometry.** That's how much bar a bend uses and takes from its straights, how much the
+  springback winds, where the iron lies, what's in its reach, and whether it touches. So it isn't proved that a clear step really misses
   everything, or that a blocked one really strikes.
 - **The words that you read.** That's how numbers are written and tables are laid out, and the line under
   the picture. It's also each step's printed mark, end, face, "FLIP" and "BLOCKED", the line about
@@ -132,7 +134,8 @@ Only tested:
   and every order is tried with springback as well.
 - The printed card, which is read back: the marks and the cut for up to 1,001 bends, and the steps
   and their warnings for up to 200. Round a real post, the marks are worked back to the corners that
-  you drew, for up to 30 bends in any order, and for 1,000 right angles.
+  you drew, for up to 30 bends in any order, and for 1,000 right angles. No pull runs past the end of
+  the bar, for up to four bends.
 - The screens and the pictures. After random keys, the verdicts that are shown match a fresh check,
   and a suggestion is for the bar and bench as they stand. No two labels run together. At 80 by 24,
   a failed save shows "NOT SAVED" on every screen, and hides nothing else.

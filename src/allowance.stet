@@ -54,25 +54,37 @@ pub fn flat_length(bar: Bar, post: PostDiameter, straight: Size) -> F64 {
   millimeters(max(bar.straight(straight).units * tenth - taken_from(bar, post, straight), 0))
 }
 
+// How much more bar a pull winds than its bend keeps.
+fn springback_length(bar: Bar, post: PostDiameter) -> Picometers {
+  if post == 0 { return 0 }
+  picometers(bend_radius(bar, post) * to_float(bar.springback).to_radians())
+}
+
+// A straight that ends at a cut has to feed the springback too, since there's no bar beyond it.
+fn asked_of(bar: Bar, post: PostDiameter, straight: Size) -> Picometers {
+  is_at_cut = bar.bends.size > 0 and (straight == 0 or straight == bar.bends.size)
+  taken_from(bar, post, straight) + if is_at_cut { springback_length(bar, post) } else { 0 }
+}
+
 // Two setbacks that use up a straight exactly may come to this much more, once each is rounded.
 const rounding_error: Picometers = 1
 
 // The least length that would do for a straight, if it's too short for its bends.
 pub fn needed_for(bar: Bar, post: PostDiameter, straight: Size) -> Millimeters? {
-  claim (result is none) == is_enough(bar.straight(straight), taken_from(bar, post, straight))
+  claim (result is none) == is_enough(bar.straight(straight), asked_of(bar, post, straight))
   claim if result is some(least) {
-    taken = taken_from(bar, post, straight)
-    is_enough(least, taken) and not is_enough(least - 0.1, taken)
+    asked = asked_of(bar, post, straight)
+    is_enough(least, asked) and not is_enough(least - 0.1, asked)
   }
 
   claim if post == 0 { result is none }
 
-  least = Millimeters.units((taken_from(bar, post, straight) - rounding_error).ceil_div(tenth))
+  least = Millimeters.units((asked_of(bar, post, straight) - rounding_error).ceil_div(tenth))
   if bar.straight(straight) < least { least } else { none }
 }
 
-spec fn is_enough(length: Millimeters, taken: Picometers) -> Bool {
-  length.units * 100_000_000 >= taken - 1
+spec fn is_enough(length: Millimeters, asked: Picometers) -> Bool {
+  length.units * 100_000_000 >= asked - 1
 }
 
 pub fn too_short_count(job: Job) -> Size {

@@ -1,11 +1,13 @@
 // A step is pulled past its bend's angle, and the bend then settles at that angle.
 import ./bar { Bend }
+import ./card { describe_strike }
 import ./cut_ends { after_search, beside, frame, verdicts }
 import ./grip { Pull }
 import ./job { Job }
 import ./measure { Degrees, Length }
 import ./samples { job_of, on_post, pin, springy, wall }
 import ./smith { Smith, left, right }
+import ./swing { strike_of }
 
 fn ell() -> Job { job_of(100, [(90, 500)]) }
 
@@ -40,15 +42,18 @@ test "the springback closes a frame's gap if a far corner is made last, and a su
   expect verdicts(smith.job()) == List.filled(4, "clear") and smith.job().bar.springback == 3
 }
 
-// The bend uses up the last straight, so the cut ends level with the post's center.
+// The bend uses up the last straight, so the cut ends level with the post's center. That's too
+// short for a job, but the search checks such stretches of a longer bar.
 test "no iron is wound beyond the cut" {
   var job = springy(15, on_post(30, job_of(100, [(90, 20)])))
-  expect verdicts(beside(job, wall(:back, 3))) == ["clear"]
-  expect verdicts(beside(job, pin(24.9, 0.2, 0.2))) == ["clear"]
+  expect strike_of(beside(job, wall(:back, 3)), 0) is none
+  expect strike_of(beside(job, pin(24.9, 0.2, 0.2)), 0) is none
 
   job.set_bend(0, Bend { side: :left, angle: 90, straight: 21 })
-  expect verdicts(beside(job, pin(24.9, 1.3, 0.2))) == ["the free end strikes the pin at 92.3°"]
-  expect verdicts(beside(job, pin(24.9, 1.4, 0.2))) == ["clear"]
+  struck = beside(job, pin(24.9, 1.3, 0.2))
+  expect strike_of(struck, 0) is some(strike)
+    and describe_strike(struck, strike) == "the free end strikes the pin at 92.3°"
+  expect strike_of(beside(job, pin(24.9, 1.4, 0.2)), 0) is none
 }
 
 // 3° winds 1.05 mm.
@@ -95,11 +100,11 @@ test "a blocked step and its suggestion both have the whole pull" {
   expect smith.job().steps[0].held is :b and smith.job().bar.springback == 3
 }
 
-test "a job that's too short still has its pulls, and needs no more for the springback" {
+test "a job that's too short still has its pulls" {
   var smith = Smith.new(springy(3, on_post(30, job_of(100, [(90, 39.9), (45, 100), (90, 19.9)]))))
   expect smith.sees("1 TOO SHORT") and smith.sees("   2  48° A") and smith.sees("pull 93° at")
   smith.press("1")
-  expect smith.sees("needs 20 mm") and smith.sees("to end B, with 3° springback.")
+  expect smith.sees("needs 21.1 mm") and smith.sees("to end B, with 3° springback.")
 }
 
 test "the picture goes as far as the pull" {
