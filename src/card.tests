@@ -1,5 +1,7 @@
-import ./measure { Length }
-import ./samples { job_of, on_post, random_job, springy, wall, with_random_springback }
+import ./measure { Length, Millimeters }
+import ./samples {
+  job_of, on_post, random_job, random_job_on_post, springy, wall, with_random_springback,
+}
 
 test "a card with every kind of handling, and a blocked step" {
   var job = job_of(100, [(90, 50.5), (22.5, 60), (-90, 70), (45, 80), (90, 1000)])
@@ -199,6 +201,31 @@ test "the steps are numbered in the smith's order, and the heading counts them" 
   verdict = if blocked == 0 { "all clear" } else { "{blocked} BLOCKED" }
   counts = "{steps.size.with_noun("bend", "bends")}, {flips.with_noun("flip", "flips")}"
   expect card.starts_with("SHOP CARD: {counts}, {verdict}\n")
+}
+
+// The cut, the marks and the held ends are read back from the card itself.
+test "a clear step is warned of just when the card leaves it less than 50 mm to hold" (seed: u64) {
+  card = shop_card(Checked.new(each(random_job(seed, 8), random_job_on_post(seed, 8))))
+  cut = number_in(card.lines()[2], 1)
+  marks = rows_under("Mark  ", card).map(row => number_in(row, 1))
+  rows = rows_under("Step  ", card)
+  var warnings = 0
+  for at, row in rows {
+    [_, .., "end", end, _, "mark", number, _] = row.words().list() else continue
+    mark = marks[(number.to_int() else panic("no mark in {row}")) - 1]
+    hold = if end == "A" { mark } else { cut - mark }
+    below = rows.get(at + 1) else ""
+    if hold < 50 and not below.starts_with("BLOCKED: ") {
+      expect below == "SHORT HOLD: only {written(hold.units)} mm to hold"
+      warnings += 1
+    }
+  }
+
+  expect card.count("SHORT HOLD") == warnings
+}
+
+fn number_in(line: Str, word: Size) -> Millimeters {
+  Millimeters.read(line.words().list()[word]) else panic("no number in {line}")
 }
 
 test "a warning says what's in the way" {
