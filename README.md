@@ -70,6 +70,12 @@ drawn and checked as far as its pull, so a step that only just fitted may now be
 more than 179.9°. Round a real post, those extra degrees wind a little more bar, so the first and last
 straights each need that much more: 1.1 mm for 3°, with 10 mm bar on a 30 mm post.
 
+A step's hold is the bar on the held side of its mark: the card's mark if you hold end A, and the card's
+cut less that mark if you hold end B. With any post, a clear step whose hold is under 50 mm has a line
+such as "SHORT HOLD: only 5 mm to hold" under it on the card. The Order page has that line too, and
+"HOLD?" in the step's row. It's only a warning. The heading and the search count the step as clear, so a
+suggestion may have such a step.
+
 Only the laying and the pull are checked. Room to swap ends or flip isn't, since you can stand the bar
 on end for that. A search has no time limit, and Esc stops it.
 
@@ -109,7 +115,7 @@ Those proofs stop short of two things, which are only tested:
   everything, or that a blocked one really strikes.
 - **The words that you read.** That's how numbers are written and tables are laid out, and the line under
   the picture. It's also each step's printed mark, end, face, "FLIP" and "BLOCKED", the line about
-  springback, and the lists of straights that are too short.
+  springback, the warnings of a short hold, and the lists of straights that are too short.
 
 Checked as it runs:
 - A suggestion has the same bar and bench, and each of its steps passes the check that yours get.

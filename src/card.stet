@@ -5,7 +5,7 @@ import ./bar { Bend }
 import ./checked { Checked }
 import ./grip { Grip }
 import ./job { Job, Step }
-import ./measure { Degrees, PostDiameter, Springback, short }
+import ./measure { Degrees, Millimeters, PostDiameter, Springback, short }
 import ./swing { Position, Strike, degree }
 
 // What the smith does with the bar before a step.
@@ -68,6 +68,10 @@ pub fn describe_strike(job: Job, strike: Strike) -> Text {
     :free if strike.position == 0 => "the free end can't be laid, as it meets the {name}"
     :free => "the free end strikes the {name} at {angle}"
   }
+}
+
+pub fn describe_short_hold(hold: Millimeters) -> Text {
+  "SHORT HOLD: only {short(hold)} mm to hold"
 }
 
 pub fn summary(checked: Checked) -> Text {
@@ -153,6 +157,7 @@ fn step_table(checked: Checked) -> Text {
   for index, verdict in checked.strikes {
     text.add("\n{lines[index + 1]}")
     if verdict is some(strike) { text.add("\n      BLOCKED: {describe_strike(job, strike)}") }
+    if checked.short_hold(index) is some(hold) { text.add("\n      {describe_short_hold(hold)}") }
   }
 
   text

@@ -188,7 +188,8 @@ test "the steps are numbered in the smith's order, and the heading counts them" 
 
   card = shop_card(Checked.new(job))
   rows = rows_under("Step  ", card)
-  steps = rows.filter(row => not row.starts_with("BLOCKED: "))
+  steps =
+    rows.filter(row => not row.starts_with("BLOCKED: ") and not row.starts_with("SHORT HOLD: "))
   expect steps.size == job.steps.size
   for index, step in job.steps {
     expect steps[index].starts_with("{index + 1} ")
@@ -197,7 +198,8 @@ test "the steps are numbered in the smith's order, and the heading counts them" 
     expect steps[index].contains("lay the bar") == (index == 0)
   }
 
-  (flips, blocked) = (steps.count(row => row.contains("FLIP")), rows.size - steps.size)
+  flips = steps.count(row => row.contains("FLIP"))
+  blocked = rows.count(row => row.starts_with("BLOCKED: "))
   verdict = if blocked == 0 { "all clear" } else { "{blocked} BLOCKED" }
   counts = "{steps.size.with_noun("bend", "bends")}, {flips.with_noun("flip", "flips")}"
   expect card.starts_with("SHOP CARD: {counts}, {verdict}\n")

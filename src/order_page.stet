@@ -21,6 +21,13 @@ pub fn verdict_style(is_blocked: Bool) -> Style {
   if is_blocked { Style { color: :red, bold: true } } else { Style { color: :green } }
 }
 
+const warning_style = Style { color: :yellow, bold: true }
+
+fn step_style(checked: Checked, index: Size) -> Style {
+  if checked.short_hold(index) is not none { return warning_style }
+  verdict_style(checked.strikes[index] is not none)
+}
+
 pub fn show(edit app: App) {
   if not app.has_steps() {
     return ui.panel(
@@ -51,12 +58,7 @@ fn step_list(edit app: App) {
 
   selected = ui.table_list("steps", columns, checked.job.steps.size, app.step, (row, index) => {
     column = shown[index]
-    style = if column is :verdict {
-      verdict_style(checked.strikes[row] is not none)
-    } else {
-      Style {}
-    }
-
+    style = if column is :verdict { step_style(checked, row) } else { Style {} }
     ui.label(cell(checked, row, column), style: style, align: column.align)
   })
 
@@ -74,6 +76,7 @@ fn cell(checked: Checked, row: Size, column: Column) -> Text {
     :pull => card.describe_pull(checked.job, step)
     :hold => step.held.letter
     :face => checked.job.grip(step).face.name
+    :verdict if checked.short_hold(row) is not none => "HOLD?"
     :verdict => if checked.strikes[row] is none { "clear" } else { "BLOCKED" }
   }
 }
@@ -104,14 +107,15 @@ fn caption(checked: Checked, index: Size) {
   ui.label("Step {index + 1}: {card.handling(job, index).words}, {grip}, {pull}.")
   if checked.too_short > 0 { return }
 
-  verdict = checked.strikes[index]
-  words: Text = if verdict is some(strike) {
+  words: Text = if checked.strikes[index] is some(strike) {
     "BLOCKED: {card.describe_strike(job, strike)}."
+  } else if checked.short_hold(index) is some(hold) {
+    card.describe_short_hold(hold)
   } else {
     "This swing is clear."
   }
 
-  ui.label(words, style: verdict_style(verdict is not none))
+  ui.label(words, style: step_style(checked, index))
 }
 
 fn reordering_keys(edit app: App) {

@@ -1,5 +1,5 @@
 import random
-import ./allowance { too_short_count }
+import ./allowance { marking, too_short_count }
 import ./example { greek_key }
 import ./job { Job }
 import ./measure { short }
@@ -55,7 +55,15 @@ fn expect_fresh_verdicts(smith: Smith, job: Job) {
     .ends_with(if blocked == 0 { ", all clear" } else { ", {blocked} BLOCKED" })
   if smith.app.page is not :order { return }
 
-  expect smith.sees("This swing is clear.") == not is_blocked[smith.app.step]
+  found = marking(job)
+  verdicts = List.filled_by(job.steps.size, index => {
+    mark = found.marks[job.steps[index].bend]
+    hold = if job.steps[index].held is :a { mark } else { found.cut - mark }
+    if is_blocked[index] { "BLOCKED" } else if hold < 50 { "HOLD?" } else { "clear" }
+  })
+
+  expect smith.sees("This swing is clear.") == (verdicts[smith.app.step] == "clear")
+  expect smith.sees("SHORT HOLD") == (verdicts[smith.app.step] == "HOLD?")
 
   // The picture is of the same swing. One X is in its key.
   if smith.app.pulled is none {
@@ -68,7 +76,7 @@ fn expect_fresh_verdicts(smith: Smith, job: Job) {
     expect words[0] == "{step.bend + 1}" and words[2] == step.held.letter
     expect words[1] == "{short(job.bar.bends[step.bend].angle + job.bar.springback)}°"
     expect words[3] == job.grip(step).face.name
-    expect words[4] == if is_blocked[index] { "BLOCKED" } else { "clear" }
+    expect words[4] == verdicts[index]
   }
 }
 
