@@ -22,8 +22,8 @@ pub fn Run.place(self, along: F64, across: F64 = 0) -> Place {
 }
 
 // Lengths and curvatures from end A. Each straight has one, and each bend has two: the part that
-// has been wound, which is toward the held end, and the part that hasn't. Past the bend's angle,
-// that part's length is negative.
+// has been wound, which is toward the held end, and the part that hasn't. This goes no further than
+// the bend's angle.
 fn recipe(job: Job, step_index: Size, pulled: F64) -> List<(F64, F64)> {
   step = job.steps[step_index]
   radius = (number(job.bench.post) + number(job.bar.thickness)) / 2
@@ -34,7 +34,7 @@ fn recipe(job: Job, step_index: Size, pulled: F64) -> List<(F64, F64)> {
     straight = number(bend.straight) - radius * (angle / 2).tan()
 
     made = if index == step.bend {
-      pulled.to_radians()
+      min(pulled.to_radians(), angle)
     } else if is_bent(job, step_index, index) {
       angle
     } else {
@@ -60,42 +60,77 @@ fn Run.shortened(self, cut: F64, is_at_start: Bool) -> Run {
   Run { ..self, start: @place(cut), course: @course + cut * @curvature, length: @length - cut }
 }
 
-// What's wound past the bend's angle comes out of the straight bar that follows. What that can't
-// give isn't wound.
-fn pay_for_springback(edit bar: List<Run>, wound: Size, holds_a: Bool) {
-  way = if holds_a { 1 } else { -1 }
-  var owed = -bar[wound + way].length, used_up: List<Int> = [wound + way], at = wound + 2 * way
-  if owed <= 0 { return }
+// What's pulled past the bend's angle winds the straight bar that follows. A made bend that curls
+// the same way stays as it is, and the winding goes on beyond it. At one that curls away, the rest is
+// wound as if there were bar for it, and the straight is left with a negative length.
+//
+// Returns the part that was wound last.
+fn wind_on(edit parts: List<(F64, F64)>, wound: Size, way: Int, radians: F64) -> Size {
+  curvature = parts[wound].1
+  var owed = radians / curvature.abs(), last = wound, at = wound + way
+  while owed > 0 and 0 <= at < parts.size {
+    (length, curl) = parts[at]
+    if curl == 0 or length == 0 {
+      paid = min(owed, length)
+      parts[at].0 -= paid
+      parts[last].0 += paid
+      owed -= paid
+    } else if curl == curvature {
+      at += way
+      last = at
+      parts[last] = (0, curvature)
+    } else {
+      parts[last].0 += owed
+      parts[at - way].0 = -owed
+      break
+    }
 
-  while owed > 0 and 0 <= at < bar.size and (bar[at].curvature == 0 or bar[at].length == 0) {
-    paid = min(owed, bar[at].length)
-    bar[at] = bar[at].shortened(paid, holds_a)
-    if bar[at].length == 0 { used_up.push(at) }
-    (owed, at) = (owed - paid, at + way)
+    at += way
   }
 
-  bar[wound] = bar[wound].shortened(owed, not holds_a)
-  for index in used_up {
-    bar[index] = bar[wound].shortened(bar[wound].length, holds_a)
-  }
+  last
 }
 
-// The bar on the bench, when a step has been pulled so many degrees. Straight i is run 3 * i.
-pub fn runs(job: Job, step_index: Size, pulled: F64) -> List<Run> {
+// The bar on the bench. Straight i is run 3 * i, and `last_wound` is where the bar leaves the post.
+pub data Lie { runs: List<Run>, last_wound: Size }
+
+pub fn Lie.leaves_post_at(self, holds_a: Bool) -> Place {
+  run = @runs[@last_wound]
+  if holds_a { run.place(run.length) } else { run.start }
+}
+
+pub fn runs(job: Job, step_index: Size, pulled: F64) -> List<Run> { lie(job, step_index, pulled).runs }
+
+// How the bar lies when a step has been pulled so many degrees.
+pub fn lie(job: Job, step_index: Size, pulled: F64) -> Lie {
+  step = job.steps[step_index]
+  (holds_a, past_angle) = (step.held is :a, pulled - number(job.bar.bends[step.bend].angle))
+  var parts = recipe(job, step_index, pulled)
+  way = if holds_a { 1 } else { -1 }
+  last_wound = wind_on(edit parts, wound_index(job, step_index), way, past_angle.to_radians())
+
   var found = List<Run>(), start: Place = (0, 0), course = 0.0
-  for (length, curvature) in recipe(job, step_index, pulled) {
+  for (length, curvature) in parts {
     run = Run { start, course, length, curvature }
     found.push(run)
     (start, course) = (run.place(length), course + length * curvature)
   }
 
-  (wound, holds_a) = (found[wound_index(job, step_index)], job.steps[step_index].held is :a)
+  wound = found[wound_index(job, step_index)]
   center = wound.place(0, 1 / wound.curvature)
   tilt = if holds_a { wound.course } else { wound.course + wound.length * wound.curvature + pi }
   goes_left = (wound.curvature > 0) == holds_a
   mirror = if goes_left == (job.bench.pull is :counterclockwise) { 1.0 } else { -1.0 }
-  pay_for_springback(edit found, wound_index(job, step_index), holds_a)
-  found.map(run => {
+
+  // The bar that was only owed isn't there.
+  if found.find_where(run => run.length < -1e-9) is some(owing) {
+    found[last_wound] = found[last_wound].shortened(-found[owing].length, not holds_a)
+    for index in min(last_wound + 1, owing)..=max(last_wound - 1, owing) {
+      found[index] = found[last_wound].shortened(found[last_wound].length, holds_a)
+    }
+  }
+
+  on_bench = found.map(run => {
     (x, y) = (run.start.0 - center.0, run.start.1 - center.1)
     Run {
       start: (x * tilt.cos() + y * tilt.sin(), (y * tilt.cos() - x * tilt.sin()) * mirror),
@@ -104,6 +139,8 @@ pub fn runs(job: Job, step_index: Size, pulled: F64) -> List<Run> {
       curvature: run.curvature * mirror,
     }
   })
+
+  Lie { runs: on_bench, last_wound }
 }
 
 // It's negative inside.
@@ -184,7 +221,8 @@ fn center_of(outline: Outline) -> Place? {
 pub data Gaps { obstacles: List<F64>, post: F64, itself: F64 }
 
 pub fn gaps(job: Job, step_index: Size, pulled: F64) -> Gaps {
-  (bar, half) = (runs(job, step_index, pulled), number(job.bar.thickness) / 2)
+  Lie { runs: bar, last_wound } = lie(job, step_index, pulled)
+  half = number(job.bar.thickness) / 2
   var found = Gaps { obstacles: job.bench.obstacles.map(_ => widest), post: widest, itself: widest }
   for run in bar {
     found.post = min(found.post, distance_to_run((0, 0), run, half) - number(job.bench.post) / 2)
@@ -198,26 +236,31 @@ pub fn gaps(job: Job, step_index: Size, pulled: F64) -> Gaps {
     }
   }
 
-  // Two runs on one side of the post don't move toward each other.
+  // Two runs that are both held, or that both swing, don't move toward each other.
   wound = wound_index(job, step_index)
+  (low, high) = (min(wound, last_wound), max(wound, last_wound))
 
-  // If the free end has rolled on without winding, the bar has a kink, whose inside is this much
-  // too short. Iron that's nearer than that along the inside of the bends is still joined.
-  kink = half * (pulled.to_radians() - bar[wound].length * bar[wound].curvature.abs())
-  for first in 0..=wound {
-    for second in max(wound, first + 1)..bar.size {
+  // It takes more than half a circle for the bar to come back to itself. So places that are within a
+  // quarter circle of each other's runs are only joined.
+  quarter = (number(job.bench.post) / 2 + half) * pi / 2
+  for first in 0..=high {
+    for second in max(low, first + 1)..bar.size {
       (one, other) = (bar[first], bar[second])
-      between = bar[first + 1..second]
-      is_joined = between.sum(run => run.length) < 1e-4
-        or between.sum(run => run.length * (1 - half * run.curvature.abs())) < kink
-      if is_joined or one.length == 0 or other.length == 0 { continue }
-
-      found.itself =
-        min(found.itself, least_round(one, half, place => distance_to_run(place, other, half)))
-      found.itself =
-        min(found.itself, least_round(other, half, place => distance_to_run(place, one, half)))
+      joined = max(quarter - bar[first + 1..second].sum(run => run.length), 0)
+      found.itself = min(found.itself, gap_between(one, other.shortened(joined, true), half))
+      if joined > 0 {
+        found.itself = min(found.itself, gap_between(one.shortened(joined, false), other, half))
+      }
     }
   }
 
   found
+}
+
+fn gap_between(one: Run, other: Run, half: F64) -> F64 {
+  if one.length <= 0 or other.length <= 0 { return widest }
+  min(
+    least_round(one, half, place => distance_to_run(place, other, half)),
+    least_round(other, half, place => distance_to_run(place, one, half)),
+  )
 }

@@ -10,7 +10,7 @@ import ./measure { Length, Tenths, to_float }
 import ./plain_swing { Place, distance }
 import ./plain_winding
 import ./samples {
-  curly_job_on_post, job_of, on_post, pin, random_job_on_post, springy, wall,
+  cramped_job_on_post, curly_job_on_post, job_of, on_post, pin, random_job_on_post, springy, wall,
   with_random_springback,
 }
 import ./swing { Position, Strike, degree, position_of, strike_of, swing_of }
@@ -203,14 +203,17 @@ fn springy_job_on_post(seed: u64) -> Job {
 }
 
 test "with springback, the pull ends where the plain model's does" (seed: u64) {
-  job = springy_job_on_post(seed)
+  job = each(springy_job_on_post(seed), cramped_job_on_post(seed))
   for index, step in job.steps {
-    runs =
-      plain_winding.runs(job, index, to_float(job.bar.bends[step.bend].angle + job.bar.springback))
-    last = runs[runs.size - 1]
+    lie = plain_winding.lie(
+      job,
+      index,
+      to_float(job.bar.bends[step.bend].angle + job.bar.springback),
+    )
+    (runs, last) = (lie.runs, lie.runs[lie.runs.size - 1])
     swing = swing_of(job, index)
     free = swing.free_at(swing.finish)
-    expect is_at(free.legs[0].from, runs[3 * step.bend + 2].start)
+    expect is_at(free.legs[0].from, lie.leaves_post_at(step.held is :a))
     expect is_at(free.tip, if free.end is :a { runs[0].start } else { last.place(last.length) })
   }
 }
@@ -231,6 +234,23 @@ test "and its strikes are the plain model's, even where the straight bar runs ou
   }
 
   expect clear > 300 and overpulled > 30 and run_out > 100
+}
+
+test "so are those of bends that are cramped together, whichever way they curl" {
+  set_time_limit(120s)
+  var wrapped = 0, struck_after = 0
+  for seed in 0..600 {
+    job = cramped_job_on_post(u64(seed))
+    for index, step in job.steps {
+      strike = expect_plain_verdict(job, index)
+      stop = strike?.position else swing_of(job, index).finish
+      last_wound = plain_winding.lie(job, index, in_degrees(stop)).last_wound
+      if (last_wound - 1) / 3 == step.bend { continue }
+      if strike is none { wrapped += 1 } else { struck_after += 1 }
+    }
+  }
+
+  expect wrapped > 100 and struck_after > 10
 }
 
 // The made bend rolls on so far that its start lies over the held leg.

@@ -136,6 +136,39 @@ pub fn curly_job_on_post(seed: u64) -> Job {
   on_random_post(seed, job)
 }
 
+// Its bends, which are often very slight or very sharp, are so close together that the springback
+// runs from one into the next. They're made in any order.
+pub fn cramped_job_on_post(seed: u64) -> Job {
+  var rng = random.new(seed)
+  var job = Job.new(between(edit rng, 1, 16), 0.1)
+  for index in 0..2 + rng.below(4) {
+    angle: Degrees = match rng.below(4) {
+      0 => Degrees.units(1 + rng.below(50))
+      1 => between(edit rng, 100, 175)
+      2 => 90
+      else => between(edit rng, 5, 100)
+    }
+
+    side: Side = if rng.below(3) == 0 { :right } else { :left }
+    job.insert_bend(rng.below(index + 1), Bend { side, angle, straight: 0.1 })
+    job.hold(index, End.all[rng.below(2)])
+  }
+
+  job.bench.pull = Pull.all[rng.below(2)]
+  job.bench.post = Length.units(1 + rng.below(if rng.below(5) == 0 { 30 } else { 1200 }))
+  job = lengthened(with_random_springback(seed, job))
+  for index in 0..=job.steps.size {
+    most = [0, 0, 3, 60][rng.below(4)]
+    set_straight(edit job, index, job.bar.straight(index) + between(edit rng, 0, most))
+  }
+
+  for _ in 0..rng.below(3) {
+    job.bench.obstacles.push(pin(between(edit rng, -150, 150), between(edit rng, -150, 150), 20))
+  }
+
+  job
+}
+
 // Each straight is lengthened by what its bends take, or sometimes is only just long enough for
 // them.
 fn on_random_post(seed: u64, take job: Job) -> Job {
