@@ -1,12 +1,8 @@
 # Notes
 
 ## Open questions about the spec
-- Should a step be checked as far as its pull? The springback ticket doesn't say, but the iron really
-  goes there, so by rule 3 it is. A frame whose gap closes in those last degrees is now blocked.
-- Round a real post, the springback winds a little more bar (1 mm for 3°, with 10 mm bar on a 30 mm
-  post). What if a bend that's already made is nearer than that, as in a tight U? It's taken to keep
-  its shape, so if it curls toward the post it strikes it. Holding the other end avoids that. One that
-  curls away is clear, unless it's pressed against a made bend on the held side that's just as near.
+- "No pull that I'm told runs past the end of the bar", but a job that's TOO SHORT for that reason is to
+  be "like any other", whose Order page lists its pulls. So it still lists them, with no verdict or card.
 
 ## Rules that must always hold
 1. However I reorder or edit the bends, each one is made exactly once.
@@ -41,8 +37,10 @@
   the angle in later steps, the cut, the marks and what it takes from its straights.
 - Round a real post, the first and last straights each need what their bend takes, plus R times the
   springback in radians, whichever end is held. A bar with no bends needs nothing.
-- Round a real post, a pull winds only the straight bar that's there. If it runs out at a made bend, the
-  free end rolls on with that bend unchanged.
+- Round a real post, a pull winds only the straight bar that's there. If it runs out at a made bend that
+  curls toward the post, that bend lies snug round the post, and the rest of the pull winds the bar beyond
+  it, which may run out in its turn. At one that curls away, the free end rolls on with that bend
+  unchanged, and doesn't strike iron that it's only joined to at the post.
 - A card with no steps has no line about springback.
 - The cut and each mark are rounded once, to the nearest tenth, and a half goes up.
 - Bends may use up a straight exactly. The least length for one that's too short is rounded up to a
@@ -61,10 +59,11 @@
 - The angle of a strike is rounded down to a tenth of a degree.
 - With a post of 0, the first thickness of bar on one side of it never strikes the first two on the
   other. Nor do the two legs that form the bend strike each other, so a hairpin is clear. Round a post
-  above 0, any iron that comes against other iron strikes it.
+  above 0, any iron that comes against other iron strikes it, unless they're only joined.
 - A step is also blocked if either end has no room to lie before the pull.
 - The steps after a blocked one are checked as if it had been made. Iron that it left crossed doesn't
-  block a later step in which both parts are held, or both swing together.
+  block a later step in which both parts are held, or both swing together. A bend that lies snug has
+  stopped swinging. README.md gives one exception, as a limit.
 - A wall has no ends, and everything beyond it is solid. Walls and blocks are square to the held end.
 - A new bend is made last, holding end A. Deleting a bend deletes the straight after it too.
 - A picture leaves out a label that it has no room for.

@@ -68,7 +68,9 @@ Enter each angle as you want it to end up. If your bar springs back, give the jo
 to 15°, and every pull that you're told has it added. The cut and the marks don't change. Each swing is
 drawn and checked as far as its pull, so a step that only just fitted may now be blocked. No pull can be
 more than 179.9°. Round a real post, those extra degrees wind a little more bar, so the first and last
-straights each need that much more: 1.1 mm for 3°, with 10 mm bar on a 30 mm post.
+straights each need that much more: 1.1 mm for 3°, with 10 mm bar on a 30 mm post. If they use up the
+straight before a bend that's made, as in a tight U, that bend wraps round the post, and the bar beyond
+it winds on. One that curls away from the post just rolls on.
 
 A step's hold is the bar on the held side of its mark: the card's mark if you hold end A, and the card's
 cut less that mark if you hold end B. With any post, a clear step whose hold is under 50 mm has a line
@@ -78,6 +80,9 @@ suggestion may have such a step.
 
 Only the laying and the pull are checked. Room to swap ends or flip isn't, since you can stand the bar
 on end for that. A search has no time limit, and Esc stops it.
+
+One verdict can be false. Just after a blocked step has left the iron crossed, a step may say that the
+bar "strikes itself at 0°" though it would be clear. That's a known limit, so mend the earlier step first.
 
 ## What's proved, and what's tested
 
@@ -133,7 +138,7 @@ Only tested:
   strike and what it names, and the gaps at every 3° before it, for up to seven bends. Between those
   angles, pins are put where a corner only brushes them. Exact fits against the post have their own cases.
 - The geometry with springback, against both plain models, for up to six bends. That includes where
-  the straight bar runs out before the pull is done, which NOTES.md has a rule for.
+  the straight bar runs out before the pull is done, at one made bend or at several in a row.
 - That a stretch which can't be made dooms the whole bar. "No order works" is compared with trying
   every order for up to five bends, and every set of bends for up to twelve. Ornaments of up to
   thirty that are known to have an order all get one. All but the sets are tried round a real post too,

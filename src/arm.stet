@@ -87,17 +87,17 @@ fn walk(
   arm
 }
 
+pub fn Mark.moved(self, motion: Motion) -> Mark {
+  Mark { ..self, near: motion.carry(@near), far: motion.carry(@far) }
+}
+
 pub fn Arm.moved(self, motion: Motion) -> Arm {
   Arm {
     end: @end,
     tip: motion.carry(@tip),
     legs: @legs.map(leg => Segment { from: motion.carry(leg.from), to: motion.carry(leg.to) }),
     arcs: @arcs.map(arc => arc.moved(motion)),
-    marks: @marks.map(mark => Mark {
-      ..mark,
-      near: motion.carry(mark.near),
-      far: motion.carry(mark.far),
-    }),
+    marks: @marks.map(mark => mark.moved(motion)),
   }
 }
 

@@ -10,15 +10,16 @@ pub data Arc { center: Point, radius: F64, degrees: F64, from: Point, to: Point 
 
 pub type Curve = line(Line) | arc(Arc)
 
-// How a pull moves the free arm. It slides left by the length that's wound, and turns round the
+// How a pull moves the free arm. It slides back by the length that's wound, and turns round the
 // post.
-pub data Motion { slide: F64, rotation: Point }
+pub data Motion { slide: Point, rotation: Point }
 
+// That of an arm that leaves the post to the right, and is straight as far as it's wound.
 pub fn Motion.new(bend_radius: F64, degrees: F64) -> Motion {
-  Motion { slide: bend_radius * degrees.abs().to_radians(), rotation: heading(degrees) }
+  Motion { slide: point(bend_radius * degrees.abs().to_radians(), 0), rotation: heading(degrees) }
 }
 
-pub fn Motion.carry(self, place: Point) -> Point { (place - point(@slide, 0)).rotate(@rotation) }
+pub fn Motion.carry(self, place: Point) -> Point { (place - @slide).rotate(@rotation) }
 
 fn Line.segment(self) -> Segment { Segment { from: @from, to: @from + @ahead * @length } }
 
@@ -48,6 +49,8 @@ pub fn Arc.moved(self, motion: Motion) -> Arc {
     to: @to.rotate(motion.rotation),
   }
 }
+
+pub fn Arc.reversed(self) -> Arc { Arc { ..self, degrees: -@degrees, from: @to, to: @from } }
 
 fn Arc.spans(self, direction: Point) -> Bool {
   @from.cross(direction) * @sense() >= 0
@@ -87,6 +90,25 @@ pub fn Curve.chord(self) -> Segment {
   match self {
     :line(line) => line.segment()
     :arc(arc) => Segment { from: arc.at(arc.from), to: arc.at(arc.to) }
+  }
+}
+
+pub fn Curve.length(self) -> F64 {
+  match self {
+    :line(line) => line.length
+    :arc(arc) => arc.radius * arc.degrees.abs().to_radians()
+  }
+}
+
+// What's left of it without this length at its start.
+pub fn Curve.beyond(self, length: F64) -> Curve {
+  match self {
+    :line(line) =>
+      :line(Line { ..line, from: line.from + line.ahead * length, length: line.length - length })
+    :arc(arc) => {
+      degrees = (length / arc.radius).to_degrees() * arc.sense()
+      :arc(Arc { ..arc, degrees: arc.degrees - degrees, from: arc.from.rotate(heading(degrees)) })
+    }
   }
 }
 

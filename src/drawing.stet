@@ -93,8 +93,15 @@ pub fn draw_swing(edit frame: Frame, job: Job, swing: Swing, position: Position,
   touch = swing.touch_at(position)
   struck: Size? = if touch?.contact.target is some(:obstacle(index)) { index } else { none }
   var sketch = Sketch.new(frame.columns, frame.rows, places)
-  for corner in corners(swing.free) {
-    sketch.path(corner, radius, swing.degrees(swing.finish), faint_style)
+  for feed in swing.feeds {
+    for corner in corners(swing.free)[feed.leg..] {
+      sketch.path(
+        radius,
+        swing.degrees(feed.end - feed.start),
+        faint_style,
+        share => feed.motion(feed.partway(share)).carry(corner),
+      )
+    }
   }
 
   add_arm(edit sketch, swing.free, faint_style, spacing: 2)
@@ -103,7 +110,7 @@ pub fn draw_swing(edit frame: Frame, job: Job, swing: Swing, position: Position,
   free = swing.free_at(position)
   add_post_rim(edit sketch, bench)
   add_arm(edit sketch, swing.held, held_style)
-  sketch.arc(swing.wound_at(position), free_style)
+  for arc in swing.wound_at(position) { sketch.arc(arc, free_style) }
   add_arm(edit sketch, free, free_style)
   sketch.stamp(post, 'O', post_style)
   if touch is some(found) { sketch.stamp(found.place, 'X', strike_style) }
@@ -138,7 +145,12 @@ pub fn draw_bench(edit frame: Frame, job: Job, selected: Size) {
 
   var sketch = Sketch.new(frame.columns, frame.rows, places + [bar.from, bar.to, pulled])
   sketch.line(bar, faint_style, spacing: 2)
-  sketch.path(bar.to, radius, quarter_turn, faint_style)
+  sketch.path(
+    radius,
+    quarter_turn,
+    faint_style,
+    share => Motion.new(radius, quarter_turn * share).carry(bar.to),
+  )
   chosen: Size? = if bench.obstacles.is_empty() { none } else { selected }
   add_obstacles(edit sketch, bench, chosen, free_style)
   add_post_rim(edit sketch, bench)

@@ -1,6 +1,8 @@
 import ./example
 import ./measure { Length, PostDiameter }
-import ./samples { curly_job_on_post, job_of, on_post, random_job, random_job_on_post }
+import ./samples {
+  cramped_job_on_post, curly_job_on_post, job_of, on_post, random_job, random_job_on_post, springy,
+}
 
 fn picture(job: Job, index: Size, position: Position, zoom: Zoom = :swing) -> Text {
   var frame = Frame.new((48, 16))
@@ -35,7 +37,12 @@ test "zooming out brings in a distant obstacle" {
 }
 
 test "a picture has an X just when its step is blocked" (seed: u64) {
-  job = each(random_job(seed, 4), random_job_on_post(seed, 4), curly_job_on_post(seed))
+  job = each(
+    random_job(seed, 4),
+    random_job_on_post(seed, 4),
+    curly_job_on_post(seed),
+    cramped_job_on_post(seed),
+  )
   for index in 0..job.steps.size {
     strike = swing.strike_of(job, index)
     position = strike?.position else swing.swing_of(job, index).finish
@@ -98,6 +105,16 @@ test "the post is drawn to scale, between the legs of a U" {
   columns = dots_beside_post(picture(job, 1, swing.position_of(90)))
   [leg, rim, other_rim, other_leg, ..] = columns else panic("it has only {columns}")
   expect (F64(other_rim - rim) - F64(other_leg - leg) * to_float(diameter) / 200).abs() <= 1
+}
+
+// The U's far leg has turned 15° past level, and mark 1 stays at the back of the post.
+test "a tight U is drawn wrapped round the post" {
+  var job = springy(15, on_post(190, job_of(300, [(90, 200), (90, 300)])))
+  job.hold(1, :b)
+  text = picture(job, 1, swing.position_of(105))
+  ((post_column, post_row), (a_column, a_row)) = (cell_of(text, 'O'), cell_of(text, 'A'))
+  expect not text.contains("X") and a_column < post_column and a_row < post_row
+  expect cell_of(text, '1').0 == post_column and cell_of(text, '1').1 < a_row
 }
 
 test "the plan of the bench has a rim round a real post" {

@@ -61,8 +61,8 @@ fn Run.shortened(self, cut: F64, is_at_start: Bool) -> Run {
 }
 
 // What's pulled past the bend's angle winds the straight bar that follows. A made bend that curls
-// the same way stays as it is, and the winding goes on beyond it. At one that curls away, the rest is
-// wound as if there were bar for it, and the straight is left with a negative length.
+// the same way stays as it is, and the winding goes on beyond it. At one that curls away, the rest
+// is wound as if there were bar for it, and the straight is left with a negative length.
 //
 // Returns the part that was wound last.
 fn wind_on(edit parts: List<(F64, F64)>, wound: Size, way: Int, radians: F64) -> Size {
@@ -99,7 +99,9 @@ pub fn Lie.leaves_post_at(self, holds_a: Bool) -> Place {
   if holds_a { run.place(run.length) } else { run.start }
 }
 
-pub fn runs(job: Job, step_index: Size, pulled: F64) -> List<Run> { lie(job, step_index, pulled).runs }
+pub fn runs(job: Job, step_index: Size, pulled: F64) -> List<Run> {
+  lie(job, step_index, pulled).runs
+}
 
 // How the bar lies when a step has been pulled so many degrees.
 pub fn lie(job: Job, step_index: Size, pulled: F64) -> Lie {
@@ -240,8 +242,8 @@ pub fn gaps(job: Job, step_index: Size, pulled: F64) -> Gaps {
   wound = wound_index(job, step_index)
   (low, high) = (min(wound, last_wound), max(wound, last_wound))
 
-  // It takes more than half a circle for the bar to come back to itself. So places that are within a
-  // quarter circle of each other's runs are only joined.
+  // It takes more than half a circle for the bar to come back to itself. So places that are within
+  // a quarter circle of each other's runs are only joined.
   quarter = (number(job.bench.post) / 2 + half) * pi / 2
   for first in 0..=high {
     for second in max(low, first + 1)..bar.size {

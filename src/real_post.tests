@@ -215,7 +215,25 @@ test "with springback, the pull ends where the plain model's does" (seed: u64) {
     free = swing.free_at(swing.finish)
     expect is_at(free.legs[0].from, lie.leaves_post_at(step.held is :a))
     expect is_at(free.tip, if free.end is :a { runs[0].start } else { last.place(last.length) })
+
+    // The picture has every arc, and each made bend's mark is on that bend.
+    arcs = swing.held.arcs + swing.wound_at(swing.finish) + free.arcs
+    curved = runs.sum(run => run.length * run.curvature.abs()).to_degrees()
+    expect (arcs.sum(arc => arc.degrees.abs()) - curved).abs() < 1e-6
+    for mark in free.marks {
+      if job.shape_after(index)[mark.bend] == 0 { continue }
+      bend = runs[3 * mark.bend + if step.held is :a { 1 } else { 2 }]
+      expect is_at(if free.end is :a { mark.far } else { mark.near }, bend.start)
+    }
   }
+}
+
+// A pin is put where the model has the free end's cut at the end of the pull.
+fn with_pin_at_finish(job: Job, index: Size) -> Job {
+  runs = plain_winding.runs(job, index, in_degrees(swing_of(job, index).finish))
+  last = runs[runs.size - 1]
+  tip = if job.steps[index].held is :a { last.place(last.length) } else { runs[0].start }
+  beside(job, pin(nearest_tenth(tip.0), nearest_tenth(tip.1), 0.2))
 }
 
 test "and its strikes are the plain model's, even where the straight bar runs out" {
@@ -226,10 +244,12 @@ test "and its strikes are the plain model's, even where the straight bar runs ou
     for index, step in job.steps {
       strike = expect_plain_verdict(job, index)
       if strike is none { clear += 1 }
-      if (strike?.position else 0) > position_of(job.bar.bends[step.bend].angle) { overpulled += 1 }
+
+      late = strike else expect_plain_verdict(with_pin_at_finish(job, index), index)
+      if (late?.position else 0) > position_of(job.bar.bends[step.bend].angle) { overpulled += 1 }
 
       swing = swing_of(job, index)
-      if swing.wound_at(swing.finish).degrees != swing.degrees(swing.finish) { run_out += 1 }
+      if swing.wound_at(swing.finish)[0].degrees != swing.degrees(swing.finish) { run_out += 1 }
     }
   }
 
@@ -246,11 +266,14 @@ test "so are those of bends that are cramped together, whichever way they curl" 
       stop = strike?.position else swing_of(job, index).finish
       last_wound = plain_winding.lie(job, index, in_degrees(stop)).last_wound
       if (last_wound - 1) / 3 == step.bend { continue }
-      if strike is none { wrapped += 1 } else { struck_after += 1 }
+      if strike is none { wrapped += 1 }
+
+      late = strike else expect_plain_verdict(with_pin_at_finish(job, index), index)
+      if (late?.position else 0) > swing_of(job, index).feeds[0].end { struck_after += 1 }
     }
   }
 
-  expect wrapped > 100 and struck_after > 10
+  expect wrapped > 100 and struck_after > 50
 }
 
 // The made bend rolls on so far that its start lies over the held leg.

@@ -5,8 +5,8 @@ import ./bench { Direction }
 import ./grip { End, Pull }
 import ./measure { PostDiameter, Springback }
 import ./samples {
-  curly_job_on_post, job_of, on_post, pin, random_job, random_job_on_post, springy, wall,
-  with_random_springback,
+  cramped_job_on_post, curly_job_on_post, job_of, on_post, pin, random_job, random_job_on_post,
+  springy, wall, with_random_springback,
 }
 
 fn outcome_within(max_tries: Size, job: Job) -> Outcome {
@@ -92,6 +92,19 @@ test "so does each walk with springback, on either kind of post" {
     })
 
     is_possible = can_be_finished(job, 0)
+    expect_answer(job, is_possible, max_tries: 2000)
+    if not is_possible { hopeless += 1 } else if not is_clear(job) { mended += 1 }
+  }
+
+  expect mended > 30 and hopeless > 30
+}
+
+test "so does each walk when the springback runs from one bend into the next" {
+  set_time_limit(120s)
+  var mended = 0, hopeless = 0
+  for seed in 0..300 {
+    job = cramped_job_on_post(u64(seed))
+    is_possible = has_clear_order(job)
     expect_answer(job, is_possible, max_tries: 2000)
     if not is_possible { hopeless += 1 } else if not is_clear(job) { mended += 1 }
   }

@@ -1,7 +1,7 @@
 // Draws things on the bench in a grid of characters, to scale. Lines use Braille's dots, of which a
 // cell has 2 by 4, so that they're about square.
 import extra/tui { Frame, Style }
-import ./curve { Arc, Motion }
+import ./curve { Arc }
 import ./geometry { Point, Segment, Solid, dot_at, point }
 
 type Cell = blank | dots(u8, Style) | glyph(Char, Style)
@@ -78,12 +78,17 @@ pub fn Sketch.arc(edit self, arc: Arc, style: Style, spacing: F64 = 1) {
   for step in 0..=steps { @plot(arc.partway(F64(step) / F64(steps)), style) }
 }
 
-// The dotted path of a place on the free arm, as that winds counterclockwise round the post.
-pub fn Sketch.path(edit self, start: Point, bend_radius: F64, degrees: F64, style: Style) {
-  steps = @steps_along((start.length() + bend_radius) * degrees.abs().to_radians(), 3)
-  for step in 0..=steps {
-    @plot(Motion.new(bend_radius, degrees * F64(step) / F64(steps)).carry(start), style)
-  }
+// The dotted path of a place on the free arm, as that winds so many degrees round the post.
+// `place_at` says where it is after each share of the way.
+pub fn Sketch.path(
+  edit self,
+  bend_radius: F64,
+  degrees: F64,
+  style: Style,
+  place_at: fn(F64) -> Point,
+) {
+  steps = @steps_along((place_at(0).length() + bend_radius) * degrees.abs().to_radians(), 3)
+  for step in 0..=steps { @plot(place_at(F64(step) / F64(steps)), style) }
 }
 
 // Fills each cell that the solid reaches into, so that even the thinnest is seen.

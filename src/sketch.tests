@@ -26,7 +26,7 @@ test "a pin is seen wherever it falls in a cell" {
 test "what doesn't fit is cut off" {
   var sketch = Sketch.new(each(0..3), each(0..3), [point(0, 0)])
   sketch.line(Segment { from: point(-50, -50), to: point(50, 50) }, Style {})
-  sketch.path(point(2, 0), 0, 180, Style {})
+  sketch.path(0, 180, Style {}, share => geometry.heading(180 * share) * 2)
   sketch.arc(Arc.new(point(0, 0), 2, point(1, 0), 170), Style {})
   sketch.label(point(0, 0), "100", Style {})
   expect not lines_of(sketch).any(line => line.contains("1"))

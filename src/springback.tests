@@ -57,19 +57,12 @@ test "no iron is wound beyond the cut" {
 }
 
 // 3° winds 1.05 mm.
-test "a made bend that's drawn onto the post strikes it, unless it's held or curls away" {
-  for (turn, between, verdict) in [
-    (Degrees.units(900), Length.units(400), "the free end strikes the post at 90°"),
-    (90, 41, "the free end strikes the post at 92.8°"),
-    (90, 41.1, "clear"),
-    (-90, 40, "clear"),
-  ] {
-    var job = springy(3, on_post(30, job_of(100, [(turn, between), (90, 100)])))
-    job.bench.pull = each(Pull.all)
-    expect verdicts(job) == ["clear", "clear"]
-    job.hold(1, :b)
-    expect verdicts(job) == ["clear", verdict]
-  }
+test "a made bend that's drawn onto the post is clear, whichever way it curls" {
+  (turn, between) = each((Degrees.units(900), Length.units(400)), (90, 41), (90, 41.1), (-90, 40))
+  var job = springy(3, on_post(30, job_of(100, [(turn, between), (90, 100)])))
+  job.bench.pull = each(Pull.all)
+  job.hold(1, each(:a, :b))
+  expect verdicts(job) == ["clear", "clear"]
 }
 
 test "the Order page and the card tell the same pull" {

@@ -9,6 +9,8 @@ pub fn Strip.moved(self, motion: Motion) -> Strip {
   Strip { ..self, center: @center.moved(motion) }
 }
 
+pub fn Strip.beyond(self, length: F64) -> Strip { Strip { ..self, center: @center.beyond(length) } }
+
 // A rod that holds all of it, and is quicker to measure.
 pub fn Strip.bound(self) -> Rod {
   Rod { center: @center.chord(), radius: @radius + @center.bulge() }

@@ -1,12 +1,12 @@
 // One bend's swing round the post, and the check of whether it strikes anything. The hazards
 // here are those of a post of 0, on which the free arm pivots. winding.stet has a real post's.
-part winding
+part feed, winding
 
 import ./allowance { bend_radius }
 import ./arm { Arm, lay_out }
 import ./bar { Bar, Shape }
 import ./bench { Bench, Obstacle }
-import ./curve { Arc, Line, Motion }
+import ./curve { Arc, Motion }
 import ./geometry { Point, Rod, Solid, dot_at, heading, point, post }
 import ./grip { Pull, grip_for }
 import ./job { Job, Step }
@@ -34,15 +34,12 @@ pub type Swing {
   pub readonly held: Arm,
   pub readonly free: Arm,
   pub readonly finish: Position,
-  // Where the bar stops winding. It's before the finish only if the straight bar runs out.
-  fully_wound: Position,
+  pub readonly feeds: List<Feed>,
   pull: Pull,
   radius: F64,
-  bend_radius: F64,
   hazards: List<Hazard> = [],
-  // A real post has these two in place of hazards.
-  winding: Winding? = none,
-  pairs: List<Pair> = [],
+  // A real post has one of these for each feed, in place of hazards.
+  windings: List<Winding> = [],
 }
   claim @finish > 0
 
@@ -63,34 +60,34 @@ pub fn Swing.new(bar: Bar, bench: Bench, shape: Shape, step: Step) -> Swing {
   }
 
   // It looks out for every obstacle and for the held arm, and for nothing else.
-  claim (result.winding is none) == (bench.post == 0)
+  claim result.windings.is_empty() == (bench.post == 0)
   claim if bench.post == 0 {
     every hazard: Hazard {
       result.has_hazard(hazard) == result.is_hazard(hazard, bench.obstacles)
     }
   }
 
-  // A real post is in the way too.
-  claim if result.winding is some(winding) {
-    identical(winding.fixtures, fixtures_of(bench)) and result.pairs == winding.pairs()
-  }
+  // A real post is in the way too, all through the pull.
+  claim covers(result.feeds, result.finish)
+  claim if bench.post > 0 { result.windings.size == result.feeds.size }
+  claim every index, winding in result.windings { winding.watches(result.feeds[index], bench) }
 
-  grip = grip_for(bar.bends[step.bend].side, bench.pull, step.held)
-  finish = position_of(bar.pull_for(bar.bends[step.bend]))
+  bend = bar.bends[step.bend]
+  grip = grip_for(bend.side, bench.pull, step.held)
+  finish = position_of(bar.pull_for(bend))
+  free_arm = lay_out(bar, bench, shape, step.bend, step.held.other(), grip)
+  feeds = feeds_of(free_arm, bench.pull, bend_radius(bar, bench.post), bend.angle, finish)
   var swing = Swing {
     held: lay_out(bar, bench, shape, step.bend, step.held, grip),
-    free: lay_out(bar, bench, shape, step.bend, step.held.other(), grip),
+    free: free_arm,
     finish,
-    fully_wound: finish,
+    feeds,
     pull: bench.pull,
     radius: to_float(bar.thickness) / 2,
-    bend_radius: bend_radius(bar, bench.post),
   }
 
   if bench.post > 0 {
-    swing.fully_wound = swing.end_of_winding(bar.bends[step.bend].angle)
-    winding = Winding.new(swing, bench)
-    (swing.pairs, swing.winding) = (winding.pairs(), winding)
+    swing.windings = swing.windings_on(bench)
     return swing
   }
 
@@ -253,24 +250,6 @@ pub fn Swing.degrees(self, position: Position) -> F64 {
 
 pub fn Swing.rotation(self, position: Position) -> Point { heading(@degrees(position)) }
 
-pub fn Swing.motion(self, position: Position) -> Motion {
-  Motion.new(@bend_radius, @degrees(position))
-}
-
-// As much of the bend as has been wound round the post.
-pub fn Swing.wound_at(self, position: Position) -> Arc {
-  Arc.new(post, @bend_radius, point(0, -@pull.sense()), @degrees(min(position, @fully_wound)))
-}
-
-// What's left of the free arm, whose first leg now starts where the wound part ends.
-pub fn Swing.free_at(self, position: Position) -> Arm {
-  wound = @wound_at(position)
-  is_all_wound = position > @fully_wound and @free.arcs.is_empty()
-  var free = @free.moved(@motion(if is_all_wound { @fully_wound } else { position }))
-  free.legs[0].from = wound.at(wound.to)
-  free
-}
-
 // The gap between the bar's surface and the hazard's solid.
 fn Swing.gap(self, hazard: Hazard, rotation: Point) -> geometry.Gap {
   leg = if hazard.contact.part is :free { hazard.leg.turned(rotation) } else { hazard.leg }
@@ -282,21 +261,13 @@ spec fn Swing.is_touching(self, hazard: Hazard, position: Position) -> Bool {
 }
 
 spec fn Swing.has_touch(self, position: Position) -> Bool {
-  if @winding is some(winding) {
-    any pair in @pairs { winding.is_touching(pair, position) }
-  } else {
-    any hazard in @hazards { @is_touching(hazard, position) }
-  }
+  (any winding in @windings { winding.has_touch(position) })
+    or any hazard in @hazards { @is_touching(hazard, position) }
 }
 
 spec fn Swing.has_contact(self, contact: Contact, position: Position) -> Bool {
-  if @winding is some(winding) {
-    any pair in @pairs {
-      winding.contact(pair) == contact and winding.is_touching(pair, position)
-    }
-  } else {
-    any hazard in @hazards { hazard.contact == contact and @is_touching(hazard, position) }
-  }
+  (any winding in @windings { winding.has_contact(contact, position) })
+    or any hazard in @hazards { hazard.contact == contact and @is_touching(hazard, position) }
 }
 
 pub data Touch { contact: Contact, place: Point }
@@ -306,7 +277,9 @@ pub fn Swing.touch_at(self, position: Position) -> Touch? {
   claim (result is none) == not @has_touch(position)
   claim if result is some(touch) { @has_contact(touch.contact, position) }
 
-  if @winding is some(winding) { return winding.touch_at(@pairs, position) }
+  for winding in @windings {
+    if winding.touch_at(position) is some(touch) { return touch }
+  }
 
   rotation = @rotation(position)
   for hazard in @hazards {
@@ -358,7 +331,9 @@ fn Swing.earliest_touch(self) -> Position? {
   claim if result is some(position) { 0 <= position < @finish }
   claim if result is some(position) { @has_touch(position) }
 
-  if @winding is some(winding) { return winding.earliest_touch(@pairs, @finish) }
+  for winding in @windings {
+    if winding.earliest_touch(@finish) is some(position) { return position }
+  }
 
   var earliest: Position? = none
   for hazard in @hazards {

@@ -5,10 +5,14 @@ part of swing
 // Iron may go this far into the post, so that an exact fit is clear.
 const post_give = 0.01
 
-// The free arm's first leg is the one that feeds the bend, and so gets shorter.
+// Iron that's this many degrees of bend apart is far enough for the gap to be more than a touch.
+const least_bend = 0.1
+
+// The leg that feeds the bend gets shorter. What an earlier feed left on the post counts as held.
 type Role = held | wound | feeding | free
 
-// A leg or a bend. The wound one is as it finishes, and the others are as they start.
+// A leg or a bend. The wound one is as it finishes, and the free ones are as they lay before the
+// pull.
 type Piece {
   role: Role,
   strip: Strip,
@@ -17,6 +21,8 @@ type Piece {
   // The range of the bar's headings from the post to its far end, in degrees the way of the pull.
   least_turn: F64 = 0,
   most_turn: F64 = 0,
+  // How much bar lies between it and the wound one, as the feed starts.
+  distance: F64 = 0,
 }
 
 // An obstacle, or the post.
@@ -25,58 +31,73 @@ type Fixture { solid: Solid, ring: Ring, target: Target }
 // The positions of a piece and a fixture, or of a piece and another that's nearer the held end.
 type Pair = fixture(Size, Size) | iron(Size, Size)
 
+// What happens in one feed.
 type Winding {
-  pull: Pull,
-  bend_radius: F64,
+  feed: Feed,
   // How many degrees the free arm turns, and how many of bar are wound.
   angle: F64,
   wound_angle: F64,
-  // The held arm's come first, then the wound one, then the free arm's.
+  // The held ones come first, then the wound one, then the free arm's.
   pieces: List<Piece>,
   wound: Size,
   fixtures: List<Fixture>,
+  pairs: List<Pair> = [],
 } where wound < pieces.size
 
-// A bend always has the bar for its own angle. The springback winds more, out of the straight that
-// follows, and that may soon end at the cut or at a bend that's made.
-fn Swing.end_of_winding(self, angle: Degrees) -> Position {
-  all_of_it = (@free.legs[0].length() / @bend_radius).to_degrees() * F64(degree)
-  all_of_it.to_int_clamped(position_of(angle), @finish)
+spec fn Winding.watches(self, feed: Feed, bench: Bench) -> Bool {
+  identical(@feed, feed)
+    and identical(@fixtures, fixtures_of(bench))
+    and every pair: Pair { @pairs.has(pair) == @might_touch(pair) }
 }
 
-fn Winding.new(swing: Swing, bench: Bench) -> Winding {
-  bend = Strip { center: :arc(swing.wound_at(swing.finish)), radius: swing.radius }
-  held = swing.pieces_of(:held)
-  Winding {
-    pull: swing.pull,
-    bend_radius: swing.bend_radius,
-    angle: swing.degrees(swing.finish).abs(),
-    wound_angle: swing.degrees(swing.fully_wound).abs(),
+fn Swing.windings_on(self, bench: Bench) -> List<Winding> {
+  claim result.size == @feeds.size
+  claim every index, winding in result { winding.watches(@feeds[index], bench) }
+
+  var windings = List<Winding>()
+  for feed in @feeds { windings.push(Winding.new(self, feed, bench)) }
+  windings
+}
+
+fn Winding.new(swing: Swing, feed: Feed, bench: Bench) -> Winding {
+  claim result.watches(feed, bench)
+
+  var held = swing.held.strips(point(-1, 0), swing.radius)
+  for arc in swing.settled_before(feed) {
+    held.insert(0, Strip { center: :arc(arc.reversed()), radius: swing.radius })
+  }
+
+  wound_angle = feed.wound_degrees(feed.end)
+  bend = Strip { center: :arc(feed.arc(0, wound_angle)), radius: swing.radius }
+  free = swing.free.strips(point(1, 0), swing.radius)
+  var winding = Winding {
+    feed,
+    angle: in_degrees(feed.end - feed.start),
+    wound_angle,
     wound: held.size,
-    pieces: held
+    pieces: pieces_of(held, :held, feed)
       + [Piece { role: :wound, strip: bend, ring: ring_of(:rod(bend.bound())) }]
-      + swing.pieces_of(:free),
+      + pieces_of(free[2 * feed.leg..], :free, feed),
     fixtures: fixtures_of(bench),
   }
+
+  winding.pairs = winding.pairs_in_reach()
+  winding
 }
 
-fn Swing.pieces_of(self, part: Part) -> List<Piece> {
-  strips = if part is :held {
-    @held.strips(point(-1, 0), @radius)
-  } else {
-    @free.strips(point(1, 0), @radius)
-  }
-
+// The strips run outward from the post.
+fn pieces_of(strips: [Strip], part: Part, feed: Feed) -> List<Piece> {
   // Only the slide changes a distance from the post.
-  slide = if part is :held { 0 } else { @motion(@finish).slide }
-  var pieces = List<Piece>(), turn = 0.0, least_turn = 0.0, most_turn = 0.0
+  slide = if part is :held { 0 } else { feed.bend_radius * in_degrees(feed.end).to_radians() }
+  var pieces = List<Piece>(), turn = 0.0, least_turn = 0.0, most_turn = 0.0, distance = 0.0
   for index, strip in strips {
-    if strip.center is :arc(arc) { turn += arc.degrees * @pull.sense() }
+    if strip.center is :arc(arc) { turn += arc.degrees * feed.pull.sense() }
     (least_turn, most_turn) = (min(least_turn, turn), max(most_turn, turn))
     at_rest = ring_of(:rod(strip.bound()))
     ring = Ring { inner: at_rest.inner - slide, outer: at_rest.outer + slide }
     role: Role = if part is :held { :held } else if index == 0 { :feeding } else { :free }
-    pieces.push(Piece { role, strip, ring, least_turn, most_turn })
+    pieces.push(Piece { role, strip, ring, least_turn, most_turn, distance })
+    distance += strip.center.length()
   }
 
   pieces
@@ -120,13 +141,26 @@ fn can_reach(piece: Piece, fixture: Fixture) -> Bool {
   }
 }
 
+// Once a leg is used up, the iron beyond it lies against the iron before it, and if it rolls on,
+// they overlap at the kink. That reaches less than a quarter circle back. This is how much of a
+// piece's start is only joined to the other in that way.
+fn Winding.joined_length(self, piece: Piece, other: Piece) -> F64 {
+  if piece.role is not :free { return 0 }
+
+  per_degree = @feed.bend_radius.to_radians()
+  is_at_joint = other.role is :wound or other.distance < (90 - @wound_angle) * per_degree
+  if is_at_joint { max((@angle + least_bend) * per_degree - piece.distance, 0) } else { 0 }
+}
+
 fn Winding.can_meet(self, piece: Piece, other: Piece) -> Bool {
   turn = if piece.role is :free { @angle } else { @wound_angle }
-  piece.ring.overlaps(other.ring) and turn_to_meet(piece, other) <= turn
+  piece.ring.overlaps(other.ring)
+    and turn_to_meet(piece, other) <= turn
+    and @joined_length(piece, other) <= piece.strip.center.length()
 }
 
 // The pairs that might touch somewhere in the swing.
-fn Winding.pairs(self) -> List<Pair> {
+fn Winding.pairs_in_reach(self) -> List<Pair> {
   claim every pair: Pair { result.has(pair) == @might_touch(pair) }
 
   var pairs = List<Pair>()
@@ -163,7 +197,7 @@ spec fn Winding.might_touch(self, pair: Pair) -> Bool {
   }
 }
 
-// The order in which `pairs` goes through them.
+// The order in which `pairs_in_reach` goes through them.
 spec fn is_before(pair: Pair, next: Pair) -> Bool {
   match (pair, next) {
     (:fixture(piece, other), :fixture(next_piece, next_other))
@@ -179,36 +213,27 @@ fn Winding.contact(self, pair: Pair) -> Contact {
   Contact { part: if piece < @wound { :held } else { :free }, target: @fixtures[fixture].target }
 }
 
-// How far the pull has got, in degrees, and what that has done to the free arm.
-type Stage { pulled: F64, motion: Motion }
+// How far the pull has got, and what that has done to the free arm. It stops at the feed's end.
+type Stage { position: Position, motion: Motion }
 
 fn Winding.stage(self, position: Position) -> Stage {
-  pulled = F64(position) / F64(degree)
-  Stage { pulled, motion: Motion.new(@bend_radius, pulled * @pull.sense()) }
+  reached = min(position, @feed.end)
+  Stage { position: reached, motion: @feed.motion(reached) }
 }
 
 // Where a piece has got to. The wound one leaves out so many degrees at its start and at its end.
 fn Winding.placed(self, piece: Piece, stage: Stage, left_out: (F64, F64) = (0, 0)) -> Strip {
-  match (piece.role, piece.strip.center) {
-    (:held, _) => piece.strip
-    (:wound, _) => {
-      from = heading((left_out.0 - 90) * @pull.sense())
-      degrees = (min(stage.pulled - left_out.1, @wound_angle) - left_out.0) * @pull.sense()
-      Strip { ..piece.strip, center: :arc(Arc.new(post, @bend_radius, from, degrees)) }
+  match piece.role {
+    :held => piece.strip
+    :wound => {
+      pulled = in_degrees(stage.position - @feed.start)
+      degrees = min(pulled - left_out.1, @wound_angle) - left_out.0
+      Strip { ..piece.strip, center: :arc(@feed.arc(left_out.0, degrees)) }
     }
-    (:feeding, :line(leg)) => {
-      // Once it's used up, it stays at the end of the wound one.
-      motion = if stage.pulled > @wound_angle {
-        Motion.new(@bend_radius, @wound_angle * @pull.sense())
-      } else {
-        stage.motion
-      }
-
-      fed = motion.slide
-      rest = Line { ..leg, from: leg.from + leg.ahead * fed, length: leg.length - fed }
-      Strip { ..piece.strip, center: :line(rest) }.moved(motion)
-    }
-    (:feeding | :free, _) => piece.strip.moved(stage.motion)
+    // Once it's used up, it stays at the end of the wound one.
+    :feeding if stage.position > @feed.fully_wound => @placed(piece, @stage(@feed.fully_wound))
+    :feeding => piece.strip.beyond(@feed.fed_at(stage.position)).moved(stage.motion)
+    :free => piece.strip.moved(stage.motion)
   }
 }
 
@@ -219,7 +244,9 @@ fn Winding.gap(self, pair: Pair, stage: Stage) -> geometry.Gap {
       @placed(@pieces[piece], stage).least_gap_to(@fixtures[fixture].solid)
     :iron(piece, other) => {
       joined = turn_to_meet(@pieces[piece], @pieces[other])
-      own = @placed(@pieces[piece], stage, (joined, 0))
+      var own = @placed(@pieces[piece], stage, (joined, 0))
+      at_joint = @joined_length(@pieces[piece], @pieces[other])
+      if at_joint > 0 { own = own.beyond(at_joint) }
       own.least_gap_to_strip(@placed(@pieces[other], stage, (0, joined)))
     }
   }
@@ -227,28 +254,39 @@ fn Winding.gap(self, pair: Pair, stage: Stage) -> geometry.Gap {
 
 // The first position at which a pair could touch.
 fn Winding.start(self, pair: Pair) -> Position {
-  claim result >= 0
+  claim result >= @feed.start
 
-  :iron(piece, other) = pair else return 0
+  :iron(piece, other) = pair else return @feed.start
   turn = turn_to_meet(@pieces[piece], @pieces[other]) * F64(degree)
-  turn.ceil().to_int(0, 180 * degree) else panic("it's at most half a circle")
+  @feed.start + (turn.ceil().to_int(0, 180 * degree) else panic("it's at most half a circle"))
+}
+
+// After the feed's end, its leg and the snug bend stay as they are, and so does anything that they
+// touch. The next winding has the pieces beyond them.
+fn Winding.is_watched(self, pair: Pair, position: Position) -> Bool {
+  (:fixture(piece, _) | :iron(piece, _)) = pair
+  @start(pair) <= min(position, @feed.end) and (position <= @feed.end or piece <= @wound + 2)
 }
 
 spec fn Winding.is_touching(self, pair: Pair, position: Position) -> Bool {
-  position >= @start(pair) and @gap(pair, @stage(position)).distance <= touching
+  @is_watched(pair, position) and @gap(pair, @stage(position)).distance <= touching
 }
 
-fn Winding.touch_at(self, pairs: [Pair], position: Position) -> Touch? {
-  claim (result is none) == every pair in pairs { not @is_touching(pair, position) }
-  claim if result is some(touch) {
-    any pair in pairs {
-      @contact(pair) == touch.contact and @is_touching(pair, position)
-    }
-  }
+spec fn Winding.has_touch(self, position: Position) -> Bool {
+  any pair in @pairs { @is_touching(pair, position) }
+}
+
+spec fn Winding.has_contact(self, contact: Contact, position: Position) -> Bool {
+  any pair in @pairs { @contact(pair) == contact and @is_touching(pair, position) }
+}
+
+fn Winding.touch_at(self, position: Position) -> Touch? {
+  claim (result is none) == not @has_touch(position)
+  claim if result is some(touch) { @has_contact(touch.contact, position) }
 
   stage = @stage(position)
-  for pair in pairs {
-    if position < @start(pair) { continue }
+  for pair in @pairs {
+    if not @is_watched(pair, position) { continue }
 
     gap = @gap(pair, stage)
     if gap.distance <= touching { return Touch { contact: @contact(pair), place: gap.point } }
@@ -260,7 +298,7 @@ fn Winding.touch_at(self, pairs: [Pair], position: Position) -> Touch? {
 // A pair's gap closes by no more than this for each radian of the pull. Seen from either of them,
 // the other turns about a place that's `bend_radius` from the post's center.
 fn Winding.closing_rate(self, pair: Pair) -> F64 {
-  @bend_radius + match pair {
+  @feed.bend_radius + match pair {
     :fixture(piece, fixture) => min(@pieces[piece].ring.outer, @fixtures[fixture].ring.outer)
     :iron(piece, other) => min(@pieces[piece].ring.outer, @pieces[other].ring.outer)
   }
@@ -268,16 +306,14 @@ fn Winding.closing_rate(self, pair: Pair) -> F64 {
 
 // Creeps up on each pair, and never turns far enough to close its gap. So nothing is jumped, not
 // even by a corner, and what's found in a stretch of the bar is found in the whole bar too.
-fn Winding.earliest_touch(self, pairs: [Pair], finish: Position) -> Position? {
-  claim if result is some(position) {
-    0 <= position < finish and any pair in pairs { @is_touching(pair, position) }
-  }
+fn Winding.earliest_touch(self, finish: Position) -> Position? {
+  claim if result is some(position) { @feed.start <= position < finish and @has_touch(position) }
 
   var earliest: Position? = none
-  for pair in pairs {
+  for pair in @pairs {
     rate = @closing_rate(pair)
     var position = @start(pair)
-    while position < (earliest else finish) {
+    while position < (earliest else finish) and position <= @feed.end {
       gap = @gap(pair, @stage(position)).distance
       if gap <= touching { earliest = position }
       position += turn_to_move(gap - touching, rate)
