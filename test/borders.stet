@@ -1,0 +1,65 @@
+// Asks the built program, PROGRAM, for a suggestion for long borders, and times it.
+import exec
+import io
+import settings
+import tasks
+import extra/tui
+import /src/bar { Bend, Side }
+import /src/bench { Block, Obstacle, Wall }
+import /src/job { Job }
+import /src/job_file
+import /src/measure { Degrees, Length }
+
+// Each turn is positive to the left, and they repeat. It's bent between a wall and a vise.
+fn border(turns: [Degrees], count: Size, wall: Length) -> Job {
+  var job = Job.new(10, 100)
+  for index in 0..count {
+    turn = turns[index % turns.size]
+    side: Side = if turn > 0 { :left } else { :right }
+    job.insert_bend(index, Bend { side, angle: turn.abs(), straight: 100 })
+  }
+
+  job.bench.post = 30
+  job.bench.obstacles = [
+    Obstacle { name: "wall", outline: :wall(Wall { direction: :back, distance: wall }) },
+    Obstacle { name: "vise", outline: :block(Block { x: 280, y: -340, width: 220, depth: 160 }) },
+  ]
+  job
+}
+
+fn expect_suggestion(job: Job, limit: Duration) {
+  io.save("border.json", job_file.to_json(job))
+  program = settings.program("PROGRAM") else panic("PROGRAM isn't set")
+  options = exec.Start {
+    input: :terminal,
+    output: :terminal,
+    rows: 24,
+    columns: 80,
+    input_permit: exec.any_input(),
+  }
+
+  :started(child) = exec.start("{program} border.json", options) else panic("it didn't start")
+  terminal = Exec.stream(child, :input) else panic("it has no terminal")
+  var screen = tui.Pane.new(80, 24, 0), has_asked = false
+  deadline = Clock.monotonic() + limit
+  loop {
+    shown = screen.frame(0).text()
+    if shown.contains("Suggested order") and shown.contains("all clear") { return }
+    if Clock.monotonic() > deadline { panic("there was no suggestion within {limit}:\n{shown}") }
+
+    if not has_asked and shown.contains("suggest") {
+      terminal.add("s".bytes)
+      has_asked = true
+    }
+
+    output = tasks.limit_waits(limit, () => terminal.next()) catch _ { none }
+    _ = screen.push(output else panic("it stopped at:\n{shown}"))
+  }
+}
+
+fn main() {
+  expect_suggestion(border([45, -90, 45], 22, wall: 540), 10s)
+  expect_suggestion(border([45, -90, 45], 25, wall: 540), 10s)
+  expect_suggestion(border([45, -90, 45], 28, wall: 600), 10s)
+  expect_suggestion(border([45, -90, 45], 28, wall: 540), 60s)
+}
