@@ -1,12 +1,14 @@
 // Asks the built program, PROGRAM, for a suggestion for long borders, and times it.
 import exec
 import io
+import random
 import settings
 import tasks
 import extra/tui
 import /src/bar { Bend, Side }
 import /src/bench { Block, Obstacle, Wall }
-import /src/job { Job }
+import /src/grip { End }
+import /src/job { Job, Step }
 import /src/job_file
 import /src/measure { Degrees, Length }
 
@@ -27,6 +29,12 @@ fn border(turns: [Degrees], count: Size, wall: Length) -> Job {
   job
 }
 
+fn shuffled(edit rng: random.Rng, job: Job) -> Job {
+  var steps = job.steps.map(step => Step { ..step, held: End.all[rng.below(2)] })
+  rng.shuffle(edit steps)
+  job.reordered(steps) else panic("a shuffle lost a step")
+}
+
 fn expect_suggestion(job: Job, limit: Duration) {
   io.save("border.json", job_file.to_json(job))
   program = settings.program("PROGRAM") else panic("PROGRAM isn't set")
@@ -44,7 +52,7 @@ fn expect_suggestion(job: Job, limit: Duration) {
   deadline = Clock.monotonic() + limit
   loop {
     shown = screen.frame(0).text()
-    if shown.contains("Suggested order") and shown.contains("all clear") { return }
+    if shown.contains("Suggested order") and shown.contains("all clear") { break }
     if Clock.monotonic() > deadline { panic("there was no suggestion within {limit}:\n{shown}") }
 
     if not has_asked and shown.contains("suggest") {
@@ -55,9 +63,24 @@ fn expect_suggestion(job: Job, limit: Duration) {
     output = tasks.limit_waits(limit, () => terminal.next()) catch _ { none }
     _ = screen.push(output else panic("it stopped at:\n{shown}"))
   }
+
+  _ = take child
 }
 
 fn main() {
+  // Each of these has an order, but few of its orders work.
+  var rng = random.new(1)
+  for job in [
+    border([135, -90, -45], 29, wall: 580),
+    border([30, -90, 60], 25, wall: 600),
+    border([120, -120], 24, wall: 560),
+    border([60, -90, -60, -45, 90, 45], 27, wall: 620),
+    border([-90, 90, 60, -60, 45, -45], 26, wall: 560),
+    border([45, -90, 45], 25, wall: 540),
+  ] {
+    for _ in 0..2 { expect_suggestion(shuffled(edit rng, job), 30s) }
+  }
+
   expect_suggestion(border([45, -90, 45], 22, wall: 540), 10s)
   expect_suggestion(border([45, -90, 45], 25, wall: 540), 10s)
   expect_suggestion(border([45, -90, 45], 28, wall: 600), 10s)
