@@ -67,7 +67,8 @@
 - A wall has no ends, and everything beyond it is solid. Walls and blocks are square to the held end.
 - A new bend is made last, holding end A. Deleting a bend deletes the straight after it too.
 - A picture leaves out a label that it has no room for.
-- A suggestion tries the present order and ends first. It doesn't look for the fewest flips.
+- A suggestion tries the present order and ends first. It doesn't look for the fewest flips. The same list
+  always gets the same suggestion.
 - A new file is written at the first change. A save that fails is tried again every 2 s. If it still
   fails at the end, or something else has changed the file, the job is printed as JSON in place of the
   card, and the exit code is 1, unless a signal such as SIGTERM ended it. Ctrl-C prints no card.

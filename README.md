@@ -79,7 +79,14 @@ such as "SHORT HOLD: only 5 mm to hold" under it on the card. The Order page has
 suggestion may have such a step.
 
 Only the laying and the pull are checked. Room to swap ends or flip isn't, since you can stand the bar
-on end for that. A search has no time limit, and Esc stops it.
+on end for that.
+
+A suggestion tries your own order first. If that line of search has no answer in a second or two, it also
+starts moving steps about freely, so a long border's suggestion may look little like your list. Most
+borders of 20 to 40 bends get one in a few seconds, however you listed them. A search has no time limit,
+and Esc stops it. Two things can still take minutes, or far longer:
+- "No order works", for a bar of more than about 20 bends, unless a short stretch of it is to blame.
+- A suggestion for a long bar that only just fits your shop, so that hardly any order works.
 
 One verdict can be false. Just after a blocked step has left the iron crossed, a step may say that the
 bar "strikes itself at 0°" though it would be clear. That's a known limit, so mend the earlier step first.
@@ -109,7 +116,7 @@ Proved:
 - No verdict is left over from before an edit. If any step is blocked, the heading says so.
 - With any number of bends, the search gives up only if no order passes the check, whichever ends are
   held, for the whole bar or for some stretch of it. That a bad stretch dooms the whole bar is only
-  tested. It isn't proved that a search ends, and one of 28 bends can run for many minutes.
+  tested. It isn't proved that a search ends, or how soon.
 - Only the save writes to a file. It has to pass a check that the file is missing, or holds a job that
   this run read or tried to save. Remembering those jobs, and reading and writing the file, are only
   tested.
@@ -143,6 +150,8 @@ Only tested:
   every order for up to five bends, and every set of bends for up to twelve. Ornaments of up to
   thirty that are known to have an order all get one. All but the sets are tried round a real post too,
   and every order is tried with springback as well.
+- How soon a suggestion comes. The built program is timed on borders of six patterns and 22 to 29 bends,
+  as entered or shuffled.
 - The printed card, which is read back: the marks and the cut for up to 1,001 bends, and the steps
   and their warnings for up to 200. Round a real post, the marks are worked back to the corners that
   you drew, for up to 30 bends in any order, and for 1,000 right angles. No pull runs past the end of

@@ -144,7 +144,7 @@ pub fn App.search_a_while(edit self) {
     }
   }
 
-  for _ in 0..=5000 / (@work.job.steps.size + 1) {
+  for _ in 0..=20_000 / (@work.job.steps.size + 1) {
     :searching(search) = edit @mode else return
     match search.advance() {
       :still_looking => {}

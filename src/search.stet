@@ -6,18 +6,20 @@ import ./allowance { whole_setback }
 import ./bar { Bar, Bend, Shape, turn }
 import ./job { Job, Step, is_made, makes_every_bend, makes_no_bend_twice }
 import ./measure { Degrees, Length, Millimeters }
+import ./mender { Mender }
 import ./swing { Swing, strike_of }
 
 pub type Outcome = still_looking | found(Job) | impossible
 
 // Walls tend to rule out the first steps, while the bar is long, and the bar itself the last ones.
 // So one walk bends the straight bar, another unbends the finished one, and they take turns with a
-// hunt for a knot.
+// hunt for a knot. If they have no quick answer, a mender joins in.
 pub type Search {
   pub readonly job: Job,
   pub readonly tries: Size = 0,
   walks: [Walk; 2],
   hunt: KnotHunt?,
+  mender: Mender,
 }
   claim @walks[0].has_missed_nothing(@job) and @walks[1].has_missed_nothing(@job)
   claim if @hunt is some(hunt) { hunt.has_missed_nothing(@job) }
@@ -27,7 +29,15 @@ pub fn Search.new(job: Job) -> Search {
 
   count = job.steps.size
   walks = [Walk.new(:bending, count), Walk.new(:unbending, count)]
-  Search { job, walks, hunt: KnotHunt.start(job, 0, 1) }
+  Search { job, walks, hunt: KnotHunt.start(job, 0, 1), mender: Mender.new(job) }
+}
+
+// The others have a head start of a second or so, since a walk keeps more of the smith's order. The
+// mender then has three tries in four. After a minute or two it has one in four, since by then
+// there's probably no order, and only the others can tell. A try takes longer on a longer bar.
+fn is_menders_turn(tries: Size, bend_count: Size) -> Bool {
+  head_start = 2_500_000 / (bend_count + 1)
+  tries >= head_start and tries % 4 < if tries < 64 * head_start { 3 } else { 1 }
 }
 
 pub fn Search.advance(edit self) -> Outcome {
@@ -37,7 +47,14 @@ pub fn Search.advance(edit self) -> Outcome {
   // It gives up only if no order works for the bar, or for a stretch that's cut out of it.
   claim if result is :impossible { is_hopeless(@job) or has_knot(@job) }
 
-  progress = if @tries % 3 == 2 { @hunt_for_knot() } else { @walks[@tries % 3].advance(@job) }
+  progress: Progress = if is_menders_turn(@tries, @job.steps.size) {
+    if @mender.advance(@job) is some(steps) { :arrived(steps) } else { :walking }
+  } else if @tries % 3 == 2 {
+    @hunt_for_knot()
+  } else {
+    @walks[@tries % 3].advance(@job)
+  }
+
   @tries += 1
   match progress {
     :walking => :still_looking

@@ -43,6 +43,27 @@ test "a clear order is left as it is" {
   expect outcome_within(10, job) == :found(job)
 }
 
+test "the mender starts from the smith's order too" {
+  var job = job_of(100, [(90, 100), (-90, 1000)])
+  job.swap_steps(0, 1)
+  expect mended_within(3, job) == job
+  job.bench.obstacles.push(wall(:back, 500))
+  expect mended_within(3, job)?.steps == [Step { bend: 1, held: :b }, Step { bend: 0, held: :a }]
+}
+
+test "the mender carries on through its fresh starts when no order works" {
+  expect mended_within(20_000, job_of(200, [(90, 200), (90, 200), (90, 200)])) is none
+}
+
+// The walks and the hunt go by the remainder of the same count.
+test "the mender waits its turn, and never starves the others" {
+  expect not is_menders_turn(each(0, 1, 80_000), 28)
+  first = each(100_000, 100_000_000)
+  others =
+    List.filled_by(12, index => first + index).filter(tries => not is_menders_turn(tries, 28))
+  expect others.size < 12 and Set.of(others.map(tries => tries % 3)).size == 3
+}
+
 test "if holding the other end is enough, the order stays" {
   var job = job_of(100, [(90, 100), (-90, 1000)])
   job.bench.obstacles.push(wall(:back, 500))
@@ -238,7 +259,17 @@ test "keeping one order for each set of bends is as good as trying every order" 
   expect has_clear_order(job) == can_be_finished(job, 0)
 }
 
-// The search, each walk alone and the hunt alone all have to agree with this answer.
+fn mended_within(max_tries: Size, job: Job) -> Job? {
+  var mender = Mender.new(job)
+  for _ in 0..max_tries {
+    steps = mender.advance(job) else continue
+    return job.reordered(steps) else panic("it lost a step")
+  }
+
+  none
+}
+
+// The search has to agree with this answer, and so do each walk, the hunt and the mender alone.
 fn expect_answer(job: Job, is_possible: Bool, max_tries: Size) {
   for way in Way.all {
     var walk = Walk.new(way, job.steps.size), progress = Progress.walking
@@ -251,6 +282,9 @@ fn expect_answer(job: Job, is_possible: Bool, max_tries: Size) {
 
   var hunter = Search.new(job)
   while is_possible and hunter.hunt is not none { expect hunter.hunt_for_knot() is :walking }
+
+  mended = mended_within(if is_possible { max_tries } else { 100 }, job)
+  expect if is_possible { mended is some(order) and is_clear(order) } else { mended is none }
 
   outcome = outcome_within(max_tries, job)
   expect if is_possible { outcome is :found(_) } else { outcome is :impossible }
