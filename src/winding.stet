@@ -63,8 +63,9 @@ fn Winding.new(swing: Swing, feed: Feed, bench: Bench) -> Winding {
   claim result.watches(feed, bench)
 
   var held = swing.held.strips(point(-1, 0), swing.radius)
-  for arc in swing.settled_before(feed) {
-    held.insert(0, Strip { center: :arc(arc.reversed()), radius: swing.radius })
+  if feed.leg > 0 {
+    settled = swing.settled_before(feed).reversed()
+    held = settled.map(arc => Strip { center: :arc(arc.reversed()), radius: swing.radius }) + held
   }
 
   wound_angle = feed.wound_degrees(feed.end)
@@ -159,6 +160,12 @@ fn Winding.can_meet(self, piece: Piece, other: Piece) -> Bool {
     and @joined_length(piece, other) <= piece.strip.center.length()
 }
 
+// The last piece's headings take in those of all the free arm. If it can't turn far enough to meet
+// this one, nothing can.
+fn Winding.can_be_met(self, other: Piece) -> Bool {
+  turn_to_meet(@pieces[@pieces.size - 1], other) <= @angle
+}
+
 // The pairs that might touch somewhere in the swing.
 fn Winding.pairs_in_reach(self) -> List<Pair> {
   claim every pair: Pair { result.has(pair) == @might_touch(pair) }
@@ -175,6 +182,12 @@ fn Winding.pairs_in_reach(self) -> List<Pair> {
   }
 
   for other in 0..@wound + 1 {
+    invariant every pair: Pair {
+      pairs.has(pair) == (@might_touch(pair) and is_before(pair, :iron(@wound, other)))
+    }
+
+    if not @can_be_met(@pieces[other]) { continue }
+
     for piece in @wound..@pieces.size {
       invariant every pair: Pair {
         pairs.has(pair) == (@might_touch(pair) and is_before(pair, :iron(piece, other)))
@@ -192,8 +205,9 @@ spec fn Winding.might_touch(self, pair: Pair) -> Bool {
     :fixture(piece, fixture) => piece < @pieces.size
       and fixture < @fixtures.size
       and can_reach(@pieces[piece], @fixtures[fixture])
-    :iron(piece, other) =>
-      other <= @wound <= piece < @pieces.size and @can_meet(@pieces[piece], @pieces[other])
+    :iron(piece, other) => other <= @wound <= piece < @pieces.size
+      and @can_be_met(@pieces[other])
+      and @can_meet(@pieces[piece], @pieces[other])
   }
 }
 

@@ -33,3 +33,15 @@ sed 's/"thickness"/"springback":15,"thickness"/' rounded.json > springy.json
 grep -qx "SHOP CARD: 1,000 bends, 997 flips, 1 BLOCKED" card.txt
 grep -q "^Cut 99993540.5 mm of 0.1 mm bar" card.txt
 test "$(grep -c ' 105°$' card.txt)" = 1000
+
+# A smooth curve of slight bends, whose springback wraps a hundred of them round the post in each pull.
+awk 'BEGIN {
+  printf "{\"bar\":{\"thickness\":10,\"springback\":15,\"first_straight\":100,\"bends\":["
+  for (i = 0; i < 200; i++) {
+    printf "%s{\"side\":\"left\",\"angle\":0.1,\"straight\":%s}", i ? "," : "", i < 199 ? 0.2 : 100
+  }
+  printf "]},\"steps\":["
+  for (i = 0; i < 200; i++) printf "%s{\"bend\":%d,\"held\":\"b\"}", i ? "," : "", i
+  printf "],\"bench\":{\"post\":100}}"
+}' > curve.json
+"$PROGRAM" curve.json --card | grep -qx "SHOP CARD: 200 bends, 0 flips, all clear"
