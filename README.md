@@ -123,8 +123,8 @@ Proved:
 
 Those proofs stop short of two things, which are only tested:
 - **The geometry.** That's how much bar a bend uses and takes from its straights, how much the
-  springback winds, where the iron lies, what's in its reach, and whether it touches. So it isn't proved that a clear step really misses
-  everything, or that a blocked one really strikes.
+  springback winds, where the iron lies, what's in its reach, and whether it touches. So it isn't proved
+  that a clear step really misses everything, or that a blocked one really strikes.
 - **The words that you read.** That's how numbers are written and tables are laid out, and the line under
   the picture. It's also each step's printed mark, end, face, "FLIP" and "BLOCKED", the line about
   springback, the warnings of a short hold, and the lists of straights that are too short.
@@ -155,7 +155,7 @@ Only tested:
 - The printed card, which is read back: the marks and the cut for up to 1,001 bends, and the steps
   and their warnings for up to 200. Round a real post, the marks are worked back to the corners that
   you drew, for up to 30 bends in any order, and for 1,000 right angles. No pull runs past the end of
-  the bar, for up to four bends.
+  the bar, for up to four bends, and each short hold is warned of, for up to eight.
 - The screens and the pictures. After random keys, the verdicts that are shown match a fresh check,
   and a suggestion is for the bar and bench as they stand. No two labels run together. At 80 by 24,
   a failed save shows "NOT SAVED" on every screen, and hides nothing else.

@@ -33,11 +33,11 @@ pub fn Search.new(job: Job) -> Search {
 }
 
 // The others have a head start of a second or so, since a walk keeps more of the smith's order. The
-// mender then has three tries in four. After a minute or two it has one in four, since by then
-// there's probably no order, and only the others can tell. A try takes longer on a longer bar.
+// mender then has most of the tries. After about a minute it has few, since by then there's
+// probably no order, and only the others can tell. A try takes longer on a longer bar.
 fn is_menders_turn(tries: Size, bend_count: Size) -> Bool {
   head_start = 2_500_000 / (bend_count + 1)
-  tries >= head_start and tries % 4 < if tries < 64 * head_start { 3 } else { 1 }
+  tries >= head_start and tries % 8 < if tries < 40 * head_start { 6 } else { 1 }
 }
 
 pub fn Search.advance(edit self) -> Outcome {

@@ -60,8 +60,8 @@ test "the mender waits its turn, and never starves the others" {
   expect not is_menders_turn(each(0, 1, 80_000), 28)
   first = each(100_000, 100_000_000)
   others =
-    List.filled_by(12, index => first + index).filter(tries => not is_menders_turn(tries, 28))
-  expect others.size < 12 and Set.of(others.map(tries => tries % 3)).size == 3
+    List.filled_by(24, index => first + index).filter(tries => not is_menders_turn(tries, 28))
+  expect others.size < 24 and Set.of(others.map(tries => tries % 3)).size == 3
 }
 
 test "if holding the other end is enough, the order stays" {
