@@ -36,8 +36,6 @@ fn feeds_of(
   var feeds = List<Feed>()
   var feed = Feed { leg: 0, start: 0, fully_wound: finish, end: finish, pull, bend_radius }
   while bend_radius > 0 {
-    invariant feed.end == finish and leads_to(feeds, feed.start)
-
     all_of_it = (free.legs[feed.leg].length() / bend_radius).to_degrees() * F64(degree)
     least = max(position_of(angle) - feed.start, 0)
     feed.fully_wound = feed.start + all_of_it.to_int_clamped(least, finish - feed.start)

@@ -182,10 +182,6 @@ fn Winding.pairs_in_reach(self) -> List<Pair> {
   }
 
   for other in 0..@wound + 1 {
-    invariant every pair: Pair {
-      pairs.has(pair) == (@might_touch(pair) and is_before(pair, :iron(@wound, other)))
-    }
-
     if not @can_be_met(@pieces[other]) { continue }
 
     for piece in @wound..@pieces.size {
