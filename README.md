@@ -68,9 +68,9 @@ Enter each angle as you want it to end up. If your bar springs back, give the jo
 to 15°, and every pull that you're told has it added. The cut and the marks don't change. Each swing is
 drawn and checked as far as its pull, so a step that only just fitted may now be blocked. No pull can be
 more than 179.9°. Round a real post, those extra degrees wind a little more bar, so the first and last
-straights each need that much more: 1.1 mm for 3°, with 10 mm bar on a 30 mm post. If they use up the
-straight before a bend that's made, as in a tight U, that bend wraps round the post, and the bar beyond
-it winds on. One that curls away from the post just rolls on.
+straights each need that much more: 1.1 mm for 3°, with 10 mm bar on a 30 mm post. If a pull uses up the
+straight before a bend that's made, as in a tight U, that bend lies snug round the post, and the bar
+beyond it winds on. One that curls away from the post just rolls on.
 
 A step's hold is the bar on the held side of its mark: the card's mark if you hold end A, and the card's
 cut less that mark if you hold end B. With any post, a clear step whose hold is under 50 mm has a line
@@ -82,9 +82,9 @@ Only the laying and the pull are checked. Room to swap ends or flip isn't, since
 on end for that.
 
 A suggestion tries your own order first. If that line of search has no answer in a second or two, it also
-starts moving steps about freely, so a long border's suggestion may look little like your list. Most
-borders of 20 to 40 bends get one in a few seconds, however you listed them. A search has no time limit,
-and Esc stops it. Two things can still take minutes, or far longer:
+starts moving steps about freely, so a long border's suggestion may look little like your list. A border
+of 20 to 40 bends that has an order usually gets one in seconds, however you listed it. A search has no
+time limit, and Esc stops it. Two things can still take minutes, or far longer:
 - "No order works", for a bar of more than about 20 bends, unless a short stretch of it is to blame.
 - A suggestion for a long bar that only just fits your shop, so that hardly any order works.
 
