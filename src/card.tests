@@ -85,6 +85,27 @@ test "round a real post, the springback changes the pulls and not the cut or the
   for index, pull in pulls { expect rows[index].ends_with(" {pull}") }
 }
 
+test "a card for a clockwise pull has its flips, its swaps and its short holds" {
+  var job = springy(4, on_post(40, job_of(60, [(90, 200), (-45, 150), (120, 70)])))
+  job.set_start(12, 60)
+  job.bench.pull = :clockwise
+  job.swap_steps(0, 1)
+  job.swap_steps(1, 2)
+  job.hold(1, :b)
+  card = shop_card(Checked.new(job))
+  expect card.starts_with("SHOP CARD: 3 bends, 1 flip, all clear\n\nCut 432.1 mm of 12 mm bar.")
+  expect rows_under("Mark  ", card)
+    == ["1 34 mm 90° left", "2 238.1 mm 45° right", "3 407.1 mm 120° left"]
+  expect card.ends_with("""
+    Step  First            Hold   Marks  At post  Pull
+       1  lay the bar      end A  up     mark 2    49°
+       2  swap ends        end B  up     mark 3   124°
+          SHORT HOLD: only 25 mm to hold
+       3  swap ends, FLIP  end A  down   mark 1    94°
+          SHORT HOLD: only 34 mm to hold
+    """)
+}
+
 test "a straight bar is only cut" {
   expect shop_card(Checked.new(springy(each(0, 3), job_of(500, []))))
     == "SHOP CARD: No bends yet\n\nCut 500 mm of 10 mm bar."
@@ -241,4 +262,12 @@ test "a warning says what's in the way" {
     .ends_with("BLOCKED: the free end can't be laid, as it meets the right wall")
   expect shop_card(Checked.new(job_of(200, [(90, 200), (90, 200), (90, 200)])))
     .ends_with("BLOCKED: the bar strikes itself at 88.5°")
+}
+
+test "a wall is called by its side too, unless its name has that already" {
+  (name, title) = each(("door", "back door"), ("Back fence", "Back fence"))
+  var job = on_post(30, job_of(100, [(90, 500)]))
+  job.bench.obstacles.push(wall(:back, 300))
+  job.bench.obstacles[0].name = name
+  expect shop_card(Checked.new(job)).ends_with("BLOCKED: the free end strikes the {title} at 38.7°")
 }

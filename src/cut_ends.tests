@@ -90,3 +90,9 @@ test "the corner of a lip strikes the leg that it's bent into" {
   job.swap_steps(1, 2)
   expect verdicts(job) == ["clear", "clear", "the bar strikes itself at 5.8°"]
 }
+
+// The last verdict is false, and README.md gives it as a known limit.
+test "just after a crossing, a step may say that the bar strikes itself at 0°" {
+  expect verdicts(job_of(100, [(90, 100), (90, 100), (90, 108), (-90, 200)]))
+    == ["clear", "clear", "the bar strikes itself at 86.9°", "the bar strikes itself at 0°"]
+}

@@ -1,6 +1,6 @@
 import ./example { greek_key }
 import ./job { Job }
-import ./samples { job_of }
+import ./samples { job_of, on_post, pin }
 import ./smith { Smith, escape, left, right, up }
 
 test "it opens on the first blocked step, and says why" {
@@ -51,6 +51,18 @@ test "Space plays the swing as far as the strike" {
   expect smith.sees("pulled 10°")
   smith.wait(20)
   expect smith.sees("pulled 58.5°") and not smith.app.is_playing
+}
+
+test "z brings a distant obstacle into the picture, and takes it out again" {
+  var job = on_post(30, job_of(100, [(90, 100)]))
+  job.bench.obstacles.push(pin(2000, 0, 100))
+  var smith = Smith.new(job)
+  for (keys, is_shown) in [("", false), ("z", true), ("z", false)] {
+    smith.press(keys)
+
+    // One ░ is in the picture's key.
+    expect (smith.screen.count("░") > 1) == is_shown
+  }
 }
 
 test "with no bends, the keys do nothing" {

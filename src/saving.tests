@@ -8,7 +8,7 @@ import ./example
 import ./job { Job }
 import ./job_file
 import ./main
-import ./samples { job_of, wall }
+import ./samples { job_of, on_post, wall }
 
 fn with_program(scene: fn()) {
   scenarios.run(main.main, autostart: false, files: [("list.txt", "coal, borax")], scene)
@@ -238,6 +238,17 @@ test "a file that still holds the job needs no save at the end" with scenarios {
     main_host().edit_disk(disk => disk.free_bytes = 0)
     process.type_text("q")
     expect process.wait_for_exit(1s) == 0 and read_file("gate.json") == reformatted
+  })
+}
+
+test "Ctrl-C keeps the change, and prints neither the card nor the job" with scenarios {
+  with_program(() => {
+    write_file("gate.json", job_file.to_json(on_post(30, ell())))
+    process = open("gate.json")
+    process.type_text("h\x03")
+    expect process.wait_for_exit(1s) == 130
+    expect not process.stdout().contains("SHOP CARD") and not process.stdout().contains("\"bar\"")
+    expect read_file("gate.json") == "{job_file.to_json(on_post(30, ell_held_by_b()))}\n"
   })
 }
 

@@ -69,6 +69,18 @@ test "the Bar page flags a straight until it's long enough" {
   expect not smith.sees("needs") and smith.sees("222.8 mm of 10 mm bar") and smith.sees("all clear")
 }
 
+test "deleting a bend can leave the last straight too short, until that's undone" {
+  var smith = Smith.new(springy(3, on_post(30, job_of(100, [(90, 20.5), (1, 100)]))))
+  expect smith.sees("2 bends, 0 flips, all clear")
+  smith.press("1{down}{down}d")
+  expect smith.sees("1 bend, 1 TOO SHORT") and smith.sees("1 90° left 20.5 mm needs 21.1 mm")
+  smith.press("3")
+  expect smith.sees("│   1  93° A    up ")
+  expect not smith.sees("clear") and not smith.sees("BLOCKED") and not smith.sees("HOLD")
+  smith.press("u")
+  expect smith.sees("2 bends, 0 flips, all clear")
+}
+
 test "the longest flag fits beside the longest row" {
   hairpin: (Degrees, Length) = (-179.9, 99_999.9)
   var smith = Smith.new(on_post(100_000, job_of(1, List.filled(1000, hairpin))))

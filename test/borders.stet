@@ -1,6 +1,7 @@
 // Asks the built program, PROGRAM, for a suggestion for long borders, and times it.
 import exec
 import io
+import json
 import random
 import settings
 import tasks
@@ -35,7 +36,8 @@ fn shuffled(edit rng: random.Rng, job: Job) -> Job {
   job.reordered(steps) else panic("a shuffle lost a step")
 }
 
-fn expect_suggestion(job: Job, limit: Duration) {
+// Takes the suggestion, and returns its marks and held ends as the program has saved them.
+fn suggestion_for(job: Job, limit: Duration) -> Text {
   io.save("border.json", job_file.to_json(job))
   program = settings.program("PROGRAM") else panic("PROGRAM isn't set")
   options = exec.Start {
@@ -64,7 +66,14 @@ fn expect_suggestion(job: Job, limit: Duration) {
     _ = screen.push(output else panic("it stopped at:\n{shown}"))
   }
 
-  _ = take child
+  terminal.add("\rq".bytes)
+
+  // Read to the end, since it can't end while the terminal's buffer is full.
+  while tasks.limit_waits(10s, () => terminal.next()) is not none {}
+  if not exec.wait_for_end(child) is :exited(0) { panic("it didn't end cleanly") }
+
+  saved = json.decode_saved<Job>(io.read("border.json"))
+  saved.steps.map(step => "{step.bend + 1}{step.held.letter}").join(" ")
 }
 
 fn main() {
@@ -78,11 +87,15 @@ fn main() {
     border([-90, 90, 60, -60, 45, -45], 26, wall: 560),
     border([45, -90, 45], 25, wall: 540),
   ] {
-    for _ in 0..2 { expect_suggestion(shuffled(edit rng, job), 30s) }
+    for _ in 0..2 { _ = suggestion_for(shuffled(edit rng, job), 30s) }
   }
 
-  expect_suggestion(border([45, -90, 45], 22, wall: 540), 10s)
-  expect_suggestion(border([45, -90, 45], 25, wall: 540), 10s)
-  expect_suggestion(border([45, -90, 45], 28, wall: 600), 10s)
-  expect_suggestion(border([45, -90, 45], 28, wall: 540), 60s)
+  // The mender finds this one, and the same list always gets the same suggestion.
+  expected = "2B 20A 15A 21A 22A 5B 17A 12B 14A 9A 11A 16B 7A 13B 4B 8B 6A 1B 18A 19A 10B 3B"
+  found = suggestion_for(border([45, -90, 45], 22, wall: 540), 10s)
+  if found != expected { panic("the suggestion has changed to {found}") }
+
+  _ = suggestion_for(border([45, -90, 45], 25, wall: 540), 10s)
+  _ = suggestion_for(border([45, -90, 45], 28, wall: 600), 10s)
+  _ = suggestion_for(border([45, -90, 45], 28, wall: 540), 60s)
 }
