@@ -101,11 +101,11 @@ fn Swing.feed_at(self, position: Position) -> Feed {
 }
 
 // What the feeds before this one have left on the post: each one's leg, and then the made bend.
-fn Swing.settled_before(self, feed: Feed) -> List<Arc> {
+fn settled_before(feed: Feed, feeds: [Feed], free: Arm) -> List<Arc> {
   var arcs = List<Arc>()
-  for earlier in @feeds[..feed.leg] {
+  for earlier in feeds[..feed.leg] {
     arcs.push(earlier.arc(0, earlier.wound_degrees(earlier.end)))
-    arcs.push(@free.arcs[earlier.leg].moved(earlier.motion(earlier.end)))
+    arcs.push(free.arcs[earlier.leg].moved(earlier.motion(earlier.end)))
   }
 
   arcs
@@ -114,7 +114,7 @@ fn Swing.settled_before(self, feed: Feed) -> List<Arc> {
 // As much of the free arm as lies round the post, starting from the held end.
 pub fn Swing.wound_at(self, position: Position) -> List<Arc> {
   feed = @feed_at(position)
-  @settled_before(feed) + [feed.arc(0, feed.wound_degrees(position))]
+  settled_before(feed, @feeds, @free) + [feed.arc(0, feed.wound_degrees(position))]
 }
 
 // What's left of the free arm, whose first leg now starts where the wound part ends. It still has

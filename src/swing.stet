@@ -1,6 +1,7 @@
-// One bend's swing round the post, and the check of whether it strikes anything. The hazards
-// here are those of a post of 0, on which the free arm pivots. winding.stet has a real post's.
-part feed, winding
+// One bend's swing round the post, and the check of whether it strikes anything. This file has what
+// every swing has. What the bar touches is found in pivot.stet for a post of 0, and in winding.stet
+// for a real post.
+part feed, pivot, winding
 
 import ./allowance { bend_radius }
 import ./arm { Arm, lay_out }
@@ -25,10 +26,11 @@ const touching = 1e-6
 pub type Part = held | free
 pub type Target = obstacle(Size) | itself | post
 pub data Contact { part: Part, target: Target }
+pub data Touch { contact: Contact, place: Point }
 pub data Strike { position: Position, contact: Contact }
 
-// A leg of the bar, as it lies before the pull, and something that it might meet.
-type Hazard { leg: Rod, solid: Solid, contact: Contact }
+// The free arm pivots on a post of 0, and wraps round a real one.
+type Kind = pivot(Pivot) | wrap(Wrap)
 
 pub type Swing {
   pub readonly held: Arm,
@@ -36,10 +38,7 @@ pub type Swing {
   pub readonly finish: Position,
   pub readonly feeds: List<Feed>,
   pull: Pull,
-  radius: F64,
-  hazards: List<Hazard> = [],
-  // A real post has one of these for each feed, in place of hazards.
-  windings: List<Winding> = [],
+  kind: Kind,
 }
   claim @finish > 0
 
@@ -50,7 +49,7 @@ pub fn Swing.new(bar: Bar, bench: Bench, shape: Shape, step: Step) -> Swing {
   // It goes past the angle that was entered by the springback. Their units are tenths of a degree.
   claim 10 * result.finish == (bar.bends[step.bend].angle + bar.springback).units * degree
   claim result.pull == bench.pull
-  claim identical(result.radius, to_float(bar.thickness) / 2)
+  claim covers(result.feeds, result.finish)
 
   // Each arm runs from the step's bend to its own end, with the grip that the smith is told.
   claim result.held.end == step.held and result.free.end != step.held
@@ -59,178 +58,27 @@ pub fn Swing.new(bar: Bar, bench: Bench, shape: Shape, step: Step) -> Swing {
     identical(part, lay_out(bar, bench, shape, step.bend, part.end, told))
   }
 
-  // It looks out for every obstacle and for the held arm, and for nothing else.
-  claim result.windings.is_empty() == (bench.post == 0)
-  claim if bench.post == 0 {
-    every hazard: Hazard {
-      result.has_hazard(hazard) == result.is_hazard(hazard, bench.obstacles)
-    }
+  // The post decides which kind it is, and only that kind's check can block it.
+  claim (result.kind is :pivot(_)) == (bench.post == 0)
+  claim match result.kind {
+    :pivot(pivot) => pivot.watches(result.held, result.free, to_float(bar.thickness) / 2, bench)
+    :wrap(wrap) => wrap.watches(result.feeds, to_float(bar.thickness) / 2, bench)
   }
-
-  // A real post is in the way too, all through the pull.
-  claim covers(result.feeds, result.finish)
-  claim if bench.post > 0 { result.windings.size == result.feeds.size }
-  claim every index, winding in result.windings { winding.watches(result.feeds[index], bench) }
 
   bend = bar.bends[step.bend]
   grip = grip_for(bend.side, bench.pull, step.held)
   finish = position_of(bar.pull_for(bend))
-  free_arm = lay_out(bar, bench, shape, step.bend, step.held.other(), grip)
-  feeds = feeds_of(free_arm, bench.pull, bend_radius(bar, bench.post), bend.angle, finish)
-  var swing = Swing {
-    held: lay_out(bar, bench, shape, step.bend, step.held, grip),
-    free: free_arm,
-    finish,
-    feeds,
-    pull: bench.pull,
-    radius: to_float(bar.thickness) / 2,
+  held = lay_out(bar, bench, shape, step.bend, step.held, grip)
+  free = lay_out(bar, bench, shape, step.bend, step.held.other(), grip)
+  feeds = feeds_of(free, bench.pull, bend_radius(bar, bench.post), bend.angle, finish)
+  radius = to_float(bar.thickness) / 2
+  kind: Kind = if bench.post == 0 {
+    :pivot(Pivot.new(held, free, radius, bench))
+  } else {
+    :wrap(Wrap.new(held, free, feeds, radius, bench))
   }
 
-  if bench.post > 0 {
-    swing.windings = swing.windings_on(bench)
-    return swing
-  }
-
-  (held, free) = (swing.held.iron(swing.radius), swing.free.iron(swing.radius))
-  for index, obstacle in bench.obstacles {
-    swing.add_obstacle(index, obstacle.outline.solid(), held, free)
-  }
-
-  swing.add_held_arm()
-  swing
-}
-
-fn Swing.add_obstacle(edit self, index: Size, solid: Solid, held: [Rod], free: [Rod]) {
-  claim identical(self, Swing { ..old self, hazards: @hazards })
-  claim every hazard: Hazard {
-    @has_hazard(hazard)
-      == ((old self).has_hazard(hazard) or @is_against(hazard, index, solid, held, free))
-  }
-
-  target = Target.obstacle(index)
-  for done, leg in held {
-    invariant every hazard: Hazard {
-      @has_hazard(hazard)
-        == ((old self).has_hazard(hazard) or @is_against(hazard, index, solid, held[..done], []))
-    }
-
-    if leg.gap_to(solid).distance <= touching {
-      @hazards.push(Hazard { leg, solid, contact: Contact { part: :held, target } })
-    }
-  }
-
-  ring = ring_of(solid)
-  for done, leg in free {
-    invariant every hazard: Hazard {
-      @has_hazard(hazard)
-        == ((old self).has_hazard(hazard) or @is_against(hazard, index, solid, held, free[..done]))
-    }
-
-    if ring.overlaps(ring_of(:rod(leg))) {
-      @hazards.push(Hazard { leg, solid, contact: Contact { part: :free, target } })
-    }
-  }
-}
-
-// The arms are joined at the post, and that's no strike. So the first thickness of each arm is set
-// only against what's more than two thicknesses along the other.
-fn Swing.add_held_arm(edit self) {
-  claim identical(self, Swing { ..old self, hazards: @hazards })
-  claim every hazard: Hazard {
-    @has_hazard(hazard) == ((old self).has_hazard(hazard) or @is_between_arms(hazard))
-  }
-
-  (one, two) = (2 * @radius, 4 * @radius)
-  @add_pairs(@held.iron_beyond(one, @radius), @free.iron_beyond(one, @radius))
-  @add_pairs(@held.iron_within(one, @radius), @free.iron_beyond(two, @radius))
-  @add_pairs(@held.iron_beyond(two, @radius), @free.iron_within(one, @radius))
-}
-
-// The two legs that form the bend are joined too, so that pair is left out.
-fn Swing.add_pairs(edit self, held_legs: [(Size, Rod)], free_legs: [(Size, Rod)]) {
-  claim identical(self, Swing { ..old self, hazards: @hazards })
-  claim every hazard: Hazard {
-    @has_hazard(hazard)
-      == ((old self).has_hazard(hazard) or @is_between(hazard, held_legs, free_legs))
-  }
-
-  free_rings = free_legs.map(((_, leg)) => ring_of(:rod(leg)))
-  for done, (held_index, held_leg) in held_legs {
-    // Each held leg so far has been set against every free leg.
-    invariant every hazard: Hazard {
-      @has_hazard(hazard)
-        == ((old self).has_hazard(hazard) or @is_between(hazard, held_legs[..done], free_legs))
-    }
-
-    solid = Solid.rod(held_leg)
-    ring = ring_of(solid)
-    for at, (free_index, leg) in free_legs {
-      invariant every hazard: Hazard {
-        @has_hazard(hazard)
-          == ((old self).has_hazard(hazard)
-            or @is_between(hazard, held_legs[..done], free_legs)
-            or @is_between(hazard, [held_legs[done]], free_legs[..at]))
-      }
-
-      if (held_index > 0 or free_index > 0) and ring.overlaps(free_rings[at]) {
-        @hazards.push(Hazard { leg, solid, contact: Contact { part: :free, target: :itself } })
-      }
-    }
-  }
-}
-
-spec fn Swing.has_hazard(self, hazard: Hazard) -> Bool {
-  any each in @hazards { identical(each, hazard) }
-}
-
-spec fn Swing.is_hazard(self, hazard: Hazard, obstacles: [Obstacle]) -> Bool {
-  (held, free) = (@held.iron(@radius), @free.iron(@radius))
-  (any index, obstacle in obstacles {
-    @is_against(hazard, index, obstacle.outline.solid(), held, free)
-  }) or @is_between_arms(hazard)
-}
-
-spec fn Swing.is_between_arms(self, hazard: Hazard) -> Bool {
-  (one, two) = (2 * @radius, 4 * @radius)
-  @is_between(hazard, @held.iron_beyond(one, @radius), @free.iron_beyond(one, @radius))
-    or @is_between(hazard, @held.iron_within(one, @radius), @free.iron_beyond(two, @radius))
-    or @is_between(hazard, @held.iron_beyond(two, @radius), @free.iron_within(one, @radius))
-}
-
-// It's a held leg that lies against this obstacle, or a free leg that can reach it.
-spec fn Swing.is_against(
-  self,
-  hazard: Hazard,
-  index: Int,
-  solid: Solid,
-  held: [Rod],
-  free: [Rod],
-) -> Bool {
-  hazard.contact.target is :obstacle(named)
-    and named == index
-    and identical(hazard.solid, solid)
-    and match hazard.contact.part {
-      :held => (any leg in held { identical(leg, hazard.leg) })
-        and hazard.leg.gap_to(solid).distance <= touching
-      :free => (any leg in free { identical(leg, hazard.leg) }) and @is_in_reach(hazard)
-    }
-}
-
-// It's a free leg and a held leg that it can reach, other than the two that form the bend.
-spec fn Swing.is_between(self, hazard: Hazard, held: [(Size, Rod)], free: [(Size, Rod)]) -> Bool {
-  hazard.contact == Contact { part: :free, target: :itself }
-    and @is_in_reach(hazard)
-    and any fixed in held {
-      any moving in free {
-        (fixed.0, moving.0) != (0, 0)
-          and identical(hazard.leg, moving.1)
-          and identical(hazard.solid, :rod(fixed.1))
-      }
-    }
-}
-
-spec fn Swing.is_in_reach(self, hazard: Hazard) -> Bool {
-  ring_of(hazard.solid).overlaps(ring_of(:rod(hazard.leg)))
+  Swing { held, free, finish, feeds, pull: bench.pull, kind }
 }
 
 // The distances from the post that something covers. Turning doesn't change them, so two things can
@@ -243,53 +91,6 @@ fn ring_of(solid: Solid) -> Ring {
 
 fn Ring.overlaps(self, other: Ring) -> Bool { @inner <= other.outer and other.inner <= @outer }
 
-// How far the free arm has turned counterclockwise.
-pub fn Swing.degrees(self, position: Position) -> F64 {
-  F64(if @pull is :counterclockwise { position } else { -position }) / F64(degree)
-}
-
-pub fn Swing.rotation(self, position: Position) -> Point { heading(@degrees(position)) }
-
-// The gap between the bar's surface and the hazard's solid.
-fn Swing.gap(self, hazard: Hazard, rotation: Point) -> geometry.Gap {
-  leg = if hazard.contact.part is :free { hazard.leg.turned(rotation) } else { hazard.leg }
-  leg.gap_to(hazard.solid)
-}
-
-spec fn Swing.is_touching(self, hazard: Hazard, position: Position) -> Bool {
-  @gap(hazard, @rotation(position)).distance <= touching
-}
-
-spec fn Swing.has_touch(self, position: Position) -> Bool {
-  (any winding in @windings { winding.has_touch(position) })
-    or any hazard in @hazards { @is_touching(hazard, position) }
-}
-
-spec fn Swing.has_contact(self, contact: Contact, position: Position) -> Bool {
-  (any winding in @windings { winding.has_contact(contact, position) })
-    or any hazard in @hazards { hazard.contact == contact and @is_touching(hazard, position) }
-}
-
-pub data Touch { contact: Contact, place: Point }
-
-// What the bar meets when it has been pulled this far, if anything.
-pub fn Swing.touch_at(self, position: Position) -> Touch? {
-  claim (result is none) == not @has_touch(position)
-  claim if result is some(touch) { @has_contact(touch.contact, position) }
-
-  for winding in @windings {
-    if winding.touch_at(position) is some(touch) { return touch }
-  }
-
-  rotation = @rotation(position)
-  for hazard in @hazards {
-    gap = @gap(hazard, rotation)
-    if gap.distance <= touching { return Touch { contact: hazard.contact, place: gap.point } }
-  }
-
-  none
-}
-
 // The turn that moves a place so many millimeters, if it's `reach` from the post.
 fn turn_to_move(distance: F64, reach: F64) -> Position {
   claim result >= 1
@@ -297,65 +98,46 @@ fn turn_to_move(distance: F64, reach: F64) -> Position {
   ((distance / reach).to_degrees() * F64(degree)).to_int_clamped(1, 180 * degree)
 }
 
-// A turn that's too small to step over an exact fit, unless that's at the corner of a cut. The rest
-// of the bar is round and so is its path, so the gap stays within `touching` for at least this far,
-// half on each side of the fit.
-//
-// It's rounded down to a power of two, so that a longer leg is tested wherever a shorter one is.
-// The search relies on that, when it blames the whole bar for a strike in a stretch of it.
-fn stride_for(radius: F64, reach: F64) -> Position {
-  distance = 2 * (touching * radius).sqrt()
-  1 << (turn_to_move(distance, reach).bit_width() - 1)
+// How far the free arm has turned counterclockwise.
+fn degrees_turned(pull: Pull, position: Position) -> F64 {
+  F64(if pull is :counterclockwise { position } else { -position }) / F64(degree)
 }
 
-// Where a corner of the leg's cut is in line with the post and a corner of the solid. Two corners
-// can meet for less than a stride, but only around there, and only if they pass close by.
-fn Swing.passings(self, hazard: Hazard) -> List<Position> {
-  face = hazard.leg.face() else return []
-  var positions = List<Position>()
-  for fixed in hazard.solid.corners() {
-    for moving in [face.from, face.to] {
-      if (moving.length() - fixed.length()).abs() > 2 * @radius { continue }
+pub fn Swing.degrees(self, position: Position) -> F64 { degrees_turned(@pull, position) }
 
-      turn = moving.cross(fixed).atan2(moving.dot(fixed)).to_degrees() * F64(degree)
-      position = turn.round().to_int() else panic("it's at most half a circle")
-      positions.push(if @pull is :counterclockwise { position } else { -position })
-    }
+spec fn Swing.has_touch(self, position: Position) -> Bool {
+  match @kind {
+    :pivot(pivot) => pivot.has_touch(position)
+    :wrap(wrap) => wrap.has_touch(position)
   }
-
-  positions
 }
 
-// Creeps up on each hazard by whole strides, and skips only those that can't close the gap.
+spec fn Swing.has_contact(self, contact: Contact, position: Position) -> Bool {
+  match @kind {
+    :pivot(pivot) => pivot.has_contact(contact, position)
+    :wrap(wrap) => wrap.has_contact(contact, position)
+  }
+}
+
+// What the bar meets when it has been pulled this far, if anything.
+pub fn Swing.touch_at(self, position: Position) -> Touch? {
+  claim (result is none) == not @has_touch(position)
+  claim if result is some(touch) { @has_contact(touch.contact, position) }
+
+  match @kind {
+    :pivot(pivot) => pivot.touch_at(position)
+    :wrap(wrap) => wrap.touch_at(position)
+  }
+}
+
 fn Swing.earliest_touch(self) -> Position? {
   claim if result is some(position) { 0 <= position < @finish }
   claim if result is some(position) { @has_touch(position) }
 
-  for winding in @windings {
-    if winding.earliest_touch(@finish) is some(position) { return position }
+  match @kind {
+    :pivot(pivot) => pivot.earliest_touch(@finish)
+    :wrap(wrap) => wrap.earliest_touch(@finish)
   }
-
-  var earliest: Position? = none
-  for hazard in @hazards {
-    // They can meet only where both reach, and nothing there moves faster than its rim.
-    reach = min(hazard.leg.reach(), hazard.solid.reach() + @radius)
-    stride = stride_for(@radius, reach)
-    var position = 0
-    while position < (earliest else @finish) {
-      gap = @gap(hazard, @rotation(position)).distance
-      if gap <= touching { earliest = position }
-      position += turn_to_move(gap - touching, reach).round_up(stride)
-    }
-
-    // No stride misses a gap of half a touch. So what's found here in a stretch of the bar is found
-    // in the whole bar too, which has no corner there.
-    for passing in @passings(hazard) {
-      if not (0 <= passing < (earliest else @finish)) { continue }
-      if @gap(hazard, @rotation(passing)).distance <= touching / 2 { earliest = passing }
-    }
-  }
-
-  earliest
 }
 
 // Regular positions alone would let a long tail jump a thin pin, so they're joined by the one at

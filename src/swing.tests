@@ -423,8 +423,8 @@ fn nearest_tenth(value: F64) -> Tenths {
 }
 
 // The free arm's iron that's farthest from the post: the outside of a bend, or a corner of the cut.
-fn outermost(swing: Swing) -> Point {
-  (legs, radius) = (swing.free.legs, swing.radius)
+fn outermost(swing: Swing, thickness: Length) -> Point {
+  (legs, radius) = (swing.free.legs, to_float(thickness) / 2)
   last = legs[legs.size - 1]
   across = (last.to - last.from).perpendicular() * radius / last.length()
   bends = legs[1..].map(leg => leg.from * (1 + radius / leg.from.length()))
@@ -433,12 +433,13 @@ fn outermost(swing: Swing) -> Point {
 }
 
 // A pin that the bar brushes in mid-swing, by less than a hundred-thousandth of a millimeter.
-fn brushed_pin(edit rng: random.Rng, swing: Swing) -> Obstacle? {
-  corner = outermost(swing)
+fn brushed_pin(edit rng: random.Rng, swing: Swing, thickness: Length) -> Obstacle? {
+  corner = outermost(swing, thickness)
   diameter = Length.units(1 + rng.below(if rng.below(2) == 0 { 3 } else { 500 }))
   exact_fit = corner.length() + to_float(diameter) / 2
   for _ in 0..5000 {
-    aim = corner.rotate(swing.rotation(rng.below(swing.finish))) * exact_fit / corner.length()
+    rotation = heading(swing.degrees(rng.below(swing.finish)))
+    aim = corner.rotate(rotation) * exact_fit / corner.length()
     (x, y) = (nearest_tenth(aim.x), nearest_tenth(aim.y))
     depth = exact_fit - to_float(x).hypot(to_float(y))
     if 0 <= depth < 1e-5 { return pin(x, y, diameter) }
@@ -458,7 +459,7 @@ test "however lightly the bar brushes something, the step is blocked" {
       swing = swing_of(job, index)
       if swing.first_strike() is not none { continue }
 
-      obstacle = brushed_pin(edit rng, swing) else continue
+      obstacle = brushed_pin(edit rng, swing, job.bar.thickness) else continue
       expect strike_of(with_obstacle(job, obstacle), index) is not none
       brushes += 1
     }

@@ -31,9 +31,59 @@ type Fixture { solid: Solid, ring: Ring, target: Target }
 // The positions of a piece and a fixture, or of a piece and another that's nearer the held end.
 type Pair = fixture(Size, Size) | iron(Size, Size)
 
+// A whole pull, which has a winding for each of its feeds.
+type Wrap { windings: List<Winding> }
+
+// It looks out for every obstacle, the post and the held arm, all through the pull.
+spec fn Wrap.watches(self, feeds: [Feed], radius: F64, bench: Bench) -> Bool {
+  @windings.size == feeds.size
+    and every index, winding in @windings { winding.watches(feeds[index], radius, bench) }
+}
+
+fn Wrap.new(held: Arm, free: Arm, feeds: [Feed], radius: F64, bench: Bench) -> Wrap {
+  claim result.watches(feeds, radius, bench)
+
+  var windings = List<Winding>()
+  for feed in feeds {
+    windings.push(Winding.new(held, free, feeds, feed, radius, bench))
+  }
+
+  Wrap { windings }
+}
+
+spec fn Wrap.has_touch(self, position: Position) -> Bool {
+  any winding in @windings { winding.has_touch(position) }
+}
+
+spec fn Wrap.has_contact(self, contact: Contact, position: Position) -> Bool {
+  any winding in @windings { winding.has_contact(contact, position) }
+}
+
+fn Wrap.touch_at(self, position: Position) -> Touch? {
+  claim (result is none) == not @has_touch(position)
+  claim if result is some(touch) { @has_contact(touch.contact, position) }
+
+  for winding in @windings {
+    if winding.touch_at(position) is some(touch) { return touch }
+  }
+
+  none
+}
+
+fn Wrap.earliest_touch(self, finish: Position) -> Position? {
+  claim if result is some(position) { 0 <= position < finish and @has_touch(position) }
+
+  for winding in @windings {
+    if winding.earliest_touch(finish) is some(position) { return position }
+  }
+
+  none
+}
+
 // What happens in one feed.
 type Winding {
   feed: Feed,
+  radius: F64,
   // How many degrees the free arm turns, and how many of bar are wound.
   angle: F64,
   wound_angle: F64,
@@ -44,35 +94,35 @@ type Winding {
   pairs: List<Pair> = [],
 } where wound < pieces.size
 
-spec fn Winding.watches(self, feed: Feed, bench: Bench) -> Bool {
+spec fn Winding.watches(self, feed: Feed, radius: F64, bench: Bench) -> Bool {
   identical(@feed, feed)
+    and identical(@radius, radius)
     and identical(@fixtures, fixtures_of(bench))
     and every pair: Pair { @pairs.has(pair) == @might_touch(pair) }
 }
 
-fn Swing.windings_on(self, bench: Bench) -> List<Winding> {
-  claim result.size == @feeds.size
-  claim every index, winding in result { winding.watches(@feeds[index], bench) }
+fn Winding.new(
+  held_arm: Arm,
+  free_arm: Arm,
+  feeds: [Feed],
+  feed: Feed,
+  radius: F64,
+  bench: Bench,
+) -> Winding {
+  claim result.watches(feed, radius, bench)
 
-  var windings = List<Winding>()
-  for feed in @feeds { windings.push(Winding.new(self, feed, bench)) }
-  windings
-}
-
-fn Winding.new(swing: Swing, feed: Feed, bench: Bench) -> Winding {
-  claim result.watches(feed, bench)
-
-  var held = swing.held.strips(point(-1, 0), swing.radius)
+  var held = held_arm.strips(point(-1, 0), radius)
   if feed.leg > 0 {
-    settled = swing.settled_before(feed).reversed()
-    held = settled.map(arc => Strip { center: :arc(arc.reversed()), radius: swing.radius }) + held
+    settled = settled_before(feed, feeds, free_arm).reversed()
+    held = settled.map(arc => Strip { center: :arc(arc.reversed()), radius }) + held
   }
 
   wound_angle = feed.wound_degrees(feed.end)
-  bend = Strip { center: :arc(feed.arc(0, wound_angle)), radius: swing.radius }
-  free = swing.free.strips(point(1, 0), swing.radius)
+  bend = Strip { center: :arc(feed.arc(0, wound_angle)), radius }
+  free = free_arm.strips(point(1, 0), radius)
   var winding = Winding {
     feed,
+    radius,
     angle: in_degrees(feed.end - feed.start),
     wound_angle,
     wound: held.size,
@@ -238,7 +288,7 @@ fn Winding.placed(self, piece: Piece, stage: Stage, left_out: (F64, F64) = (0, 0
     :wound => {
       pulled = in_degrees(stage.position - @feed.start)
       degrees = min(pulled - left_out.1, @wound_angle) - left_out.0
-      Strip { ..piece.strip, center: :arc(@feed.arc(left_out.0, degrees)) }
+      Strip { center: :arc(@feed.arc(left_out.0, degrees)), radius: @radius }
     }
     // Once it's used up, it stays at the end of the wound one.
     :feeding if stage.position > @feed.fully_wound => @placed(piece, @stage(@feed.fully_wound))
