@@ -1,6 +1,6 @@
 import math { pi }
 import ./measure { Degrees, Length }
-import ./samples { job_of, on_post, random_job_on_post }
+import ./samples { ell, job_of, on_post, random_job_on_post }
 
 test "a mark is the end of its arc that's nearer the held end" {
   var job = on_post(30, job_of(149, [(90, 200), (90, 300), (90, 200), (90, 149)]))
@@ -12,9 +12,7 @@ test "a mark is the end of its arc that's nearer the held end" {
   expect marking(job) == Marking { cut: 963.7, marks: [160.4, 351.8, 643.2, 834.7] }
 }
 
-test "half a tenth goes up" {
-  expect marking(on_post(29.9, job_of(100, [(90, 500)]))).marks == [80.1]
-}
+test "half a tenth goes up" { expect marking(on_post(29.9, ell())).marks == [80.1] }
 
 test "rounding doesn't build up over a thousand bends" {
   (post, straight) = each((Length.units(300), Length.units(500)), (99_990, 100_000))

@@ -1,5 +1,5 @@
 import ./example { greek_key }
-import ./samples { job_of, springy }
+import ./samples { ell, job_of, springy }
 import ./smith { Smith, down, escape, up }
 
 test "an ornament is typed in, and its steps appear" {
@@ -37,7 +37,7 @@ test "a form takes the letters, and Esc drops it" {
 }
 
 test "the springback is typed in, named under the list, and undone" {
-  plain = job_of(100, [(90, 500)])
+  plain = ell()
   expect plain.bar.springback == 0 and greek_key().bar.springback == 0
   var smith = Smith.new(plain)
   smith.press("1")
@@ -60,11 +60,9 @@ test "the springback is typed in, named under the list, and undone" {
 }
 
 test "a springback that isn't 0 to 15, to a tenth, is refused" {
-  var smith = Smith.new(job_of(100, [(90, 500)]))
+  var smith = Smith.new(ell())
   smith.press("1s{each("-1", "15.1", "2.55", "x")}\r")
-  expect smith.sees("Type ")
-    and smith.sees("Esc cancels")
-    and smith.job() == job_of(100, [(90, 500)])
+  expect smith.sees("Type ") and smith.sees("Esc cancels") and smith.job() == ell()
 }
 
 test "no entry can make a pull of more than 179.9°" {

@@ -1,9 +1,9 @@
 import ./example { greek_key }
-import ./samples { job_of, on_post, pin, wall }
+import ./samples { ell, job_of, on_post, pin, wall }
 import ./smith { Smith, down }
 
 test "the verdict follows a wall as it's added, moved and deleted" {
-  var smith = Smith.new(job_of(100, [(90, 500)]))
+  var smith = Smith.new(ell())
   smith.press("2w\r400\r\r")
   expect smith.sees("back wall") and smith.sees("1 BLOCKED")
   smith.press("\rf\r\r\r")

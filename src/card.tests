@@ -1,6 +1,7 @@
 import ./measure { Length, Millimeters }
 import ./samples {
-  job_of, on_post, random_job, random_job_on_post, springy, wall, with_random_springback,
+  closed_square, ell, job_of, on_post, random_job, random_job_on_post, springy, wall,
+  with_random_springback,
 }
 
 test "a card with every kind of handling, and a blocked step" {
@@ -36,7 +37,7 @@ test "a card with every kind of handling, and a blocked step" {
 }
 
 test "a card for a real post names it, and says that the marks depend on the ends" {
-  expect shop_card(Checked.new(on_post(30, job_of(100, [(90, 500)])))).starts_with("""
+  expect shop_card(Checked.new(on_post(30, ell()))).starts_with("""
     SHOP CARD: 1 bend, 0 flips, all clear
 
     Cut 591.4 mm of 10 mm bar. Make every mark on the same face.
@@ -49,7 +50,7 @@ test "a card for a real post names it, and says that the marks depend on the end
 }
 
 test "a card with springback has it in each pull, and says so" {
-  expect shop_card(Checked.new(springy(3, job_of(100, [(90, 500)])))) == """
+  expect shop_card(Checked.new(springy(3, ell()))) == """
     SHOP CARD: 1 bend, 0 flips, all clear
 
     Cut 600 mm of 10 mm bar. Make every mark on the same face.
@@ -260,13 +261,13 @@ test "a warning says what's in the way" {
   job.bench.obstacles[1] = wall(:right, 500)
   expect shop_card(Checked.new(job))
     .ends_with("BLOCKED: the free end can't be laid, as it meets the right wall")
-  expect shop_card(Checked.new(job_of(200, [(90, 200), (90, 200), (90, 200)])))
+  expect shop_card(Checked.new(closed_square()))
     .ends_with("BLOCKED: the bar strikes itself at 88.5°")
 }
 
 test "a wall is called by its side too, unless its name has that already" {
   (name, title) = each(("door", "back door"), ("Back fence", "Back fence"))
-  var job = on_post(30, job_of(100, [(90, 500)]))
+  var job = on_post(30, ell())
   job.bench.obstacles.push(wall(:back, 300))
   job.bench.obstacles[0].name = name
   expect shop_card(Checked.new(job)).ends_with("BLOCKED: the free end strikes the {title} at 38.7°")

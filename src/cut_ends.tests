@@ -1,33 +1,10 @@
 // The bar's ends are cut square. These read each verdict from the shop card.
-import ./bench { Obstacle }
 import ./card
 import ./checked { Checked }
-import ./job { Job }
-import ./measure { Length }
-import ./samples { job_of, pin, wall }
-import ./smith { Smith }
+import ./samples { beside, ell, frame, job_of, pin, wall }
+import ./smith { after_search }
 import ./swing { strike_of }
-
-pub fn beside(take job: Job, take obstacle: Obstacle) -> Job {
-  job.bench.obstacles.push(obstacle)
-  job
-}
-
-pub fn verdicts(job: Job) -> List<Text> {
-  Checked.new(job).strikes.map(verdict => {
-    if verdict is some(strike) { card.describe_strike(job, strike) } else { "clear" }
-  })
-}
-
-pub fn after_search(job: Job) -> Smith {
-  var smith = Smith.new(job)
-  smith.press("s")
-  smith.wait(2)
-  smith
-}
-
-// It's 300 by 200, and its ends meet in one long side.
-pub fn frame(end: Length) -> Job { job_of(end, [(90, 200), (90, 300), (90, 200), (90, end)]) }
+import ./verdicts { verdicts }
 
 test "a frame with a gap for the weld is clear" {
   expect card.summary(Checked.new(frame(each(149, 149.9)))) == "4 bends, 0 flips, all clear"
@@ -59,7 +36,7 @@ test "a frame can close at a corner" {
 }
 
 test "each end stops at its cut" {
-  job = job_of(100, [(90, 500)])
+  job = ell()
   expect verdicts(beside(job, wall(:left, 100.1))) == ["clear"]
   expect verdicts(beside(job, wall(:left, 100)))
     == ["the held end can't be laid, as it meets the left wall"]

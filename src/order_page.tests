@@ -1,7 +1,6 @@
 import ./example { greek_key }
-import ./job { Job }
-import ./samples { job_of, on_post, pin }
-import ./smith { Smith, escape, left, right, up }
+import ./samples { closed_square, job_of, on_post, pin }
+import ./smith { Smith, after_search, escape, left, right, up }
 
 test "it opens on the first blocked step, and says why" {
   var smith = Smith.new(greek_key())
@@ -71,15 +70,8 @@ test "with no bends, the keys do nothing" {
   expect smith.sees("no bends yet")
 }
 
-fn asking_about(job: Job) -> Smith {
-  var smith = Smith.new(job)
-  smith.press("s")
-  smith.wait(2)
-  smith
-}
-
 test "a suggestion changes nothing until it's accepted, and can then be undone" {
-  var smith = asking_about(greek_key())
+  var smith = after_search(greek_key())
   smith.press("h[u")
   expect smith.sees("Suggested order") and smith.sees("all clear") and smith.job() == greek_key()
   smith.press("\r")
@@ -91,7 +83,7 @@ test "a suggestion changes nothing until it's accepted, and can then be undone" 
 }
 
 test "Esc turns a suggestion down" {
-  var smith = asking_about(greek_key())
+  var smith = after_search(greek_key())
   smith.press(escape)
   expect smith.job() == greek_key() and smith.sees("1 BLOCKED")
 }
@@ -106,5 +98,5 @@ test "Esc stops a search" {
 }
 
 test "it says so when no order works" {
-  expect asking_about(job_of(200, [(90, 200), (90, 200), (90, 200)])).sees("No order works")
+  expect after_search(closed_square()).sees("No order works")
 }

@@ -4,7 +4,7 @@ import math { pi }
 import ./bench { Outline }
 import ./job { Job }
 import ./plain_swing {
-  Place, distance, distance_to_corner, distance_to_line, distance_to_outline, is_bent, number,
+  Place, distance_to_corner, distance_to_line, distance_to_outline, is_bent, number,
 }
 
 // A straight, or a bend whose curvature is positive to the left. The course is in radians.

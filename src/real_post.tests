@@ -2,18 +2,19 @@
 import random
 import ./allowance { Marking, marking }
 import ./bench { Direction }
-import ./cut_ends { after_search, beside, frame, verdicts }
 import ./geometry { Point }
 import ./grip { End, Pull }
 import ./job { Job }
-import ./measure { Length, Tenths, to_float }
+import ./measure { Length, to_float }
 import ./plain_swing { Place, distance }
 import ./plain_winding
 import ./samples {
-  cramped_job_on_post, curly_job_on_post, job_of, on_post, pin, random_job_on_post, springy, wall,
-  with_random_springback,
+  beside, cramped_job_on_post, curly_job_on_post, ell, frame, job_of, nearest_tenth, on_post, pin,
+  random_job_on_post, springy, wall, with_random_springback,
 }
+import ./smith { after_search }
 import ./swing { Position, Strike, degree, position_of, strike_of, swing_of }
+import ./verdicts { is_clear, verdicts }
 
 fn in_degrees(position: Position) -> F64 { F64(position) / F64(degree) }
 
@@ -45,12 +46,8 @@ test "the bar lies where the plain model puts it, all through its swing" (seed: 
   }
 }
 
-fn is_clear(job: Job) -> Bool { verdicts(job) == List.filled(job.steps.size, "clear") }
-
-fn ell() -> Job { on_post(30, job_of(100, [(90, 500)])) }
-
 test "a frame is clear only if it has a gap" {
-  expect is_clear(on_post(30, frame(each(149, 149.9))))
+  expect verdicts(on_post(30, frame(each(149, 149.9)))) == List.filled(4, "clear")
   expect verdicts(on_post(30, frame(150)))
     == ["clear", "clear", "clear", "the bar strikes itself at 85.6°"]
 }
@@ -72,7 +69,8 @@ test "no order closes a frame with no gap" {
 test "a suggestion clears the wall, and the card's marks follow its ends" {
   var smith = after_search(beside(on_post(30, frame(149)), wall(:back, 600)))
   smith.press("\r4")
-  expect is_clear(smith.job()) and smith.job().steps.any(step => step.held is :b)
+  expect verdicts(smith.job()) == List.filled(4, "clear")
+  expect smith.job().steps.any(step => step.held is :b)
   for step in smith.job().steps {
     marks = if step.held is :a {
       ["129", "320.4", "611.8", "803.2"]
@@ -85,7 +83,7 @@ test "a suggestion clears the wall, and the card's marks follow its ends" {
 }
 
 test "walls are placed from the post's center, and the pull decides which side the bar lies on" {
-  var job = ell()
+  var job = on_post(30, ell())
   job.bench.pull = each(Pull.all)
   (ahead, behind) = if job.bench.pull is :clockwise {
     (Direction.front, Direction.back)
@@ -100,13 +98,14 @@ test "walls are placed from the post's center, and the pull decides which side t
   expect verdicts(beside(job, wall(:left, 80)))
     == ["the held end can't be laid, as it meets the left wall"]
   job.bench.obstacles = [wall(ahead, 480.1), wall(behind, 25.1), wall(:left, 80.1)]
-  expect is_clear(job)
+  expect verdicts(job) == ["clear"]
 }
 
 test "the free end shortens as it winds" {
-  expect verdicts(beside(ell(), pin(365, 335, 1))) == ["the free end strikes the pin at 44.2°"]
-  expect is_clear(beside(ell(), pin(365, 340, 1)))
-  expect not is_clear(beside(on_post(0, ell()), pin(365, each(335, 340), 1)))
+  expect verdicts(beside(on_post(30, ell()), pin(365, 335, 1)))
+    == ["the free end strikes the pin at 44.2°"]
+  expect verdicts(beside(on_post(30, ell()), pin(365, 340, 1))) == ["clear"]
+  expect not is_clear(beside(ell(), pin(365, each(335, 340), 1)))
 }
 
 test "a U lies against the post, and is clear however it's made" {
@@ -116,7 +115,7 @@ test "a U lies against the post, and is clear however it's made" {
   job.swap_steps(0, each(0, 1))
   job.hold(1, each(End.all))
   job.bench.pull = each(Pull.all)
-  expect is_clear(job)
+  expect verdicts(job) == ["clear", "clear"]
 }
 
 fn curl(first: Length) -> Job {
@@ -126,7 +125,7 @@ fn curl(first: Length) -> Job {
 test "the post is in the way of an end that curls back" {
   expect verdicts(curl(70))
     == ["clear", "clear", "clear", "the held end can't be laid, as it meets the post"]
-  expect is_clear(curl(65))
+  expect verdicts(curl(65)) == List.filled(4, "clear")
 }
 
 // The cut comes straight down on the back of the post.
@@ -141,7 +140,7 @@ test "an exact fit against the post is clear, and a tenth more strikes" {
 }
 
 test "a hairpin is clear, but legs that close past parallel strike" {
-  expect is_clear(on_post(0.1, job_of(6000, [(179.9, 6000)])))
+  expect verdicts(on_post(0.1, job_of(6000, [(179.9, 6000)]))) == ["clear"]
   expect verdicts(on_post(0.1, job_of(12, [(90, 12), (100, 13)])))[1]
     .starts_with("the bar strikes itself")
 }
@@ -290,10 +289,6 @@ test "bends that are joined by a sliver of straight don't strike each other" {
   job.set_start(7.6, 125.8)
   job.hold(1, each(End.all))
   expect expect_plain_verdict(job, 1) is none
-}
-
-fn nearest_tenth(value: F64) -> Tenths {
-  Tenths.from_float(value, :half_up) else panic("lengths have limits")
 }
 
 // The model says where a corner of the free end's cut is in mid-swing, and a pin's edge is put

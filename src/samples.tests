@@ -18,6 +18,19 @@ pub fn job_of(first_straight: Length, bends: [(Degrees, Length)]) -> Job {
   job
 }
 
+pub fn ell() -> Job { job_of(100, [(90, 500)]) }
+
+// It's 300 by 200, and its ends meet in one long side.
+pub fn frame(end: Length) -> Job { job_of(end, [(90, 200), (90, 300), (90, 200), (90, end)]) }
+
+// Its ends meet at a corner, so no order can make it.
+pub fn closed_square() -> Job { job_of(200, [(90, 200), (90, 200), (90, 200)]) }
+
+pub fn beside(take job: Job, take obstacle: Obstacle) -> Job {
+  job.bench.obstacles.push(obstacle)
+  job
+}
+
 pub fn on_post(post: PostDiameter, take job: Job) -> Job {
   job.bench.post = post
   job
@@ -63,6 +76,10 @@ pub fn pin(x: Offset, y: Offset, diameter: Length) -> Obstacle {
 
 pub fn block(x: Offset, y: Offset, side: Length) -> Obstacle {
   Obstacle { name: "block", outline: :block(Block { x, y, width: side, depth: side }) }
+}
+
+pub fn nearest_tenth(value: F64) -> Tenths {
+  Tenths.from_float(value, :half_up) else panic("lengths have limits")
 }
 
 fn between(edit rng: random.Rng, low: Int, high: Int) -> Tenths {

@@ -8,7 +8,7 @@ import ./example
 import ./job { Job }
 import ./job_file
 import ./main
-import ./samples { job_of, on_post, wall }
+import ./samples { ell, job_of, on_post, wall }
 
 fn with_program(scene: fn()) {
   scenarios.run(main.main, autostart: false, files: [("list.txt", "coal, borax")], scene)
@@ -81,7 +81,7 @@ fn screen_of(process: HostProcess) -> Text {
 
 test "a job round a real post has the same card when it's opened again" with scenarios {
   with_program(() => {
-    write_file("gate.json", job_file.to_json(job_of(100, [(90, 500)])))
+    write_file("gate.json", job_file.to_json(ell()))
     process = open("gate.json")
     for (keys, cut, mark) in [
       ("2o30\r1", "591.4", "80"),
@@ -177,8 +177,6 @@ test "a file that isn't a job is left alone, and a missing one has no card" with
     expect read_file("list.txt") == "coal, borax" and read_file("gate.json") is none
   })
 }
-
-fn ell() -> Job { job_of(100, [(90, 500)]) }
 
 fn ell_held_by_b() -> Job {
   var job = ell()

@@ -5,9 +5,10 @@ import ./bench { Direction }
 import ./grip { End, Pull }
 import ./measure { PostDiameter, Springback }
 import ./samples {
-  cramped_job_on_post, curly_job_on_post, job_of, on_post, pin, random_job, random_job_on_post,
-  springy, wall, with_random_springback,
+  closed_square, cramped_job_on_post, curly_job_on_post, job_of, on_post, pin, random_job,
+  random_job_on_post, springy, wall, with_random_springback,
 }
+import ./verdicts { is_clear }
 
 fn outcome_within(max_tries: Size, job: Job) -> Outcome {
   var search = Search.new(job)
@@ -34,10 +35,6 @@ fn can_be_finished(job: Job, index: Size) -> Bool {
   false
 }
 
-fn is_clear(job: Job) -> Bool {
-  List.filled_by(job.steps.size, index => strike_of(job, index)).all(strike => strike is none)
-}
-
 test "a clear order is left as it is" {
   job = each(job_of(100, []), job_of(100, [(90, 100), (-90, 100)]))
   expect outcome_within(10, job) == :found(job)
@@ -52,7 +49,7 @@ test "the mender starts from the smith's order too" {
 }
 
 test "the mender carries on through its fresh starts when no order works" {
-  expect mended_within(20_000, job_of(200, [(90, 200), (90, 200), (90, 200)])) is none
+  expect mended_within(20_000, closed_square()) is none
 }
 
 // The walks and the hunt go by the remainder of the same count.

@@ -1,20 +1,19 @@
 // Steps that leave the smith little or nothing to hold.
 import ./card { shop_card }
 import ./checked { Checked }
-import ./cut_ends { after_search, beside }
 import ./job { Job }
 import ./measure { Length }
-import ./samples { job_of, on_post, wall }
-import ./smith { Smith, down }
+import ./samples { beside, job_of, on_post, wall }
+import ./smith { Smith, after_search, down }
 
-fn stubby_ell(last: Length) -> Job {
+fn stub_by_wall(last: Length) -> Job {
   beside(on_post(30, job_of(500, [(90, last)])), wall(:left, 400))
 }
 
 test "a suggestion that leaves too little to hold says so, and so does its card" {
   (last, hold) = each((Length.units(200), "0"), (25, "5"), (69.9, "49.9"))
   warning = "SHORT HOLD: only {hold} mm to hold"
-  var smith = after_search(stubby_ell(last))
+  var smith = after_search(stub_by_wall(last))
   expect smith.sees("Suggested order")
   for keys in ["", "\r"] {
     smith.press(keys)
@@ -31,7 +30,7 @@ test "a suggestion that leaves too little to hold says so, and so does its card"
 }
 
 test "50 mm is enough to hold" {
-  var smith = after_search(stubby_ell(70))
+  var smith = after_search(stub_by_wall(70))
   smith.press("\r")
   expect smith.sees("90° B    down clear") and smith.sees("This swing is clear.")
   expect not shop_card(smith.app.work).contains("HOLD")

@@ -2,7 +2,7 @@
 // cell has 2 by 4, so that they're about square.
 import extra/tui { Frame, Style }
 import ./curve { Arc }
-import ./geometry { Point, Segment, Solid, dot_at, point }
+import ./geometry { Point, Segment, Solid, point }
 
 type Cell = blank | dots(u8, Style) | glyph(Char, Style)
 

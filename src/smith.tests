@@ -45,3 +45,11 @@ pub fn Smith.sees(self, text: Str) -> Bool { @screen.contains(text) }
 pub fn Smith.job(self) -> Job { @app.work.job }
 
 pub fn Smith.marks(self) -> List<Int> { @app.work.job.steps.map(step => step.bend + 1) }
+
+// A smith who has asked for a suggestion, and waited long enough for a short bar's answer.
+pub fn after_search(job: Job) -> Smith {
+  var smith = Smith.new(job)
+  smith.press("s")
+  smith.wait(2)
+  smith
+}

@@ -1,15 +1,12 @@
 // A step is pulled past its bend's angle, and the bend then settles at that angle.
 import ./bar { Bend }
 import ./card { describe_strike }
-import ./cut_ends { after_search, beside, frame, verdicts }
 import ./grip { Pull }
-import ./job { Job }
 import ./measure { Degrees, Length }
-import ./samples { job_of, on_post, pin, springy, wall }
-import ./smith { Smith, left, right }
+import ./samples { beside, ell, frame, job_of, on_post, pin, springy, wall }
+import ./smith { Smith, after_search, left, right }
 import ./swing { strike_of }
-
-fn ell() -> Job { job_of(100, [(90, 500)]) }
+import ./verdicts { verdicts }
 
 // At 93°, the pin is 0.05 mm from the bar's side.
 test "what's met only past the bend's angle blocks the step" {

@@ -3,12 +3,11 @@ import ./bar { Bend }
 import ./grip { End }
 import ./measure { Length, Tenths }
 import ./plain_swing
-import ./samples { block, job_of, pin, random_job, wall, with_random_springback }
-
-fn with_obstacle(take job: Job, take obstacle: Obstacle) -> Job {
-  job.bench.obstacles.push(obstacle)
-  job
+import ./samples {
+  beside, block, closed_square, ell, job_of, nearest_tenth, pin, random_job, wall,
+  with_random_springback,
 }
+import ./verdicts { is_clear }
 
 fn is_near(strike: Strike?, degrees: F64, contact: Contact) -> Bool {
   found = strike else return false
@@ -19,33 +18,33 @@ const tail_hits = Contact { part: :free, target: :obstacle(0) }
 const hits_itself = Contact { part: :free, target: :itself }
 
 test "a long tail strikes the wall, unless it's the end that's held" {
-  var job = with_obstacle(job_of(100, [(90, 1000)]), wall(:back, 505))
+  var job = beside(job_of(100, [(90, 1000)]), wall(:back, 505))
   expect is_near(strike_of(job, 0), 30, tail_hits)
   job.hold(0, :b)
   expect strike_of(job, 0) is none
 }
 
 test "the pull decides where the tail goes, whichever side the bend is to" {
-  var job = with_obstacle(job_of(100, [(each(90, -90), 1000)]), wall(:front, 505))
+  var job = beside(job_of(100, [(each(90, -90), 1000)]), wall(:front, 505))
   expect strike_of(job, 0) is none
   job.bench.pull = :clockwise
   expect is_near(strike_of(job, 0), 30, tail_hits)
 }
 
 test "a swing that starts and finishes clear can be blocked on the way" {
-  swing = swing_of(with_obstacle(job_of(100, [(170, 1000)]), wall(:back, 505)), 0)
+  swing = swing_of(beside(job_of(100, [(170, 1000)]), wall(:back, 505)), 0)
   expect swing.touch_at(0) is none and swing.touch_at(swing.finish) is none
   expect is_near(swing.first_strike(), 30, tail_hits)
 }
 
 test "the held end needs room to lie" {
-  job = with_obstacle(job_of(600, [(90, 100)]), wall(:left, 500))
+  job = beside(job_of(600, [(90, 100)]), wall(:left, 500))
   expect is_near(strike_of(job, 0), 0, Contact { part: :held, target: :obstacle(0) })
 }
 
 test "an exact fit is a touch, and a tenth more is clear" {
-  expect strike_of(with_obstacle(job_of(100, [(90, 500)]), block(-10, 400, 10)), 0) is not none
-  expect strike_of(with_obstacle(job_of(100, [(90, 500)]), block(-10.1, 400, 10)), 0) is none
+  expect strike_of(beside(ell(), block(-10, 400, 10)), 0) is not none
+  expect strike_of(beside(ell(), block(-10.1, 400, 10)), 0) is none
 }
 
 // The last bend is 500 mm from the post and the pin is 510, and neither fit comes at a round angle.
@@ -53,13 +52,13 @@ test "an exact fit is a touch in mid-swing too" {
   (near, far) = each((300, 400), (400, 300))
   var job = job_of(100, [(90, Length.units(10 * near)), (90, Length.units(10 * far)), (135, 50)])
   job.swap_steps(0, 2)
-  expect strike_of(with_obstacle(job, wall(:back, 505)), 2)?.contact == tail_hits
-  expect strike_of(with_obstacle(job, pin(-142.8, 489.6, 10)), 2)?.contact == tail_hits
-  expect strike_of(with_obstacle(job, wall(:back, 505.1)), 2) is none
+  expect strike_of(beside(job, wall(:back, 505)), 2)?.contact == tail_hits
+  expect strike_of(beside(job, pin(-142.8, 489.6, 10)), 2)?.contact == tail_hits
+  expect strike_of(beside(job, wall(:back, 505.1)), 2) is none
 }
 
 test "the longest, thinnest tail doesn't jump the thinnest pin" {
-  var job = with_obstacle(job_of(100, [(90, 100_000)]), pin(72_000, 54_000, 0.1))
+  var job = beside(job_of(100, [(90, 100_000)]), pin(72_000, 54_000, 0.1))
   job.set_start(0.1, 100)
   expect is_near(strike_of(job, 0), 36.87, tail_hits)
 }
@@ -132,8 +131,7 @@ test "the corner of a cut doesn't jump another corner that it fits exactly" {
     length = 10 * half + Tenths.units(rng.below(10.pow(1 + rng.below(5))))
     (across, back) = (3 * length - 4 * half, 4 * length + 3 * half)
     for room in [Tenths.units(0), 0.1] {
-      var job =
-        with_obstacle(job_of(100, [(90, 5 * length - room)]), block(across + 5, back + 5, 10))
+      var job = beside(job_of(100, [(90, 5 * length - room)]), block(across + 5, back + 5, 10))
       job.set_start(10 * half, 100)
       expect strike_of(job, 0)?.contact == if room == 0 { tail_hits } else { none }
 
@@ -153,12 +151,10 @@ test "a longer leg is tested wherever a shorter one is" (thickness: Length, reac
   expect stride_for(radius, shorter) % stride_for(radius, longer) == 0
 }
 
-fn frame(first: Length, last: Length) -> Job { job_of(first, [(90, 200), (90, 200), (90, last)]) }
-
 test "a frame strikes itself as it closes, unless a gap is left" {
-  expect strike_of(frame(200, 200), 1) is none
-  expect strike_of(frame(200, 200), 2)?.contact == hits_itself
-  expect strike_of(frame(200, 189), 2) is none
+  expect strike_of(closed_square(), 1) is none
+  expect strike_of(closed_square(), 2)?.contact == hits_itself
+  expect strike_of(job_of(200, [(90, 200), (90, 200), (90, 189)]), 2) is none
 }
 
 test "a tail strikes an earlier corner though the finished shape is clear" {
@@ -253,7 +249,7 @@ test "no clear order ends with the bar inside itself" {
   var rng = random.new(1), clear = 0
   for _ in 0..3000 {
     job = stubby_job(edit rng)
-    if job.steps.size.any_below(index => strike_of(job, index) is not none) { continue }
+    if not is_clear(job) { continue }
 
     spots = finished_spots(job)
     expect spots.all(one => spots.all(other => {
@@ -418,10 +414,6 @@ test "a stubby bar is blocked just when iron that's really there meets something
   expect clear > 500 and on_bench > 100 and on_itself > 100
 }
 
-fn nearest_tenth(value: F64) -> Tenths {
-  Tenths.units((value * 10).round().to_int() else panic("lengths have limits"))
-}
-
 // The free arm's iron that's farthest from the post: the outside of a bend, or a corner of the cut.
 fn outermost(swing: Swing, thickness: Length) -> Point {
   (legs, radius) = (swing.free.legs, to_float(thickness) / 2)
@@ -460,7 +452,7 @@ test "however lightly the bar brushes something, the step is blocked" {
       if swing.first_strike() is not none { continue }
 
       obstacle = brushed_pin(edit rng, swing, job.bar.thickness) else continue
-      expect strike_of(with_obstacle(job, obstacle), index) is not none
+      expect strike_of(beside(job, obstacle), index) is not none
       brushes += 1
     }
   }

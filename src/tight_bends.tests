@@ -1,9 +1,10 @@
 // Pulls whose springback runs out of straight at a bend that's already made.
-import ./cut_ends { after_search, beside, verdicts }
 import ./grip { Pull }
 import ./job { Job }
 import ./measure { Degrees, Length, Springback }
-import ./samples { job_of, on_post, springy, wall }
+import ./samples { beside, job_of, on_post, springy, wall }
+import ./smith { after_search }
+import ./verdicts { verdicts }
 
 // Both of its bends are made holding end B.
 fn tight_u(first: Length, middle: Length, springback: Springback) -> Job {

@@ -88,11 +88,11 @@ test "the longest flag fits beside the longest row" {
   expect smith.sees("179.9° right 99999.9 mm needs 114602989.1 mm")
 }
 
-fn stubby_ell(last: Length) -> Job { springy(3, on_post(30, job_of(500, [(90, last)]))) }
+fn springy_stub(last: Length) -> Job { springy(3, on_post(30, job_of(500, [(90, last)]))) }
 
 // 3° winds 1.05 mm.
 test "an end needs the bar that the springback winds, whichever end is held" {
-  var job = stubby_ell(each(20, 21))
+  var job = springy_stub(each(20, 21))
   job.hold(0, each(End.all))
   expect shop_card(Checked.new(job)) == """
     SHOP CARD: 1 bend, 1 TOO SHORT
@@ -105,15 +105,15 @@ test "an end needs the bar that the springback winds, whichever end is held" {
 }
 
 test "with that much, the cut and the mark make no allowance for it" {
-  card = shop_card(Checked.new(stubby_ell(21.1)))
+  card = shop_card(Checked.new(springy_stub(21.1)))
   expect card.starts_with("SHOP CARD: 1 bend, 0 flips, all clear\n\nCut 512.5 mm")
   expect card.contains(" 480 mm  90° left") and card.ends_with(" 93°")
 }
 
 test "no more is needed with no springback, no post or no bend, or between two bends" {
   job = each(
-    springy(0, stubby_ell(20)),
-    on_post(0, stubby_ell(0.1)),
+    springy(0, springy_stub(20)),
+    on_post(0, springy_stub(0.1)),
     springy(15, on_post(30, job_of(0.1, []))),
     springy(15, u_of(40)),
   )

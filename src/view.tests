@@ -3,7 +3,7 @@ import ./allowance { marking, too_short_count }
 import ./example { greek_key }
 import ./job { Job }
 import ./measure { short }
-import ./samples { job_of, random_job }
+import ./samples { closed_square, random_job }
 import ./smith { Smith, down, escape, left, right, up }
 import ./swing { strike_of }
 
@@ -125,8 +125,7 @@ test "whatever is going on, a failed save is on the screen, and hides nothing" {
   ]
   var rng = random.new(2), seen = Set<Text>()
   for seed in 0..24 {
-    closed_frame = job_of(200, [(90, 200), (90, 200), (90, 200)])
-    job = [greek_key(), closed_frame, random_job(u64(seed), 25)][seed % 3]
+    job = [greek_key(), closed_square(), random_job(u64(seed), 25)][seed % 3]
     var saved = Smith.new(job), unsaved = Smith.new(job)
     unsaved.saving = :failed("the disk is full ".repeat(1 + seed % 2 * 20))
     for _ in 0..50 {
