@@ -9,6 +9,7 @@ import ./samples {
   random_job_on_post, springy, wall, with_random_springback,
 }
 import ./verdicts { is_clear }
+import /test/shuffle { shuffled }
 
 fn outcome_within(max_tries: Size, job: Job) -> Outcome {
   var search = Search.new(job)
@@ -69,65 +70,37 @@ test "if holding the other end is enough, the order stays" {
 }
 
 test "each walk finds an order just when trying every order does" {
-  var mended = 0, hopeless = 0
-  for seed in 0..400 {
-    job = random_job(u64(seed), 5)
-    is_possible = can_be_finished(job, 0)
-    expect_answer(job, is_possible, max_tries: 2000)
-    if not is_possible { hopeless += 1 } else if not is_clear(job) { mended += 1 }
-  }
-
-  expect mended > 30 and hopeless > 30
+  jobs = List.filled_by(400, seed => random_job(u64(seed), 5))
+  expect_answers(jobs, job => can_be_finished(job, 0))
 }
 
-test "so does each walk round a real post" {
+test "round a real post, each walk finds an order just when trying every order does" {
   set_time_limit(120s)
-  var mended = 0, hopeless = 0
-  for seed in 0..600 {
-    job = if seed % 3 == 0 {
-      curly_job_on_post(u64(seed))
-    } else {
-      random_job_on_post(u64(seed), 5)
-    }
+  jobs = List.filled_by(600, seed => {
+    if seed % 3 == 0 { curly_job_on_post(u64(seed)) } else { random_job_on_post(u64(seed), 5) }
+  })
 
-    is_possible = can_be_finished(job, 0)
-    expect_answer(job, is_possible, max_tries: 2000)
-    if not is_possible { hopeless += 1 } else if not is_clear(job) { mended += 1 }
-  }
-
-  expect mended > 30 and hopeless > 30
+  expect_answers(jobs, job => can_be_finished(job, 0))
 }
 
-test "so does each walk with springback, on either kind of post" {
+test "with springback, on either kind of post, each walk finds an order just when there is one" {
   set_time_limit(120s)
-  var mended = 0, hopeless = 0
-  for index in 0..450 {
+  jobs = List.filled_by(450, index => {
     seed = u64(index)
-    job = with_random_springback(seed, match index % 3 {
+    with_random_springback(seed, match index % 3 {
       0 => random_job(seed, 5)
       1 => random_job_on_post(seed, 5)
       else => curly_job_on_post(seed)
     })
+  })
 
-    is_possible = can_be_finished(job, 0)
-    expect_answer(job, is_possible, max_tries: 2000)
-    if not is_possible { hopeless += 1 } else if not is_clear(job) { mended += 1 }
-  }
-
-  expect mended > 30 and hopeless > 30
+  expect_answers(jobs, job => can_be_finished(job, 0))
 }
 
-test "so does each walk when the springback runs from one bend into the next" {
+test "with bends that are cramped together, each walk finds an order just when there is one" {
   set_time_limit(120s)
-  var mended = 0, hopeless = 0
-  for seed in 0..300 {
-    job = cramped_job_on_post(u64(seed))
-    is_possible = has_clear_order(job)
-    expect_answer(job, is_possible, max_tries: 2000)
-    if not is_possible { hopeless += 1 } else if not is_clear(job) { mended += 1 }
-  }
-
-  expect mended > 30 and hopeless > 30
+  jobs = List.filled_by(300, seed => cramped_job_on_post(u64(seed)))
+  expect_answers(jobs, has_clear_order)
 }
 
 // The hairpin's corner is drawn 229 mm beyond its iron, and that would be in the wall.
@@ -222,12 +195,6 @@ fn tight_job(
   job
 }
 
-fn shuffled(edit rng: random.Rng, job: Job) -> Job {
-  var steps = job.steps.map(step => Step { ..step, held: End.all[rng.below(2)] })
-  rng.shuffle(edit steps)
-  job.reordered(steps) else panic("a shuffle lost a step")
-}
-
 // Makes one more bend in every way, keeping one clear order for each set of bends that's made.
 fn has_clear_order(job: Job) -> Bool {
   var orders: List<Job> = [job]
@@ -287,9 +254,27 @@ fn expect_answer(job: Job, is_possible: Bool, max_tries: Size) {
   expect if is_possible { outcome is :found(_) } else { outcome is :impossible }
 }
 
-test "with six to twelve bends, it finds an order just when there is one" {
+// `has_order` gives each job's right answer. More than `enough` of the jobs have to need another
+// order, and more than that have to have none, or else the test would show little.
+fn expect_answers(
+  jobs: [Job],
+  has_order: fn(Job) -> Bool,
+  max_tries: Size = 2000,
+  enough: Size = 30,
+) {
+  var mended = 0, hopeless = 0
+  for job in jobs {
+    is_possible = has_order(job)
+    expect_answer(job, is_possible, max_tries)
+    if not is_possible { hopeless += 1 } else if not is_clear(job) { mended += 1 }
+  }
+
+  expect mended > enough and hopeless > enough
+}
+
+test "with six to twelve bends, the search finds an order just when there is one" {
   set_time_limit(120s)
-  var rng = random.new(1), mended = 0, hopeless = 0
+  var rng = random.new(1), jobs = List<Job>()
   for round in 0..105 {
     var job = tight_job(edit rng, 6 + round % 7)
     job = shuffled(edit rng, job)
@@ -298,12 +283,10 @@ test "with six to twelve bends, it finds an order just when there is one" {
       near.distance = Length.units(near.distance.units * (5 + rng.below(5)) / 10)
     }
 
-    is_possible = has_clear_order(job)
-    expect_answer(job, is_possible, max_tries: 100_000)
-    if not is_possible { hopeless += 1 } else if not is_clear(job) { mended += 1 }
+    jobs.push(job)
   }
 
-  expect mended > 15 and hopeless > 15
+  expect_answers(jobs, has_clear_order, max_tries: 100_000, enough: 15)
 }
 
 test "an ornament of up to thirty bends that can be made is never ruled out" {

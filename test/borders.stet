@@ -8,10 +8,10 @@ import tasks
 import extra/tui
 import /src/bar { Bend, Side }
 import /src/bench { Block, Obstacle, Wall }
-import /src/grip { End }
-import /src/job { Job, Step }
+import /src/job { Job }
 import /src/job_file
 import /src/measure { Degrees, Length }
+import ./shuffle { shuffled }
 
 // Each turn is positive to the left, and they repeat. It's bent between a wall and a vise.
 fn border(turns: [Degrees], count: Size, wall: Length) -> Job {
@@ -28,12 +28,6 @@ fn border(turns: [Degrees], count: Size, wall: Length) -> Job {
     Obstacle { name: "vise", outline: :block(Block { x: 280, y: -340, width: 220, depth: 160 }) },
   ]
   job
-}
-
-fn shuffled(edit rng: random.Rng, job: Job) -> Job {
-  var steps = job.steps.map(step => Step { ..step, held: End.all[rng.below(2)] })
-  rng.shuffle(edit steps)
-  job.reordered(steps) else panic("a shuffle lost a step")
 }
 
 // Takes the suggestion, and returns its marks and held ends as the program has saved them.
