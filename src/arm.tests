@@ -30,7 +30,7 @@ test "the bar next to the post is dropped, even round a corner" {
   expect arm.legs_beyond(31).is_empty()
 }
 
-test "or it's all that's kept" {
+test "the bar next to the post is kept by itself, even round a corner" {
   arm = arm_of(:a, Grip { held: :a, face: :up })
   expect arm.legs_within(5) is [(0, leg)] and is_at(leg.from, 0, 0) and is_at(leg.to, -5, 0)
   expect arm.legs_within(24) is [(0, first), (1, second)]

@@ -145,13 +145,13 @@ test "a smith who does what the card says gets her shape, and every warning" (se
   expect_right_steps(random_job(seed, each(12, 30)))
 }
 
-test "so does one whose bar springs back" (seed: u64) {
+test "a card with springback gives the smith her shape, her marks and every warning" (seed: u64) {
   job = with_random_springback(seed, random_job(seed, 12))
   expect_right_steps(job)
   expect_right_marks(job)
 }
 
-test "so does one whose card runs to several pages" {
+test "a card of two hundred steps gives the smith her shape, and every warning" {
   turns: List<Degrees> = [90, -90, -22.5, 22.5, 0.1]
   var job = job_of(100, List.filled_by(200, index => (turns[index % 5], Length.units(500 + index))))
   for index in 0..200 {
@@ -199,7 +199,7 @@ test "every mark, and the cut, is as far from end A as the straights before it" 
   expect_right_marks(random_job(seed, 30, scale: each(1, 15, 160)))
 }
 
-test "so are those of a bar with a thousand marks, and the longest and shortest straights" {
+test "a thousand marks and the cut are right, with the longest and shortest straights" {
   bends: List<(Degrees, Length)> = [(0.1, 100_000), (-0.1, 0.1), (-22.5, 99_999.9), (22.5, 1234.5)]
   expect_right_marks(job_of(0.1, List.filled_by(1001, index => bends[index % 4])))
 }

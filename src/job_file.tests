@@ -18,7 +18,7 @@ test "a job reads back as it was saved" (seed: u64) {
   expect loaded() == random_job(seed, 8)
 }
 
-test "so does any job, whatever its names and sizes" (job: Job) {
+test "any job reads back as it was saved, whatever its names and sizes" (job: Job) {
   var file = JobFile.new("gate.json")
   file.save(job)
   expect loaded() == job
@@ -60,7 +60,7 @@ test "whatever has been put in the file since it was read is left alone" {
   expect Fs.files["gate.json"] == contents
 }
 
-test "an older version that has been put back is left alone too" {
+test "an older version of the job that has been put back in the file is left alone" {
   var file = JobFile.new("gate.json")
   file.save(greek_key())
   backup = copy Fs.files["gate.json"]

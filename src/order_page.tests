@@ -2,7 +2,7 @@ import ./example { greek_key }
 import ./samples { closed_square, job_of, on_post, pin }
 import ./smith { Smith, after_search, escape, left, right, up }
 
-test "it opens on the first blocked step, and says why" {
+test "the Order page opens on the first blocked step, and says why it's blocked" {
   var smith = Smith.new(greek_key())
   expect smith.sees("6 bends, 0 flips, 1 BLOCKED")
   expect smith.sees("Step 6: swap ends, hold end A, marks down, pull 90° at mark 6.")
@@ -97,6 +97,6 @@ test "Esc stops a search" {
   expect not smith.sees("Looking for an order") and not smith.sees("Suggested order")
 }
 
-test "it says so when no order works" {
+test "the Order page says so when no order works" {
   expect after_search(closed_square()).sees("No order works")
 }

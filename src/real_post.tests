@@ -235,7 +235,7 @@ fn with_pin_at_finish(job: Job, index: Size) -> Job {
   beside(job, pin(nearest_tenth(tip.0), nearest_tenth(tip.1), 0.2))
 }
 
-test "and its strikes are the plain model's, even where the straight bar runs out" {
+test "with springback, the strikes are the plain model's, even where the straight bar runs out" {
   set_time_limit(120s)
   var clear = 0, overpulled = 0, run_out = 0
   for seed in 0..400 {
@@ -255,7 +255,7 @@ test "and its strikes are the plain model's, even where the straight bar runs ou
   expect clear > 300 and overpulled > 30 and run_out > 100
 }
 
-test "so are those of bends that are cramped together, whichever way they curl" {
+test "the strikes of cramped bends are the plain model's, whichever way they curl" {
   set_time_limit(120s)
   var wrapped = 0, struck_after = 0
   for seed in 0..600 {

@@ -41,7 +41,7 @@ test "a clear order is left as it is" {
   expect outcome_within(10, job) == :found(job)
 }
 
-test "the mender starts from the smith's order too" {
+test "the mender starts from the smith's order" {
   var job = job_of(100, [(90, 100), (-90, 1000)])
   job.swap_steps(0, 1)
   expect mended_within(3, job) == job
@@ -135,7 +135,7 @@ test "one knot among forty easy bends is found quickly" {
   expect outcome_within(2000, on_post(10, job_of(100, easy + knot + easy))) is :impossible
 }
 
-test "so is one that only the springback ties" {
+test "a knot that only the springback ties is found quickly" {
   easy = List.filled_by(20, index => zigzag(index))
   narrow_u: List<(Degrees, Length)> = [(-90, 20), (-90, 100), (90, 100)]
   job = job_of(100, easy + [(90, 100)] + narrow_u + easy)

@@ -48,7 +48,7 @@ test "an exact fit is a touch, and a tenth more is clear" {
 }
 
 // The last bend is 500 mm from the post and the pin is 510, and neither fit comes at a round angle.
-test "an exact fit is a touch in mid-swing too" {
+test "an exact fit in mid-swing is a touch" {
   (near, far) = each((300, 400), (400, 300))
   var job = job_of(100, [(90, Length.units(10 * near)), (90, Length.units(10 * far)), (135, 50)])
   job.swap_steps(0, 2)
@@ -282,7 +282,7 @@ test "the bar lies where the plain model puts it" (seed: u64) {
   expect_plain_places(random_job(seed, 7, scale: each(1, 15, 160)))
 }
 
-test "so does a bar of a hundred bends, with the slightest and the sharpest" {
+test "a bar of a hundred bends, slight and sharp, lies where the plain model puts it" {
   turns: List<Degrees> = [0.1, -179.9, 0.9, 45, -0.1, 179.9, -90]
   var job = job_of(100, List.filled_by(100, index => (turns[index % 7], Length.units(300 + index))))
   for index in 0..100 {
@@ -374,7 +374,7 @@ test "at no angle does a bar of any size pass through anything" {
   expect clear > 500 and on_bench > 50 and on_itself > 50
 }
 
-test "nor does it as it's pulled past its angle" {
+test "a bar passes through nothing as it's pulled past its angle" {
   set_time_limit(120s)
   var clear = 0, overpulled = 0
   for seed in 2000..2600 {

@@ -18,13 +18,13 @@ test "a tight U wraps round the post" {
   expect verdicts(beside(tight_u(100, middle, springback), wall(:back, 300))) == ["clear", "clear"]
 }
 
-test "so an order is found for it" {
+test "an order is found for a tight U that has to wrap round the post" {
   var job = beside(tight_u(100, 40, 3), wall(:back, 300))
   for index in 0..2 { job.hold(index, :a) }
   expect after_search(job).sees("Suggested order")
 }
 
-test "the leg beyond it closes on the held end" {
+test "the leg beyond a tight U closes on the held end" {
   var job = tight_u(200, 40, 15)
   job.bench.pull = each(Pull.all)
   expect verdicts(job) == ["clear", "the bar strikes itself at 99.7°"]

@@ -104,13 +104,13 @@ test "an end needs the bar that the springback winds, whichever end is held" {
     .ends_with(":\nThe straight between end A and mark 1 needs 21.1 mm.")
 }
 
-test "with that much, the cut and the mark make no allowance for it" {
+test "the cut and the mark make no allowance for the bar that the springback winds" {
   card = shop_card(Checked.new(springy_stub(21.1)))
   expect card.starts_with("SHOP CARD: 1 bend, 0 flips, all clear\n\nCut 512.5 mm")
   expect card.contains(" 480 mm  90° left") and card.ends_with(" 93°")
 }
 
-test "no more is needed with no springback, no post or no bend, or between two bends" {
+test "a straight needs no extra bar with no springback, post or bend, or between two bends" {
   job = each(
     springy(0, springy_stub(20)),
     on_post(0, springy_stub(0.1)),
