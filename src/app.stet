@@ -39,7 +39,7 @@ pub data App {
 pub fn App.new(take job: Job) -> App {
   work = Checked.new(job)
   page: Page = if work.job.steps.is_empty() { :bar } else { :order }
-  App { page, step: work.strikes.find_where(strike => strike is not none) else 0, work }
+  App { page, step: work.first_blocked() else 0, work }
 }
 
 pub fn App.shown(self) -> read Checked {
@@ -120,12 +120,15 @@ pub fn App.hold_other_end(edit self) {
 }
 
 pub fn App.start_search(edit self) {
-  claim if @work.blocked_count() > 0 { @mode is :searching(search) and search.job == @work.job }
-  claim if @work.too_short > 0 { identical(@mode, old @mode) }
+  claim if @work.finding is :plan(plan) and plan.blocked_count() > 0 {
+    @mode is :searching(search) and search.job == @work.job
+  }
 
-  if @work.too_short > 0 {
+  claim if @work.finding is :too_short(_) { identical(@mode, old @mode) }
+
+  if @work.is_too_short() {
     @notice = "A straight is too short for its bends. Lengthen it on the Bar page."
-  } else if @work.blocked_count() == 0 {
+  } else if @work.first_blocked() is none {
     @notice = "Every step is already clear."
   } else {
     @mode = :searching(Search.new(@work.job))
@@ -180,7 +183,7 @@ fn App.finish(self) -> Position {
 }
 
 // How far the selected swing gets before it's finished or stopped.
-fn App.stop(self) -> Position { @shown().strikes[@step]?.position else @finish() }
+fn App.stop(self) -> Position { @shown().verdict(@step)?.strike()?.position else @finish() }
 
 pub fn App.position(self) -> Position { @pulled else @stop() }
 

@@ -1,7 +1,7 @@
 // The straights and bends from end A to end B, beside a picture of the finished ornament.
 import extra/term_ui as ui
 import extra/tui { Style }
-import ./allowance { marking, needed_for }
+import ./allowance { needed_for }
 import ./app { App }
 import ./bar { Bar }
 import ./card
@@ -29,10 +29,9 @@ pub fn show(edit app: App) {
     })
   })
 
-  length: Text = if app.work.too_short > 0 {
-    ""
-  } else {
-    "{short(marking(app.work.job).cut)} mm of "
+  length: Text = match app.work.finding {
+    :too_short(_) => ""
+    :plan(plan) => "{short(plan.marking.cut)} mm of "
   }
 
   springback: Text = if bar.springback > 0 {

@@ -2,7 +2,7 @@
 import unicode
 import ./allowance { marking, needed_for }
 import ./bar { Bend }
-import ./checked { Checked }
+import ./checked { Checked, Verdict }
 import ./grip { Grip }
 import ./job { Job, Step }
 import ./measure { Degrees, Millimeters, PostDiameter, Springback, short }
@@ -76,16 +76,23 @@ pub fn describe_short_hold(hold: Millimeters) -> Text {
 
 pub fn summary(checked: Checked) -> Text {
   // One blocked step is enough to keep it from saying that all is clear.
-  claim if checked.strikes.any(strike => strike is not none) { result.ends_with(" BLOCKED") }
-  claim if checked.strikes.size > 0 and checked.strikes.all(strike => strike is none) {
-    result.ends_with(", all clear")
+  claim if checked.finding is :plan(plan) {
+    if plan.verdicts.any(verdict => verdict is :blocked(_)) {
+      result.ends_with(" BLOCKED")
+    } else if plan.verdicts.size > 0 {
+      result.ends_with(", all clear")
+    }
   }
 
-  claim if checked.too_short > 0 { result.ends_with(" TOO SHORT") }
+  claim if checked.finding is :too_short(_) { result.ends_with(" TOO SHORT") }
 
-  (steps, blocked) = (checked.job.steps.size, checked.blocked_count())
+  steps = checked.job.steps.size
   bends = steps.with_noun("bend", "bends")
-  if checked.too_short > 0 { return "{bends}, {checked.too_short} TOO SHORT" }
+  blocked = match checked.finding {
+    :too_short(count) => return "{bends}, {count} TOO SHORT"
+    :plan(plan) => plan.blocked_count()
+  }
+
   if steps == 0 { return "No bends yet" }
 
   flips = List.filled_by(steps, index => handling(checked.job, index)).count(each => each.is_flip)
@@ -94,7 +101,9 @@ pub fn summary(checked: Checked) -> Text {
 }
 
 // The mark table's cells, below a row of titles.
-fn mark_rows(job: Job) -> List<List<Text>> {
+fn mark_rows(job: Job, marks: [Millimeters]) -> List<List<Text>> {
+  proved require marks == marking(job).marks
+
   // Each bend has its own row, with its own distance from end A.
   claim result.size == job.bar.bends.size + 1
   claim every index, bend in job.bar.bends {
@@ -102,7 +111,6 @@ fn mark_rows(job: Job) -> List<List<Text>> {
       == ["{index + 1}", "{short(marking(job).marks[index])} mm", describe_bend(bend)]
   }
 
-  marks = marking(job).marks
   var rows: List<List<Text>> = [["Mark", "From end A", "Turns (reading from A, marks up)"]]
   for index, bend in job.bar.bends {
     rows.push(["{index + 1}", "{short(marks[index])} mm", describe_bend(bend)])
@@ -111,7 +119,11 @@ fn mark_rows(job: Job) -> List<List<Text>> {
   rows
 }
 
-fn mark_table(job: Job) -> Text { unicode.format_table(mark_rows(job), [:right, :right]) }
+fn mark_table(job: Job, marks: [Millimeters]) -> Text {
+  proved require marks == marking(job).marks
+
+  unicode.format_table(mark_rows(job, marks), [:right, :right])
+}
 
 fn about_marks(post: PostDiameter) -> Text {
   if post == 0 {
@@ -149,15 +161,17 @@ fn step_rows(job: Job) -> List<List<Text>> {
   rows
 }
 
-fn step_table(checked: Checked) -> Text {
-  job = checked.job
+fn step_table(job: Job, verdicts: [Verdict]) -> Text {
   aligned = unicode.format_table(step_rows(job), [:right, :left, :left, :left, :left, :right])
   lines = aligned.lines()
   var text: Text = lines[0]
-  for index, verdict in checked.strikes {
+  for index, verdict in verdicts {
     text.add("\n{lines[index + 1]}")
-    if verdict is some(strike) { text.add("\n      BLOCKED: {describe_strike(job, strike)}") }
-    if checked.short_hold(index) is some(hold) { text.add("\n      {describe_short_hold(hold)}") }
+    match verdict {
+      :clear => {}
+      :short_hold(hold) => text.add("\n      {describe_short_hold(hold)}")
+      :blocked(strike) => text.add("\n      BLOCKED: {describe_strike(job, strike)}")
+    }
   }
 
   text
@@ -180,7 +194,7 @@ fn too_short_list(job: Job) -> Text {
 }
 
 pub fn shop_card(checked: Checked) -> Text {
-  claim if checked.too_short > 0 {
+  claim if checked.finding is :too_short(_) {
     result == "SHOP CARD: {summary(checked)}\n\n{too_short_list(checked.job)}"
   } else {
     result.starts_with("SHOP CARD: {summary(checked)}\n\nCut {short(marking(checked.job).cut)} mm")
@@ -188,9 +202,9 @@ pub fn shop_card(checked: Checked) -> Text {
 
   job = checked.job
   heading = "SHOP CARD: {summary(checked)}"
-  if checked.too_short > 0 { return "{heading}\n\n{too_short_list(job)}" }
+  :plan(plan) = checked.finding else return "{heading}\n\n{too_short_list(job)}"
 
-  cut = "Cut {short(marking(job).cut)} mm of {short(job.bar.thickness)} mm bar."
+  cut = "Cut {short(plan.marking.cut)} mm of {short(job.bar.thickness)} mm bar."
   if job.steps.is_empty() { return "{heading}\n\n{cut}" }
 
   """
@@ -199,11 +213,11 @@ pub fn shop_card(checked: Checked) -> Text {
     {cut} Make every mark on the same face.
     {about_marks(job.bench.post)}
 
-    {mark_table(job).trim_end()}
+    {mark_table(job, plan.marking.marks).trim_end()}
 
     Keep the held end left of the post, and pull the free end {job.bench.pull.name}.
     {about_springback(job.bar.springback)}FLIP turns the other face up. Swapping ends turns the bar flat on the bench.
 
-    {step_table(checked)}
+    {step_table(job, plan.verdicts)}
     """
 }

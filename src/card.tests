@@ -3,6 +3,7 @@ import ./samples {
   closed_square, ell, job_of, on_post, random_job, random_job_on_post, springy, wall,
   with_random_springback,
 }
+import ./verdicts { verdicts }
 
 test "a card with every kind of handling, and a blocked step" {
   var job = job_of(100, [(90, 50.5), (22.5, 60), (-90, 70), (45, 80), (90, 1000)])
@@ -160,8 +161,8 @@ test "a card of two hundred steps gives the smith her shape, and every warning" 
   }
 
   job.bench.obstacles.push(wall(:back, 3000))
-  last_steps = Checked.new(job).strikes.last_items(20)
-  expect last_steps.has(none) and last_steps.any(strike => strike is not none)
+  last_steps = verdicts(job).last_items(20)
+  expect last_steps.has("clear") and last_steps.any(verdict => verdict != "clear")
   expect_right_steps(job)
 }
 

@@ -3,7 +3,7 @@ import extra/term_ui as ui
 import extra/tui { Style }
 import ./app { App }
 import ./card
-import ./checked { Checked }
+import ./checked { Checked, Verdict }
 import ./drawing
 import ./swing
 
@@ -17,15 +17,20 @@ table Column | title: Str | align: ui.Align {
   verdict    | ""         | :left
 }
 
-pub fn verdict_style(is_blocked: Bool) -> Style {
-  if is_blocked { Style { color: :red, bold: true } } else { Style { color: :green } }
-}
-
+pub const clear_style = Style { color: :green }
+pub const stuck_style = Style { color: :red, bold: true }
 const warning_style = Style { color: :yellow, bold: true }
 
-fn step_style(checked: Checked, index: Size) -> Style {
-  if checked.short_hold(index) is not none { return warning_style }
-  verdict_style(checked.strikes[index] is not none)
+table verdict_word(verdict: Verdict) -> Str {
+  :clear         => "clear"
+  :short_hold(_) => "HOLD?"
+  :blocked(_)    => "BLOCKED"
+}
+
+table verdict_style(verdict: Verdict) -> Style {
+  :clear         => clear_style
+  :short_hold(_) => warning_style
+  :blocked(_)    => stuck_style
 }
 
 pub fn show(edit app: App) {
@@ -47,18 +52,18 @@ pub fn show(edit app: App) {
   if app.mode is :browsing { reordering_keys(edit app) }
   if app.mode is :searching(_) { searching_keys(edit app) }
   if app.mode is :suggesting(_) { suggestion_keys(edit app) }
-  if app.shown().too_short == 0 { picture_keys(edit app) }
+  if not app.shown().is_too_short() { picture_keys(edit app) }
 }
 
 fn step_list(edit app: App) {
   checked = app.shown()
-  shown = Column.all.filter(column => column is not :verdict or checked.too_short == 0)
+  shown = Column.all.filter(column => column is not :verdict or not checked.is_too_short())
   columns =
     shown.map(column => ui.TableColumn { title: column.title, width: :fit, align: column.align })
 
   selected = ui.table_list("steps", columns, checked.job.steps.size, app.step, (row, index) => {
     column = shown[index]
-    style = if column is :verdict { step_style(checked, row) } else { Style {} }
+    style = if column is :verdict { verdict_style(verdict_in(checked, row)) } else { Style {} }
     ui.label(cell(checked, row, column), style: style, align: column.align)
   })
 
@@ -76,13 +81,16 @@ fn cell(checked: Checked, row: Size, column: Column) -> Text {
     :pull => card.describe_pull(checked.job, step)
     :hold => step.held.letter
     :face => checked.job.grip(step).face.name
-    :verdict if checked.short_hold(row) is not none => "HOLD?"
-    :verdict => if checked.strikes[row] is none { "clear" } else { "BLOCKED" }
+    :verdict => verdict_word(verdict_in(checked, row))
   }
 }
 
+fn verdict_in(checked: Checked, row: Size) -> Verdict {
+  checked.verdict(row) else panic("a job that's too short has no column of verdicts")
+}
+
 fn picture(app: App) {
-  if app.shown().too_short > 0 {
+  if app.shown().is_too_short() {
     return ui.panel("From above", width: :fill, () => {
       ui.text("No swing can be checked until each straight has room for its bends. See page 1.")
     })
@@ -105,17 +113,15 @@ fn caption(checked: Checked, index: Size) {
   grip = "hold end {step.held.letter}, marks {job.grip(step).face.name}"
   pull = "pull {card.describe_pull(job, step)} at mark {step.bend + 1}"
   ui.label("Step {index + 1}: {card.handling(job, index).words}, {grip}, {pull}.")
-  if checked.too_short > 0 { return }
 
-  words: Text = if checked.strikes[index] is some(strike) {
-    "BLOCKED: {card.describe_strike(job, strike)}."
-  } else if checked.short_hold(index) is some(hold) {
-    card.describe_short_hold(hold)
-  } else {
-    "This swing is clear."
+  verdict = checked.verdict(index) else return
+  words: Text = match verdict {
+    :clear => "This swing is clear."
+    :short_hold(hold) => card.describe_short_hold(hold)
+    :blocked(strike) => "BLOCKED: {card.describe_strike(job, strike)}."
   }
 
-  ui.label(words, style: step_style(checked, index))
+  ui.label(words, style: verdict_style(verdict))
 }
 
 fn reordering_keys(edit app: App) {

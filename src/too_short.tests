@@ -36,7 +36,7 @@ test "the card lists what's too short, and has no cut, marks or steps" {
 test "the least length is rounded up, at either end" {
   expect shop_card(Checked.new(on_post(30, job_of(48.2, [(-135, 100)]))))
     .ends_with(":\nThe straight between end A and mark 1 needs 48.3 mm.")
-  expect Checked.new(on_post(30, job_of(48.3, [(-135, 100)]))).too_short == 0
+  expect not Checked.new(on_post(30, job_of(48.3, [(-135, 100)]))).is_too_short()
 
   // These need 11.547 mm.
   both = shop_card(Checked.new(on_post(30, job_of(11.5, [(60, 1)]))))
@@ -117,7 +117,7 @@ test "a straight needs no extra bar with no springback, post or bend, or between
     springy(15, on_post(30, job_of(0.1, []))),
     springy(15, u_of(40)),
   )
-  expect Checked.new(job).too_short == 0
+  expect not Checked.new(job).is_too_short()
 }
 
 // The bar that's beyond a step's mark is read from the card's own cut and marks, which are rounded.
@@ -125,7 +125,7 @@ test "no pull on a card runs past the end of the bar" {
   var tight = 0
   for seed in 0..2000 {
     job = lengthened(with_random_springback(u64(seed), random_job_on_post(u64(seed), 4)))
-    expect Checked.new(job).too_short == 0
+    expect not Checked.new(job).is_too_short()
     found = marking(job)
     radius = to_float(job.bench.post + job.bar.thickness) / 2
     for step in job.steps {

@@ -6,8 +6,9 @@ import ./swing { strike_of }
 
 // Each step's strike in the card's words, or else "clear". A job that's too short has none.
 pub fn verdicts(job: Job) -> List<Text> {
-  Checked.new(job).strikes.map(verdict => {
-    if verdict is some(strike) { card.describe_strike(job, strike) } else { "clear" }
+  :plan(plan) = Checked.new(job).finding else return []
+  plan.verdicts.map(verdict => {
+    if verdict is :blocked(strike) { card.describe_strike(job, strike) } else { "clear" }
   })
 }
 

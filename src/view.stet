@@ -81,7 +81,8 @@ fn header(edit app: App) {
     }
 
     ui.spacer()
-    is_stuck = app.shown().too_short > 0 or app.shown().blocked_count() > 0
-    ui.label(card.summary(app.shown()), style: order_page.verdict_style(is_stuck))
+    is_stuck = app.shown().is_too_short() or app.shown().first_blocked() is not none
+    style = if is_stuck { order_page.stuck_style } else { order_page.clear_style }
+    ui.label(card.summary(app.shown()), style: style)
   })
 }
