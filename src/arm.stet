@@ -101,12 +101,14 @@ pub fn Arm.moved(self, motion: Motion) -> Arm {
   }
 }
 
-// The iron of an arm that's bent round a real post, and that leaves it in this direction.
-pub fn Arm.strips(self, first_direction: Point, radius: F64) -> List<Strip> {
+// The iron of an arm that's bent round a real post, from one of its legs out to its cut. That leg's
+// direction is given, since it may have no length.
+pub fn Arm.strips_from(self, first_leg: Size, first_direction: Point, radius: F64) -> List<Strip> {
   require @arcs.size == @legs.size - 1
 
   var strips = List<Strip>(), ahead = first_direction
-  for index, leg in @legs {
+  for index in first_leg..@legs.size {
+    leg = @legs[index]
     strips.push(Strip {
       center: :line(Line { from: leg.from, ahead, length: leg.length() }),
       radius,

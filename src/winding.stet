@@ -8,28 +8,12 @@ const post_give = 0.01
 // Iron that's this many degrees of bend apart is far enough for the gap to be more than a touch.
 const least_bend = 0.1
 
-// The leg that feeds the bend gets shorter. What an earlier feed left on the post counts as held.
-type Role = held | wound | feeding | free
-
-// A leg or a bend. The wound one is as it finishes, and the free ones are as they lay before the
-// pull.
-type Piece {
-  role: Role,
-  strip: Strip,
-  // This covers the whole swing.
-  ring: Ring,
-  // The range of the bar's headings from the post to its far end, in degrees the way of the pull.
-  least_turn: F64 = 0,
-  most_turn: F64 = 0,
-  // How much bar lies between it and the wound one, as the feed starts.
-  distance: F64 = 0,
-}
-
 // An obstacle, or the post.
 type Fixture { solid: Solid, ring: Ring, target: Target }
 
-// The positions of a piece and a fixture, or of a piece and another that's nearer the held end.
-type Pair = fixture(Size, Size) | iron(Size, Size)
+// Two things that might touch, by their indexes in a winding's lists. The `other` piece is the one
+// that's nearer the held end.
+type Pair = fixture(piece: Size, fixture: Size) | iron(piece: Size, other: Size)
 
 // A whole pull, which has a winding for each of its feeds.
 type Wrap { windings: List<Winding> }
@@ -87,12 +71,13 @@ type Winding {
   // How many degrees the free arm turns, and how many of bar are wound.
   angle: F64,
   wound_angle: F64,
-  // The held ones come first, then the wound one, then the free arm's.
+  // The held ones come first, then the wound one, then the free arm's out to its cut. Iron can meet
+  // iron only across the post, so a pair has a piece from the wound one on and another up to it.
   pieces: List<Piece>,
-  wound: Size,
+  wound_index: Size,
   fixtures: List<Fixture>,
   pairs: List<Pair> = [],
-} where wound < pieces.size
+} where wound_index < pieces.size
 
 spec fn Winding.watches(self, feed: Feed, radius: F64, bench: Bench) -> Bool {
   identical(@feed, feed)
@@ -111,7 +96,7 @@ fn Winding.new(
 ) -> Winding {
   claim result.watches(feed, radius, bench)
 
-  var held = held_arm.strips(point(-1, 0), radius)
+  var held = held_arm.strips_from(first_leg: 0, point(-1, 0), radius)
   if feed.leg > 0 {
     settled = settled_before(feed, feeds, free_arm).reversed()
     held = settled.map(arc => Strip { center: :arc(arc.reversed()), radius }) + held
@@ -119,39 +104,21 @@ fn Winding.new(
 
   wound_angle = feed.wound_degrees(feed.end)
   bend = Strip { center: :arc(feed.arc(0, wound_angle)), radius }
-  free = free_arm.strips(point(1, 0), radius)
+  free = free_arm.strips_from(feed.leg, feed.ahead, radius)
   var winding = Winding {
     feed,
     radius,
     angle: in_degrees(feed.end - feed.start),
     wound_angle,
-    wound: held.size,
+    wound_index: held.size,
     pieces: pieces_of(held, :held, feed)
       + [Piece { role: :wound, strip: bend, ring: ring_of(:rod(bend.bound())) }]
-      + pieces_of(free[2 * feed.leg..], :free, feed),
+      + pieces_of(free, :free, feed),
     fixtures: fixtures_of(bench),
   }
 
   winding.pairs = winding.pairs_in_reach()
   winding
-}
-
-// The strips run outward from the post.
-fn pieces_of(strips: [Strip], part: Part, feed: Feed) -> List<Piece> {
-  // Only the slide changes a distance from the post.
-  slide = if part is :held { 0 } else { feed.bend_radius * in_degrees(feed.end).to_radians() }
-  var pieces = List<Piece>(), turn = 0.0, least_turn = 0.0, most_turn = 0.0, distance = 0.0
-  for index, strip in strips {
-    if strip.center is :arc(arc) { turn += arc.degrees * feed.pull.sense() }
-    (least_turn, most_turn) = (min(least_turn, turn), max(most_turn, turn))
-    at_rest = ring_of(:rod(strip.bound()))
-    ring = Ring { inner: at_rest.inner - slide, outer: at_rest.outer + slide }
-    role: Role = if part is :held { :held } else if index == 0 { :feeding } else { :free }
-    pieces.push(Piece { role, strip, ring, least_turn, most_turn, distance })
-    distance += strip.center.length()
-  }
-
-  pieces
 }
 
 fn Fixture.new(solid: Solid, target: Target) -> Fixture {
@@ -188,7 +155,7 @@ fn can_reach(piece: Piece, fixture: Fixture) -> Bool {
   piece.ring.overlaps(fixture.ring) and match piece.role {
     :held | :wound => piece.strip.gap_to(fixture.solid).distance <= touching
     :feeding => fixture.target is not :post  // It only ever lies against it.
-    :free => true
+    :next_bend | :beyond => true
   }
 }
 
@@ -196,7 +163,7 @@ fn can_reach(piece: Piece, fixture: Fixture) -> Bool {
 // they overlap at the kink. That reaches less than a quarter circle back. This is how much of a
 // piece's start is only joined to the other in that way.
 fn Winding.joined_length(self, piece: Piece, other: Piece) -> F64 {
-  if piece.role is not :free { return 0 }
+  if not piece.role.rides { return 0 }
 
   per_degree = @feed.bend_radius.to_radians()
   is_at_joint = other.role is :wound or other.distance < (90 - @wound_angle) * per_degree
@@ -204,7 +171,7 @@ fn Winding.joined_length(self, piece: Piece, other: Piece) -> F64 {
 }
 
 fn Winding.can_meet(self, piece: Piece, other: Piece) -> Bool {
-  turn = if piece.role is :free { @angle } else { @wound_angle }
+  turn = if piece.role.rides { @angle } else { @wound_angle }
   piece.ring.overlaps(other.ring)
     and turn_to_meet(piece, other) <= turn
     and @joined_length(piece, other) <= piece.strip.center.length()
@@ -231,10 +198,10 @@ fn Winding.pairs_in_reach(self) -> List<Pair> {
     }
   }
 
-  for other in 0..@wound + 1 {
+  for other in 0..@wound_index + 1 {
     if not @can_be_met(@pieces[other]) { continue }
 
-    for piece in @wound..@pieces.size {
+    for piece in @wound_index..@pieces.size {
       invariant every pair: Pair {
         pairs.has(pair) == (@might_touch(pair) and is_before(pair, :iron(piece, other)))
       }
@@ -251,7 +218,7 @@ spec fn Winding.might_touch(self, pair: Pair) -> Bool {
     :fixture(piece, fixture) => piece < @pieces.size
       and fixture < @fixtures.size
       and can_reach(@pieces[piece], @fixtures[fixture])
-    :iron(piece, other) => other <= @wound <= piece < @pieces.size
+    :iron(piece, other) => other <= @wound_index <= piece < @pieces.size
       and @can_be_met(@pieces[other])
       and @can_meet(@pieces[piece], @pieces[other])
   }
@@ -270,31 +237,8 @@ spec fn is_before(pair: Pair, next: Pair) -> Bool {
 
 fn Winding.contact(self, pair: Pair) -> Contact {
   :fixture(piece, fixture) = pair else return Contact { part: :free, target: :itself }
-  Contact { part: if piece < @wound { :held } else { :free }, target: @fixtures[fixture].target }
-}
-
-// How far the pull has got, and what that has done to the free arm. It stops at the feed's end.
-type Stage { position: Position, motion: Motion }
-
-fn Winding.stage(self, position: Position) -> Stage {
-  reached = min(position, @feed.end)
-  Stage { position: reached, motion: @feed.motion(reached) }
-}
-
-// Where a piece has got to. The wound one leaves out so many degrees at its start and at its end.
-fn Winding.placed(self, piece: Piece, stage: Stage, left_out: (F64, F64) = (0, 0)) -> Strip {
-  match piece.role {
-    :held => piece.strip
-    :wound => {
-      pulled = in_degrees(stage.position - @feed.start)
-      degrees = min(pulled - left_out.1, @wound_angle) - left_out.0
-      Strip { center: :arc(@feed.arc(left_out.0, degrees)), radius: @radius }
-    }
-    // Once it's used up, it stays at the end of the wound one.
-    :feeding if stage.position > @feed.fully_wound => @placed(piece, @stage(@feed.fully_wound))
-    :feeding => piece.strip.beyond(@feed.fed_at(stage.position)).moved(stage.motion)
-    :free => piece.strip.moved(stage.motion)
-  }
+  part: Part = if @pieces[piece].role is :held { :held } else { :free }
+  Contact { part, target: @fixtures[fixture].target }
 }
 
 // A wide gap may be wider than this says, but a narrow one is exact.
@@ -304,10 +248,21 @@ fn Winding.gap(self, pair: Pair, stage: Stage) -> geometry.Gap {
       @placed(@pieces[piece], stage).least_gap_to(@fixtures[fixture].solid)
     :iron(piece, other) => {
       joined = turn_to_meet(@pieces[piece], @pieces[other])
-      var own = @placed(@pieces[piece], stage, (joined, 0))
+      var own = if @pieces[piece].role is :wound {
+        @wound_between(joined, @pulled(stage))
+      } else {
+        @placed(@pieces[piece], stage)
+      }
+
       at_joint = @joined_length(@pieces[piece], @pieces[other])
       if at_joint > 0 { own = own.beyond(at_joint) }
-      own.least_gap_to_strip(@placed(@pieces[other], stage, (0, joined)))
+      fixed = if @pieces[other].role is :wound {
+        @wound_between(0, @pulled(stage) - joined)
+      } else {
+        @placed(@pieces[other], stage)
+      }
+
+      own.least_gap_to_strip(fixed)
     }
   }
 }
@@ -321,11 +276,12 @@ fn Winding.start(self, pair: Pair) -> Position {
   @feed.start + (turn.ceil().to_int(0, 180 * degree) else panic("it's at most half a circle"))
 }
 
-// After the feed's end, its leg and the snug bend stay as they are, and so does anything that they
-// touch. The next winding has the pieces beyond them.
+// After the feed's end, the pieces that have settled stay as they are, and so does anything that
+// they touch. The next winding has the pieces beyond them.
 fn Winding.is_watched(self, pair: Pair, position: Position) -> Bool {
   (:fixture(piece, _) | :iron(piece, _)) = pair
-  @start(pair) <= min(position, @feed.end) and (position <= @feed.end or piece <= @wound + 2)
+  @start(pair) <= min(position, @feed.end)
+    and (position <= @feed.end or @pieces[piece].role.settles)
 }
 
 spec fn Winding.is_touching(self, pair: Pair, position: Position) -> Bool {
