@@ -1,7 +1,7 @@
 // One bend's swing round the post, and the check of whether it strikes anything. This file has what
 // every swing has. What the bar touches is found in pivot.stet for a post of 0, and in winding.stet
 // for a real post.
-part feed, piece, pivot, winding
+part feed, joint, piece, pivot, winding
 
 import ./allowance { bend_radius }
 import ./arm { Arm, lay_out }

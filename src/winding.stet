@@ -1,12 +1,11 @@
 // What a bar meets as it winds round a real post. The held arm stays still, the bend grows round
 // the post, and the free arm rolls on it, turning about the place where it leaves the post.
+// This file pairs up the things that might touch, and creeps up on the first touch. piece.stet says
+// where the iron is, and joint.stet which of it is only joined.
 part of swing
 
 // Iron may go this far into the post, so that an exact fit is clear.
 const post_give = 0.01
-
-// Iron that's this many degrees of bend apart is far enough for the gap to be more than a touch.
-const least_bend = 0.1
 
 // An obstacle, or the post.
 type Fixture { solid: Solid, ring: Ring, target: Target }
@@ -143,14 +142,6 @@ fn fixtures_of(bench: Bench) -> List<Fixture> {
   fixtures
 }
 
-// Iron that bends no tighter than the post can't come back to itself until its headings span more
-// than half a circle. That's what tells two pieces that meet from two that are joined. This is how
-// many degrees of the pull it takes.
-fn turn_to_meet(piece: Piece, other: Piece) -> F64 {
-  span = max(piece.most_turn, other.most_turn) - min(piece.least_turn, other.least_turn)
-  if span > 180 { 0 } else { 180 - (piece.most_turn - other.least_turn) }
-}
-
 fn can_reach(piece: Piece, fixture: Fixture) -> Bool {
   piece.ring.overlaps(fixture.ring) and match piece.role {
     :held | :wound => piece.strip.gap_to(fixture.solid).distance <= touching
@@ -159,28 +150,8 @@ fn can_reach(piece: Piece, fixture: Fixture) -> Bool {
   }
 }
 
-// Once a leg is used up, the iron beyond it lies against the iron before it, and if it rolls on,
-// they overlap at the kink. That reaches less than a quarter circle back. This is how much of a
-// piece's start is only joined to the other in that way.
-fn Winding.joined_length(self, piece: Piece, other: Piece) -> F64 {
-  if not piece.role.rides { return 0 }
-
-  per_degree = @feed.bend_radius.to_radians()
-  is_at_joint = other.role is :wound or other.distance < (90 - @wound_angle) * per_degree
-  if is_at_joint { max((@angle + least_bend) * per_degree - piece.distance, 0) } else { 0 }
-}
-
 fn Winding.can_meet(self, piece: Piece, other: Piece) -> Bool {
-  turn = if piece.role.rides { @angle } else { @wound_angle }
-  piece.ring.overlaps(other.ring)
-    and turn_to_meet(piece, other) <= turn
-    and @joined_length(piece, other) <= piece.strip.center.length()
-}
-
-// The last piece's headings take in those of all the free arm. If it can't turn far enough to meet
-// this one, nothing can.
-fn Winding.can_be_met(self, other: Piece) -> Bool {
-  turn_to_meet(@pieces[@pieces.size - 1], other) <= @angle
+  piece.ring.overlaps(other.ring) and @can_strike(piece, other)
 }
 
 // The pairs that might touch somewhere in the swing.
@@ -199,7 +170,7 @@ fn Winding.pairs_in_reach(self) -> List<Pair> {
   }
 
   for other in 0..@wound_index + 1 {
-    if not @can_be_met(@pieces[other]) { continue }
+    if not @can_be_struck(@pieces[other]) { continue }
 
     for piece in @wound_index..@pieces.size {
       invariant every pair: Pair {
@@ -219,7 +190,7 @@ spec fn Winding.might_touch(self, pair: Pair) -> Bool {
       and fixture < @fixtures.size
       and can_reach(@pieces[piece], @fixtures[fixture])
     :iron(piece, other) => other <= @wound_index <= piece < @pieces.size
-      and @can_be_met(@pieces[other])
+      and @can_be_struck(@pieces[other])
       and @can_meet(@pieces[piece], @pieces[other])
   }
 }
@@ -247,21 +218,7 @@ fn Winding.gap(self, pair: Pair, stage: Stage) -> geometry.Gap {
     :fixture(piece, fixture) =>
       @placed(@pieces[piece], stage).least_gap_to(@fixtures[fixture].solid)
     :iron(piece, other) => {
-      joined = turn_to_meet(@pieces[piece], @pieces[other])
-      var own = if @pieces[piece].role is :wound {
-        @wound_between(joined, @pulled(stage))
-      } else {
-        @placed(@pieces[piece], stage)
-      }
-
-      at_joint = @joined_length(@pieces[piece], @pieces[other])
-      if at_joint > 0 { own = own.beyond(at_joint) }
-      fixed = if @pieces[other].role is :wound {
-        @wound_between(0, @pulled(stage) - joined)
-      } else {
-        @placed(@pieces[other], stage)
-      }
-
+      (own, fixed) = @unjoined(@pieces[piece], @pieces[other], stage)
       own.least_gap_to_strip(fixed)
     }
   }
@@ -272,8 +229,7 @@ fn Winding.start(self, pair: Pair) -> Position {
   claim result >= @feed.start
 
   :iron(piece, other) = pair else return @feed.start
-  turn = turn_to_meet(@pieces[piece], @pieces[other]) * F64(degree)
-  @feed.start + (turn.ceil().to_int(0, 180 * degree) else panic("it's at most half a circle"))
+  @joined_until(@pieces[piece], @pieces[other])
 }
 
 // After the feed's end, the pieces that have settled stay as they are, and so does anything that
