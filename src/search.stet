@@ -8,6 +8,7 @@ import ./job { Job, Step, is_made, makes_every_bend, makes_no_bend_twice }
 import ./measure { Degrees, Length, Millimeters }
 import ./mender { Mender }
 import ./swing { Swing, strike_of }
+import ./turns { whose_turn }
 
 pub type Outcome = still_looking | found(Job) | impossible
 
@@ -17,27 +18,25 @@ pub type Outcome = still_looking | found(Job) | impossible
 pub type Search {
   pub readonly job: Job,
   pub readonly tries: Size = 0,
-  walks: [Walk; 2],
+  bending_walk: Walk,
+  unbending_walk: Walk,
   hunt: KnotHunt?,
   mender: Mender,
 }
-  claim @walks[0].has_missed_nothing(@job) and @walks[1].has_missed_nothing(@job)
+  claim @bending_walk.has_missed_nothing(@job) and @unbending_walk.has_missed_nothing(@job)
   claim if @hunt is some(hunt) { hunt.has_missed_nothing(@job) }
 
 pub fn Search.new(job: Job) -> Search {
   claim result.job == job
 
   count = job.steps.size
-  walks = [Walk.new(:bending, count), Walk.new(:unbending, count)]
-  Search { job, walks, hunt: KnotHunt.start(job, 0, 1), mender: Mender.new(job) }
-}
-
-// The others have a head start of a second or so, since a walk keeps more of the smith's order. The
-// mender then has most of the tries. After about a minute it has few, since by then there's
-// probably no order, and only the others can tell. A try takes longer on a longer bar.
-fn is_menders_turn(tries: Size, bend_count: Size) -> Bool {
-  head_start = 2_500_000 / (bend_count + 1)
-  tries >= head_start and tries % 8 < if tries < 40 * head_start { 6 } else { 1 }
+  Search {
+    job,
+    bending_walk: Walk.new(:bending, count),
+    unbending_walk: Walk.new(:unbending, count),
+    hunt: KnotHunt.start(job, 0, 1),
+    mender: Mender.new(job),
+  }
 }
 
 pub fn Search.advance(edit self) -> Outcome {
@@ -47,12 +46,11 @@ pub fn Search.advance(edit self) -> Outcome {
   // It gives up only if no order works for the bar, or for a stretch that's cut out of it.
   claim if result is :impossible { is_hopeless(@job) or has_knot(@job) }
 
-  progress: Progress = if is_menders_turn(@tries, @job.steps.size) {
-    if @mender.advance(@job) is some(steps) { :arrived(steps) } else { :walking }
-  } else if @tries % 3 == 2 {
-    @hunt_for_knot()
-  } else {
-    @walks[@tries % 3].advance(@job)
+  progress: Progress = match whose_turn(@tries, @job.steps.size) {
+    :bending_walk => @bending_walk.advance(@job)
+    :unbending_walk => @unbending_walk.advance(@job)
+    :knot_hunt => @hunt_for_knot()
+    :mender => if @mender.advance(@job) is some(steps) { :arrived(steps) } else { :walking }
   }
 
   @tries += 1

@@ -53,15 +53,6 @@ test "the mender carries on through its fresh starts when no order works" {
   expect mended_within(20_000, closed_square()) is none
 }
 
-// The walks and the hunt go by the remainder of the same count.
-test "the mender waits its turn, and never starves the others" {
-  expect not is_menders_turn(each(0, 1, 80_000), 28)
-  first = each(100_000, 100_000_000)
-  others =
-    List.filled_by(24, index => first + index).filter(tries => not is_menders_turn(tries, 28))
-  expect others.size < 24 and Set.of(others.map(tries => tries % 3)).size == 3
-}
-
 test "if holding the other end is enough, the order stays" {
   var job = job_of(100, [(90, 100), (-90, 1000)])
   job.bench.obstacles.push(wall(:back, 500))
