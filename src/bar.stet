@@ -26,6 +26,16 @@ pub fn Bar.unbent_shape(self) -> Shape { List.filled(@bends.size, Degrees.units(
 
 pub fn Bar.finished_shape(self) -> Shape { @bends.map(bend => turn(bend.side, bend.angle)) }
 
+// The half-finished shape in which just these bends are made.
+pub fn Bar.shape_with(self, is_made: fn(Size) -> Bool) -> Shape {
+  var shape = @unbent_shape()
+  for index, bend in @bends {
+    if is_made(index) { shape[index] = turn(bend.side, bend.angle) }
+  }
+
+  shape
+}
+
 // How far a bend is pulled, so that it settles at its angle.
 pub fn Bar.pull_for(self, bend: Bend) -> Degrees { bend.angle + @springback }
 
@@ -69,4 +79,5 @@ test "marks are measured from end A" {
   expect bar.mark(0) == 100.1 and bar.mark(1) == 150.3 and bar.length() == 180.3
   expect bar.straight(0) == 100.1 and bar.straight(2) == 30
   expect bar.finished_shape() == [90, -22.5] and bar.unbent_shape() == [0, 0]
+  expect bar.shape_with(bend => bend == 1) == [0, -22.5]
 }

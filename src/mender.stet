@@ -2,7 +2,6 @@
 // order works, but on a long border it finds one far sooner than a walk, which has to try all that
 // could follow an early mistake before it takes that back.
 import random
-import ./bar { turn }
 import ./job { Job, Step }
 import ./swing { Swing }
 
@@ -118,12 +117,7 @@ fn Mender.graded(edit self, job: Job, is_made: List<Bool>, step: Step) -> Graded
 }
 
 fn penalty_of(job: Job, is_made: [Bool], step: Step) -> F64 {
-  var shape = job.bar.unbent_shape()
-  for index, bend in job.bar.bends {
-    if is_made[index] { shape[index] = turn(bend.side, bend.angle) }
-  }
-
-  swing = Swing.new(job.bar, job.bench, shape, step)
+  swing = Swing.new(job.bar, job.bench, job.bar.shape_with(bend => is_made[bend]), step)
   strike = swing.first_strike() else return 0
   1 - F64(strike.position) / F64(swing.finish) / 4
 }

@@ -205,13 +205,7 @@ fn Walk.shape_before(self, job: Job, step: Step) -> Shape {
 
   claim is_shape_before(result, job.bar, @way, @is_chosen, step)
 
-  var shape = job.bar.unbent_shape()
-  for index, bend in job.bar.bends {
-    is_bent = index != step.bend and @is_chosen[index] == (@way is :bending)
-    if is_bent { shape[index] = turn(bend.side, bend.angle) }
-  }
-
-  shape
+  job.bar.shape_with(bend => bend != step.bend and @is_chosen[bend] == (@way is :bending))
 }
 
 // Checks at most one swing.
