@@ -79,7 +79,7 @@ pub fn App.remove_obstacle(edit self) {
 }
 
 pub fn App.reverse_pull(edit self) {
-  @change((edit job) => job.bench.pull = job.bench.pull.other())
+  @change((edit job) => job.bench.pull_direction = job.bench.pull_direction.other())
 }
 
 pub fn App.ask(edit self, take questions: Form) { @mode = :entering(questions) }

@@ -30,7 +30,7 @@ pub fn lay_out(bar: Bar, bench: Bench, shape: Shape, at_post: Size, end: End, gr
 
   first_straight = if end is :a { at_post } else { at_post + 1 }
   is_mirrored = (end is :a) != (grip.face is :down)
-  start = point(0, -bench.pull.sense() * bend_radius(bar, bench.post))
+  start = point(0, -bench.pull_direction.sense() * bend_radius(bar, bench.post))
   direction = heading(if end == grip.held { 180 } else { 0 })
 
   // The bend at the post is still straight bar, and it's part of the free arm.

@@ -1,6 +1,7 @@
 // The bending post, and what stands around its center.
+import json { Json }
 import ./geometry { Rod, Solid, dot_at, point }
-import ./grip { Pull }
+import ./grip { PullDirection }
 import ./measure { Length, Offset, PostDiameter, to_float }
 
 // Where a wall is, for a smith who stands at the front.
@@ -25,10 +26,12 @@ pub type Name = Text where is_name(it), "must be one line of text"
 pub data Obstacle { name: Name, outline: Outline }
 
 pub data Bench {
-  pull: Pull = :counterclockwise,
+  pull_direction: PullDirection = :counterclockwise,
   obstacles: List<Obstacle> = [],
   post: PostDiameter = 0,
 }
+
+pub Bench is Json { pull_direction as "pull" }
 
 fn is_name(text: Str) -> Bool {
   not text.is_blank() and not text.chars.any(char => char.is_unsafe_to_print())

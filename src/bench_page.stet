@@ -44,7 +44,7 @@ pub fn show(edit app: App) {
     ui.label("The post is {short(bench.post)} mm across. Obstacles are placed from its center.")
   }
 
-  ui.label("The held end lies left of the post, O. The free end goes {bench.pull.name}.")
+  ui.label("The held end lies left of the post, O. The free end goes {bench.pull_direction.name}.")
   ui.label("For a place to the left of the post or in front of it, type a negative number.")
   keys(edit app)
 }

@@ -215,7 +215,7 @@ pub fn shop_card(checked: Checked) -> Text {
 
     {mark_table(job, plan.marking.marks).trim_end()}
 
-    Keep the held end left of the post, and pull the free end {job.bench.pull.name}.
+    Keep the held end left of the post, and pull the free end {job.bench.pull_direction.name}.
     {about_springback(job.bar.springback)}FLIP turns the other face up. Swapping ends turns the bar flat on the bench.
 
     {step_table(job, plan.verdicts)}

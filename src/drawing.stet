@@ -4,7 +4,7 @@ import ./allowance { bend_radius, too_short_count }
 import ./arm { Arm }
 import ./bench { Bench }
 import ./curve { Arc, Motion }
-import ./geometry { Point, Rod, Segment, Solid, heading, point, post }
+import ./geometry { Point, Rod, Segment, Solid, heading, point, post_center }
 import ./job { Job }
 import ./measure { to_float }
 import ./sketch { Sketch }
@@ -62,7 +62,10 @@ fn add_obstacles(edit sketch: Sketch, bench: Bench, chosen: Size?, chosen_style:
 fn add_post_rim(edit sketch: Sketch, bench: Bench) {
   if bench.post == 0 { return }
   for quarter in 0..4 {
-    sketch.arc(Arc.new(post, to_float(bench.post) / 2, heading(F64(90 * quarter)), 90), post_style)
+    sketch.arc(
+      Arc.new(post_center, to_float(bench.post) / 2, heading(F64(90 * quarter)), 90),
+      post_style,
+    )
   }
 }
 
@@ -112,7 +115,7 @@ pub fn draw_swing(edit frame: Frame, job: Job, swing: Swing, position: Position,
   add_arm(edit sketch, swing.held, held_style)
   for arc in swing.wound_at(position) { sketch.arc(arc, free_style) }
   add_arm(edit sketch, free, free_style)
-  sketch.stamp(post, 'O', post_style)
+  sketch.stamp(post_center, 'O', post_style)
   if touch is some(found) { sketch.stamp(found.place, 'X', strike_style) }
 
   add_labels(edit sketch, job, swing.held, held_style)
@@ -138,9 +141,9 @@ pub fn draw_bench(edit frame: Frame, job: Job, selected: Size) {
   (bench, radius) = (job.bench, bend_radius(job.bar, job.bench.post))
   places = bench_landmarks(bench) + post_landmarks(radius)
   reach = max(places.map(place => place.max_abs_component()).max() else 0, 100) / 2 + 2 * radius
-  beside_post = -radius * bench.pull.sense()
+  beside_post = -radius * bench.pull_direction.sense()
   bar = Segment { from: point(-reach, beside_post), to: point(reach, beside_post) }
-  quarter_turn = 90 * bench.pull.sense()
+  quarter_turn = 90 * bench.pull_direction.sense()
   pulled = Motion.new(radius, quarter_turn).carry(bar.to)
 
   var sketch = Sketch.new(frame.columns, frame.rows, places + [bar.from, bar.to, pulled])
@@ -154,7 +157,7 @@ pub fn draw_bench(edit frame: Frame, job: Job, selected: Size) {
   chosen: Size? = if bench.obstacles.is_empty() { none } else { selected }
   add_obstacles(edit sketch, bench, chosen, free_style)
   add_post_rim(edit sketch, bench)
-  sketch.stamp(post, 'O', post_style)
+  sketch.stamp(post_center, 'O', post_style)
   sketch.label(bar.from, "held", held_style)
   sketch.label(bar.to, "free", free_style)
   sketch.paint(edit frame)

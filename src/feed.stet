@@ -9,7 +9,7 @@ pub type Feed {
   // Where the leg is used up, if that's before the end.
   fully_wound: Position,
   pub readonly end: Position,
-  pull: Pull,
+  pull_direction: PullDirection,
   bend_radius: F64,
   // The leg's direction, and how far the earlier feeds have slid it, both as it lay before the
   // pull.
@@ -25,7 +25,7 @@ fn in_degrees(turn: Position) -> F64 { F64(turn) / F64(degree) }
 // and the next leg takes over. At one that curls away, the arm rolls on with nothing more wound.
 fn feeds_of(
   free: Arm,
-  pull: Pull,
+  pull_direction: PullDirection,
   bend_radius: F64,
   angle: Degrees,
   finish: Position,
@@ -34,13 +34,21 @@ fn feeds_of(
   claim covers(result, finish)
 
   var feeds = List<Feed>()
-  var feed = Feed { leg: 0, start: 0, fully_wound: finish, end: finish, pull, bend_radius }
+  var feed = Feed {
+    leg: 0,
+    start: 0,
+    fully_wound: finish,
+    end: finish,
+    pull_direction,
+    bend_radius,
+  }
+
   while bend_radius > 0 {
     all_of_it = (free.legs[feed.leg].length() / bend_radius).to_degrees() * F64(degree)
     least = max(position_of(angle) - feed.start, 0)
     feed.fully_wound = feed.start + all_of_it.to_int_clamped(least, finish - feed.start)
     bend = free.arcs.get(feed.leg) else break
-    if feed.fully_wound == finish or bend.degrees * pull.sense() < 0 { break }
+    if feed.fully_wound == finish or bend.degrees * pull_direction.sense() < 0 { break }
 
     feeds.push(Feed { ..feed, end: feed.fully_wound })
     feed = Feed {
@@ -82,14 +90,14 @@ fn Feed.fed_at(self, position: Position) -> F64 {
 pub fn Feed.motion(self, position: Position) -> Motion {
   Motion {
     slide: @slid + @ahead * @fed_at(position),
-    rotation: heading(in_degrees(position) * @pull.sense()),
+    rotation: heading(in_degrees(position) * @pull_direction.sense()),
   }
 }
 
 // The bar that lies on the post, from so many degrees beyond where this feed starts to wind it.
 fn Feed.arc(self, from: F64, degrees: F64) -> Arc {
-  start = heading((in_degrees(@start) + @curl + from - 90) * @pull.sense())
-  Arc.new(post, @bend_radius, start, degrees * @pull.sense())
+  start = heading((in_degrees(@start) + @curl + from - 90) * @pull_direction.sense())
+  Arc.new(post_center, @bend_radius, start, degrees * @pull_direction.sense())
 }
 
 fn Feed.wound_degrees(self, position: Position) -> F64 {

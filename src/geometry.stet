@@ -22,7 +22,7 @@ pub data Gap { distance: F64, point: Point }
 
 pub fn point(x: F64, y: F64) -> Point { vectors.vec2(x, y) }
 
-pub const post = point(0, 0)
+pub const post_center = point(0, 0)
 
 // The direction that's so many degrees counterclockwise from the x axis.
 pub fn heading(degrees: F64) -> Point {

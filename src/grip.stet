@@ -11,7 +11,7 @@ pub table End | letter: Str {
 pub type Face = up | down
 
 // Which way the free end goes round the post, seen from above.
-pub type Pull = counterclockwise | clockwise
+pub type PullDirection = counterclockwise | clockwise
 
 pub data Grip { held: End, face: Face }
 
@@ -21,18 +21,18 @@ pub fn End.other(self) -> End {
   if self is :a { :b } else { :a }
 }
 
-pub fn Pull.other(self) -> Pull {
+pub fn PullDirection.other(self) -> PullDirection {
   if self is :clockwise { :counterclockwise } else { :clockwise }
 }
 
 // It's positive for counterclockwise, as angles on the bench are.
-pub fn Pull.sense(self) -> F64 {
+pub fn PullDirection.sense(self) -> F64 {
   if self is :counterclockwise { 1 } else { -1 }
 }
 
 // What a pull does to the bar. Reading it from end B swaps left and right, and so does turning it
 // over.
-pub table side_made(pull: Pull, held: End, face: Face) -> Side {
+pub table side_made(direction: PullDirection, held: End, face: Face) -> Side {
   :counterclockwise | :a | :up   => :left
   :counterclockwise | :a | :down => :right
   :counterclockwise | :b | :up   => :right
@@ -44,15 +44,15 @@ pub table side_made(pull: Pull, held: End, face: Face) -> Side {
 }
 
 // The table is right in every row.
-claim every pull: Pull, held: End, face: Face {
-  side_made(pull, held, face) == side_seen(pull, Grip { held, face })
+claim every direction: PullDirection, held: End, face: Face {
+  side_made(direction, held, face) == side_seen(direction, Grip { held, face })
 }
 
 // The side that a quarter pull bends to, worked out from where it leaves the two ends on the bench.
 // The post is at (0, 0), x runs to the right and y runs away from the smith.
-pub spec fn side_seen(pull: Pull, grip: Grip) -> Side {
+pub spec fn side_seen(direction: PullDirection, grip: Grip) -> Side {
   held_end = (-1, 0)
-  free_end = (0, if pull is :counterclockwise { 1 } else { -1 })
+  free_end = (0, if direction is :counterclockwise { 1 } else { -1 })
   (end_a, end_b) = if grip.held is :a { (held_end, free_end) } else { (free_end, held_end) }
 
   // Going from end A to the post, this is the way to the left as seen from above. The marks are
@@ -62,11 +62,11 @@ pub spec fn side_seen(pull: Pull, grip: Grip) -> Side {
   if is_left_from_above == (grip.face is :up) { :left } else { :right }
 }
 
-pub fn grip_for(side: Side, pull: Pull, held: End) -> Grip {
-  claim result.held == held and side_made(pull, held, result.face) == side
-  claim side_seen(pull, result) == side
+pub fn grip_for(side: Side, direction: PullDirection, held: End) -> Grip {
+  claim result.held == held and side_made(direction, held, result.face) == side
+  claim side_seen(direction, result) == side
 
-  Grip { held, face: if side_made(pull, held, :up) == side { :up } else { :down } }
+  Grip { held, face: if side_made(direction, held, :up) == side { :up } else { :down } }
 }
 
 expect grip_for(:left, :counterclockwise, :a).face == :up

@@ -28,9 +28,10 @@ pub fn Job.grip(self, step: Step) -> Grip {
   require step.bend < @bar.bends.size
 
   // Held as she's told, the bar bends to the side that she entered.
-  claim result.held == step.held and side_seen(@bench.pull, result) == @bar.bends[step.bend].side
+  claim result.held == step.held
+    and side_seen(@bench.pull_direction, result) == @bar.bends[step.bend].side
 
-  grip_for(@bar.bends[step.bend].side, @bench.pull, step.held)
+  grip_for(@bar.bends[step.bend].side, @bench.pull_direction, step.held)
 }
 
 pub fn Job.end_held_for(self, bend: Size) -> End {
@@ -60,7 +61,7 @@ pub fn Job.shape_after(self, count: Size) -> Shape {
       shape[index] == if is_made(index, @steps[..done]) { turn(bend.side, bend.angle) } else { 0 }
     }
 
-    side = side_made(@bench.pull, step.held, @grip(step).face)
+    side = side_made(@bench.pull_direction, step.held, @grip(step).face)
     shape[step.bend] = turn(side, @bar.bends[step.bend].angle)
   }
 

@@ -24,6 +24,17 @@ test "any job reads back as it was saved, whatever its names and sizes" (job: Jo
   expect loaded() == job
 }
 
+test "a file keeps the keys that it has always had" {
+  bench = `"bench":{"pull":"clockwise","obstacles":[],"post":30.0}`
+  saved = `{"bar":{"thickness":10.0,"first_straight":7.0,"bends":[],"springback":0.0},"steps":[],`
+    + bench
+    + "}"
+  var job = on_post(30, job_of(7, []))
+  job.bench.pull_direction = :clockwise
+  Fs.files["gate.json"] = copy saved.bytes
+  expect json.encode(job) == saved and loaded() == job
+}
+
 test "a file from before posts had a size has a point" {
   before = `{"bar":{"thickness":10,"first_straight":7},"steps":[],"bench":{"obstacles":[]}}`
   Fs.files["gate.json"] = copy before.bytes

@@ -35,7 +35,7 @@ fn pieces_of(strips: [Strip], part: Part, feed: Feed) -> List<Piece> {
   slide = if part is :held { 0 } else { feed.bend_radius * in_degrees(feed.end).to_radians() }
   var pieces = List<Piece>(), turn = 0.0, least_turn = 0.0, most_turn = 0.0, distance = 0.0
   for index, strip in strips {
-    if strip.center is :arc(arc) { turn += arc.degrees * feed.pull.sense() }
+    if strip.center is :arc(arc) { turn += arc.degrees * feed.pull_direction.sense() }
     (least_turn, most_turn) = (min(least_turn, turn), max(most_turn, turn))
     at_rest = ring_of(:rod(strip.bound()))
     ring = Ring { inner: at_rest.inner - slide, outer: at_rest.outer + slide }

@@ -5,11 +5,11 @@ part of swing
 // A leg of the bar, as it lies before the pull, and something that it might meet.
 type Hazard { leg: Rod, solid: Solid, contact: Contact }
 
-type Pivot { pull: Pull, radius: F64, hazards: List<Hazard> = [] }
+type Pivot { pull_direction: PullDirection, radius: F64, hazards: List<Hazard> = [] }
 
 // It looks out for every obstacle and for the held arm, and for nothing else.
 spec fn Pivot.watches(self, held: Arm, free: Arm, radius: F64, bench: Bench) -> Bool {
-  @pull == bench.pull and identical(@radius, radius) and every hazard: Hazard {
+  @pull_direction == bench.pull_direction and identical(@radius, radius) and every hazard: Hazard {
     @has_hazard(hazard) == @is_hazard(hazard, held, free, bench.obstacles)
   }
 }
@@ -17,7 +17,7 @@ spec fn Pivot.watches(self, held: Arm, free: Arm, radius: F64, bench: Bench) -> 
 fn Pivot.new(held: Arm, free: Arm, radius: F64, bench: Bench) -> Pivot {
   claim result.watches(held, free, radius, bench)
 
-  var pivot = Pivot { pull: bench.pull, radius }
+  var pivot = Pivot { pull_direction: bench.pull_direction, radius }
   (held_iron, free_iron) = (held.iron(radius), free.iron(radius))
   for index, obstacle in bench.obstacles {
     pivot.add_obstacle(index, obstacle.outline.solid(), held_iron, free_iron)
@@ -153,7 +153,9 @@ spec fn is_in_reach(hazard: Hazard) -> Bool {
   ring_of(hazard.solid).overlaps(ring_of(:rod(hazard.leg)))
 }
 
-fn Pivot.rotation(self, position: Position) -> Point { heading(degrees_turned(@pull, position)) }
+fn Pivot.rotation(self, position: Position) -> Point {
+  heading(degrees_turned(@pull_direction, position))
+}
 
 // The gap between the bar's surface and the hazard's solid.
 fn gap_of(hazard: Hazard, rotation: Point) -> geometry.Gap {
@@ -208,7 +210,7 @@ fn Pivot.passings(self, hazard: Hazard) -> List<Position> {
 
       turn = moving.cross(fixed).atan2(moving.dot(fixed)).to_degrees() * F64(degree)
       position = turn.round().to_int() else panic("it's at most half a circle")
-      positions.push(if @pull is :counterclockwise { position } else { -position })
+      positions.push(if @pull_direction is :counterclockwise { position } else { -position })
     }
   }
 

@@ -33,7 +33,7 @@ pub fn places(job: Job, step_index: Size, pulled: F64) -> List<Place> {
   behind = walk[if step.held is :a { step.bend } else { step.bend + 2 }]
   tilt = (pivot.1 - behind.1).atan2(pivot.0 - behind.0)
   goes_left = (job.bar.bends[step.bend].side is :left) == (step.held is :a)
-  mirror = if goes_left == (job.bench.pull is :counterclockwise) { 1.0 } else { -1.0 }
+  mirror = if goes_left == (job.bench.pull_direction is :counterclockwise) { 1.0 } else { -1.0 }
   walk.map(place => {
     bearing = (place.1 - pivot.1).atan2(place.0 - pivot.0) - tilt
     (distance(place, pivot) * bearing.cos(), distance(place, pivot) * bearing.sin() * mirror)
@@ -258,7 +258,7 @@ fn tightest_angles(job: Job, step_index: Size) -> List<F64> {
     }
   }
 
-  sign = if job.bench.pull is :counterclockwise { 1.0 } else { -1.0 }
+  sign = if job.bench.pull_direction is :counterclockwise { 1.0 } else { -1.0 }
   var angles = turns.map(turn => (sign * turn.to_degrees() + 1080) % 360).sorted_by(angle => angle)
   angles.dedup()
   angles

@@ -122,7 +122,7 @@ pub fn lie(job: Job, step_index: Size, pulled: F64) -> Lie {
   center = wound.place(0, 1 / wound.curvature)
   tilt = if holds_a { wound.course } else { wound.course + wound.length * wound.curvature + pi }
   goes_left = (wound.curvature > 0) == holds_a
-  mirror = if goes_left == (job.bench.pull is :counterclockwise) { 1.0 } else { -1.0 }
+  mirror = if goes_left == (job.bench.pull_direction is :counterclockwise) { 1.0 } else { -1.0 }
 
   // The bar that was only owed isn't there.
   if found.find_where(run => run.length < -1e-9) is some(owing) {

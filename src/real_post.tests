@@ -3,7 +3,7 @@ import random
 import ./allowance { Marking, marking }
 import ./bench { Direction }
 import ./geometry { Point }
-import ./grip { End, Pull }
+import ./grip { End, PullDirection }
 import ./job { Job }
 import ./measure { Length, to_float }
 import ./plain_swing { Place, distance }
@@ -84,8 +84,8 @@ test "a suggestion clears the wall, and the card's marks follow its ends" {
 
 test "walls are placed from the post's center, and the pull decides which side the bar lies on" {
   var job = on_post(30, ell())
-  job.bench.pull = each(Pull.all)
-  (ahead, behind) = if job.bench.pull is :clockwise {
+  job.bench.pull_direction = each(PullDirection.all)
+  (ahead, behind) = if job.bench.pull_direction is :clockwise {
     (Direction.front, Direction.back)
   } else {
     (Direction.back, Direction.front)
@@ -114,7 +114,7 @@ test "a U lies against the post, and is clear however it's made" {
   if each(false, true) { job = on_post(30, job_of(20, [(90, 40), (90, 20)])) }
   job.swap_steps(0, each(0, 1))
   job.hold(1, each(End.all))
-  job.bench.pull = each(Pull.all)
+  job.bench.pull_direction = each(PullDirection.all)
   expect verdicts(job) == ["clear", "clear"]
 }
 

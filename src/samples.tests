@@ -3,7 +3,7 @@ import random
 import ./allowance { needed_for }
 import ./bar { Bend, Side }
 import ./bench { Block, Direction, Obstacle, Outline, Round, Wall }
-import ./grip { End, Pull }
+import ./grip { End, PullDirection }
 import ./job { Job }
 import ./measure { Degrees, Length, Offset, PostDiameter, Springback, Tenths }
 
@@ -123,7 +123,7 @@ pub fn random_job(seed: u64, max_bends: Size, scale: Int = 1) -> Job {
     job.hold(index, End.all[rng.below(2)])
   }
 
-  job.bench.pull = Pull.all[rng.below(2)]
+  job.bench.pull_direction = PullDirection.all[rng.below(2)]
   for index in 0..rng.below(4) {
     job.bench.obstacles.push(Obstacle {
       name: "thing {index}",
@@ -149,7 +149,7 @@ pub fn curly_job_on_post(seed: u64) -> Job {
     job.hold(index, End.all[rng.below(2)])
   }
 
-  job.bench.pull = Pull.all[rng.below(2)]
+  job.bench.pull_direction = PullDirection.all[rng.below(2)]
   on_random_post(seed, job)
 }
 
@@ -171,7 +171,7 @@ pub fn cramped_job_on_post(seed: u64) -> Job {
     job.hold(index, End.all[rng.below(2)])
   }
 
-  job.bench.pull = Pull.all[rng.below(2)]
+  job.bench.pull_direction = PullDirection.all[rng.below(2)]
   job.bench.post = Length.units(1 + rng.below(if rng.below(5) == 0 { 30 } else { 1200 }))
   job = lengthened(with_random_springback(seed, job))
   for index in 0..=job.steps.size {

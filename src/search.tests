@@ -2,7 +2,7 @@ import random
 import ./allowance { too_short_count }
 import ./bar { Side }
 import ./bench { Direction }
-import ./grip { End, Pull }
+import ./grip { End, PullDirection }
 import ./measure { PostDiameter, Springback }
 import ./samples {
   closed_square, cramped_job_on_post, curly_job_on_post, job_of, on_post, pin, random_job,
@@ -156,7 +156,7 @@ fn tight_job(
   springback: Springback = 0,
 ) -> Job {
   var job = springy(springback, on_post(post, Job.new(Length.units(10 + rng.below(150)), 100)))
-  job.bench.pull = Pull.all[rng.below(2)]
+  job.bench.pull_direction = PullDirection.all[rng.below(2)]
   while job.steps.size < bend_count {
     angle = Degrees.units(if rng.below(2) == 0 { 900 } else { 100 + rng.below(1500) })
     straight = Length.units(100 + rng.below(4000))

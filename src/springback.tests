@@ -1,7 +1,7 @@
 // A step is pulled past its bend's angle, and the bend then settles at that angle.
 import ./bar { Bend }
 import ./card { describe_strike }
-import ./grip { Pull }
+import ./grip { PullDirection }
 import ./measure { Degrees, Length }
 import ./samples { beside, ell, frame, job_of, on_post, pin, springy, wall }
 import ./smith { Smith, after_search, left, right }
@@ -57,7 +57,7 @@ test "no iron is wound beyond the cut" {
 test "a made bend that's drawn onto the post is clear, whichever way it curls" {
   (turn, between) = each((Degrees.units(900), Length.units(400)), (90, 41), (90, 41.1), (-90, 40))
   var job = springy(3, on_post(30, job_of(100, [(turn, between), (90, 100)])))
-  job.bench.pull = each(Pull.all)
+  job.bench.pull_direction = each(PullDirection.all)
   job.hold(1, each(:a, :b))
   expect verdicts(job) == ["clear", "clear"]
 }

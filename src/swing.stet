@@ -8,8 +8,8 @@ import ./arm { Arm, lay_out }
 import ./bar { Bar, Shape }
 import ./bench { Bench, Obstacle }
 import ./curve { Arc, Motion }
-import ./geometry { Point, Rod, Solid, dot_at, heading, point, post }
-import ./grip { Pull, grip_for }
+import ./geometry { Point, Rod, Solid, dot_at, heading, point, post_center }
+import ./grip { PullDirection, grip_for }
 import ./job { Job, Step }
 import ./measure { Degrees, to_float }
 import ./strip { Strip }
@@ -37,7 +37,7 @@ pub type Swing {
   pub readonly free: Arm,
   pub readonly finish: Position,
   pub readonly feeds: List<Feed>,
-  pull: Pull,
+  pull_direction: PullDirection,
   kind: Kind,
 }
   claim @finish > 0
@@ -48,13 +48,13 @@ pub fn position_of(angle: Degrees) -> Position { angle.units * (degree / 10) }
 pub fn Swing.new(bar: Bar, bench: Bench, shape: Shape, step: Step) -> Swing {
   // It goes past the angle that was entered by the springback. Their units are tenths of a degree.
   claim 10 * result.finish == (bar.bends[step.bend].angle + bar.springback).units * degree
-  claim result.pull == bench.pull
+  claim result.pull_direction == bench.pull_direction
   claim covers(result.feeds, result.finish)
 
   // Each arm runs from the step's bend to its own end, with the grip that the smith is told.
   claim result.held.end == step.held and result.free.end != step.held
   claim every part in [result.held, result.free] {
-    told = grip_for(bar.bends[step.bend].side, bench.pull, step.held)
+    told = grip_for(bar.bends[step.bend].side, bench.pull_direction, step.held)
     identical(part, lay_out(bar, bench, shape, step.bend, part.end, told))
   }
 
@@ -66,11 +66,11 @@ pub fn Swing.new(bar: Bar, bench: Bench, shape: Shape, step: Step) -> Swing {
   }
 
   bend = bar.bends[step.bend]
-  grip = grip_for(bend.side, bench.pull, step.held)
+  grip = grip_for(bend.side, bench.pull_direction, step.held)
   finish = position_of(bar.pull_for(bend))
   held = lay_out(bar, bench, shape, step.bend, step.held, grip)
   free = lay_out(bar, bench, shape, step.bend, step.held.other(), grip)
-  feeds = feeds_of(free, bench.pull, bend_radius(bar, bench.post), bend.angle, finish)
+  feeds = feeds_of(free, bench.pull_direction, bend_radius(bar, bench.post), bend.angle, finish)
   radius = to_float(bar.thickness) / 2
   kind: Kind = if bench.post == 0 {
     :pivot(Pivot.new(held, free, radius, bench))
@@ -78,7 +78,7 @@ pub fn Swing.new(bar: Bar, bench: Bench, shape: Shape, step: Step) -> Swing {
     :wrap(Wrap.new(held, free, feeds, radius, bench))
   }
 
-  Swing { held, free, finish, feeds, pull: bench.pull, kind }
+  Swing { held, free, finish, feeds, pull_direction: bench.pull_direction, kind }
 }
 
 // The distances from the post that something covers. Turning doesn't change them, so two things can
@@ -86,7 +86,7 @@ pub fn Swing.new(bar: Bar, bench: Bench, shape: Shape, step: Step) -> Swing {
 type Ring { inner: F64, outer: F64 }
 
 fn ring_of(solid: Solid) -> Ring {
-  Ring { inner: dot_at(post).gap_to(solid).distance, outer: solid.reach() + touching }
+  Ring { inner: dot_at(post_center).gap_to(solid).distance, outer: solid.reach() + touching }
 }
 
 fn Ring.overlaps(self, other: Ring) -> Bool { @inner <= other.outer and other.inner <= @outer }
@@ -99,11 +99,11 @@ fn turn_to_move(distance: F64, reach: F64) -> Position {
 }
 
 // How far the free arm has turned counterclockwise.
-fn degrees_turned(pull: Pull, position: Position) -> F64 {
-  F64(if pull is :counterclockwise { position } else { -position }) / F64(degree)
+fn degrees_turned(pull_direction: PullDirection, position: Position) -> F64 {
+  F64(if pull_direction is :counterclockwise { position } else { -position }) / F64(degree)
 }
 
-pub fn Swing.degrees(self, position: Position) -> F64 { degrees_turned(@pull, position) }
+pub fn Swing.degrees(self, position: Position) -> F64 { degrees_turned(@pull_direction, position) }
 
 spec fn Swing.has_touch(self, position: Position) -> Bool {
   match @kind {

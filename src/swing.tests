@@ -27,7 +27,7 @@ test "a long tail strikes the wall, unless it's the end that's held" {
 test "the pull decides where the tail goes, whichever side the bend is to" {
   var job = beside(job_of(100, [(each(90, -90), 1000)]), wall(:front, 505))
   expect strike_of(job, 0) is none
-  job.bench.pull = :clockwise
+  job.bench.pull_direction = :clockwise
   expect is_near(strike_of(job, 0), 30, tail_hits)
 }
 
@@ -76,7 +76,7 @@ test "a long tail doesn't jump the bar's own tip, however thin they are" {
   reach = each(1000, 1500, 3000, 12_000, 80_000)
   thickness: Length = each(0.1, 2, 10)
   var job = hook(reach, thickness, Length.units(10 * reach))
-  job.bench.pull = each(Pull.all)
+  job.bench.pull_direction = each(PullDirection.all)
   swing = swing_of(job, 2)
   expect List.filled_by(35, index => index * test_interval).all(at => swing.touch_at(at) is none)
   expect strike_of(job, 2) is some(strike)
@@ -139,7 +139,7 @@ test "the corner of a cut doesn't jump another corner that it fits exactly" {
       (rise, run) = (4 * length + 2 * half, 6 * length + 4 * half)
       var curl = job_of(1, [(90, rise), (90, run), (170, 5 * length - room)])
       curl.set_start(10 * half, 3 * length)
-      curl.bench.pull = Pull.all[rng.below(2)]
+      curl.bench.pull_direction = PullDirection.all[rng.below(2)]
       expect strike_of(curl, 2)?.contact == if room == 0 { hits_itself } else { none }
     }
   }
@@ -290,7 +290,7 @@ test "a bar of a hundred bends, slight and sharp, lies where the plain model put
     if index % 3 == 0 { job.hold(index, :b) }
   }
 
-  job.bench.pull = each(Pull.all)
+  job.bench.pull_direction = each(PullDirection.all)
   expect_plain_places(job)
 }
 

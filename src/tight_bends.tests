@@ -1,5 +1,5 @@
 // Pulls whose springback runs out of straight at a bend that's already made.
-import ./grip { Pull }
+import ./grip { PullDirection }
 import ./job { Job }
 import ./measure { Degrees, Length, Springback }
 import ./samples { beside, job_of, on_post, springy, wall }
@@ -26,7 +26,7 @@ test "an order is found for a tight U that has to wrap round the post" {
 
 test "the leg beyond a tight U closes on the held end" {
   var job = tight_u(200, 40, 15)
-  job.bench.pull = each(Pull.all)
+  job.bench.pull_direction = each(PullDirection.all)
   expect verdicts(job) == ["clear", "the bar strikes itself at 99.7°"]
 }
 

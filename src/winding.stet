@@ -137,7 +137,7 @@ fn fixtures_of(bench: Bench) -> List<Fixture> {
     fixtures.push(Fixture.new(obstacle.outline.solid(), :obstacle(index)))
   }
 
-  core = Rod { center: dot_at(post), radius: to_float(bench.post) / 2 - post_give }
+  core = Rod { center: dot_at(post_center), radius: to_float(bench.post) / 2 - post_give }
   fixtures.push(Fixture.new(:rod(core), :post))
   fixtures
 }
