@@ -103,7 +103,12 @@ pub fn Arm.moved(self, motion: Motion) -> Arm {
 
 // The iron of an arm that's bent round a real post, from one of its legs out to its cut. That leg's
 // direction is given, since it may have no length.
-pub fn Arm.strips_from(self, first_leg: Size, first_direction: Point, radius: F64) -> List<Strip> {
+pub fn Arm.strips_from(
+  self,
+  first_leg: Size,
+  first_direction: Point,
+  half_thickness: F64,
+) -> List<Strip> {
   require @arcs.size == @legs.size - 1
 
   var strips = List<Strip>(), ahead = first_direction
@@ -111,11 +116,11 @@ pub fn Arm.strips_from(self, first_leg: Size, first_direction: Point, radius: F6
     leg = @legs[index]
     strips.push(Strip {
       center: :line(Line { from: leg.from, ahead, length: leg.length() }),
-      radius,
+      half_width: half_thickness,
     })
 
     if @arcs.get(index) is some(arc) {
-      strips.push(Strip { center: :arc(arc), radius })
+      strips.push(Strip { center: :arc(arc), half_width: half_thickness })
       ahead = arc.ahead()
     }
   }
@@ -168,32 +173,32 @@ fn Arm.legs_within(self, length: F64) -> List<(Size, Segment)> {
 
 // The iron round these parts of the legs. Bends are round, and the bar's end is cut square. So any
 // part of the last leg stops square, or else its roundness could reach past the cut.
-fn Arm.iron_of(self, parts: [(Size, Segment)], radius: F64) -> List<(Size, Rod)> {
+fn Arm.iron_of(self, parts: [(Size, Segment)], half_thickness: F64) -> List<(Size, Rod)> {
   var iron = List<(Size, Rod)>()
   iron.reserve(parts.size)
   for (index, center) in parts {
     leg = @legs[index]
     is_last = index == @legs.size - 1
     cut: Point? = if is_last { (leg.to - leg.from) / leg.length() } else { none }
-    iron.push((index, Rod { center, radius, cut }))
+    iron.push((index, Rod { center, radius: half_thickness, cut }))
 
     // A bend's own roundness does reach past the cut of a short enough lip.
-    if is_last and leg.length() < radius and center.from == leg.from {
-      iron.push((index, Rod { center: dot_at(leg.from), radius }))
+    if is_last and leg.length() < half_thickness and center.from == leg.from {
+      iron.push((index, Rod { center: dot_at(leg.from), radius: half_thickness }))
     }
   }
 
   iron
 }
 
-pub fn Arm.iron(self, radius: F64) -> List<Rod> {
-  @iron_of(@legs_beyond(0), radius).map(((_, rod)) => rod)
+pub fn Arm.iron(self, half_thickness: F64) -> List<Rod> {
+  @iron_of(@legs_beyond(0), half_thickness).map(((_, rod)) => rod)
 }
 
-pub fn Arm.iron_beyond(self, length: F64, radius: F64) -> List<(Size, Rod)> {
-  @iron_of(@legs_beyond(length), radius)
+pub fn Arm.iron_beyond(self, length: F64, half_thickness: F64) -> List<(Size, Rod)> {
+  @iron_of(@legs_beyond(length), half_thickness)
 }
 
-pub fn Arm.iron_within(self, length: F64, radius: F64) -> List<(Size, Rod)> {
-  @iron_of(@legs_within(length), radius)
+pub fn Arm.iron_within(self, length: F64, half_thickness: F64) -> List<(Size, Rod)> {
+  @iron_of(@legs_within(length), half_thickness)
 }

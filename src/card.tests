@@ -89,7 +89,7 @@ test "round a real post, the springback changes the pulls and not the cut or the
 
 test "a card for a clockwise pull has its flips, its swaps and its short holds" {
   var job = springy(4, on_post(40, job_of(60, [(90, 200), (-45, 150), (120, 70)])))
-  job.set_start(12, 60)
+  job.set_thickness(12)
   job.bench.pull_direction = :clockwise
   job.swap_steps(0, 1)
   job.swap_steps(1, 2)

@@ -46,7 +46,7 @@ test "each end stops at its cut" {
 // The corner is exactly 26 mm from the post.
 test "the corner of a cut strikes like the rest" {
   var job = job_of(100, [(90, 24)])
-  job.set_start(20, 100)
+  job.set_thickness(20)
   expect verdicts(beside(job, wall(:back, 26))) == ["the free end strikes the back wall at 67.3°"]
   expect verdicts(beside(job, wall(:back, 26.1))) == ["clear"]
 }

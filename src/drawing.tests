@@ -72,7 +72,7 @@ test "the numbers of marks that are close together don't run into one" {
 
 test "every word in a picture names one thing that's there" (seed: u64) {
   var job = random_job(seed, each(9, 25))
-  job.set_start(job.bar.thickness, each(100, 2000))
+  job.set_first_straight(each(100, 2000))
   var pictures: List<Text> = [ornament(job)]
   for index in 0..min(job.steps.size, 3) { pictures.push(picture(job, index, 0)) }
 
@@ -101,7 +101,7 @@ fn dots_beside_post(text: Str) -> List<Int> {
 test "the post is drawn to scale, between the legs of a U" {
   (diameter, thickness) = each((Length.units(500), Length.units(1500)), (100, 100))
   var job = on_post(diameter, job_of(150, [(90, 200), (90, 150)]))
-  job.set_start(thickness, 150)
+  job.set_thickness(thickness)
   columns = dots_beside_post(picture(job, 1, swing.position_of(90)))
   [leg, rim, other_rim, other_leg, ..] = columns else panic("it has only {columns}")
   expect (F64(other_rim - rim) - F64(other_leg - leg) * to_float(diameter) / 200).abs() <= 1

@@ -113,7 +113,8 @@ pub fn Form.apply(self, edit job: Job) {
   match @purpose {
     :start => {
       (first_straight, thickness) = (@length(0), @length(1))
-      job.set_start(thickness, first_straight)
+      job.set_first_straight(first_straight)
+      job.set_thickness(thickness)
     }
     :springback => job.set_springback(@springback(job.bar))
     :post => job.bench.post = @post_diameter(0)

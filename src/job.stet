@@ -118,10 +118,9 @@ pub fn Job.reordered(self, steps: [Step]) -> Job? {
   Job { ..self, steps: copy steps }
 }
 
-pub fn Job.set_start(edit self, thickness: Length, first_straight: Length) {
-  @bar.thickness = thickness
-  @bar.first_straight = first_straight
-}
+pub fn Job.set_thickness(edit self, thickness: Length) { @bar.thickness = thickness }
+
+pub fn Job.set_first_straight(edit self, length: Length) { @bar.first_straight = length }
 
 pub fn Job.set_springback(edit self, springback: Springback) {
   require @bar.bends.all(bend => bend.angle + springback <= max_pull)

@@ -67,7 +67,7 @@ fn Winding.pulled(self, stage: Stage) -> F64 { in_degrees(stage.position - @feed
 
 // The wound piece between two angles of this feed's pull, or as much of that as there's bar for.
 fn Winding.wound_between(self, from: F64, to: F64) -> Strip {
-  Strip { center: :arc(@feed.arc(from, min(to, @wound_angle) - from)), radius: @radius }
+  Strip { center: :arc(@feed.arc(from, min(to, @wound_angle) - from)), half_width: @half_thickness }
 }
 
 // Where a piece has got to.

@@ -5,20 +5,22 @@ part of swing
 // A leg of the bar, as it lies before the pull, and something that it might meet.
 type Hazard { leg: Rod, solid: Solid, contact: Contact }
 
-type Pivot { pull_direction: PullDirection, radius: F64, hazards: List<Hazard> = [] }
+type Pivot { pull_direction: PullDirection, half_thickness: F64, hazards: List<Hazard> = [] }
 
 // It looks out for every obstacle and for the held arm, and for nothing else.
-spec fn Pivot.watches(self, held: Arm, free: Arm, radius: F64, bench: Bench) -> Bool {
-  @pull_direction == bench.pull_direction and identical(@radius, radius) and every hazard: Hazard {
-    @has_hazard(hazard) == @is_hazard(hazard, held, free, bench.obstacles)
-  }
+spec fn Pivot.watches(self, held: Arm, free: Arm, half_thickness: F64, bench: Bench) -> Bool {
+  @pull_direction == bench.pull_direction
+    and identical(@half_thickness, half_thickness)
+    and every hazard: Hazard {
+      @has_hazard(hazard) == @is_hazard(hazard, held, free, bench.obstacles)
+    }
 }
 
-fn Pivot.new(held: Arm, free: Arm, radius: F64, bench: Bench) -> Pivot {
-  claim result.watches(held, free, radius, bench)
+fn Pivot.new(held: Arm, free: Arm, half_thickness: F64, bench: Bench) -> Pivot {
+  claim result.watches(held, free, half_thickness, bench)
 
-  var pivot = Pivot { pull_direction: bench.pull_direction, radius }
-  (held_iron, free_iron) = (held.iron(radius), free.iron(radius))
+  var pivot = Pivot { pull_direction: bench.pull_direction, half_thickness }
+  (held_iron, free_iron) = (held.iron(half_thickness), free.iron(half_thickness))
   for index, obstacle in bench.obstacles {
     pivot.add_obstacle(index, obstacle.outline.solid(), held_iron, free_iron)
   }
@@ -67,10 +69,10 @@ fn Pivot.add_held_arm(edit self, held: Arm, free: Arm) {
     @has_hazard(hazard) == ((old self).has_hazard(hazard) or @is_between_arms(hazard, held, free))
   }
 
-  (one, two) = (2 * @radius, 4 * @radius)
-  @add_pairs(held.iron_beyond(one, @radius), free.iron_beyond(one, @radius))
-  @add_pairs(held.iron_within(one, @radius), free.iron_beyond(two, @radius))
-  @add_pairs(held.iron_beyond(two, @radius), free.iron_within(one, @radius))
+  (one, two) = (2 * @half_thickness, 4 * @half_thickness)
+  @add_pairs(held.iron_beyond(one, @half_thickness), free.iron_beyond(one, @half_thickness))
+  @add_pairs(held.iron_within(one, @half_thickness), free.iron_beyond(two, @half_thickness))
+  @add_pairs(held.iron_beyond(two, @half_thickness), free.iron_within(one, @half_thickness))
 }
 
 // The two legs that form the bend are joined too, so that pair is left out.
@@ -111,17 +113,25 @@ spec fn Pivot.has_hazard(self, hazard: Hazard) -> Bool {
 }
 
 spec fn Pivot.is_hazard(self, hazard: Hazard, held: Arm, free: Arm, obstacles: [Obstacle]) -> Bool {
-  (held_iron, free_iron) = (held.iron(@radius), free.iron(@radius))
+  (held_iron, free_iron) = (held.iron(@half_thickness), free.iron(@half_thickness))
   (any index, obstacle in obstacles {
     is_against(hazard, index, obstacle.outline.solid(), held_iron, free_iron)
   }) or @is_between_arms(hazard, held, free)
 }
 
 spec fn Pivot.is_between_arms(self, hazard: Hazard, held: Arm, free: Arm) -> Bool {
-  (one, two) = (2 * @radius, 4 * @radius)
-  is_between(hazard, held.iron_beyond(one, @radius), free.iron_beyond(one, @radius))
-    or is_between(hazard, held.iron_within(one, @radius), free.iron_beyond(two, @radius))
-    or is_between(hazard, held.iron_beyond(two, @radius), free.iron_within(one, @radius))
+  (one, two) = (2 * @half_thickness, 4 * @half_thickness)
+  is_between(hazard, held.iron_beyond(one, @half_thickness), free.iron_beyond(one, @half_thickness))
+    or is_between(
+      hazard,
+      held.iron_within(one, @half_thickness),
+      free.iron_beyond(two, @half_thickness),
+    )
+    or is_between(
+      hazard,
+      held.iron_beyond(two, @half_thickness),
+      free.iron_within(one, @half_thickness),
+    )
 }
 
 // It's a held leg that lies against this obstacle, or a free leg that can reach it.
@@ -194,8 +204,8 @@ fn Pivot.touch_at(self, position: Position) -> Touch? {
 //
 // It's rounded down to a power of two, so that a longer leg is tested wherever a shorter one is.
 // The search relies on that, when it blames the whole bar for a strike in a stretch of it.
-fn stride_for(radius: F64, reach: F64) -> Position {
-  distance = 2 * (touching * radius).sqrt()
+fn stride_for(half_thickness: F64, reach: F64) -> Position {
+  distance = 2 * (touching * half_thickness).sqrt()
   1 << (turn_to_move(distance, reach).bit_width() - 1)
 }
 
@@ -206,7 +216,7 @@ fn Pivot.passings(self, hazard: Hazard) -> List<Position> {
   var positions = List<Position>()
   for fixed in hazard.solid.corners() {
     for moving in [face.from, face.to] {
-      if (moving.length() - fixed.length()).abs() > 2 * @radius { continue }
+      if (moving.length() - fixed.length()).abs() > 2 * @half_thickness { continue }
 
       turn = moving.cross(fixed).atan2(moving.dot(fixed)).to_degrees() * F64(degree)
       position = turn.round().to_int() else panic("it's at most half a circle")
@@ -225,8 +235,8 @@ fn Pivot.earliest_touch(self, finish: Position) -> Position? {
   var earliest: Position? = none
   for hazard in @hazards {
     // They can meet only where both reach, and nothing there moves faster than its rim.
-    reach = min(hazard.leg.reach(), hazard.solid.reach() + @radius)
-    stride = stride_for(@radius, reach)
+    reach = min(hazard.leg.reach(), hazard.solid.reach() + @half_thickness)
+    stride = stride_for(@half_thickness, reach)
     var position = 0
     while position < (earliest else finish) {
       gap = gap_of(hazard, @rotation(position)).distance

@@ -278,7 +278,7 @@ test "the strikes of cramped bends are the plain model's, whichever way they cur
 // The made bend rolls on so far that its start lies over the held leg.
 test "iron that's joined at the post doesn't strike itself when the straight bar runs out" {
   var job = springy(15, on_post(2.8, job_of(57, [(22.6, 3.4), (-24.2, 18.5)])))
-  job.set_start(13.4, 57)
+  job.set_thickness(13.4)
   job.swap_steps(0, 1)
   expect expect_plain_verdict(job, 1) is none
 }
@@ -286,7 +286,7 @@ test "iron that's joined at the post doesn't strike itself when the straight bar
 // The two bends leave a hundred-thousandth of a millimeter between them.
 test "bends that are joined by a sliver of straight don't strike each other" {
   var job = on_post(111.9, job_of(125.8, [(83.3, 138), (109.7, 202.2)]))
-  job.set_start(7.6, 125.8)
+  job.set_thickness(7.6)
   job.hold(1, each(End.all))
   expect expect_plain_verdict(job, 1) is none
 }
@@ -298,7 +298,7 @@ test "the thinnest pin is never jumped, even by a corner that only brushes it" {
   var rng = random.new(1), brushes = 0
   for seed in 0..300 {
     var job = random_job_on_post(u64(seed), 5, scale: 1 + seed % 2 * 14)
-    if seed % 3 == 0 { job.set_start(0.1, job.bar.first_straight) }
+    if seed % 3 == 0 { job.set_thickness(0.1) }
     job.bench.obstacles.clear()
     for index, step in job.steps {
       swing = swing_of(job, index)

@@ -50,7 +50,7 @@ pub fn with_random_springback(seed: u64, take job: Job) -> Job {
 
 fn set_straight(edit job: Job, index: Size, straight: Length) {
   if index == 0 {
-    job.set_start(job.bar.thickness, straight)
+    job.set_first_straight(straight)
   } else {
     job.set_bend(index - 1, Bend { ..job.bar.bends[index - 1], straight })
   }

@@ -2,8 +2,8 @@
 import ./curve { Curve, Line, Motion }
 import ./geometry { Gap, Point, Rod, Solid, narrower, point }
 
-// Everything that's within `radius` to either side of a curve. Both of its ends are square.
-pub data Strip { center: Curve, radius: F64 }
+// Everything that's within `half_width` to either side of a curve. Both of its ends are square.
+pub data Strip { center: Curve, half_width: F64 }
 
 pub fn Strip.moved(self, motion: Motion) -> Strip {
   Strip { ..self, center: @center.moved(motion) }
@@ -13,11 +13,11 @@ pub fn Strip.beyond(self, length: F64) -> Strip { Strip { ..self, center: @cente
 
 // A rod that holds all of it, and is quicker to measure.
 pub fn Strip.bound(self) -> Rod {
-  Rod { center: @center.chord(), radius: @radius + @center.bulge() }
+  Rod { center: @center.chord(), radius: @half_width + @center.bulge() }
 }
 
 fn Strip.face(self, middle: Point, across: Point) -> Curve {
-  :line(Line { from: middle - across * @radius, ahead: across, length: 2 * @radius })
+  :line(Line { from: middle - across * @half_width, ahead: across, length: 2 * @half_width })
 }
 
 fn Strip.faces(self) -> [Curve; 2] {
@@ -33,12 +33,12 @@ fn Strip.faces(self) -> [Curve; 2] {
 
 fn Strip.edges(self) -> [Curve; 4] {
   faces = @faces()
-  [faces[0], faces[1], @center.shifted(@radius), @center.shifted(-@radius)]
+  [faces[0], faces[1], @center.shifted(@half_width), @center.shifted(-@half_width)]
 }
 
 // It's 0 inside.
 fn Strip.distance_to(self, place: Point) -> F64 {
-  if @center.distance_beside(place) is some(beside) { return max(beside - @radius, 0) }
+  if @center.distance_beside(place) is some(beside) { return max(beside - @half_width, 0) }
   faces = @faces()
   min(faces[0].distance_to(place), faces[1].distance_to(place))
 }
@@ -63,8 +63,8 @@ pub fn Strip.gap_to_strip(self, other: Strip) -> Gap {
 pub fn Strip.gap_to(self, solid: Solid) -> Gap {
   match solid {
     :half_plane(direction, distance) => narrower(
-      @center.shifted(@radius).gap_to_half_plane(direction, distance),
-      @center.shifted(-@radius).gap_to_half_plane(direction, distance),
+      @center.shifted(@half_width).gap_to_half_plane(direction, distance),
+      @center.shifted(-@half_width).gap_to_half_plane(direction, distance),
     )
     :rectangle(low, high) => {
       middle = Line {
@@ -73,7 +73,7 @@ pub fn Strip.gap_to(self, solid: Solid) -> Gap {
         length: high.x - low.x,
       }
 
-      @gap_to_strip(Strip { center: :line(middle), radius: (high.y - low.y) / 2 })
+      @gap_to_strip(Strip { center: :line(middle), half_width: (high.y - low.y) / 2 })
     }
     :rod(disc) => {
       if disc.center.from != disc.center.to { panic("the only rods on a bench are discs") }

@@ -7,7 +7,7 @@ fn is_gap(gap: Gap, distance: F64) -> Bool { (gap.distance - distance).abs() < 1
 
 test "a bend is round at its sides and square at its ends, whichever way it runs" {
   (from, degrees) = each((point(1, 0), 90.0), (point(0, 1), -90.0))
-  bend = Strip { center: :arc(Arc.new(point(0, 0), 20, from, degrees)), radius: 5 }
+  bend = Strip { center: :arc(Arc.new(point(0, 0), 20, from, degrees)), half_width: 5 }
   expect is_gap(bend.gap_to(disc(0, 0, 15)), 0) and is_gap(bend.gap_to(disc(30, 40, 1)), 24)
   expect is_gap(bend.gap_to(disc(20, -2, 1)), 1) and is_gap(bend.gap_to(disc(28, -4, 0)), 5)
   expect is_gap(bend.gap_to(:half_plane(heading(30), 26)), 1)
@@ -16,7 +16,7 @@ test "a bend is round at its sides and square at its ends, whichever way it runs
 }
 
 test "one thing may be wholly inside another" {
-  bend = Strip { center: :arc(Arc.new(point(0, 0), 20, point(1, 0), 90)), radius: 5 }
+  bend = Strip { center: :arc(Arc.new(point(0, 0), 20, point(1, 0), 90)), half_width: 5 }
   expect bend.gap_to(:rectangle(point(14, 14), point(15, 15))).distance == 0
   expect bend.gap_to(:rectangle(point(-50, -50), point(50, 50))).distance == 0
 }
@@ -24,7 +24,7 @@ test "one thing may be wholly inside another" {
 test "a straight that's used up is just its face" {
   face = Strip {
     center: :line(Line { from: point(0, 0), ahead: point(1, 0), length: 0 }),
-    radius: 5,
+    half_width: 5,
   }
 
   expect is_gap(face.gap_to(disc(each(2, -2), 4, 0)), 2) and is_gap(face.gap_to(disc(0, 6, 0)), 1)
@@ -40,7 +40,7 @@ fn strip_of(numbers: [u8; 6]) -> Strip {
     :arc(Arc.new(place, 3 + n[4], direction, min(30 * n[5] - 150, 179.9)))
   }
 
-  Strip { center, radius: 2 }
+  Strip { center, half_width: 2 }
 }
 
 // Cuts across it, none more than a third of a millimeter from the next.

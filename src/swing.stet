@@ -71,11 +71,11 @@ pub fn Swing.new(bar: Bar, bench: Bench, shape: Shape, step: Step) -> Swing {
   held = lay_out(bar, bench, shape, step.bend, step.held, grip)
   free = lay_out(bar, bench, shape, step.bend, step.held.other(), grip)
   feeds = feeds_of(free, bench.pull_direction, bend_radius(bar, bench.post), bend.angle, finish)
-  radius = to_float(bar.thickness) / 2
+  half_thickness = to_float(bar.thickness) / 2
   kind: Kind = if bench.post == 0 {
-    :pivot(Pivot.new(held, free, radius, bench))
+    :pivot(Pivot.new(held, free, half_thickness, bench))
   } else {
-    :wrap(Wrap.new(held, free, feeds, radius, bench))
+    :wrap(Wrap.new(held, free, feeds, half_thickness, bench))
   }
 
   Swing { held, free, finish, feeds, pull_direction: bench.pull_direction, kind }

@@ -59,16 +59,19 @@ test "an exact fit in mid-swing is a touch" {
 
 test "the longest, thinnest tail doesn't jump the thinnest pin" {
   var job = beside(job_of(100, [(90, 100_000)]), pin(72_000, 54_000, 0.1))
-  job.set_start(0.1, 100)
+  job.set_thickness(0.1)
   expect is_near(strike_of(job, 0), 36.87, tail_hits)
 }
 
 // The held arm curls round until its tip is just this far from the post, at 126.87 degrees. The
 // free arm is straight, and is well clear of it at 125 and at 130.
 fn hook(reach: Int, thickness: Length, free_length: Length) -> Job {
-  var job =
-    job_of(1, [(90, Length.units(8 * reach)), (90, Length.units(12 * reach)), (170, free_length)])
-  job.set_start(thickness, Length.units(6 * reach))
+  var job = job_of(Length.units(6 * reach), [
+    (90, Length.units(8 * reach)),
+    (90, Length.units(12 * reach)),
+    (170, free_length),
+  ])
+  job.set_thickness(thickness)
   job
 }
 
@@ -91,7 +94,7 @@ test "a tip doesn't jump another that's 30 km from the post" {
   over: List<(Degrees, Length)> = [(90, 100_000), (90, 100_000)]
   round_post: List<(Degrees, Length)> = [(90, 99_999.7), (90.1, 50_000)]
   var job = job_of(100_000, over + run + round_post + run)
-  job.set_start(0.1, 100_000)
+  job.set_thickness(0.1)
   last = job.steps.size - 1
   job.swap_steps(603, last)
   expect is_near(strike_of(job, last), 90, hits_itself)
@@ -110,7 +113,7 @@ fn lipped_hook(reach: Int, free_length: Length) -> Job {
   var job = hook(reach, 10, free_length)
   job.insert_bend(3, Bend { side: :left, angle: 135, straight: 50 })
   job.insert_bend(0, Bend { side: :right, angle: 90, straight: job.bar.first_straight })
-  job.set_start(10, 50)
+  job.set_first_straight(50)
   job.swap_steps(2, 4)
   job
 }
@@ -132,13 +135,13 @@ test "the corner of a cut doesn't jump another corner that it fits exactly" {
     (across, back) = (3 * length - 4 * half, 4 * length + 3 * half)
     for room in [Tenths.units(0), 0.1] {
       var job = beside(job_of(100, [(90, 5 * length - room)]), block(across + 5, back + 5, 10))
-      job.set_start(10 * half, 100)
+      job.set_thickness(10 * half)
       expect strike_of(job, 0)?.contact == if room == 0 { tail_hits } else { none }
 
       // The held arm curls round until the inner corner of its own cut is in such a place.
       (rise, run) = (4 * length + 2 * half, 6 * length + 4 * half)
-      var curl = job_of(1, [(90, rise), (90, run), (170, 5 * length - room)])
-      curl.set_start(10 * half, 3 * length)
+      var curl = job_of(3 * length, [(90, rise), (90, run), (170, 5 * length - room)])
+      curl.set_thickness(10 * half)
       curl.bench.pull_direction = PullDirection.all[rng.below(2)]
       expect strike_of(curl, 2)?.contact == if room == 0 { hits_itself } else { none }
     }
@@ -146,9 +149,9 @@ test "the corner of a cut doesn't jump another corner that it fits exactly" {
 }
 
 test "a longer leg is tested wherever a shorter one is" (thickness: Length, reach: [Length; 2]) {
-  radius = to_float(thickness) / 2
+  half_thickness = to_float(thickness) / 2
   (shorter, longer) = (to_float(reach[0]), to_float(reach[0] + reach[1]))
-  expect stride_for(radius, shorter) % stride_for(radius, longer) == 0
+  expect stride_for(half_thickness, shorter) % stride_for(half_thickness, longer) == 0
 }
 
 test "a frame strikes itself as it closes, unless a gap is left" {
@@ -416,10 +419,10 @@ test "a stubby bar is blocked just when iron that's really there meets something
 
 // The free arm's iron that's farthest from the post: the outside of a bend, or a corner of the cut.
 fn outermost(swing: Swing, thickness: Length) -> Point {
-  (legs, radius) = (swing.free.legs, to_float(thickness) / 2)
+  (legs, half_thickness) = (swing.free.legs, to_float(thickness) / 2)
   last = legs[legs.size - 1]
-  across = (last.to - last.from).perpendicular() * radius / last.length()
-  bends = legs[1..].map(leg => leg.from * (1 + radius / leg.from.length()))
+  across = (last.to - last.from).perpendicular() * half_thickness / last.length()
+  bends = legs[1..].map(leg => leg.from * (1 + half_thickness / leg.from.length()))
   places = bends + [last.to + across, last.to - across]
   places.max_by(place => place.length()) else panic("a cut has corners")
 }
@@ -445,7 +448,7 @@ test "however lightly the bar brushes something, the step is blocked" {
   var rng = random.new(2), brushes = 0
   for seed in 0..600 {
     var job = random_job(u64(seed), 6, scale: 1 + seed % 2 * 14)
-    if seed % 3 == 0 { job.set_start(0.1, job.bar.first_straight) }
+    if seed % 3 == 0 { job.set_thickness(0.1) }
     job.bench.obstacles.clear()
     for index in 0..job.steps.size {
       swing = swing_of(job, index)

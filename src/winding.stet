@@ -18,17 +18,17 @@ type Pair = fixture(piece: Size, fixture: Size) | iron(piece: Size, other: Size)
 type Wrap { windings: List<Winding> }
 
 // It looks out for every obstacle, the post and the held arm, all through the pull.
-spec fn Wrap.watches(self, feeds: [Feed], radius: F64, bench: Bench) -> Bool {
+spec fn Wrap.watches(self, feeds: [Feed], half_thickness: F64, bench: Bench) -> Bool {
   @windings.size == feeds.size
-    and every index, winding in @windings { winding.watches(feeds[index], radius, bench) }
+    and every index, winding in @windings { winding.watches(feeds[index], half_thickness, bench) }
 }
 
-fn Wrap.new(held: Arm, free: Arm, feeds: [Feed], radius: F64, bench: Bench) -> Wrap {
-  claim result.watches(feeds, radius, bench)
+fn Wrap.new(held: Arm, free: Arm, feeds: [Feed], half_thickness: F64, bench: Bench) -> Wrap {
+  claim result.watches(feeds, half_thickness, bench)
 
   var windings = List<Winding>()
   for feed in feeds {
-    windings.push(Winding.new(held, free, feeds, feed, radius, bench))
+    windings.push(Winding.new(held, free, feeds, feed, half_thickness, bench))
   }
 
   Wrap { windings }
@@ -66,7 +66,7 @@ fn Wrap.earliest_touch(self, finish: Position) -> Position? {
 // What happens in one feed.
 type Winding {
   feed: Feed,
-  radius: F64,
+  half_thickness: F64,
   // How many degrees the free arm turns, and how many of bar are wound.
   angle: F64,
   wound_angle: F64,
@@ -78,9 +78,9 @@ type Winding {
   pairs: List<Pair> = [],
 } where wound_index < pieces.size
 
-spec fn Winding.watches(self, feed: Feed, radius: F64, bench: Bench) -> Bool {
+spec fn Winding.watches(self, feed: Feed, half_thickness: F64, bench: Bench) -> Bool {
   identical(@feed, feed)
-    and identical(@radius, radius)
+    and identical(@half_thickness, half_thickness)
     and identical(@fixtures, fixtures_of(bench))
     and every pair: Pair { @pairs.has(pair) == @might_touch(pair) }
 }
@@ -90,23 +90,24 @@ fn Winding.new(
   free_arm: Arm,
   feeds: [Feed],
   feed: Feed,
-  radius: F64,
+  half_thickness: F64,
   bench: Bench,
 ) -> Winding {
-  claim result.watches(feed, radius, bench)
+  claim result.watches(feed, half_thickness, bench)
 
-  var held = held_arm.strips_from(first_leg: 0, point(-1, 0), radius)
+  var held = held_arm.strips_from(first_leg: 0, point(-1, 0), half_thickness)
   if feed.leg > 0 {
     settled = settled_before(feed, feeds, free_arm).reversed()
-    held = settled.map(arc => Strip { center: :arc(arc.reversed()), radius }) + held
+    held =
+      settled.map(arc => Strip { center: :arc(arc.reversed()), half_width: half_thickness }) + held
   }
 
   wound_angle = feed.wound_degrees(feed.end)
-  bend = Strip { center: :arc(feed.arc(0, wound_angle)), radius }
-  free = free_arm.strips_from(feed.leg, feed.ahead, radius)
+  bend = Strip { center: :arc(feed.arc(0, wound_angle)), half_width: half_thickness }
+  free = free_arm.strips_from(feed.leg, feed.ahead, half_thickness)
   var winding = Winding {
     feed,
-    radius,
+    half_thickness,
     angle: in_degrees(feed.end - feed.start),
     wound_angle,
     wound_index: held.size,
