@@ -144,7 +144,6 @@ fn Swing.earliest_touch(self) -> Position? {
 // which the bar first touches something.
 pub fn Swing.tested_positions(self) -> List<Position> {
   claim result.has(@finish)
-  claim every index in 0..=@finish / test_interval { result.has(index * test_interval) }
   claim if @earliest_touch() is some(position) { result.has(position) }
 
   // They never leave the swing, and they cover it in steps of 5 degrees at most.

@@ -71,7 +71,8 @@ type Winding {
   angle: F64,
   wound_angle: F64,
   // The held ones come first, then the wound one, then the free arm's out to its cut. Iron can meet
-  // iron only across the post, so a pair has a piece from the wound one on and another up to it.
+  // iron only across the post, so the wound one divides those that strike from those that are
+  // struck. It can do both.
   pieces: List<Piece>,
   wound_index: Size,
   fixtures: List<Fixture>,

@@ -1,8 +1,10 @@
 #!/bin/sh
-# The built program checks a staircase of a thousand bends, with the longest straights and the
-# thinnest bar. After the stairs come three turns to the left, the last of which crosses them.
+# The built program prints the cards of the longest bars: a staircase of a thousand bends, with each
+# kind of post and with springback, and a smooth curve of two hundred.
 set -e
 
+# The staircase has the longest straights and the thinnest bar. After the stairs come three turns to
+# the left, the last of which crosses them.
 awk 'BEGIN {
   printf "{\"bar\":{\"thickness\":0.1,\"first_straight\":100000,\"bends\":["
   for (i = 0; i < 1000; i++) {
