@@ -232,8 +232,7 @@ fn Walk.advance(edit self, job: Job) -> Progress {
     if @dead_ends.has(with_step) { continue }
 
     if Swing.new(job.bar, job.bench, @shape_before(job, step), step).first_strike() is none {
-      prove with_step.with_item_at(step.bend, false) == @is_chosen
-      prove is_trail(job, @way, @choices + [choice], with_step)
+      proof extends_the_trail(job, @way, @choices, @is_chosen, choice, with_step)
       @choices.push(choice)
       (@is_chosen, @next_choice) = (with_step, 0)
     } else {
@@ -250,7 +249,9 @@ fn Walk.advance(edit self, job: Job) -> Progress {
 
   last = @choices.pop() else return :exhausted
   @dead_ends.add(@is_chosen)
+  prove every dead_end in @dead_ends { is_doomed(job, @way, dead_end) }
   @is_chosen[@candidate(job, last).bend] = false
+  proof backs_up(job, @way, old @choices, old @is_chosen, last, @is_chosen)
   @next_choice = last + 1
   :walking
 }

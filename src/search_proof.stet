@@ -91,6 +91,52 @@ spec fn KnotHunt.has_missed_nothing(self, job: Job) -> Bool {
   is_cut_from(@stretch, job, @first_bend) and @walk.has_missed_nothing(@stretch)
 }
 
+// A trail goes on by the first choice that isn't ruled out.
+proof fn extends_the_trail(
+  job: Job,
+  way: Way,
+  choices: [Size],
+  is_chosen: [Bool],
+  choice: Size,
+  with_step: [Bool],
+) {
+  spec bend = step_for(job, way, choice).bend
+
+  require choice < 2 * job.steps.size and bend < is_chosen.size and not is_chosen[bend]
+  require with_step == is_chosen.with_item_at(bend, true)
+  require is_trail(job, way, choices, is_chosen)
+  require is_ruled_out_before(job, way, is_chosen, choice)
+
+  claim is_trail(job, way, choices + [choice], with_step)
+
+  prove with_step.with_item_at(bend, false) == is_chosen
+  prove (choices + [choice])[..choices.size] == choices
+}
+
+// Once a trail's set is doomed, the choice that led to it is ruled out too.
+proof fn backs_up(
+  job: Job,
+  way: Way,
+  choices: [Size],
+  is_chosen: [Bool],
+  last: Size,
+  without_step: [Bool],
+) {
+  spec bend = step_for(job, way, last).bend
+
+  require choices.last() == last and is_trail(job, way, choices, is_chosen)
+  require bend < is_chosen.size and without_step == is_chosen.with_item_at(bend, false)
+  require is_doomed(job, way, is_chosen)
+
+  claim is_trail(job, way, choices[..choices.size - 1], without_step)
+  claim is_ruled_out_before(job, way, without_step, last + 1)
+
+  // The choices before it were ruled out already, and it leads to the doomed set.
+  prove is_ruled_out_before(job, way, without_step, last)
+  prove without_step.with_item_at(bend, true) == is_chosen
+  prove is_ruled_out(job, way, without_step, step_for(job, way, last))
+}
+
 // Each step, with either end held, is one of the choices.
 proof fn is_a_choice(job: Job, way: Way, step: Step) {
   require step.bend < job.bar.bends.size

@@ -152,6 +152,10 @@ pub fn Swing.tested_positions(self) -> List<Position> {
   claim result.is_sorted()
 
   var positions = List.filled_by(@finish / test_interval + 1, index => index * test_interval)
+  prove every position in 0..=@finish by 5 * degree {
+    positions[position / test_interval] == position
+  }
+
   positions.push(@finish)
   if @earliest_touch() is some(position) { positions.push(position) }
   positions.sorted()

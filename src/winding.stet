@@ -14,6 +14,11 @@ type Fixture { solid: Solid, ring: Ring, target: Target }
 // that's nearer the held end.
 type Pair = fixture(piece: Size, fixture: Size) | iron(piece: Size, other: Size)
 
+fn Pair.piece(self) -> Size {
+  (:fixture(piece, _) | :iron(piece, _)) = self
+  piece
+}
+
 // A whole pull, which has a winding for each of its feeds.
 type Wrap { windings: List<Winding> }
 
@@ -78,6 +83,7 @@ type Winding {
   fixtures: List<Fixture>,
   pairs: List<Pair> = [],
 } where wound_index < pieces.size
+  claim every pair in @pairs { pair.piece() < @pieces.size }
 
 spec fn Winding.watches(self, feed: Feed, half_thickness: F64, bench: Bench) -> Bool {
   identical(@feed, feed)
@@ -237,9 +243,8 @@ fn Winding.start(self, pair: Pair) -> Position {
 // After the feed's end, the pieces that have settled stay as they are, and so does anything that
 // they touch. The next winding has the pieces beyond them.
 fn Winding.is_watched(self, pair: Pair, position: Position) -> Bool {
-  (:fixture(piece, _) | :iron(piece, _)) = pair
   @start(pair) <= min(position, @feed.end)
-    and (position <= @feed.end or @pieces[piece].role.settles)
+    and (position <= @feed.end or @pieces[pair.piece()].role.settles)
 }
 
 spec fn Winding.is_touching(self, pair: Pair, position: Position) -> Bool {
