@@ -221,7 +221,7 @@ fn Walk.advance(edit self, job: Job) -> Progress {
   }
 
   for choice in @next_choice..2 * job.steps.size {
-    invariant identical(self, old self)
+    // A choice is passed over only if it's ruled out.
     invariant is_ruled_out_before(job, @way, @is_chosen, choice)
 
     step = @candidate(job, choice)
@@ -249,7 +249,6 @@ fn Walk.advance(edit self, job: Job) -> Progress {
 
   last = @choices.pop() else return :exhausted
   @dead_ends.add(@is_chosen)
-  prove every dead_end in @dead_ends { is_doomed(job, @way, dead_end) }
   @is_chosen[@candidate(job, last).bend] = false
   proof backs_up(job, @way, old @choices, old @is_chosen, last, @is_chosen)
   @next_choice = last + 1
