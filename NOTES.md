@@ -29,11 +29,9 @@
   straight, so a U is two bends.
 - The cut and each mark are rounded once, to the nearest tenth, and a half goes up. The least length for
   a straight is rounded up to a tenth, and the angle of a strike is rounded down to one.
-- Round a post above 0, a bend of angle a is an arc of radius R = (diameter + thickness) / 2, and until
-  it's made it's straight bar of the arc's length. It takes R × tan(a / 2) from each straight beside it,
-  and may use one up exactly. If the bar has a bend, the first and last straights each need R times the
-  springback in radians as well, whichever end is held. The springback has no part in a, here or in the
-  shape that later steps are checked in.
+- Round a post above 0, a bend that's entered with angle a is an arc of radius
+  R = (diameter + thickness) / 2, and until it's made it's straight bar of the arc's length. It takes
+  R × tan(a / 2) from each straight beside it. The springback winds R times its own angle in radians.
 
 ### What strikes
 - The bar lies in front of the post for a counterclockwise pull, and behind it for a clockwise one. A
@@ -48,24 +46,18 @@
   Against the post alone, an exact fit is clear, and iron strikes once it's a hundredth of a millimeter in.
 - Iron that's only joined at the post doesn't strike itself. With a post of 0, that's the first thickness
   of bar on one side against the first two on the other, and the two legs that form the bend, so a
-  hairpin is clear. Round a post above 0, it includes a made bend that curls away and rolls on unchanged,
-  and any other iron that comes against iron strikes it.
+  hairpin is clear. Round a post above 0, any iron that comes against other iron strikes it, unless they're
+  only joined, as they are where a made bend that curls away rolls on.
 - The steps after a blocked one are checked as if it had been made. Iron that it left crossed doesn't
   block a later step in which both parts are held, or both swing together. A bend that lies snug has
   stopped swinging. README.md gives one exception, as a limit.
 
-### The screen and the file
+### The screen and the card
 - A new bend is made last, holding end A. Deleting a bend deletes the straight after it too.
 - A suggestion tries the present ends first, and doesn't look for the fewest flips. The same list always
   gets the same suggestion.
 - A wall is called by its side and its name, as in "the back door", unless the name has the side in it.
-- A picture leaves out a label that it has no room for. A TOO SHORT job's ornament is drawn with sharp
-  corners, and none of its swings is drawn.
+- A picture leaves out a label that it has no room for.
 - The card for a bar with no bends has only its heading and its cut.
 - At 80 by 24, a search's progress, a suggestion and a notice are shown in full. The reason for a failed
   save is cut short to make room, and the reminder that the example isn't saved gives way.
-- A new file is written at the first change, and a save that fails is tried again every 2 s. The file is
-  looked at again at the end only if I've changed the job in this run, even by a change that I undid. It's
-  then written again if it's gone. If that fails, or something else has changed the file, the job is
-  printed as JSON in place of the card, and the exit code is 1, unless a signal such as SIGTERM ended it.
-- Ctrl-C prints no card.
